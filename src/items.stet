@@ -1,0 +1,22 @@
+// What a member can hold on the switch.
+
+// A member's name is one lower-case word, so that two members can't differ only in case.
+pub type Member = Text where is_member_name(it)
+
+pub type Port = Int where it >= 1
+pub type Tag = Int where 1 <= it <= 4094  // IEEE 802.1Q reserves 0 and 4095.
+
+// A link says that a port carries a tag.
+pub type Item = port(Port) | tag(Tag) | link(Port, Tag)
+
+fn is_member_name(name: Str) -> Bool {
+  not name.is_empty() and name.bytes.all(byte => byte is 'a'..='z' | '0'..='9' | '-' | '_')
+}
+
+pub fn parse_port(word: [u8]) -> Port? { Port.of(try word.parse_digits(10)) }
+pub fn parse_tag(word: [u8]) -> Tag? { Tag.of(try word.parse_digits(10)) }
+
+test "a member's name is one lower-case word" {
+  expect Member.of("acme-2_b") is not none
+  expect Member.of(each("", "Acme", "a b", "a.b", "a/b", "café")) is none
+}
