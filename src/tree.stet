@@ -1,0 +1,100 @@
+// Reads the tree of intent files. NAME.intent is the file of the member NAME, in whichever folder
+// it is.
+import io
+import system
+import ./intent
+import ./items { Item, Member }
+
+const suffix = ".intent"
+
+// Members write these files, so one of them mustn't be able to use up the memory. This has room for
+// every tag on each of 48 ports.
+const max_file_bytes = 1 << 20
+
+// What one scan says about a member.
+pub type Reading = complete(Set<Item>) | absent | unusable(Problem)
+
+pub type Problem =
+  | malformed(path: Text, intent.ParseError)
+  | unreadable(path: Text, system.FsError)
+  | being_written(path: Text)
+  | several_files(paths: List<Text>)
+  | out_of_sight(folder: Text)
+
+pub Problem is Shown {
+  fn text(self) -> Text {
+    match self {
+      :malformed(path, error) => "{path}: {error}"
+      :unreadable(path, reason) => "{path} can't be read: {reason}"
+      :being_written(path) => "{path} is still open for writing"
+      :several_files(paths) => "there is more than one file: {paths.join(", ")}"
+      :out_of_sight(folder) => "no file was found, but the folder {folder} can't be read"
+    }
+  }
+}
+
+pub data Scan {
+  found: Map<Member, Reading> = Map(),
+  unreadable_folders: List<Text> = [],
+  misnamed_files: List<Text> = [],  // They end in .intent, but aren't named for a member.
+}
+
+// What the scan says about a member whose file it didn't find.
+pub fn Scan.not_found(self) -> Reading {
+  if @unreadable_folders.first() is some(folder) {
+    :unusable(:out_of_sight(folder))
+  } else {
+    :absent
+  }
+}
+
+// Hidden files and folders, such as .git and editors' locks, aren't part of the tree.
+pub fn is_hidden(path: [u8]) -> Bool { path.split('/').any(name => name.starts_with(".")) }
+
+// Returns the member whose file has this path.
+pub fn member_at(path: Str) -> Member? {
+  name = path.cut_last('/').1 else path
+  Member.of(try name.strip_suffix(suffix))
+}
+
+// Fails only if the top can't be read, or the task is canceled.
+pub fn scan(top: Path) -> Scan {
+  folder = io.Folder.open_to_read(top)
+  var result = Scan {}, paths = Map<Member, List<Text>>()
+  entries = folder.walk(
+    enter: below => not is_hidden(below),
+    on_failure: (below, _) => result.unreadable_folders.push(below),
+  )
+
+  for entry in entries {
+    if is_hidden(entry.name) or not entry.name.ends_with(suffix) { continue }
+    match member_at(entry.name) {
+      some(member) => paths.get_or_insert(member, []).push(entry.name)
+      none => result.misnamed_files.push(entry.name)
+    }
+  }
+
+  for member, its_paths in paths {
+    result.found[member] = if its_paths is [path] {
+      read_intent(folder, path)
+    } else {
+      :unusable(:several_files(its_paths))
+    }
+  }
+
+  result
+}
+
+fn read_intent(folder: io.Folder, path: Str) -> Reading {
+  {
+    // A file that's overwritten in place can be half new and still have its old `end`.
+    if folder.is_open_for_writing(path) == true { return :unusable(:being_written(path)) }
+    :complete(intent.parse(folder.read(path, max_file_bytes)))
+  } catch e {
+    match e {
+      intent.ParseError(error) => :unusable(:malformed(path, error))
+      io.Error(error) if error.reason is :canceled => fail error
+      io.Error(error) => :unusable(:unreadable(path, error.reason))
+    }
+  }
+}

@@ -1,0 +1,78 @@
+import file_details
+import system { FakeDisk }
+
+with Fs, Disk, FileInfo, FileControl = FakeDisk.new()
+
+fn put(path: Str, text: Str) { Fs.files["in/{path}"] = copy text.bytes }
+
+fn problem_of(member: Member) -> Text? {
+  :unusable(problem) = scan("in").found[member] else return none
+  "{problem}"
+}
+
+test "a member's file is found in any folder" {
+  put("acme.intent", "port 1\nend")
+  put("floor 2/east/bolt.intent", "end")
+  expect scan("in").found.keys() == ["acme", "bolt"]
+  expect scan("in").found["acme"] == :complete(Set.of<Item>([:port(1)]))
+  expect scan("in").not_found() == :absent
+}
+
+test "editors' temporary files and hidden folders are left out" {
+  put(
+    each("acme.intent~", "acme.intent.tmp", ".#acme.intent", "#acme.intent#", "a/.git/acme.intent"),
+    "end",
+  )
+  expect scan("in") == Scan {}
+}
+
+test "a file that isn't named for a member is pointed out" {
+  put("a/Acme copy.intent", "end")
+  expect scan("in") == Scan { misnamed_files: ["a/Acme copy.intent"] }
+}
+
+test "a file that doesn't parse is unusable" {
+  put("acme.intent", "port 1\n")
+  expect problem_of("acme") == "acme.intent: it doesn't finish with the line \"end\""
+}
+
+test "a file that's open for writing is unusable until it's closed" {
+  put("acme.intent", "port 1\nend")
+  file = io.open_to_write("in/acme.intent")
+  expect problem_of("acme") == "acme.intent is still open for writing"
+  file.close()
+  expect problem_of("acme") is none
+}
+
+test "neither of two files with one name is used" {
+  put("a/acme.intent", "end")
+  put("b/acme.intent", "end")
+  expect problem_of("acme") == "there is more than one file: a/acme.intent, b/acme.intent"
+}
+
+test "a link or a folder in place of a file is unusable, and not absent" {
+  put("notes", "end")
+  file_details.make_symlink("notes", "in/acme.intent")
+  put("bolt.intent/notes", "end")
+  expect scan("in").found["acme"] == :unusable(:unreadable("acme.intent", :link))
+  expect scan("in").found["bolt"] == :unusable(:unreadable("bolt.intent", :is_folder))
+}
+
+test "a file may be as large as the limit, and no larger" {
+  put("acme.intent", "end".pad_end(1_048_576))
+  put("bolt.intent", "end".pad_end(1_048_577))
+  expect problem_of("acme") is none
+  expect scan("in").found["bolt"] == :unusable(:unreadable("bolt.intent", :too_large))
+}
+
+test "nobody is known to be absent while a folder can't be read" {
+  put("a/acme.intent", "end")
+  put("b/bolt.intent", "end")
+  file_details.chmod("in/a", 0)
+  expect scan("in").found.keys() == ["bolt"]
+  expect scan("in").not_found() == :unusable(:out_of_sight("a"))
+}
+
+test "a missing tree isn't an empty one" {
+  expect scan("in") fails io.Error { reason: :missing, .. }
+}
