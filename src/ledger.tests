@@ -1,0 +1,51 @@
+import ./intent
+
+const broken: Reading = :unusable(:malformed("file", :unfinished))
+
+fn file(lines: Str) -> Reading { :complete(intent.parse("{lines}\nend")) }
+
+fn Ledger.settle(edit self, member: Member, reading: Reading) {
+  @apply(Map.of_pairs([(member, reading)]))
+}
+
+// Acme holds tag 10, and Bolt is waiting for it.
+fn contested() -> Ledger {
+  var ledger = Ledger.new(Map())
+  ledger.settle("acme", file("port 1 vlan 10"))
+  ledger.settle("bolt", file("port 2 vlan 10"))
+  ledger
+}
+
+test "an unusable file keeps its member's assignments, and is a problem until it's mended" {
+  var ledger = contested()
+  ledger.settle("acme", broken)
+  expect ledger.holders == contested().holders and ledger.problems.keys() == ["acme"]
+  ledger.settle("acme", file("port 1 vlan 10"))
+  expect ledger == contested()
+}
+
+test "a tag that's given up goes to the member that was waiting" {
+  var ledger = contested()
+  ledger.settle("acme", each(Reading.absent, file("port 1 vlan 11")))
+  expect ledger.holders[:tag(10)] == "bolt" and ledger.holders[:link(2, 10)] == "bolt"
+}
+
+test "a member whose file has gone is forgotten" {
+  var ledger = contested()
+  ledger.settle("acme", broken)
+  ledger.settle("acme", :absent)
+  expect ledger.members().keys() == ["bolt"]
+}
+
+test "a broken file doesn't concede a tie" {
+  var ledger = Ledger.new(Map())
+  ledger.apply(Map.of_pairs([("acme", file("port 1 vlan 10")), ("bolt", file("port 2 vlan 10"))]))
+  ledger.settle("acme", broken)
+  expect not ledger.holders.has(:tag(10))
+}
+
+test "a new ledger defends what the members held before" {
+  var ledger = Ledger.new(contested().holders)
+  ledger.settle("bolt", file("port 2 vlan 10"))
+  expect ledger.holders == contested().holders
+}
