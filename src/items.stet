@@ -9,6 +9,25 @@ pub type Tag = Int where 1 <= it <= 4094  // IEEE 802.1Q reserves 0 and 4095.
 // A link says that a port carries a tag.
 pub type Item = port(Port) | tag(Tag) | link(Port, Tag)
 
+pub Item is Shown {
+  fn text(self) -> Text {
+    match self {
+      :port(port) => "port {port}"
+      :tag(tag) => "vlan {tag}"
+      :link(port, tag) => "port {port} vlan {tag}"
+    }
+  }
+}
+
+// A link sorts after the port and the tag that it needs.
+pub fn Item.sort_key(self) -> (Int, Int, Int) {
+  match self {
+    :port(port) => (0, port, 0)
+    :tag(tag) => (1, tag, 0)
+    :link(port, tag) => (2, port, tag)
+  }
+}
+
 fn is_member_name(name: Str) -> Bool {
   not name.is_empty() and name.bytes.all(byte => byte is 'a'..='z' | '0'..='9' | '-' | '_')
 }
