@@ -39,8 +39,17 @@ pub data Scan {
   misnamed_files: List<Text> = [],  // They end in .intent, but aren't named for a member.
 }
 
-// What the scan says about a member whose file it didn't find.
-pub fn Scan.not_found(self) -> Reading {
+// Returns what the scan says about each member that it found, and each of those already known.
+pub fn Scan.readings(self, known: Set<Member>) -> Map<Member, Reading> {
+  var readings = copy @found
+  for member in known {
+    if not readings.has(member) { readings[member] = @not_found() }
+  }
+
+  readings
+}
+
+fn Scan.not_found(self) -> Reading {
   if @unreadable_folders.first() is some(folder) {
     :unusable(:out_of_sight(folder))
   } else {

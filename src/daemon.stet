@@ -1,0 +1,131 @@
+// The loop that follows the tree. Each round scans all of it, and pushes what has settled. The
+// watch only says when to scan, and whose files didn't stay still between two scans.
+import error
+import file_watch { TreeWatch }
+import io
+import system
+import tasks
+import unix
+import ./ledger { Ledger }
+import ./settle { Settler }
+import ./switch
+import ./tree
+
+pub data Options { intents: Path, settle: Duration, rescan: Duration }
+
+const retry_delay = 1s
+
+// After a scan, changes are read until there's a pause this long, or for `longest_catch_up`.
+const quiet_time = 50ms
+const longest_catch_up = 250ms
+
+// How long a push may go on after the program has been asked to stop.
+pub const grace = 30s
+
+type Daemon { options: Options, ledger: Ledger, last_failure: Text? = none }
+
+// Runs until the task is canceled. Fails only if it can't learn who holds what at the start.
+pub fn run(options: Options) {
+  var daemon = Daemon { options, ledger: Ledger.new(switch.read_holders()) }
+  while not tasks.is_canceled() {
+    daemon.follow() catch e {
+      if tasks.is_canceled() { return }
+      daemon.log_failure("{e}")
+      _ = tasks.sleep(retry_delay)
+    }
+  }
+}
+
+fn Daemon.log_failure(edit self, message: Str) {
+  if @last_failure != message { Log.line("will try again: {system.unquoted_line(message)}") }
+  @last_failure = message
+}
+
+// Every settle period starts afresh with the watch, since nobody saw what happened before it.
+fn Daemon.follow(edit self) {
+  var watcher = Watcher.start(@options.intents, @options.settle)
+  while not tasks.is_canceled() {
+    began = Clock.monotonic()
+    scan = tree.scan(@options.intents)
+    watcher.settler.observe(scan.readings(@ledger.members()), Clock.monotonic())
+
+    // The scan may have landed in the middle of a save whose changes haven't been read yet.
+    is_stale = watcher.catch_up()
+    if tasks.is_canceled() { return }
+
+    @ledger.apply(watcher.settler.settled(began))
+    tasks.uncanceled(forever, () => switch.push(@ledger.holders))
+    if @last_failure.take() is not none { Log.line("working again") }
+
+    if not is_stale {
+      next_rescan = began + @options.rescan
+      watcher.wait_for_change(min(watcher.settler.next_due(began) else next_rescan, next_rescan))
+    }
+  }
+}
+
+type Watcher { top: Path, watched: io.Stat, watch: TreeWatch, settler: Settler }
+
+fn Watcher.start(top: Path, period: Duration) -> Watcher {
+  watched = io.stat(top) else fail io.error(top, :missing)
+  watch = file_watch.watch_tree_filtered(top, [], (path, _) => tree.is_hidden(path))
+  Watcher { top, watched, watch, settler: Settler.new(period) }
+}
+
+// Reads the changes that are waiting, and returns whether any of them calls for another scan.
+fn Watcher.catch_up(edit self) -> Bool {
+  // Linux doesn't report that the top's path has come to lead somewhere else.
+  if io.stat(@top)?.is_same_file(@watched) != true { fail tree_moved() }
+
+  deadline = Clock.monotonic() + longest_catch_up
+  var matters = false
+  while @next(quiet_time) is some(changes) {
+    if @note_all(changes) { matters = true }
+    if Clock.monotonic() >= deadline { break }
+  }
+
+  matters
+}
+
+fn Watcher.wait_for_change(edit self, deadline: MonotonicTime) {
+  while Clock.monotonic() < deadline and @next(deadline - Clock.monotonic()) is some(changes) {
+    if @note_all(changes) { return }
+  }
+}
+
+fn Watcher.next(edit self, limit: Duration) -> List<unix.Change>? {
+  tasks.limit_waits(limit, () => @watch.next_skipping((path, _) => tree.is_hidden(path)))
+}
+
+fn Watcher.note_all(edit self, changes: [unix.Change]) -> Bool {
+  now = Clock.monotonic()
+  var matters = false
+  for change in changes {
+    if @note(change, now) { matters = true }
+  }
+
+  matters
+}
+
+// Starts the periods again that the change puts in doubt. Returns whether it calls for a scan.
+fn Watcher.note(edit self, change: unix.Change, now: MonotonicTime) -> Bool {
+  path = system.decode_file_name(change.name)
+  if change.kind is :watch_ended { fail tree_moved() }
+
+  if change.kind is :events_lost {
+    @settler.restart_all(now)
+  } else if tree.member_at(path) is some(member) {
+    @settler.restart(member, now)
+  } else if change.is_folder {
+    // A folder can bring a file in and take it away again before the watch has looked inside.
+    @settler.restart_absent(now)
+  } else {
+    return false
+  }
+
+  true
+}
+
+fn tree_moved() -> error.Error {
+  error.other("the folder of intent files was moved or removed")
+}
