@@ -7,11 +7,12 @@ import system
 import tasks
 import unix
 import ./ledger { Ledger }
+import ./reports
 import ./settle { Settler }
 import ./switch
-import ./tree
+import ./tree { Scan }
 
-pub data Options { intents: Path, settle: Duration, rescan: Duration }
+pub data Options { intents: Path, reports: Path, settle: Duration, rescan: Duration }
 
 const retry_delay = 1s
 
@@ -22,7 +23,13 @@ const longest_catch_up = 250ms
 // How long a push may go on after the program has been asked to stop.
 pub const grace = 30s
 
-type Daemon { options: Options, ledger: Ledger, last_failure: Text? = none }
+type Daemon {
+  options: Options,
+  ledger: Ledger,
+  // What has been logged and is still so, to keep each round from logging it again.
+  last_failure: Text? = none,
+  notices: Set<Text> = Set(),
+}
 
 // Runs until the task is canceled. Fails only if it can't learn who holds what at the start.
 pub fn run(options: Options) {
@@ -44,6 +51,11 @@ fn Daemon.log_failure(edit self, message: Str) {
 // Every settle period starts afresh with the watch, since nobody saw what happened before it.
 fn Daemon.follow(edit self) {
   var watcher = Watcher.start(@options.intents, @options.settle)
+
+  // A new ledger knows of no conflicts until the files have settled, so the last run's reports
+  // stand until then.
+  reports_from = Clock.monotonic() + @options.settle
+
   while not tasks.is_canceled() {
     began = Clock.monotonic()
     scan = tree.scan(@options.intents)
@@ -56,12 +68,24 @@ fn Daemon.follow(edit self) {
     @ledger.apply(watcher.settler.settled(began))
     tasks.uncanceled(forever, () => switch.push(@ledger.holders))
     if @last_failure.take() is not none { Log.line("working again") }
+    if began >= reports_from { @report(scan) }
 
     if not is_stale {
       next_rescan = began + @options.rescan
       watcher.wait_for_change(min(watcher.settler.next_due(began) else next_rescan, next_rescan))
     }
   }
+}
+
+fn Daemon.report(edit self, scan: Scan) {
+  notices = scan.notices() + reports.publish(@options.reports, @ledger)
+  if tasks.is_canceled() { return }
+
+  for notice in notices {
+    if not @notices.has(notice) { Log.line(system.unquoted_line(notice)) }
+  }
+
+  @notices = Set.of(notices)
 }
 
 type Watcher { top: Path, watched: io.Stat, watch: TreeWatch, settler: Settler }
@@ -120,7 +144,7 @@ fn Watcher.note(edit self, change: unix.Change, now: MonotonicTime) -> Bool {
     // A folder can bring a file in and take it away again before the watch has looked inside.
     @settler.restart_absent(now)
   } else {
-    return false
+    return tree.is_intent_file(path)  // If so, it's misnamed, and the scan will say so.
   }
 
   true

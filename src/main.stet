@@ -1,6 +1,7 @@
 // port-intent INTENTS OUT [--settle DURATION] [--rescan DURATION]
 //
-// Follows the members' files below INTENTS, and keeps the switch's settings in OUT/switch.conf.
+// Follows the members' files below INTENTS, and keeps the switch's settings in OUT/switch.conf
+// and each member's report in OUT/reports.
 import cli
 import io
 import sockets
@@ -12,7 +13,7 @@ import ./switch_file { SwitchFile }
 // Rebuilds a switch's port and VLAN settings from a tree of members' intent files.
 data Arguments {
   intents: cli.File,    // the tree of MEMBER.intent files
-  out: cli.File,        // the folder for switch.conf
+  out: cli.File,        // the folder for switch.conf and the members' reports
   settle: Period = 5s,  // how long a file has to stay the same, or stay away, to count
   rescan: Period = 1m,  // how often to read the tree even if no change is reported
 }
@@ -36,7 +37,12 @@ fn serve(arguments: Arguments) -> u8 {
   }
 
   with Switch = SwitchFile { path: "{out}/switch.conf" } {
-    daemon.run(daemon.Options { intents, settle: arguments.settle, rescan: arguments.rescan })
+    daemon.run(daemon.Options {
+      intents,
+      reports: "{out}/reports",
+      settle: arguments.settle,
+      rescan: arguments.rescan,
+    })
   }
 
   0

@@ -10,6 +10,7 @@ const acme_has_tag = "port 1 acme\nvlan 10 acme\nport 1 vlan 10 acme\nport 2 bol
 const bolt_has_tag = "port 2 bolt\nvlan 10 bolt\nport 2 vlan 10 bolt\n"
 
 fn settings() -> Text { read_file("out/switch.conf") else "" }
+fn report_of(member: Str) -> Text { read_file("out/reports/{member}.txt") else "" }
 
 // Runs `f` as another program on the machine, such as a member's editor.
 fn as_member(f: fn() fails io.Error) {
@@ -97,5 +98,35 @@ test "a second copy refuses to start" with scenarios {
   with_contest(_ => {
     expect run_command("in out")
       == CommandResult { exit_code: 1, stderr: "port-intent: another copy is using out\n" }
+  })
+}
+
+test "a conflict is reported to both members, and logged once for each" with scenarios {
+  with_contest(program => {
+    conflict = "conflict: vlan 10 is wanted by acme and bolt; acme keeps it\n"
+    expect report_of("acme").starts_with(conflict) and report_of("bolt").starts_with(conflict)
+    wait(5m)
+    expect program.stderr().count(conflict) == 2
+  })
+}
+
+test "a file that doesn't parse is reported until it's mended" with scenarios {
+  with_contest(program => {
+    save("in/a/acme.intent", "port 1 vlan ten\nend")
+    wait(6s)
+    expect report_of("acme").starts_with("problem: a/acme.intent: line 1: a VLAN tag is")
+    save("in/a/acme.intent", acme_file)
+    wait(6s)
+    expect not report_of("acme").contains("problem")
+    expect_acme_kept_tag(program)
+  })
+}
+
+test "a misnamed file is logged" with scenarios {
+  with_contest(program => {
+    save("in/Cole.intent", "port 3\nend")
+    wait(1s)
+    expect program.stderr().contains("ignored Cole.intent: a member's name has only")
+    expect_acme_kept_tag(program)
   })
 }

@@ -57,6 +57,14 @@ fn Scan.not_found(self) -> Reading {
   }
 }
 
+// Returns what the technician should know, apart from what concerns a member.
+pub fn Scan.notices(self) -> List<Text> {
+  @unreadable_folders.map(folder => "the folder {folder} can't be read")
+    + @misnamed_files.map(path => "ignored {path}: a member's name has only a-z, 0-9, - and _")
+}
+
+pub fn is_intent_file(path: Str) -> Bool { path.ends_with(suffix) and not is_hidden(path) }
+
 // Hidden files and folders, such as .git and editors' locks, aren't part of the tree.
 pub fn is_hidden(path: [u8]) -> Bool { path.split('/').any(name => name.starts_with(".")) }
 
@@ -76,7 +84,7 @@ pub fn scan(top: Path) -> Scan {
   )
 
   for entry in entries {
-    if is_hidden(entry.name) or not entry.name.ends_with(suffix) { continue }
+    if not is_intent_file(entry.name) { continue }
     match member_at(entry.name) {
       some(member) => paths.get_or_insert(member, []).push(entry.name)
       none => result.misnamed_files.push(entry.name)

@@ -1,0 +1,52 @@
+import system { FakeDisk }
+import ./intent
+
+with Fs, Disk, FileInfo, FileControl = FakeDisk.new()
+
+// Settles these members' files together.
+fn Ledger.settle(edit self, files: [(Member, Str)]) {
+  @apply(Map.of(files, ((member, lines)) => (member, :complete(intent.parse("{lines}\nend")))))
+}
+
+fn report_of(member: Str) -> Text { io.read_text("reports/{member}.txt") }
+
+test "a conflict is reported to the holder and to the member that's refused, until it ends" {
+  var ledger = Ledger.new(Map())
+  ledger.settle([("bolt", "port 1 vlan 10")])
+  ledger.settle([("acme", "port 2 vlan 10"), ("cole", "port 3")])
+
+  conflict = "conflict: vlan 10 is wanted by acme and bolt; bolt keeps it"
+  expect publish("reports", ledger) == ["bolt: {conflict}", "acme: {conflict}"]
+  expect report_of("acme") == "{conflict}\nholds port 2\n"
+  expect report_of("bolt") == "{conflict}\nholds port 1\nholds vlan 10\nholds port 1 vlan 10\n"
+  expect report_of("cole") == "ok\nholds port 3\n"
+
+  ledger.apply(Map.of_pairs([("bolt", :absent)]))
+  expect publish("reports", ledger).is_empty()
+  expect io.list_names("reports") == ["acme.txt", "cole.txt"]
+  expect report_of("acme").starts_with("ok\n")
+}
+
+test "a tie is reported to everyone in it" {
+  var ledger = Ledger.new(Map())
+  ledger.settle([("acme", "port 1"), ("bolt", "port 1"), ("cole", "port 1")])
+  _ = publish("reports", ledger)
+  expect report_of(each("acme", "bolt", "cole"))
+    == "conflict: port 1 is wanted by acme and bolt and cole; nobody gets it until only one asks\n"
+}
+
+test "a folder's name can't add a line to a report" {
+  var ledger = Ledger.new(Map())
+  ledger.apply(Map.of_pairs([("acme", :unusable(:out_of_sight("x\nholds port 1")))]))
+  _ = publish("reports", ledger)
+  expect report_of("acme").lines().size == 1
+}
+
+test "a report that can't be written doesn't hold up the others" {
+  io.make_folders("reports/acme.txt")
+  var ledger = Ledger.new(Map())
+  ledger.settle([("acme", "port 1"), ("bolt", "port 2")])
+  expect publish("reports", ledger) is [notice]
+    and notice.starts_with("acme: the report can't be written")
+  expect report_of("bolt") == "ok\nholds port 2\n"
+}
