@@ -1,5 +1,6 @@
 // These tests run the real main on a simulated machine, with the usual settle period of 5 s.
 import io
+import tasks
 import server/scenarios {
   CommandResult, HostProcess, main_host, read_file, run_command, start_command, wait, write_file,
 }
@@ -39,10 +40,11 @@ fn with_contest(scene: fn(HostProcess)) {
   })
 }
 
-// Since the switch is the only record, Acme couldn't have got the tag back if it had lost it.
+// Checks that Acme has the tag, and didn't lose it even for a moment.
 fn expect_acme_kept_tag(program: HostProcess) {
   wait(2m)
-  expect settings() == acme_has_tag and not program.stderr().contains("remove")
+  expect settings() == acme_has_tag
+  expect not program.stderr().lines().any(line => line.starts_with("remove "))
 }
 
 test "an edit reaches the switch after a settle period" with scenarios {
@@ -128,5 +130,73 @@ test "a misnamed file is logged" with scenarios {
     wait(1s)
     expect program.stderr().contains("ignored Cole.intent: a member's name has only")
     expect_acme_kept_tag(program)
+  })
+}
+
+test "a file that's only back for an instant between scans isn't absent" with scenarios {
+  with_contest(program => {
+    (name, away) = each(("in/a/acme.intent", "in/a/acme.tmp"), ("in/a", "elsewhere"))
+    for _ in 0..10 {
+      rename(name, away)
+      wait(3s)
+      rename(away, name)
+    }
+
+    expect_acme_kept_tag(program)
+  })
+}
+
+test "a file that moves to another folder is still its member's" with scenarios {
+  with_contest(program => {
+    rename("in/a/acme.intent", "in/b/acme.intent")
+    wait(1m)
+    rename("in/b", "in/c")
+    expect_acme_kept_tag(program)
+  })
+}
+
+test "another file of the same name can't give a member's tag away" with scenarios {
+  with_contest(program => {
+    save("in/b/acme.intent", "end")
+    expect_acme_kept_tag(program)
+    expect report_of("acme").starts_with("problem: there is more than one file")
+  })
+}
+
+test "a file that's overwritten in place frees nothing while it's open" with scenarios {
+  with_contest(program => {
+    as_member(() => {
+      file = io.open_to_write("in/a/acme.intent")
+      file.write_at(0, "port 1        ")
+      _ = tasks.sleep(2m)
+      file.write_at(0, acme_file)
+    })
+
+    expect_acme_kept_tag(program)
+  })
+}
+
+test "a member that never stops saving doesn't hold up the others" with scenarios {
+  with_contest(_ => {
+    remove("in/a/acme.intent")
+    for _ in 0..300 {
+      save("in/b/cole.intent", "port 3\nend")
+      wait(20ms)
+    }
+
+    expect settings() == bolt_has_tag
+  })
+}
+
+test "nothing is freed while the whole tree is away, and a new tree is followed" with scenarios {
+  with_contest(program => {
+    rename("in", "old")
+    expect_acme_kept_tag(program)
+    expect program.stderr().count("will try again") == 2  // It was moved, and then it's missing.
+
+    remove("old/a")
+    rename("old", "in")
+    wait(7s)
+    expect settings() == bolt_has_tag and program.stderr().contains("working again")
   })
 }

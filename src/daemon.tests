@@ -1,0 +1,108 @@
+// These tests have a watch that loses events. A change to `Fs.files` isn't reported at all.
+import file_details
+import system { Disks, FakeDisk, FakeLog }
+import unix { FakeWatch }
+import ./switch { Switch }
+import ./switch_file { SwitchFile }
+
+const acme_file = "port 1 vlan 10\nend\n"
+
+// Acme holds tag 10, and Bolt would get it the moment that it was free.
+fn contested_disk() -> FakeDisk {
+  var disk = FakeDisk.new()
+  disk.files["in/a/acme.intent"] = copy acme_file.bytes
+  disk.files["in/b/bolt.intent"] = copy "port 2 vlan 10\nend\n".bytes
+  disk.files["switch"] = copy "port 1 acme\nvlan 10 acme\nport 1 vlan 10 acme\nport 2 bolt\n".bytes
+  disk
+}
+
+with Fs, Disk, Disks, FileInfo, FileControl = contested_disk(),
+  Watch = FakeWatch.new(),
+  Log = FakeLog.new(),
+  Switch = SwitchFile { path: "switch" }
+
+// Runs the daemon for as long as the scene lasts, which begins once the files have settled.
+fn beside_daemon(scene: concurrent fn() fails io.Error) {
+  options = Options { intents: "in", reports: "reports", settle: 5s, rescan: 1m }
+  tasks.cancel_when(
+    () => run(options),
+    () => {
+      pause(10s)
+      scene() catch e { panic("the scene failed: {e}") }
+    },
+  )
+}
+
+fn pause(time: Duration) { _ = tasks.sleep(time) }
+fn lose_events() { Watch.emit(-1, :events_lost, false, 0, []) }
+fn has_tag(member: Str) -> Bool { io.read_text("switch").lines().has("vlan 10 {member}") }
+
+test "after lost events, a second scan confirms that a file is gone, and removals go first" {
+  beside_daemon(() => {
+    Fs.files.swap_remove("in/a/acme.intent")
+    lose_events()
+    pause(4.9s)
+    expect has_tag("acme")
+    pause(400ms)
+    expect has_tag("bolt")
+  })
+
+  expect before Switch.remove(_) { Switch.add never called }
+  expect before Switch.add(_) { last Switch.remove returned :done }
+}
+
+test "rescans that each land in the middle of a save free nothing" {
+  beside_daemon(() => {
+    Fs.files.swap_remove("in/a/acme.intent")
+    for _ in 0..10 {
+      lose_events()  // For all that the daemon knows, the file has been back.
+      pause(3s)
+    }
+
+    Fs.files["in/a/acme.intent"] = copy acme_file.bytes
+    pause(2m)
+  })
+
+  expect Switch.remove never called
+}
+
+test "a change that's never reported is found by the regular rescan" {
+  beside_daemon(() => {
+    Fs.files.swap_remove("in/a/acme.intent")
+    pause(1m + 6s)
+    expect has_tag("bolt")
+  })
+}
+
+test "a folder that can't be read frees nothing" {
+  beside_daemon(() => {
+    file_details.chmod("in/a", 0)
+    pause(5m)
+  })
+
+  expect Switch.remove never called and Log.lines.has("the folder a can't be read")
+}
+
+test "a push that fails is tried again, and the reports wait for it" {
+  beside_daemon(() => {
+    for _ in 0..3 { Switch.add.answer_next(:timed_out) }
+    io.remove("in/a/acme.intent")
+    pause(6s)
+    expect not has_tag("bolt") and io.read_text("reports/bolt.txt").starts_with("conflict")
+    pause(10s)
+    expect has_tag("bolt") and io.read_text("reports/bolt.txt").starts_with("ok")
+  })
+
+  expect Log.lines.count(line => line == "will try again: the switch didn't answer") == 1
+}
+
+test "a switch that's been wiped or changed by hand is put right" {
+  had = Fs.files["switch"]
+  by_hand = each("", "vlan 10 bolt\n")
+  beside_daemon(() => {
+    io.save("switch", by_hand)
+    pause(1m)
+  })
+
+  expect Fs.files["switch"] == had
+}
