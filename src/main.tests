@@ -2,7 +2,8 @@
 import io
 import tasks
 import server/scenarios {
-  CommandResult, HostProcess, main_host, read_file, run_command, start_command, wait, write_file,
+  CommandResult, HostProcess, main_host, power_loss, read_file, run_command, start_command, wait,
+  write_file,
 }
 
 const acme_file = "port 1 vlan 10\nend\n"
@@ -198,5 +199,124 @@ test "nothing is freed while the whole tree is away, and a new tree is followed"
     rename("old", "in")
     wait(7s)
     expect settings() == bolt_has_tag and program.stderr().contains("working again")
+  })
+}
+
+test "a restart frees nothing, even if the holder's file is broken or away" with scenarios {
+  with_contest(first => {
+    report = report_of("bolt")
+    first.signal(each(:term, :kill))
+    _ = first.wait_for_exit(1s)
+    if each(true, false) { save("in/a/acme.intent", "port 1") } else { remove("in/a/acme.intent") }
+    wait(1h)
+
+    second = start_command("in out")
+    wait(4.9s)
+    expect report_of("bolt") == report
+    save("in/a/acme.intent", "port 1")
+    expect_acme_kept_tag(second)
+  })
+}
+
+test "whatever fails during a push, only what was given up changes hands" with scenarios {
+  with_contest(program => {
+    save("in/a/acme.intent", "port 1 vlan 11\nend")
+    save("in/b/bolt.intent", "port 1 vlan 10\nport 2 vlan 10\nend")
+    simulate(() => wait(6s))
+    expect settings().contains("port 1 acme\n") and settings().count("\nvlan 10 ") <= 1
+
+    program.signal(:kill)
+    power_loss()
+    _ = start_command("in out")
+    wait(6s)
+    expect settings() == "port 1 acme\nvlan 11 acme\nport 1 vlan 11 acme\n{bolt_has_tag}"
+    expect report_of("bolt").starts_with("conflict: port 1 is wanted by acme and bolt; acme keeps")
+  })
+}
+
+// Three members share three tags, and each has a port of its own.
+table Name | port: Int {
+  acme     | 1
+  bolt     | 2
+  cole     | 3
+}
+
+type SmallTag = Int where 1 <= it <= 3
+type Edit = write(SmallTag, SmallTag) | write_half | delete
+
+table Pause | time: Duration {
+  instant   | 0s
+  short     | 2s
+  long      | 7s
+}
+
+// In a turn, all the members that have an edit make it at the same time.
+data Turn { acme: Edit?, bolt: Edit?, cole: Edit?, pause: Pause }
+type Turns = List<Turn> where it.size <= 12
+
+fn Turn.edit_of(self, name: Name) -> Edit? {
+  match name {
+    :acme => @acme
+    :bolt => @bolt
+    :cole => @cole
+  }
+}
+
+fn Edit.make(self, name: Name) {
+  path = "in/{name.name}.intent"
+  match self {
+    :write(first, second) => save(path, "port {name.port} vlan {first} {second}\nend\n")
+    :write_half => save(path, "port {name.port}")
+    :delete => remove(path)
+  }
+}
+
+fn Edit.gives_up(self, tag: Int) -> Bool {
+  match self {
+    :write(first, second) => tag != first and tag != second
+    :write_half => false
+    :delete => true
+  }
+}
+
+fn holder_of(tag: Int) -> Name? {
+  holders = Name.all.filter(name => settings().lines().has("vlan {tag} {name.name}"))
+  expect holders.size <= 1
+  holders.first()
+}
+
+// What a member's file has been, and for how long.
+data History { latest: Edit = :delete, age: Duration = 0s, settled: Edit = :delete }
+
+test "members who edit at once lose a tag only by giving it up" (turns: Turns) with scenarios {
+  scenarios.run(main, autostart: false, files: [("in/notes", "")], () => {
+    _ = start_command("in out")
+    var files = Map.of(Name.all, name => (name, History {}))
+    for turn in turns {
+      before = [1, 2, 3].map(tag => (tag, holder_of(tag)))
+      _ = tasks.map(Name.all, name => if turn.edit_of(name) is some(change) { change.make(name) })
+      wait(turn.pause.time)
+
+      for name, edit file in files {
+        if turn.edit_of(name) is some(change) { (file.latest, file.age) = (change, 0s) }
+        file.age += turn.pause.time
+        if file.age >= 5s and file.latest is not :write_half { file.settled = file.latest }
+      }
+
+      for (tag, had) in before {
+        askers = Name.all.filter(name => not files[name].settled.gives_up(tag))
+        if had is some(holder) and askers.has(holder) {
+          expect holder_of(tag) == holder
+        } else if askers.size <= 1 {
+          expect holder_of(tag) == askers.first()
+        } else {
+          // Whichever settled first may have had it to itself.
+          expect if holder_of(tag) is some(holder) { askers.has(holder) } else { true }
+          for name in askers {
+            expect report_of(name.name).contains("conflict: vlan {tag} ")
+          }
+        }
+      }
+    }
   })
 }
