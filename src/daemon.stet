@@ -92,7 +92,7 @@ type Watcher { top: Path, watched: io.Stat, watch: TreeWatch, settler: Settler }
 
 fn Watcher.start(top: Path, period: Duration) -> Watcher {
   watched = io.stat(top) else fail io.error(top, :missing)
-  watch = file_watch.watch_tree_filtered(top, [], (path, _) => tree.is_hidden(path))
+  watch = file_watch.watch_tree_filtered(top, [], tree.is_skipped)
   Watcher { top, watched, watch, settler: Settler.new(period) }
 }
 
@@ -118,7 +118,7 @@ fn Watcher.wait_for_change(edit self, deadline: MonotonicTime) {
 }
 
 fn Watcher.next(edit self, limit: Duration) -> List<unix.Change>? {
-  tasks.limit_waits(limit, () => @watch.next_skipping((path, _) => tree.is_hidden(path)))
+  tasks.limit_waits(limit, () => @watch.next_skipping(tree.is_skipped))
 }
 
 fn Watcher.note_all(edit self, changes: [unix.Change]) -> Bool {

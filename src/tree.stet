@@ -11,6 +11,9 @@ const suffix = ".intent"
 // every tag on each of 48 ports.
 const max_file_bytes = 1 << 20
 
+// Nor may one stall the others. Following a chain of 1,000 folders takes over 10 seconds.
+const max_folder_depth = 32
+
 // What one scan says about a member.
 pub type Reading = complete(Set<Item>) | absent | unusable(Problem)
 
@@ -28,14 +31,14 @@ pub Problem is Shown {
       :unreadable(path, reason) => "{path} can't be read: {reason}"
       :being_written(path) => "{path} is still open for writing"
       :several_files(paths) => "there is more than one file: {paths.join(", ")}"
-      :out_of_sight(folder) => "no file was found, but the folder {folder} can't be read"
+      :out_of_sight(folder) => "no file was found, but {describe_unread(folder)}"
     }
   }
 }
 
 pub data Scan {
   found: Map<Member, Reading> = Map(),
-  unreadable_folders: List<Text> = [],
+  unread_folders: List<Text> = [],
   misnamed_files: List<Text> = [],  // They end in .intent, but aren't named for a member.
 }
 
@@ -50,23 +53,36 @@ pub fn Scan.readings(self, known: Set<Member>) -> Map<Member, Reading> {
 }
 
 fn Scan.not_found(self) -> Reading {
-  if @unreadable_folders.first() is some(folder) {
-    :unusable(:out_of_sight(folder))
-  } else {
-    :absent
-  }
+  if @unread_folders.first() is some(folder) { :unusable(:out_of_sight(folder)) } else { :absent }
 }
 
 // Returns what the technician should know, apart from what concerns a member.
 pub fn Scan.notices(self) -> List<Text> {
-  @unreadable_folders.map(folder => "the folder {folder} can't be read")
+  @unread_folders.map(folder => describe_unread(folder))
     + @misnamed_files.map(path => "ignored {path}: a member's name has only a-z, 0-9, - and _")
 }
 
 pub fn is_intent_file(path: Str) -> Bool { path.ends_with(suffix) and not is_hidden(path) }
 
 // Hidden files and folders, such as .git and editors' locks, aren't part of the tree.
-pub fn is_hidden(path: [u8]) -> Bool { path.split('/').any(name => name.starts_with(".")) }
+fn is_hidden(path: [u8]) -> Bool { path.split('/').any(name => name.starts_with(".")) }
+
+fn is_too_deep(folder: [u8]) -> Bool { folder.count(byte => byte == '/') >= max_folder_depth }
+
+// Returns whether a scan stays out of this folder, or passes over this file.
+pub fn is_skipped(path: [u8], is_folder: Bool) -> Bool {
+  is_hidden(path) or (is_folder and is_too_deep(path))
+}
+
+fn describe_unread(folder: Str) -> Text {
+  reason = if is_too_deep(folder) {
+    "is more than {max_folder_depth} deep"
+  } else {
+    "can't be read"
+  }
+
+  "the folder {folder} {reason}"
+}
 
 // Returns the member whose file has this path.
 pub fn member_at(path: Str) -> Member? {
@@ -79,11 +95,15 @@ pub fn scan(top: Path) -> Scan {
   folder = io.Folder.open_to_read(top)
   var result = Scan {}, paths = Map<Member, List<Text>>()
   entries = folder.walk(
-    enter: below => not is_hidden(below),
-    on_failure: (below, _) => result.unreadable_folders.push(below),
+    enter: below => not is_skipped(below, is_folder: true),
+    on_failure: (below, _) => result.unread_folders.push(below),
   )
 
   for entry in entries {
+    if entry.stat.kind is :folder and is_too_deep(entry.name) and not is_hidden(entry.name) {
+      result.unread_folders.push(entry.name)
+    }
+
     if not is_intent_file(entry.name) { continue }
     match member_at(entry.name) {
       some(member) => paths.get_or_insert(member, []).push(entry.name)

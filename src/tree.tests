@@ -73,6 +73,15 @@ test "nobody is known to be absent while a folder can't be read" {
   expect scan("in").not_found() == :unusable(:out_of_sight("a"))
 }
 
+test "a folder that's too deep isn't searched, and nobody is known to be absent meanwhile" {
+  deepest = "d/".repeat(32)
+  put("{deepest}acme.intent", "end")
+  put("{deepest}more/bolt.intent", "end")
+  expect scan("in").found.keys() == ["acme"]
+  expect scan("in").not_found() == :unusable(:out_of_sight("{deepest}more"))
+  expect scan("in").notices() == ["the folder {deepest}more is more than 32 deep"]
+}
+
 test "a missing tree isn't an empty one" {
   expect scan("in") fails io.Error { reason: :missing, .. }
 }
