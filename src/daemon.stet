@@ -50,6 +50,11 @@ fn Daemon.log_failure(edit self, message: Str) {
 
 // Every settle period starts afresh with the watch, since nobody saw what happened before it.
 fn Daemon.follow(edit self) {
+  // The ledger is only ever given readings that have settled.
+  claim before Ledger.apply(_, readings) {
+    last Settler.settled returned settled and identical(settled, readings)
+  }
+
   var watcher = Watcher.start(@options.intents, @options.settle)
 
   // A new ledger knows of no conflicts until the files have settled, so the last run's reports

@@ -75,8 +75,9 @@ test "a change that's never reported is found by the regular rescan" {
 }
 
 test "a folder that can't be read frees nothing" {
+  mode = each(0, 0o111, 0o444)
   beside_daemon(() => {
-    file_details.chmod("in/a", 0)
+    file_details.chmod("in/a", mode)
     pause(5m)
   })
 

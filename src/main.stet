@@ -10,6 +10,10 @@ import ./daemon
 import ./switch { Switch }
 import ./switch_file { SwitchFile }
 
+// What's proved of a push holds for every change to the switch.
+claim never uses Switch.remove except [switch.push]
+claim never uses Switch.add except [switch.push]
+
 // Rebuilds a switch's port and VLAN settings from a tree of members' intent files.
 data Arguments {
   intents: cli.File,    // the tree of MEMBER.intent files

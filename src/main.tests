@@ -156,6 +156,15 @@ test "a file that moves to another folder is still its member's" with scenarios 
   })
 }
 
+test "a file that takes a new member's name doesn't hand its tag to a rival" with scenarios {
+  with_contest(_ => {
+    rename("in/a/acme.intent", "in/a/acme-ltd.intent")
+    wait(6s)
+    expect settings() == "port 1 acme-ltd\nport 2 bolt\n"
+    expect report_of("bolt").starts_with("conflict: vlan 10 is wanted by acme-ltd and bolt; nobody")
+  })
+}
+
 test "another file of the same name can't give a member's tag away" with scenarios {
   with_contest(program => {
     save("in/b/acme.intent", "end")

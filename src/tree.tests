@@ -68,7 +68,7 @@ test "a file may be as large as the limit, and no larger" {
 test "nobody is known to be absent while a folder can't be read" {
   put("a/acme.intent", "end")
   put("b/bolt.intent", "end")
-  file_details.chmod("in/a", 0)
+  file_details.chmod("in/a", each(0, 0o111, 0o444))
   expect scan("in").found.keys() == ["bolt"]
   expect scan("in").not_found() == :unusable(:out_of_sight("a"))
 }
