@@ -260,7 +260,7 @@ table Pause | time: Duration {
 }
 
 // In a turn, all the members that have an edit make it at the same time.
-data Turn { acme: Edit?, bolt: Edit?, cole: Edit?, pause: Pause }
+data Turn { acme: Edit? = none, bolt: Edit? = none, cole: Edit? = none, pause: Pause }
 type Turns = List<Turn> where it.size <= 12
 
 fn Turn.edit_of(self, name: Name) -> Edit? {
@@ -297,7 +297,8 @@ fn holder_of(tag: Int) -> Name? {
 // What a member's file has been, and for how long.
 data History { latest: Edit = :delete, age: Duration = 0s, settled: Edit = :delete }
 
-test "members who edit at once lose a tag only by giving it up" (turns: Turns) with scenarios {
+// Plays the turns, and compares the switch with a model after each.
+fn check_turns(turns: [Turn]) {
   scenarios.run(main, autostart: false, files: [("in/notes", "")], () => {
     _ = start_command("in out")
     var files = Map.of(Name.all, name => (name, History {}))
@@ -307,7 +308,11 @@ test "members who edit at once lose a tag only by giving it up" (turns: Turns) w
       wait(turn.pause.time)
 
       for name, edit file in files {
-        if turn.edit_of(name) is some(change) { (file.latest, file.age) = (change, 0s) }
+        // Deleting a file that's already gone changes nothing.
+        if turn.edit_of(name) is some(change) and (change, file.latest) is not (:delete, :delete) {
+          (file.latest, file.age) = (change, 0s)
+        }
+
         file.age += turn.pause.time
         if file.age >= 5s and file.latest is not :write_half { file.settled = file.latest }
       }
@@ -328,4 +333,17 @@ test "members who edit at once lose a tag only by giving it up" (turns: Turns) w
       }
     }
   })
+}
+
+test "members who edit at once lose a tag only by giving it up" (turns: Turns) with scenarios {
+  check_turns(turns)
+}
+
+test "a file's absence counts from when it was first deleted" with scenarios {
+  check_turns([
+    Turn { cole: :write(1, 1), pause: :long },
+    Turn { cole: :delete, pause: :short },
+    Turn { cole: :delete, pause: :short },
+    Turn { pause: :short },
+  ])
 }
