@@ -66,6 +66,19 @@ test "rescans that each land in the middle of a save free nothing" {
   expect Switch.remove never called
 }
 
+test "a folder that came and went unseen may have had the file in it" {
+  beside_daemon(() => {
+    io.remove("in/a/acme.intent")
+    pause(3s)
+    io.make_folders("in/passing")
+    io.remove("in/passing")
+    pause(4.9s)
+    expect has_tag("acme")
+    pause(400ms)
+    expect has_tag("bolt")
+  })
+}
+
 test "a change that's never reported is found by the regular rescan" {
   beside_daemon(() => {
     Fs.files.swap_remove("in/a/acme.intent")

@@ -211,6 +211,40 @@ test "nothing is freed while the whole tree is away, and a new tree is followed"
   })
 }
 
+// Makes every use of the switch wait, until `resume_switch`.
+fn stall_switch() {
+  expect main_host().edit_disk(disk => disk.stall("out/switch.conf"))
+}
+
+fn resume_switch() { _ = main_host().edit_disk(disk => disk.stall(none)) }
+
+test "a file that came and went during a slow push isn't absent" with scenarios {
+  with_contest(program => {
+    stall_switch()
+    remove("in/a/acme.intent")
+    wait(10s)
+    save("in/a/acme.intent", acme_file)
+    remove("in/a/acme.intent")
+    resume_switch()
+    wait(4s)
+    save("in/a/acme.intent", acme_file)
+    expect_acme_kept_tag(program)
+  })
+}
+
+test "SIGTERM lets a push finish" with scenarios {
+  with_contest(program => {
+    remove("in/a/acme.intent")
+    wait(4s)
+    stall_switch()
+    wait(2s)
+    program.signal(:term)
+    wait(1s)
+    resume_switch()
+    expect program.wait_for_exit(1s) == 143 and settings() == bolt_has_tag
+  })
+}
+
 test "a restart frees nothing, even if the holder's file is broken or away" with scenarios {
   with_contest(first => {
     report = report_of("bolt")
