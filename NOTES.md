@@ -21,3 +21,29 @@
 4. If another member and I ask for the same port or tag, we're both told.
 5. In each push, the switch gets every removal before any addition.
 6. A restart, a crash or a power cut doesn't give away what I hold.
+
+## Other rules
+- A file is unusable if it doesn't parse, can't be read, is over 1 MiB, is a link or isn't a regular
+  file, is open for writing, or has a namesake in another folder. Its member's last good wishes
+  stand, so it can still get a tag that it was waiting for.
+- Linux only tells root, or a file's owner, that the file is open for writing. Run as anyone else,
+  the program can't notice a writer that overwrites a file in place, without truncating it, and then
+  stalls for a whole settle period with the old `end` still there.
+- Nothing checks who wrote a file. The tree's permissions have to keep members out of each other's
+  files. A member that plants a namesake can freeze another's settings, but can't change them.
+- Links to folders aren't followed, so a file that's only behind one is absent.
+- While any folder can't be read, or is more than 32 deep, no file counts as absent.
+- While the top folder is missing or can't be watched, no change settles. An empty top folder frees
+  everything.
+- Any change to a file starts its settle period again. Any change to a folder does so for the absent
+  files, and lost events, a failure or a restart do so for all.
+- After a restart, a member whose file is unusable asks for just what it holds. What it was waiting
+  for is forgotten until the file is mended.
+- A change by hand to switch.conf is undone at the next scan, but is believed if the program wasn't
+  running. A line that isn't a setting stops all pushes until it's mended or the file is removed. At
+  the start, such a line or a second holder makes the program exit.
+- A tag stays with its member even if the port that was to carry it was refused.
+- No port or tag is reserved. To keep an uplink or VLAN 1 from members, the technician claims it in
+  a file of their own.
+- Reports are only written after a push has succeeded, and a member's is removed when it leaves.
+- SIGTERM, SIGINT and SIGHUP let a push finish, for up to 30 seconds.
