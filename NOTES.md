@@ -30,7 +30,8 @@
   the program can't notice a writer that overwrites a file in place, without truncating it, and then
   stalls for a whole settle period with the old `end` still there.
 - Nothing checks who wrote a file. The tree's permissions have to keep members out of each other's
-  files. A member that plants a namesake can freeze another's settings, but can't change them.
+  files. A planted namesake freezes a member's settings while the real file is in sight, and is taken
+  for the member's file once it's the only one.
 - Links to folders aren't followed, so a file that's only behind one is absent.
 - While any folder can't be read, or is more than 32 deep, no file counts as absent.
 - While the top folder is missing or can't be watched, no change settles. An empty top folder frees

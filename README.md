@@ -57,8 +57,8 @@ NOTES.md has the finer rules, and the open questions.
 
 ## What's only tested
 - Parsing, and telling an absent file from a half-written, open or unreadable one.
-- The loop that times the scans, and starts a period again when the watch reports a change or loses
-  events.
+- The loop that times the scans and the pushes, and starts a period again when the watch reports a
+  change or loses events.
 - That a change does reach the switch in the end, the switch's file, and writing the reports.
 - Restarts, kills, power cuts and a failing disk, on a simulated machine.
 

@@ -5,6 +5,7 @@ import ./tree { Reading }
 data Sighting { reading: Reading, since: MonotonicTime }
 
 pub type Settler { period: Duration, sightings: Map<Member, Sighting> = Map() }
+  claim every method { @period == old @period }
 
 pub fn Settler.new(period: Duration) -> Settler { Settler { period } }
 
