@@ -21,11 +21,12 @@
 4. If another member and I ask for the same port or tag, we're both told.
 5. In each push, the switch gets every removal before any addition.
 6. A restart, a crash or a power cut doesn't give away what I hold.
+7. Nobody's file can keep the program waiting, and so hold up my changes.
 
 ## Other rules
 - A file is unusable if it doesn't parse, can't be read, is over 1 MiB, is a link or isn't a regular
-  file, is open for writing, or has a namesake in another folder. Its member's last good wishes
-  stand, so it can still get a tag that it was waiting for.
+  file, is open for writing or under a write lease, or has a namesake in another folder. Its
+  member's last good wishes stand, so it can still get a tag that it was waiting for.
 - Linux only tells root, or a file's owner, that the file is open for writing. Run as anyone else,
   the program can't notice a writer that overwrites a file in place, without truncating it, and then
   stalls for a whole settle period with the old `end` still there.

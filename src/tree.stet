@@ -2,6 +2,7 @@
 // it is.
 import io
 import system
+import tasks
 import ./intent
 import ./items { Item, Member }
 
@@ -124,9 +125,14 @@ pub fn scan(top: Path) -> Scan {
 
 fn read_intent(folder: io.Folder, path: Str) -> Reading {
   {
+    // A member's lease on its file would hold up each open for 45 s. With no time to wait, the open
+    // is tried once, and fails with :busy.
+    (file, has_writer) =
+      tasks.limit_waits(0s, () => (folder.open(path), folder.is_open_for_writing(path)))
+
     // A file that's overwritten in place can be half new and still have its old `end`.
-    if folder.is_open_for_writing(path) == true { return :unusable(:being_written(path)) }
-    :complete(intent.parse(folder.read(path, max_file_bytes)))
+    if has_writer == true { return :unusable(:being_written(path)) }
+    :complete(intent.parse(file.read_all(max_file_bytes)))
   } catch e {
     match e {
       intent.ParseError(error) => :unusable(:malformed(path, error))

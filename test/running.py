@@ -1,0 +1,41 @@
+"""Runs the built program for a script, on the folders `in` and `out`."""
+import contextlib
+import os
+import subprocess
+import time
+from pathlib import Path
+
+
+@contextlib.contextmanager
+def program(*options, **how):
+    with open("log", "a") as log:
+        daemon = subprocess.Popen([os.environ["PROGRAM"], "in", "out", *options], stderr=log, **how)
+    try:
+        yield
+        assert daemon.poll() is None, text_of("log")
+    finally:
+        daemon.kill()
+        daemon.wait()
+
+
+def text_of(name):
+    return Path(name).read_text() if Path(name).exists() else ""
+
+
+def has_setting(line):
+    return line in text_of("out/switch.conf").splitlines()
+
+
+def report_of(member):
+    return text_of(f"out/reports/{member}.txt")
+
+
+def wait_until(is_done, seconds=30):
+    deadline = time.monotonic() + seconds
+    while not is_done():
+        assert time.monotonic() < deadline, f"gave up after {seconds} s: {text_of('log')}"
+        time.sleep(0.05)
+
+
+def wait_for(setting, seconds=30):
+    wait_until(lambda: has_setting(setting), seconds)
