@@ -1,7 +1,7 @@
 // Remembers what each member last asked for, and what it holds.
 import ./allocation { Holders, Wishes, asks, has_sound_links }
 import ./items { Item, Member }
-import ./tree { Problem, Reading }
+import ./tree { Problem, Reading, Version }
 
 pub type Ledger {
   pub readonly holders: Holders,
@@ -35,7 +35,7 @@ spec fn gives_up(reading: Reading?, item: Item) -> Bool {
   match reading {
     some(:absent) => true
     some(:complete(wished)) => not wished.has(item)
-    some(:unusable(_)) | none => false
+    some(:unconfirmed(_)) | some(:unusable(_)) | none => false
   }
 }
 
@@ -48,13 +48,16 @@ pub fn Ledger.apply(edit self, settled: Map<Member, Reading>) {
     }
   }
 
-  // A member whose file is unsettled or unusable keeps everything, down to which port carries what.
+  // A member whose file is unsettled, unconfirmed or unusable keeps everything, down to which port
+  // carries what.
   claim every item, member in old @holders {
-    if settled.get(member) is none | some(:unusable(_)) { @holders.get(item) == member }
+    if settled.get(member) is none | some(:unconfirmed(_)) | some(:unusable(_)) {
+      @holders.get(item) == member
+    }
   }
 
   for member, reading in settled {
-    if reading is :unusable(problem) {
+    if problem_with(reading, @wishes.get(member)) is some(problem) {
       @problems[member] = problem
     } else {
       @problems.swap_remove(member)
@@ -65,10 +68,24 @@ pub fn Ledger.apply(edit self, settled: Map<Member, Reading>) {
   @holders = allocation.allocate(@holders, @wishes)
 }
 
+// A file that may be half overwritten can ask for more than before, but never for less.
+fn only_adds(version: Version, wished: Set<Item>?) -> Bool {
+  if wished is some(before) { version.wished.has_all(before) } else { true }
+}
+
+fn problem_with(reading: Reading, wished: Set<Item>?) -> Problem? {
+  match reading {
+    :unusable(problem) => problem
+    :unconfirmed(version) if not only_adds(version, wished) => :maybe_open(version.path)
+    :unconfirmed(_) | :complete(_) | :absent => none
+  }
+}
+
 spec fn next_wish(wished: Set<Item>?, reading: Reading?) -> Set<Item>? {
   match reading {
     some(:absent) => none
     some(:complete(latest)) => latest
+    some(:unconfirmed(version)) => if only_adds(version, wished) { version.wished } else { wished }
     some(:unusable(_)) | none => wished
   }
 }
@@ -82,6 +99,9 @@ fn updated(wishes: Wishes, settled: Map<Member, Reading>) -> Wishes {
   for member, reading in settled {
     match reading {
       :complete(wished) => next[member] = wished
+      :unconfirmed(version) => if only_adds(version, wishes.get(member)) {
+        next[member] = version.wished
+      }
       :absent => next.swap_remove(member)
       :unusable(_) => {}
     }

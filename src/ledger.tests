@@ -1,3 +1,5 @@
+import io
+import system
 import ./intent
 
 const broken: Reading = :unusable(:malformed("file", :unfinished))
@@ -48,4 +50,26 @@ test "a new ledger defends what the members held before" {
   var ledger = Ledger.new(contested().holders)
   ledger.settle("bolt", file("port 2 vlan 10"))
   expect ledger.holders == contested().holders
+}
+
+fn unconfirmed(lines: Str) -> Reading {
+  modified = system.FileTime.from_seconds(0)
+  stat = io.Stat { kind: :file, size: 0, modified, device: 1, inode: 1 }
+  :unconfirmed(Version { path: "file", stat, wished: intent.parse("{lines}\nend") })
+}
+
+test "a file that may be half overwritten can ask for more" {
+  var ledger = contested()
+  ledger.settle("acme", unconfirmed("port 1 vlan 10 11"))
+  ledger.settle("cole", unconfirmed("port 3"))
+  expect ledger.holders[:tag(11)] == "acme" and ledger.holders[:port(3)] == "cole"
+  expect ledger.problems.is_empty()
+}
+
+test "a file that may be half overwritten can't give anything up, even a place in the queue" {
+  var ledger = contested()
+  member: Member = each("acme", "bolt")
+  ledger.settle(member, unconfirmed("port 1 vlan 11\nport 2"))
+  expect ledger.holders == contested().holders and ledger.wishes == contested().wishes
+  expect ledger.problems[member] == :maybe_open("file")
 }

@@ -16,12 +16,17 @@ const max_file_bytes = 1 << 20
 const max_folder_depth = 32
 
 // What one scan says about a member.
-pub type Reading = complete(Set<Item>) | absent | unusable(Problem)
+pub type Reading = complete(Set<Item>) | unconfirmed(Version) | absent | unusable(Problem)
+
+// A file that parses, though someone may be halfway through overwriting it. Linux only tells the
+// file's owner, or a process with CAP_LEASE, whether it's open for writing.
+pub data Version { path: Text, stat: io.Stat, wished: Set<Item> }
 
 pub type Problem =
   | malformed(path: Text, intent.ParseError)
   | unreadable(path: Text, system.FsError)
   | being_written(path: Text)
+  | maybe_open(path: Text)
   | several_files(paths: List<Text>)
   | out_of_sight(folder: Text)
 
@@ -31,6 +36,7 @@ pub Problem is Shown {
       :malformed(path, error) => "{path}: {error}"
       :unreadable(path, reason) => "{path} can't be read: {reason}"
       :being_written(path) => "{path} is still open for writing"
+      :maybe_open(path) => "{path} may still be open for writing, so close it or save it again"
       :several_files(paths) => "there is more than one file: {paths.join(", ")}"
       :out_of_sight(folder) => "no file was found, but {describe_unread(folder)}"
     }
@@ -132,7 +138,9 @@ fn read_intent(folder: io.Folder, path: Str) -> Reading {
 
     // A file that's overwritten in place can be half new and still have its old `end`.
     if has_writer == true { return :unusable(:being_written(path)) }
-    :complete(intent.parse(file.read_all(max_file_bytes)))
+    wished = intent.parse(file.read_all(max_file_bytes))
+    if has_writer == false { return :complete(wished) }
+    :unconfirmed(Version { path, stat: file.stat(), wished })
   } catch e {
     match e {
       intent.ParseError(error) => :unusable(:malformed(path, error))

@@ -85,3 +85,10 @@ test "a folder that's too deep isn't searched, and nobody is known to be absent 
 test "a missing tree isn't an empty one" {
   expect scan("in") fails io.Error { reason: :missing, .. }
 }
+
+test "another user's file is unconfirmed, since Linux doesn't say whether it's open" {
+  put("acme.intent", "port 1\nend")
+  file_details.chown("in/acme.intent", 1001, none)
+  Fs.user = 1000
+  expect scan("in").found["acme"] is :unconfirmed(version) and version.wished.keys() == [:port(1)]
+}
