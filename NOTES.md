@@ -27,9 +27,13 @@
 - A file is unusable if it doesn't parse, can't be read, is over 1 MiB, is a link or isn't a regular
   file, is open for writing or under a write lease, or has a namesake in another folder. Its
   member's last good wishes stand, so it can still get a tag that it was waiting for.
-- Linux only tells root, or a file's owner, that the file is open for writing. Run as anyone else,
-  the program can't notice a writer that overwrites a file in place, without truncating it, and then
-  stalls for a whole settle period with the old `end` still there.
+- Linux only tells a file's owner, or a process with CAP_LEASE such as root's, that the file is open
+  for writing. Otherwise a file counts as open from a write until the watch reports a close, or that
+  another file was renamed over it.
+- If Linux won't tell and the watch didn't see the save finish, a file can ask for more, but can't
+  give anything up. That's so of a save from before the program started, one whose events were lost,
+  and one that arrived inside a folder. If it asks for less it's unusable, and its member is told to
+  save it again.
 - Nothing checks who wrote a file. The tree's permissions have to keep members out of each other's
   files. A planted namesake freezes a member's settings while the real file is in sight, and is taken
   for the member's file once it's the only one.

@@ -8,6 +8,7 @@ import tasks
 import unix
 import ./ledger { Ledger }
 import ./reports
+import ./saves { Saves }
 import ./settle { Settler }
 import ./switch
 import ./tree { Scan }
@@ -51,8 +52,8 @@ fn Daemon.log_failure(edit self, message: Str) {
 // Every settle period starts afresh with the watch, since nobody saw what happened before it.
 fn Daemon.follow(edit self) {
   // The ledger is only ever given readings that have settled.
-  claim before Ledger.apply(_, readings) {
-    last Settler.settled returned settled and identical(settled, readings)
+  claim before Ledger.apply(_, applied) {
+    last Settler.settled returned settled and identical(settled, applied)
   }
 
   var watcher = Watcher.start(@options.intents, @options.settle)
@@ -64,11 +65,13 @@ fn Daemon.follow(edit self) {
   while not tasks.is_canceled() {
     began = Clock.monotonic()
     scan = tree.scan(@options.intents)
-    watcher.settler.observe(scan.readings(@ledger.members()), Clock.monotonic())
+    readings = scan.readings(@ledger.members())
+    watcher.settler.observe(watcher.saves.judge(readings), Clock.monotonic())
 
     // The scan may have landed in the middle of a save whose changes haven't been read yet.
     is_stale = watcher.catch_up()
     if tasks.is_canceled() { return }
+    watcher.saves.remember(readings)
 
     @ledger.apply(watcher.settler.settled(began))
     tasks.uncanceled(forever, () => switch.push(@ledger.holders))
@@ -93,12 +96,12 @@ fn Daemon.report(edit self, scan: Scan) {
   @notices = Set.of(notices)
 }
 
-type Watcher { top: Path, watched: io.Stat, watch: TreeWatch, settler: Settler }
+type Watcher { top: Path, watched: io.Stat, watch: TreeWatch, settler: Settler, saves: Saves }
 
 fn Watcher.start(top: Path, period: Duration) -> Watcher {
   watched = io.stat(top) else fail io.error(top, :missing)
   watch = file_watch.watch_tree_filtered(top, [], tree.is_skipped)
-  Watcher { top, watched, watch, settler: Settler.new(period) }
+  Watcher { top, watched, watch, settler: Settler.new(period), saves: Saves.new() }
 }
 
 // Reads the changes that are waiting, and returns whether any of them calls for another scan.
@@ -143,8 +146,10 @@ fn Watcher.note(edit self, change: unix.Change, now: MonotonicTime) -> Bool {
 
   if change.kind is :events_lost {
     @settler.restart_all(now)
+    @saves.note_lost_events()
   } else if tree.member_at(path) is some(member) {
     @settler.restart(member, now)
+    @saves.note(member, change)
   } else if change.is_folder {
     // A folder can bring a file in and take it away again before the watch has looked inside.
     @settler.restart_absent(now)

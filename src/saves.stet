@@ -1,0 +1,96 @@
+// Tells from the watch whether a save has finished, for the files that a scan can't confirm.
+import io
+import unix
+import ./items { Item, Member }
+import ./tree { Reading, Version }
+
+// What the watch has shown of a member's file.
+type Sign =
+  | nothing
+  | writing              // It was written, and hasn't been closed since.
+  | closed               // Whatever the next scan reads is a whole save.
+  | finished(Set<Item>)  // A whole save asked for this. Any other content came by an unseen write.
+
+data Trail {
+  sign: Sign = :nothing,
+  was_renamed: Bool = false,  // Since the last scan, a file was renamed into place.
+  scanned: io.Stat? = none,   // The file that the last scan read, unless it's been written since.
+}
+
+// A rename finishes a save, unless it only moved the file that was already in doubt.
+fn Trail.was_replaced(self, stat: io.Stat) -> Bool {
+  @was_renamed and if @scanned is some(before) { before != stat } else { @sign is not :writing }
+}
+
+fn Trail.has_finished(self, version: Version) -> Bool {
+  @sign is :closed or @sign == :finished(version.wished) or @was_replaced(version.stat)
+}
+
+// Forgets a close or a rename, so that it can't vouch for a later write.
+fn Trail.forget_news(edit self) {
+  if @sign is :closed { @sign = :nothing }
+  @was_renamed = false
+}
+
+fn Trail.note_scan(edit self, reading: Reading) {
+  if reading is :unconfirmed(version) {
+    if @has_finished(version) { @sign = :finished(version.wished) }
+    @scanned = version.stat
+  }
+
+  @forget_news()
+}
+
+fn Trail.note_change(edit self, change: unix.Change) {
+  match change.kind {
+    // The watch makes up a write and a close for each file that it finds in a new folder.
+    _ if change.was_listed => @forget_news()
+    :written => self = Trail { sign: :writing }
+    :closed_after_write => self = Trail { sign: :closed }
+    :moved_here => @was_renamed = true
+    else => {}
+  }
+}
+
+fn Trail.judge(self, reading: Reading) -> Reading {
+  :unconfirmed(version) = reading else return reading
+  if @has_finished(version) { return :complete(version.wished) }
+  if @sign is :writing { :unusable(:maybe_open(version.path)) } else { reading }
+}
+
+pub type Saves {
+  trails: Map<Member, Trail> = Map(),
+  // The members whose files have changed since the latest scan began.
+  disturbed: Set<Member> = Set(),
+}
+
+pub fn Saves.new() -> Saves { Saves {} }
+
+pub fn Saves.note(edit self, member: Member, change: unix.Change) {
+  @trails.get_or_insert(member, Trail {}).note_change(change)
+  @disturbed.add(member)
+}
+
+pub fn Saves.note_lost_events(edit self) {
+  for _, edit trail in @trails { trail.forget_news() }
+}
+
+// Returns a scan's readings, with what the watch showed before it worked into the unconfirmed ones.
+pub fn Saves.judge(edit self, readings: Map<Member, Reading>) -> Map<Member, Reading> {
+  @disturbed.clear()
+  var judged = Map<Member, Reading>()
+  for member, reading in readings {
+    judged[member] = (@trails.get(member) else Trail {}).judge(reading)
+  }
+
+  judged
+}
+
+// Call this once the changes that came during the scan have been noted. The scan may have read a
+// disturbed member's file before or after them, so it's left to the next one.
+pub fn Saves.remember(edit self, readings: Map<Member, Reading>) {
+  @trails.retain((member, _) => readings.has(member) or @disturbed.has(member))
+  for member, reading in readings {
+    if not @disturbed.has(member) { @trails.get_or_insert(member, Trail {}).note_scan(reading) }
+  }
+}

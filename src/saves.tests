@@ -1,0 +1,189 @@
+// These tests run the daemon as a building would, so Linux never says whether a file is open.
+import system { Disks, FakeDisk, FakeLog }
+import tasks
+import unix { FakeWatch, FileInfo }
+import ./daemon
+import ./switch { Switch }
+import ./switch_file { SwitchFile }
+
+const with_tag = "port 1 vlan 100\nend\n"
+const without_tag = "port 1 vlan 200\nend\n"
+
+// Acme holds tag 100, and Bolt would get it the moment that it was free.
+fn contested_disk() -> FakeDisk {
+  var disk = FakeDisk.new()
+  disk.files["in/a/acme.intent"] = copy with_tag.bytes
+  disk.files["in/b/bolt.intent"] = copy "port 2 vlan 100\nend\n".bytes
+  disk.files["switch"] = copy "port 1 acme\nvlan 100 acme\nport 1 vlan 100 acme\n".bytes
+  disk
+}
+
+with Fs, Disk, Disks, FileInfo, FileControl = contested_disk(),
+  Watch = FakeWatch.new(),
+  Log = FakeLog.new(),
+  Switch = SwitchFile { path: "switch" }
+
+data OtherUser {}
+
+OtherUser is FileInfo {
+  fn has_writer_in(self, _folder: system.OpenFile, _name: [u8]) -> FileInfo.has_writer_in {
+    :unknown
+  }
+
+  forward stat,
+    stat_of,
+    id_of,
+    open_parent,
+    read_folder,
+    read_names,
+    read_link_in,
+    disk_space,
+    get_attribute,
+    read_attributes,
+    check_access,
+    real_path_of,
+    take_cause,
+    forget_causes,
+    are_new_files_private
+}
+
+// Runs the daemon for as long as the scene lasts, which begins once the files have settled.
+fn beside_daemon(scene: concurrent fn() fails io.Error) {
+  options = daemon.Options { intents: "in", reports: "reports", settle: 5s, rescan: 1m }
+  tasks.cancel_when(
+    () => with FileInfo = OtherUser {} { daemon.run(options) },
+    () => {
+      pause(10s)
+      scene() catch e { panic("the scene failed: {e}") }
+    },
+  )
+}
+
+fn pause(time: Duration) { _ = tasks.sleep(time) }
+fn has_tag(member: Str) -> Bool { io.read_text("switch").lines().has("vlan 100 {member}") }
+
+// Returns Acme's file, still open, with a new first line and the old `end`.
+fn overwrite_first_line() -> io.File {
+  file = io.open_to_write("in/a/acme.intent")
+  file.write_at(0, "port 1 vlan 200")
+  file
+}
+
+fn expect_acme_is_waited_for() {
+  pause(2m)
+  expect has_tag("acme") and io.read_text("reports/acme.txt").contains("may still be open")
+}
+
+fn expect_bolt_gets_tag() {
+  pause(4.9s)
+  expect has_tag("acme")
+  pause(400ms)
+  expect has_tag("bolt") and not io.read_text("reports/acme.txt").contains("problem")
+}
+
+test "a file that's overwritten in place changes nothing until it's closed" {
+  beside_daemon(() => {
+    file = overwrite_first_line()
+    expect_acme_is_waited_for()
+    expect not io.read_text("switch").contains("vlan 200")
+    file.close()
+    expect_bolt_gets_tag()
+  })
+}
+
+type Upset = lost_events | file_moved | file_away_and_back | folder_moved
+
+test "a file that's still open frees nothing, wherever it goes and whatever the watch misses" {
+  (upset, delay) = (each(Upset.all), each(0s, 10s))
+  beside_daemon(() => {
+    _file = overwrite_first_line()
+    if delay > 0s { pause(delay) }
+    match upset {
+      :lost_events => Watch.emit(-1, :events_lost, false, 0, [])
+      :file_moved => io.rename("in/a/acme.intent", "in/b/acme.intent")
+      :file_away_and_back => {
+        io.rename("in/a/acme.intent", "away")
+        pause(1s)
+        io.rename("away", "in/a/acme.intent")
+      }
+      :folder_moved => io.rename("in/a", "in/c")
+    }
+
+    expect_acme_is_waited_for()
+  })
+}
+
+test "a file that was overwritten before the start frees nothing, even if it moves" {
+  file = overwrite_first_line()
+  beside_daemon(() => {
+    io.rename("in/a/acme.intent", "in/b/acme.intent")
+    expect_acme_is_waited_for()
+  })
+
+  file.close()
+}
+
+test "a write that isn't reported frees nothing, even after a save that finished" {
+  beside_daemon(() => {
+    io.save("in/a/acme.intent", with_tag)
+    pause(10s)
+    Fs.files["in/a/acme.intent"] = copy without_tag.bytes
+    expect_acme_is_waited_for()
+  })
+}
+
+type Editor = in_place | by_rename | with_backup | twice
+
+test "a finished save frees a tag after a settle period, whichever editor made it" {
+  editor = each(Editor.all)
+  beside_daemon(() => {
+    match editor {
+      :in_place => overwrite_first_line().close()
+      :by_rename => io.save("in/a/acme.intent", without_tag)
+      :with_backup => {
+        io.save("in/a/new", without_tag)
+        io.rename("in/a/acme.intent", "in/a/old")
+        pause(1s)
+        io.rename("in/a/new", "in/a/acme.intent")
+      }
+      :twice => for text in [with_tag, without_tag] { io.save("in/a/acme.intent", text) }
+    }
+
+    expect_bolt_gets_tag()
+  })
+}
+
+test "a new file takes the place of one that was left open" {
+  beside_daemon(() => {
+    _file = overwrite_first_line()
+    pause(10s)
+    io.save("in/a/acme.intent", without_tag)
+    expect_bolt_gets_tag()
+  })
+}
+
+test "a finished save still counts after lost events, or once its folder has moved" {
+  has_moved = each(true, false)
+  beside_daemon(() => {
+    io.save("in/a/acme.intent", without_tag)
+    pause(1s)
+    if has_moved { io.rename("in/a", "in/c") } else { Watch.emit(-1, :events_lost, false, 0, []) }
+    expect_bolt_gets_tag()
+  })
+}
+
+test "a rename counts even if a scan read the new file before the watch reported it" {
+  var saves = Saves.new()
+  saves.remember(Map.of_pairs([("acme", unconfirmed())]))
+
+  io.save("in/a/acme.intent", without_tag)
+  readings = Map.of_pairs<Member, Reading>([("acme", unconfirmed())])
+  expect saves.judge(readings) == readings
+  saves.note("acme", unix.Change { id: 0, kind: :moved_here })
+  saves.remember(readings)
+  expect saves.judge(readings)["acme"] is :complete(_)
+}
+
+fn unconfirmed() -> Reading {
+  with FileInfo = OtherUser {} { tree.scan("in").found["acme"] }
+}
