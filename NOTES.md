@@ -42,7 +42,7 @@
 - While the top folder is missing or can't be watched, no change settles. An empty top folder frees
   everything.
 - Any change to a file starts its settle period again. Any change to a folder does so for the absent
-  files, and lost events, a failure or a restart do so for all.
+  files. Lost events, a failure to read or watch the top folder, or a restart do so for all.
 - After a restart, a member whose file is unusable asks for just what it holds. What it was waiting
   for is forgotten until the file is mended.
 - A change by hand to switch.conf is undone at the next scan, but is believed if the program wasn't

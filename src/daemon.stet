@@ -36,17 +36,15 @@ type Daemon {
 pub fn run(options: Options) {
   var daemon = Daemon { options, ledger: Ledger.new(switch.read_holders()) }
   while not tasks.is_canceled() {
-    daemon.follow() catch e {
-      if tasks.is_canceled() { return }
-      daemon.log_failure("{e}")
-      _ = tasks.sleep(retry_delay)
-    }
+    daemon.follow() catch e { daemon.pause_after_failure("{e}") }
   }
 }
 
-fn Daemon.log_failure(edit self, message: Str) {
+fn Daemon.pause_after_failure(edit self, message: Str) {
+  if tasks.is_canceled() { return }
   if @last_failure != message { Log.line("will try again: {system.unquoted_line(message)}") }
   @last_failure = message
+  _ = tasks.sleep(retry_delay)
 }
 
 // Every settle period starts afresh with the watch, since nobody saw what happened before it.
@@ -74,7 +72,13 @@ fn Daemon.follow(edit self) {
     watcher.saves.remember(readings)
 
     @ledger.apply(watcher.settler.settled(began))
-    tasks.uncanceled(forever, () => switch.push(@ledger.holders))
+
+    // The watch stays on while the switch is down, so that no save's close is missed.
+    tasks.uncanceled(forever, () => switch.push(@ledger.holders)) catch e {
+      @pause_after_failure("{e}")
+      continue
+    }
+
     if @last_failure.take() is not none { Log.line("working again") }
     if began >= reports_from { @report(scan) }
 

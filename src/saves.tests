@@ -187,3 +187,14 @@ test "a rename counts even if a scan read the new file before the watch reported
 fn unconfirmed() -> Reading {
   with FileInfo = OtherUser {} { tree.scan("in").found["acme"] }
 }
+
+test "a save is seen to finish while the switch is down" {
+  beside_daemon(() => {
+    for _ in 0..10 { Switch.settings.answer_next(:timed_out) }
+    io.save("in/b/cole.intent", "end")
+    pause(500ms)
+    io.save("in/a/acme.intent", without_tag)
+    pause(1m)
+    expect has_tag("bolt")
+  })
+}
