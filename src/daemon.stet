@@ -157,6 +157,7 @@ fn Watcher.note(edit self, change: unix.Change, now: MonotonicTime) -> Bool {
   } else if change.is_folder {
     // A folder can bring a file in and take it away again before the watch has looked inside.
     @settler.restart_absent(now)
+    if change.kind is :moved_away { @saves.note_folder_moved_away() }
   } else {
     return tree.is_intent_file(path)  // If so, it's misnamed, and the scan will say so.
   }

@@ -7,47 +7,70 @@ import ./tree { Reading, Version }
 // What the watch has shown of a member's file.
 type Sign =
   | nothing
-  | writing              // It was written, and hasn't been closed since.
-  | closed               // Whatever the next scan reads is a whole save.
-  | finished(Set<Item>)  // A whole save asked for this. Any other content came by an unseen write.
+  | writing                       // It was written, and hasn't been closed since.
+  | closed                        // Whatever the next scan reads is a whole save.
+  | finished(io.Stat, Set<Item>)  // The last scan read this whole save.
 
 data Trail {
   sign: Sign = :nothing,
+  scanned: io.Stat? = none,   // The file that was last read, unless it may have been written since.
+  may_be_away: Bool = false,  // That file may have been moved, so a rename could bring it back.
   was_renamed: Bool = false,  // Since the last scan, a file was renamed into place.
-  scanned: io.Stat? = none,   // The file that the last scan read, unless it's been written since.
+  was_touched: Bool = false,  // Since the last scan, its times, mode or owner were set.
 }
 
-// A rename finishes a save, unless it only moved the file that was already in doubt.
+// A rename finishes a save, unless it may only have moved the file that was already there.
 fn Trail.was_replaced(self, stat: io.Stat) -> Bool {
-  @was_renamed and if @scanned is some(before) { before != stat } else { @sign is not :writing }
+  @was_renamed and (not @may_be_away or @scanned?.is_same_file(stat) == false)
+}
+
+// Events can be lost, and a write through a mapping has none, so this goes by the file itself.
+fn Trail.is_still_finished(self, version: Version) -> Bool {
+  @sign is :finished(stat, wished)
+    and wished == version.wished
+    and (stat == version.stat or @was_touched)
 }
 
 fn Trail.has_finished(self, version: Version) -> Bool {
-  @sign is :closed or @sign == :finished(version.wished) or @was_replaced(version.stat)
+  @sign is :closed or @was_replaced(version.stat) or @is_still_finished(version)
 }
 
-// Forgets a close or a rename, so that it can't vouch for a later write.
+// Forgets what the watch has just shown, so that it can't vouch for a later write.
 fn Trail.forget_news(edit self) {
   if @sign is :closed { @sign = :nothing }
-  @was_renamed = false
+  (@was_renamed, @was_touched) = (false, false)
+}
+
+// Anything may have happened to the file.
+fn Trail.lose_track(edit self) {
+  @forget_news()
+  (@scanned, @may_be_away) = (none, true)
 }
 
 fn Trail.note_scan(edit self, reading: Reading) {
   if reading is :unconfirmed(version) {
-    if @has_finished(version) { @sign = :finished(version.wished) }
+    if @has_finished(version) {
+      @sign = :finished(version.stat, version.wished)
+    } else if @sign is :finished(_, _) {
+      @sign = :nothing
+    }
+
     @scanned = version.stat
   }
 
+  if reading is :unconfirmed(_) | :unusable(:malformed(_, _)) { @may_be_away = false }
   @forget_news()
 }
 
 fn Trail.note_change(edit self, change: unix.Change) {
   match change.kind {
     // The watch makes up a write and a close for each file that it finds in a new folder.
-    _ if change.was_listed => @forget_news()
+    _ if change.was_listed => @lose_track()
     :written => self = Trail { sign: :writing }
     :closed_after_write => self = Trail { sign: :closed }
+    :moved_away => @may_be_away = true
     :moved_here => @was_renamed = true
+    :metadata_changed => @was_touched = true
     else => {}
   }
 }
@@ -72,7 +95,12 @@ pub fn Saves.note(edit self, member: Member, change: unix.Change) {
 }
 
 pub fn Saves.note_lost_events(edit self) {
-  for _, edit trail in @trails { trail.forget_news() }
+  for _, edit trail in @trails { trail.lose_track() }
+}
+
+// The watch doesn't say whose files were in it.
+pub fn Saves.note_folder_moved_away(edit self) {
+  for _, edit trail in @trails { trail.may_be_away = true }
 }
 
 // Returns a scan's readings, with what the watch showed before it worked into the unconfirmed ones.

@@ -1,4 +1,5 @@
 // These tests run the daemon as a building would, so Linux never says whether a file is open.
+import file_details
 import system { Disks, FakeDisk, FakeLog }
 import tasks
 import unix { FakeWatch, FileInfo }
@@ -91,7 +92,7 @@ test "a file that's overwritten in place changes nothing until it's closed" {
   })
 }
 
-type Upset = lost_events | file_moved | file_away_and_back | folder_moved
+type Upset = lost_events | file_moved | file_away_and_back | folder_moved | folder_left
 
 test "a file that's still open frees nothing, wherever it goes and whatever the watch misses" {
   (upset, delay) = (each(Upset.all), each(0s, 10s))
@@ -107,6 +108,10 @@ test "a file that's still open frees nothing, wherever it goes and whatever the 
         io.rename("away", "in/a/acme.intent")
       }
       :folder_moved => io.rename("in/a", "in/c")
+      :folder_left => {
+        io.rename("in/a", "away")
+        io.rename("away/acme.intent", "in/b/acme.intent")
+      }
     }
 
     expect_acme_is_waited_for()
@@ -162,12 +167,20 @@ test "a new file takes the place of one that was left open" {
   })
 }
 
-test "a finished save still counts after lost events, or once its folder has moved" {
-  has_moved = each(true, false)
+type Aftermath = lost_events | folder_moved | times_set
+
+test "a finished save still counts after what leaves the file's contents alone" {
+  aftermath = each(Aftermath.all)
   beside_daemon(() => {
     io.save("in/a/acme.intent", without_tag)
     pause(1s)
-    if has_moved { io.rename("in/a", "in/c") } else { Watch.emit(-1, :events_lost, false, 0, []) }
+    long_ago = system.FileTime.from_seconds(0)
+    match aftermath {
+      :lost_events => Watch.emit(-1, :events_lost, false, 0, [])
+      :folder_moved => io.rename("in/a", "in/c")
+      :times_set => file_details.set_times("in/a/acme.intent", long_ago, long_ago)
+    }
+
     expect_bolt_gets_tag()
   })
 }
@@ -197,4 +210,103 @@ test "a save is seen to finish while the switch is down" {
     pause(1m)
     expect has_tag("bolt")
   })
+}
+
+type Step =
+  | overwrite(keeps_tag: Bool)  // This leaves the file open.
+  | close
+  | replace(keeps_tag: Bool)
+  | move_file
+  | move_folder
+  | lose_events
+  | wait_briefly
+  | wait_long
+
+type Steps = List<Step> where it.size <= 14
+
+// Acme's file as it really is.
+data Truth {
+  folder: Text = "a",
+  is_nested: Bool = false,
+  has_tag: Bool = true,
+  is_open: Bool = false,
+  age: Duration = 0s,
+  has_given_up: Bool = false,
+}
+
+fn Truth.path(self) -> Path {
+  if @is_nested { "in/{@folder}/nested/acme.intent" } else { "in/{@folder}/acme.intent" }
+}
+
+fn Truth.wait(edit self, time: Duration) {
+  pause(time)
+  @age += time
+  if not @has_tag and not @is_open and @age >= 5s { @has_given_up = true }
+}
+
+fn Truth.take_step(edit self, step: Step, edit file: io.File?) {
+  match step {
+    :overwrite(keeps_tag) => {
+      if not @is_open { file = io.open_to_write(@path()) }
+      if file is some(open) {
+        open.write_at(0, if keeps_tag { with_tag } else { without_tag })
+      }
+
+      (@has_tag, @is_open, @age) = (keeps_tag, true, 0s)
+    }
+    :close => if @is_open { (file, @is_open, @age) = (none, false, 0s) }
+    :replace(keeps_tag) => {
+      io.save(@path(), if keeps_tag { with_tag } else { without_tag })
+      (file, @has_tag, @is_open, @age) = (none, keeps_tag, false, 0s)
+    }
+    :move_file => {
+      from = @path()
+      @is_nested = not @is_nested
+      io.rename(from, @path())
+    }
+    :move_folder => {
+      io.rename("in/{@folder}", "in/{@folder}a")
+      @folder += "a"
+    }
+    :lose_events => Watch.emit(-1, :events_lost, false, 0, [])
+    :wait_briefly => @wait(2s)
+    :wait_long => @wait(7s)
+  }
+}
+
+fn check_steps(steps: [Step]) {
+  io.make_folders("in/a/nested")
+  beside_daemon(() => {
+    var truth = Truth {}, file: io.File? = none
+    for step in steps {
+      truth.take_step(step, edit file)
+      expect has_tag("acme") or truth.has_given_up
+    }
+
+    // Whatever came before, closing the file and saving it again is enough.
+    for step in [Step.wait_briefly, :close, :replace(false), :wait_long] {
+      truth.take_step(step, edit file)
+    }
+
+    expect has_tag("bolt")
+  })
+}
+
+test "a tag is only freed by a file that's been closed for a period without it" (steps: Steps) {
+  check_steps(steps)
+}
+
+test "a finished save doesn't vouch for the same bytes, written again while events are lost" {
+  check_steps([
+    :replace(false),
+    :wait_briefly,
+    :lose_events,
+    :lose_events,
+    :overwrite(false),
+    :wait_long,
+  ])
+}
+
+test "a file that was written while events were lost isn't a new one when it moves" {
+  check_steps([:move_file, :lose_events, :overwrite(false), :lose_events, :move_file, :wait_long])
 }

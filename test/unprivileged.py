@@ -1,0 +1,72 @@
+#!/usr/bin/env python3
+"""The program runs as a building would run it: with no privileges, on files that it doesn't own.
+
+It stays the same user. It loses root's capabilities, and the files are given to someone else,
+which is all that Linux looks at when it's asked whether a file is open for writing.
+"""
+import ctypes
+import os
+import sys
+import time
+from pathlib import Path
+
+from running import has_setting, program, report_of, wait_for, wait_until
+
+MEMBER_ID = 12345
+PR_CAPBSET_DROP = 24
+ACME = Path("in/acme.intent")
+
+
+def drop_capabilities():
+    for capability in range(int(Path("/proc/sys/kernel/cap_last_cap").read_text()) + 1):
+        assert ctypes.CDLL(None).prctl(PR_CAPBSET_DROP, capability, 0, 0, 0) == 0
+
+
+def unprivileged():
+    return program("--settle", "500ms", "--rescan", "200ms", preexec_fn=drop_capabilities)
+
+
+def save_by_rename(path, text):
+    draft = Path("in/.draft")
+    draft.write_text(text)
+    os.chown(draft, MEMBER_ID, MEMBER_ID)
+    os.rename(draft, path)
+
+
+def expect_acme_keeps(tag):
+    # With CAP_LEASE, the program would know, and wouldn't say "may".
+    wait_until(lambda: "may still be open" in report_of("acme") or not holds(tag))
+    time.sleep(1.5)
+    assert holds(tag)
+
+
+def holds(tag):
+    return has_setting(f"port 1 vlan {tag} acme")
+
+
+os.umask(0o022)
+Path("in").mkdir()
+try:
+    save_by_rename(ACME, "port 1 vlan 100 101\nend\n")
+except OSError as error:
+    Path(os.environ["SKIP_FILE"]).write_text(f"only root can give a file away: {error}")
+    sys.exit()
+
+with unprivileged():
+    wait_for("port 1 vlan 100 acme")
+    save_by_rename("in/bolt.intent", "port 2 vlan 100 101\nend\n")
+    wait_for("port 2 bolt")
+
+    with open(ACME, "r+b", buffering=0) as file:
+        file.write(b"port 1 vlan 200")
+        expect_acme_keeps(100)
+    wait_for("vlan 100 bolt")
+
+# The writer begins while the program isn't running, so the watch never sees it.
+with open(ACME, "r+b", buffering=0) as file:
+    file.write(b"port 1 vlan 200 102")
+    Path("out/reports/acme.txt").unlink()
+    with unprivileged():
+        expect_acme_keeps(101)
+        save_by_rename(ACME, "port 1\nend\n")
+        wait_for("vlan 101 bolt")
