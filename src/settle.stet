@@ -2,12 +2,42 @@
 import ./items { Member }
 import ./tree { Reading }
 
-data Sighting { reading: Reading, since: MonotonicTime }
+pub data Sighting { reading: Reading, since: MonotonicTime }
 
-pub type Settler { period: Duration, sightings: Map<Member, Sighting> = Map() }
+pub type Settler {
+  pub readonly period: Duration,
+  pub readonly sightings: Map<Member, Sighting> = Map(),
+}
   claim every method { @period == old @period }
 
-pub fn Settler.new(period: Duration) -> Settler { Settler { period } }
+  // Nothing ever shortens a period that's under way.
+  claim every method {
+    every member, sighting in @sightings {
+      if (old @sightings).get(member) is some(before) and before.reading == sighting.reading {
+        sighting.since >= before.since
+      }
+    }
+  }
+
+// Whatever is seen of the member, it can't settle until a full period after `time`.
+pub spec fn Settler.counts_from(self, member: Member, time: MonotonicTime) -> Bool {
+  if @sightings.get(member) is some(sighting) { sighting.since >= time }
+}
+
+// The same readings are waiting, and none will settle any sooner.
+pub spec fn Settler.only_delays(self, before: Settler) -> Bool {
+  @period == before.period and every member, sighting in @sightings {
+    before.sightings.get(member) is some(earlier)
+      and identical(sighting.reading, earlier.reading)
+      and sighting.since >= earlier.since
+  }
+}
+
+pub fn Settler.new(period: Duration) -> Settler {
+  claim result.period == period and result.sightings.is_empty()
+
+  Settler { period }
+}
 
 // Takes in a scan that ended by `now`, and forgets the members that aren't in it.
 pub fn Settler.observe(edit self, readings: Map<Member, Reading>, now: MonotonicTime) {
@@ -15,6 +45,14 @@ pub fn Settler.observe(edit self, readings: Map<Member, Reading>, now: Monotonic
   claim every member, sighting in @sightings {
     readings.get(member) == sighting.reading
       and (sighting.since == now or (old @sightings).get(member) == sighting)
+  }
+
+  // And if it does agree, the period doesn't start again.
+  claim every member, reading in readings {
+    @sightings.get(member) is some(sighting)
+      and if (old @sightings).get(member) is some(last) and last.reading == reading {
+        sighting.since == last.since
+      }
   }
 
   var next = Map<Member, Sighting>()
@@ -31,19 +69,36 @@ pub fn Settler.observe(edit self, readings: Map<Member, Reading>, now: Monotonic
   @sightings = next
 }
 
+fn Sighting.restart(edit self, now: MonotonicTime) { @since = max(@since, now) }
+
 // Starts a member's period again. Its file may have changed and changed back between two scans.
 pub fn Settler.restart(edit self, member: Member, now: MonotonicTime) {
-  if edit @sightings.get(member) is some(sighting) { sighting.since = now }
+  claim @only_delays(old self) and @counts_from(member, now)
+
+  // A member that keeps saving delays nobody else.
+  claim every other: Member {
+    other == member or identical(@sightings.get(other), (old @sightings).get(other))
+  }
+
+  if edit @sightings.get(member) is some(sighting) { sighting.restart(now) }
 }
 
 pub fn Settler.restart_absent(edit self, now: MonotonicTime) {
+  claim @only_delays(old self)
+  claim every member, sighting in @sightings {
+    if sighting.reading is :absent { @counts_from(member, now) }
+  }
+
   for _, edit sighting in @sightings {
-    if sighting.reading is :absent { sighting.since = now }
+    if sighting.reading is :absent { sighting.restart(now) }
   }
 }
 
 pub fn Settler.restart_all(edit self, now: MonotonicTime) {
-  for _, edit sighting in @sightings { sighting.since = now }
+  claim @only_delays(old self)
+  claim every member: Member { @counts_from(member, now) }
+
+  for _, edit sighting in @sightings { sighting.restart(now) }
 }
 
 // Returns the readings that had lasted a full period when the latest scan began.
@@ -52,6 +107,11 @@ pub fn Settler.settled(self, scan_began: MonotonicTime) -> Map<Member, Reading> 
     @sightings.get(member) is some(sighting)
       and sighting.reading == reading
       and scan_began - sighting.since >= @period
+  }
+
+  // Nothing is held back for longer than that.
+  claim every member, sighting in @sightings {
+    if scan_began - sighting.since >= @period { result.has(member) }
   }
 
   var readings = Map<Member, Reading>()

@@ -38,3 +38,10 @@ test "a period can be started again between scans" {
   settler.restart_all(at(4s))
   expect settler.settled(at(8s)).is_empty()
 }
+
+test "starting a period again with an earlier time doesn't shorten it" {
+  var settler = two_members()
+  settler.restart("bolt", at(0s))
+  settler.restart_all(at(0s))
+  expect settler.settled(at(5s)).keys() == ["acme"]
+}
