@@ -43,14 +43,30 @@ pub Problem is Shown {
   }
 }
 
-pub data Scan {
-  found: Map<Member, Reading> = Map(),
-  unread_folders: List<Text> = [],
+pub type Scan {
+  pub readonly found: Map<Member, Reading> = Map(),
+  pub readonly unread_folders: List<Text> = [],
   misnamed_files: List<Text> = [],  // They end in .intent, but aren't named for a member.
+}
+  // A file that was found is never absent, even if it's gone by the time that it's read.
+  claim every _, reading in @found { reading is not :absent }
+
+pub spec fn Scan.shows_absent(self, member: Member) -> Bool {
+  @unread_folders.is_empty() and not @found.has(member)
 }
 
 // Returns what the scan says about each member that it found, and each of those already known.
 pub fn Scan.readings(self, known: Set<Member>) -> Map<Member, Reading> {
+  // A member is absent exactly when every folder was read and its file wasn't found.
+  claim every member: Member {
+    (result.get(member) is some(:absent)) == (known.has(member) and @shows_absent(member))
+  }
+
+  // Anything else that could free a tag comes from the member's own file.
+  claim every member, reading in result {
+    reading is :absent | :unusable(_) or identical(@found.get(member), reading)
+  }
+
   var readings = copy @found
   for member in known {
     if not readings.has(member) { readings[member] = @not_found() }
@@ -97,39 +113,111 @@ pub fn member_at(path: Str) -> Member? {
   Member.of(try name.strip_suffix(suffix))
 }
 
+spec fn owner_of(path: Str) -> Member? {
+  if is_intent_file(path) { member_at(path) } else { none }
+}
+
 // Fails only if the top can't be read, or the task is canceled.
 pub fn scan(top: Path) -> Scan {
-  folder = io.Folder.open_to_read(top)
-  var result = Scan {}, paths = Map<Member, List<Text>>()
-  entries = folder.walk(
-    enter: below => not is_skipped(below, is_folder: true),
-    on_failure: (below, _) => result.unread_folders.push(below),
-  )
-
-  for entry in entries {
-    if entry.stat.kind is :folder and is_too_deep(entry.name) and not is_hidden(entry.name) {
-      result.unread_folders.push(entry.name)
-    }
-
-    if not is_intent_file(entry.name) { continue }
-    match member_at(entry.name) {
-      some(member) => paths.get_or_insert(member, []).push(entry.name)
-      none => result.misnamed_files.push(entry.name)
+  // A member whose file the walk lists is found.
+  claim if succeeds {
+    last walk returned (entries, _) and every entry in entries {
+      if owner_of(entry.name) is some(member) { result.found.has(member) }
     }
   }
 
+  // No folder is left out of those that weren't read, whether the walk failed on it or stayed out.
+  claim if succeeds and result.unread_folders.is_empty() {
+    last walk returned (entries, unreadable) and unreadable.is_empty() and every entry in entries {
+      if entry.stat.kind is :folder { is_hidden(entry.name) or not is_skipped(entry.name, true) }
+    }
+  }
+
+  // A member's wishes are read from its own file.
+  claim if succeeds {
+    every member, reading in result.found {
+      reading is :unusable(_) or any read_intent(_, path) returned its_reading {
+        owner_of(path) == member and identical(its_reading, reading)
+      }
+    }
+  }
+
+  folder = io.Folder.open_to_read(top)
+  (entries, unreadable) = walk(folder)
+  too_deep = entries.filter(hides_files).map(entry => copy entry.name)
+  (paths, misnamed_files) = intent_files(entries)
+
+  var found = Map<Member, Reading>()
   for member, its_paths in paths {
-    result.found[member] = if its_paths is [path] {
+    found[member] = if its_paths is [path] {
       read_intent(folder, path)
     } else {
       :unusable(:several_files(its_paths))
     }
   }
 
-  result
+  Scan { found, unread_folders: unreadable + too_deep, misnamed_files }
+}
+
+// Returns all that's in the tree, and the folders that couldn't be read.
+fn walk(folder: io.Folder) -> (List<io.Entry>, List<Text>) {
+  var unreadable = List<Text>()
+  entries = folder.walk(
+    enter: below => not is_skipped(below, is_folder: true),
+    on_failure: (below, _) => {
+      claim not unreadable.is_empty()
+
+      unreadable.push(below)
+    },
+  )
+
+  (entries, unreadable)
+}
+
+// Returns whether this is a folder that's part of the tree, but that the walk stays out of.
+fn hides_files(entry: io.Entry) -> Bool {
+  entry.stat.kind is :folder
+    and is_skipped(entry.name, is_folder: true)
+    and not is_hidden(entry.name)
+}
+
+// Returns the paths of each member's files, and of those that aren't named for a member.
+fn intent_files(entries: [io.Entry]) -> (Map<Member, List<Text>>, List<Text>) {
+  claim every entry in entries {
+    if owner_of(entry.name) is some(member) { result.0.has(member) }
+  }
+
+  claim every member, its_paths in result.0 {
+    every path in its_paths { owner_of(path) == member }
+  }
+
+  var paths = Map<Member, List<Text>>(), misnamed = List<Text>()
+  for entry in entries {
+    if not is_intent_file(entry.name) { continue }
+    match member_at(entry.name) {
+      some(member) => paths.get_or_insert(member, []).push(entry.name)
+      none => misnamed.push(entry.name)
+    }
+  }
+
+  (paths, misnamed)
 }
 
 fn read_intent(folder: io.Folder, path: Str) -> Reading {
+  claim if succeeds { result is not :absent }
+
+  // A file is only complete if Linux said that nobody has it open for writing.
+  claim if succeeds and result is :complete(_) {
+    any io.Folder.is_open_for_writing(_, asked) returned answer {
+      asked == path and answer == false
+    }
+  }
+
+  // What it asks for is what the parser made of it.
+  claim if succeeds and result is :complete(wished) {
+    any intent.parse(_) returned parsed { identical(parsed, wished) }
+  }
+
   {
     // A member's lease on its file would hold up each open for 45 s. With no time to wait, the open
     // is tried once, and fails with :busy.
