@@ -87,24 +87,75 @@ pub type Saves {
   disturbed: Set<Member> = Set(),
 }
 
-pub fn Saves.new() -> Saves { Saves {} }
+// The watch has shown no close or rename of the file since it began, or since the last write.
+spec fn Saves.doubts(self, member: Member) -> Bool {
+  if @trails.get(member) is some(trail) {
+    trail.sign is :nothing | :writing and not trail.was_renamed
+  }
+}
+
+spec fn Saves.keeps_doubts(self, before: Saves) -> Bool {
+  every member: Member {
+    if before.doubts(member) { @doubts(member) }
+  }
+}
+
+pub fn Saves.new() -> Saves {
+  claim every member: Member { result.doubts(member) }
+
+  Saves {}
+}
 
 pub fn Saves.note(edit self, member: Member, change: unix.Change) {
+  claim if change.kind is :written and not change.was_listed { @doubts(member) }
+
+  // Only a real close or rename of a member's own file ends a doubt.
+  claim every writer: Member {
+    is_ending = writer == member
+      and change.kind is :closed_after_write | :moved_here
+      and not change.was_listed
+    if (old self).doubts(writer) and not is_ending { @doubts(writer) }
+  }
+
   @trails.get_or_insert(member, Trail {}).note_change(change)
   @disturbed.add(member)
 }
 
 pub fn Saves.note_lost_events(edit self) {
+  claim @keeps_doubts(old self)
+
   for _, edit trail in @trails { trail.lose_track() }
 }
 
 // The watch doesn't say whose files were in it.
 pub fn Saves.note_folder_moved_away(edit self) {
+  claim @keeps_doubts(old self)
+
   for _, edit trail in @trails { trail.may_be_away = true }
 }
 
 // Returns a scan's readings, with what the watch showed before it worked into the unconfirmed ones.
 pub fn Saves.judge(edit self, readings: Map<Member, Reading>) -> Map<Member, Reading> {
+  claim @keeps_doubts(old self)
+
+  // The watch never changes what a file asks for, or makes one absent.
+  claim every member, judged in result {
+    readings.get(member) is some(reading)
+      and if reading is :unconfirmed(version) {
+        judged is :unconfirmed(_) | :unusable(_)
+          or (judged is :complete(wished) and identical(wished, version.wished))
+      } else {
+        identical(judged, reading)
+      }
+  }
+
+  // A file that's in doubt isn't complete, however whole it looks.
+  claim every member, reading in readings {
+    if reading is :unconfirmed(_) and (old self).doubts(member) {
+      result.get(member) is not some(:complete(_))
+    }
+  }
+
   @disturbed.clear()
   var judged = Map<Member, Reading>()
   for member, reading in readings {
@@ -117,6 +168,8 @@ pub fn Saves.judge(edit self, readings: Map<Member, Reading>) -> Map<Member, Rea
 // Call this once the changes that came during the scan have been noted. The scan may have read a
 // disturbed member's file before or after them, so it's left to the next one.
 pub fn Saves.remember(edit self, readings: Map<Member, Reading>) {
+  claim @keeps_doubts(old self)
+
   @trails.retain((member, _) => readings.has(member) or @disturbed.has(member))
   for member, reading in readings {
     if not @disturbed.has(member) { @trails.get_or_insert(member, Trail {}).note_scan(reading) }
