@@ -6,6 +6,7 @@ import io
 import system
 import tasks
 import unix
+import ./items { Member }
 import ./ledger { Ledger }
 import ./reports
 import ./saves { Saves }
@@ -110,13 +111,16 @@ fn Watcher.start(top: Path, period: Duration) -> Watcher {
 
 // Reads the changes that are waiting, and returns whether any of them calls for another scan.
 fn Watcher.catch_up(edit self) -> Bool {
+  claim @settler.only_delays(old @settler)
+  claim if succeeds { Watcher.take_changes called }
+
   // Linux doesn't report that the top's path has come to lead somewhere else.
   if io.stat(@top)?.is_same_file(@watched) != true { fail tree_moved() }
 
   deadline = Clock.monotonic() + longest_catch_up
   var matters = false
-  while @next(quiet_time) is some(changes) {
-    if @note_all(changes) { matters = true }
+  while @take_changes(quiet_time) is some(these_matter) {
+    if these_matter { matters = true }
     if Clock.monotonic() >= deadline { break }
   }
 
@@ -124,45 +128,96 @@ fn Watcher.catch_up(edit self) -> Bool {
 }
 
 fn Watcher.wait_for_change(edit self, deadline: MonotonicTime) {
-  while Clock.monotonic() < deadline and @next(deadline - Clock.monotonic()) is some(changes) {
-    if @note_all(changes) { return }
+  claim @settler.only_delays(old @settler)
+
+  while Clock.monotonic() < deadline {
+    if @take_changes(deadline - Clock.monotonic()) != false { return }
   }
 }
 
-fn Watcher.next(edit self, limit: Duration) -> List<unix.Change>? {
-  tasks.limit_waits(limit, () => @watch.next_skipping(tree.is_skipped))
-}
+// Waits for some changes, and returns whether any calls for a scan, or none if none came in time.
+fn Watcher.take_changes(edit self, limit: Duration) -> Bool? {
+  claim @settler.only_delays(old @settler)
 
-fn Watcher.note_all(edit self, changes: [unix.Change]) -> Bool {
+  // Each change starts its periods again, from a time that's read after the change was reported.
+  claim before Watcher.note(_, _, _) {
+    after Watcher.next returned _ { Clock.monotonic called }
+  }
+
+  claim if succeeds {
+    last Watcher.next returned reported
+      and if reported is some(changes) {
+        last Clock.monotonic returned now
+          and every change in changes { has_restarted(@settler, change, now) }
+      }
+  }
+
+  changes = try @next(limit)
   now = Clock.monotonic()
   var matters = false
-  for change in changes {
+  for at, change in changes {
+    invariant @settler.only_delays(old @settler)
+    invariant every done in changes[..at] { has_restarted(@settler, done, now) }
+
     if @note(change, now) { matters = true }
   }
 
   matters
 }
 
+fn Watcher.next(edit self, limit: Duration) -> List<unix.Change>? {
+  tasks.limit_waits(limit, () => @watch.next_skipping(tree.is_skipped))
+}
+
+fn member_changed(change: unix.Change) -> Member? {
+  tree.member_at(system.decode_file_name(change.name))
+}
+
+// Each period that the change puts in doubt counts from `now` or later.
+spec fn has_restarted(settler: Settler, change: unix.Change, now: MonotonicTime) -> Bool {
+  every member, sighting in settler.sightings {
+    is_in_doubt = change.kind is :events_lost
+      or member_changed(change) == member
+      or (change.is_folder and sighting.reading is :absent)
+    if is_in_doubt { sighting.since >= now }
+  }
+}
+
 // Starts the periods again that the change puts in doubt. Returns whether it calls for a scan.
 fn Watcher.note(edit self, change: unix.Change, now: MonotonicTime) -> Bool {
-  path = system.decode_file_name(change.name)
+  claim @settler.only_delays(old @settler)
+  claim if succeeds { has_restarted(@settler, change, now) }
+
+  // A change to one member's file delays nobody else.
+  claim every other: Member {
+    if change.kind is not :events_lost
+        and not change.is_folder
+        and member_changed(change) != other {
+      identical(@settler.sightings.get(other), (old @settler).sightings.get(other))
+    }
+  }
+
   if change.kind is :watch_ended { fail tree_moved() }
 
   if change.kind is :events_lost {
     @settler.restart_all(now)
     @saves.note_lost_events()
-  } else if tree.member_at(path) is some(member) {
-    @settler.restart(member, now)
-    @saves.note(member, change)
-  } else if change.is_folder {
-    // A folder can bring a file in and take it away again before the watch has looked inside.
-    @settler.restart_absent(now)
-    if change.kind is :moved_away { @saves.note_folder_moved_away() }
-  } else {
-    return tree.is_intent_file(path)  // If so, it's misnamed, and the scan will say so.
+    return true
   }
 
-  true
+  // A folder can bring a file in and take it away again before the watch has looked inside.
+  if change.is_folder {
+    @settler.restart_absent(now)
+    if change.kind is :moved_away { @saves.note_folder_moved_away() }
+  }
+
+  if member_changed(change) is some(member) {
+    @settler.restart(member, now)
+    @saves.note(member, change)
+  }
+
+  // Even a misnamed file calls for a scan, which will point it out.
+  change.is_folder or tree.is_intent_file(system.decode_file_name(change.name))
 }
 
 fn tree_moved() -> error.Error {

@@ -67,11 +67,12 @@ test "rescans that each land in the middle of a save free nothing" {
 }
 
 test "a folder that came and went unseen may have had the file in it" {
+  name = each("passing", "passing.intent")
   beside_daemon(() => {
     io.remove("in/a/acme.intent")
     pause(3s)
-    io.make_folders("in/passing")
-    io.remove("in/passing")
+    io.make_folders("in/{name}")
+    io.remove("in/{name}")
     pause(4.9s)
     expect has_tag("acme")
     pause(400ms)
