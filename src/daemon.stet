@@ -6,7 +6,7 @@ import io
 import system
 import tasks
 import unix
-import ./items { Member }
+import ./items { Item, Member }
 import ./ledger { Ledger }
 import ./reports
 import ./saves { Saves }
@@ -35,6 +35,14 @@ type Daemon {
 
 // Runs until the task is canceled. Fails only if it can't learn who holds what at the start.
 pub fn run(options: Options) {
+  // There's one ledger, and it starts from what the switch holds.
+  claim before Ledger.new(holders) {
+    Ledger.new never called and last switch.read_holders returned held and identical(held, holders)
+  }
+
+  claim never uses switch.push except [Daemon.follow]
+  claim never uses Ledger.apply except [Daemon.follow]
+
   var daemon = Daemon { options, ledger: Ledger.new(switch.read_holders()) }
   while not tasks.is_canceled() {
     daemon.follow() catch e { daemon.pause_after_failure("{e}") }
@@ -55,6 +63,28 @@ fn Daemon.follow(edit self) {
     last Settler.settled returned settled and identical(settled, applied)
   }
 
+  // Only `update_ledger` changes the ledger, and it's given the settle period and the real time.
+  claim never uses Ledger.new
+  claim never uses Settler.observe except [Daemon.update_ledger]
+  claim never uses Ledger.apply except [Daemon.update_ledger]
+  claim before Daemon.update_ledger(_, watcher, began) {
+    watcher.settler.period == old @options.settle
+      and last Clock.monotonic returned now
+      and now == began
+  }
+
+  // What's pushed, and what's reported, is the ledger as it was left then.
+  claim before switch.push(pushed) {
+    last Daemon.update_ledger(updated) returned _ and identical(pushed, updated.ledger.holders)
+  }
+
+  claim before reports.publish(_, published) {
+    last Daemon.update_ledger(updated) returned _ and identical(published, updated.ledger)
+  }
+
+  // No change is taken from the watch without being noted.
+  claim never uses TreeWatch.next_skipping except [Watcher.take_changes]
+
   var watcher = Watcher.start(@options.intents, @options.settle)
 
   // A new ledger knows of no conflicts until the files have settled, so the last run's reports
@@ -63,16 +93,8 @@ fn Daemon.follow(edit self) {
 
   while not tasks.is_canceled() {
     began = Clock.monotonic()
-    scan = tree.scan(@options.intents)
-    readings = scan.readings(@ledger.members())
-    watcher.settler.observe(watcher.saves.judge(readings), Clock.monotonic())
-
-    // The scan may have landed in the middle of a save whose changes haven't been read yet.
-    is_stale = watcher.catch_up()
+    (scan, is_stale) = @update_ledger(edit watcher, began)
     if tasks.is_canceled() { return }
-    watcher.saves.remember(readings)
-
-    @ledger.apply(watcher.settler.settled(began))
 
     // The watch stays on while the switch is down, so that no save's close is missed.
     tasks.uncanceled(forever, () => switch.push(@ledger.holders)) catch e {
@@ -88,6 +110,55 @@ fn Daemon.follow(edit self) {
       watcher.wait_for_change(min(watcher.settler.next_due(began) else next_rescan, next_rescan))
     }
   }
+}
+
+// The member's file is nowhere in a tree that was all read, or it is whole and leaves the item out.
+spec fn shows_given_up(scan: Scan, saves: Saves, member: Member, item: Item) -> Bool {
+  match scan.found.get(member) {
+    some(:complete(wished)) => not wished.has(item)
+    some(:unconfirmed(version)) => not version.wished.has(item) and not saves.doubts(member)
+    some(_) => false
+    none => scan.unread_folders.is_empty()
+  }
+}
+
+// Scans the tree, and gives the ledger what had settled by `began`. Returns the scan, and whether
+// the tree has changed since.
+fn Daemon.update_ledger(edit self, edit watcher: Watcher, began: MonotonicTime) -> (Scan, Bool) {
+  // A member only loses a port or a tag if this scan shows that it's been given up, and that has
+  // been so for a full period.
+  claim every item, member in old @ledger.holders {
+    if item is not :link(_, _) and @ledger.holders.get(item) != member {
+      last tree.scan returned scan
+        and shows_given_up(scan, old watcher.saves, member, item)
+        and watcher.settler.sightings.get(member) is some(sighting)
+        and began - sighting.since >= watcher.settler.period
+    }
+  }
+
+  // A period counts from after the scan, and the watch is read between the scan and the decision.
+  claim before Settler.observe(_, _, now) {
+    last Clock.monotonic returned time
+      and time == now
+      and after tree.scan returned _ { Clock.monotonic called }
+  }
+
+  claim before Settler.settled(_, _) {
+    after Settler.observe returned _ { Watcher.catch_up returned _ }
+  }
+
+  scan = tree.scan(@options.intents)
+  readings = scan.readings(@ledger.members())
+  watcher.settler.observe(watcher.saves.judge(readings), Clock.monotonic())
+
+  // The scan may have landed in the middle of a save whose changes haven't been read yet.
+  is_stale = watcher.catch_up()
+  if not tasks.is_canceled() {
+    watcher.saves.remember(readings)
+    @ledger.apply(watcher.settler.settled(began))
+  }
+
+  (scan, is_stale)
 }
 
 fn Daemon.report(edit self, scan: Scan) {
@@ -187,6 +258,13 @@ spec fn has_restarted(settler: Settler, change: unix.Change, now: MonotonicTime)
 fn Watcher.note(edit self, change: unix.Change, now: MonotonicTime) -> Bool {
   claim @settler.only_delays(old @settler)
   claim if succeeds { has_restarted(@settler, change, now) }
+
+  // A write puts its file in doubt.
+  claim if change.kind is :written
+      and not change.was_listed
+      and member_changed(change) is some(writer) {
+    @saves.doubts(writer)
+  }
 
   // A change to one member's file delays nobody else.
   claim every other: Member {

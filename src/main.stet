@@ -14,6 +14,9 @@ import ./switch_file { SwitchFile }
 claim never uses Switch.remove except [switch.push]
 claim never uses Switch.add except [switch.push]
 
+// And what's proved of the loop holds for every push.
+claim never uses switch.push except [daemon.run]
+
 // Rebuilds a switch's port and VLAN settings from a tree of members' intent files.
 data Arguments {
   intents: cli.File,    // the tree of MEMBER.intent files

@@ -88,7 +88,7 @@ pub type Saves {
 }
 
 // The watch has shown no close or rename of the file since it began, or since the last write.
-spec fn Saves.doubts(self, member: Member) -> Bool {
+pub spec fn Saves.doubts(self, member: Member) -> Bool {
   if @trails.get(member) is some(trail) {
     trail.sign is :nothing | :writing and not trail.was_renamed
   }
