@@ -2,7 +2,7 @@
 import io
 import printf
 import system
-import ./allocation { Askers, Wishes, asks }
+import ./allocation { Askers, Holders, Wishes, asks }
 import ./items { Item, Member }
 import ./ledger { Ledger }
 
@@ -35,26 +35,66 @@ fn describe_conflict(item: Item, members: Set<Member>, holder: Member?) -> Text 
 // What needs someone's attention, and what the member holds.
 data Report { notices: List<Text> = [], held: List<Item> = [] }
 
+spec fn is_told(reports: Map<Member, Report>, member: Member, notice: Text) -> Bool {
+  reports.get(member) is some(report) and report.notices.has(notice)
+}
+
 fn reports_for(ledger: Ledger) -> Map<Member, Report> {
+  // If two members ask for the same port or tag, the report of each has a conflict that names both.
+  claim every first: Member, second: Member, item: Item {
+    both_ask = asks(ledger.wishes, first, item) and asks(ledger.wishes, second, item)
+    if first != second and both_ask and item is not :link(_, _) {
+      conflicts(ledger.wishes).get(item) is some(members)
+        and members.has(second)
+        and is_told(result, first, describe_conflict(item, members, ledger.holders.get(item)))
+    }
+  }
+
   var reports = Map.of(ledger.members().keys(), member => (member, Report {}))
   for member, problem in ledger.problems {
     reason = printf.replace_control_chars("{problem}")  // Members choose their folders' names.
     reports[member].notices.push("problem: {reason}; the previous assignments stay")
   }
 
-  contested = conflicts(ledger.wishes)
-  for item in contested.keys().sorted_by(item => item.sort_key()) {
-    notice = describe_conflict(item, contested[item], ledger.holders.get(item))
-    for member in contested[item] { reports[member].notices.push(notice) }
-  }
-
   for item, member in ledger.holders { reports[member].held.push(item) }
   for _, edit report in reports { report.held.sort_by(item => item.sort_key()) }
+  add_conflicts(edit reports, conflicts(ledger.wishes), ledger.holders)
   reports
 }
 
+fn add_conflicts(edit reports: Map<Member, Report>, contested: Askers, holders: Holders) {
+  claim every item, members in contested {
+    every member in members {
+      is_told(reports, member, describe_conflict(item, members, holders.get(item)))
+    }
+  }
+
+  in_order = contested.keys().sorted_by(item => item.sort_key())
+  for at, item in in_order {
+    invariant every done in in_order[..at] {
+      every member in contested[done] {
+        is_told(reports, member, describe_conflict(done, contested[done], holders.get(done)))
+      }
+    }
+
+    tell(edit reports, contested[item], describe_conflict(item, contested[item], holders.get(item)))
+  }
+}
+
+fn tell(edit reports: Map<Member, Report>, members: Set<Member>, notice: Text) {
+  claim every member in members { is_told(reports, member, notice) }
+  claim every member: Member, earlier: Text {
+    if is_told(old reports, member, earlier) { is_told(reports, member, earlier) }
+  }
+
+  for member in members { reports[member].notices.push(notice) }
+}
+
 fn Report.contents(self) -> Text {
-  var text = if @notices.is_empty() { "ok\n" } else { @notices.join("\n") + "\n" }
+  claim every notice in @notices { result.contains(notice) }
+
+  var text = if @notices.is_empty() { "ok\n" } else { "" }
+  for notice in @notices { text.add("{notice}\n") }
   for item in @held { text.add("holds {item}\n") }
   text
 }
@@ -62,13 +102,20 @@ fn Report.contents(self) -> Text {
 // Brings the folder of reports up to date. Returns what the technician should know, which is each
 // member's notices, and any report that couldn't be written.
 pub fn publish(folder: Path, ledger: Ledger) -> List<Text> {
+  // Each member's own report is saved under its own name, whatever becomes of the others.
+  claim before save_report(to, member, report) {
+    to == folder and identical(reports_for(ledger).get(member), report)
+  }
+
+  claim every member, _ in reports_for(ledger) { save_report(member: member) called }
+
   reports = reports_for(ledger)
   var notices = List<Text>()
   tidy(folder, reports) catch e { notices.push("the reports can't be tidied: {e}") }
 
   for member, report in reports {
     for notice in report.notices { notices.push("{member}: {notice}") }
-    save_if_changed("{folder}/{member}{suffix}", report.contents()) catch e {
+    save_report(folder, member, report) catch e {
       notices.push("{member}: the report can't be written: {e}")
     }
   }
@@ -85,8 +132,21 @@ fn tidy(folder: Path, reports: Map<Member, Report>) {
   }
 }
 
+fn report_path(folder: Path, member: Member) -> Path { "{folder}/{member}{suffix}" }
+
 // A report that a power cut spoils is written again by the next run, so it needs no sync.
-fn save_if_changed(path: Path, contents: Str) {
+fn save_report(folder: Path, member: Member, report: Report) {
+  // The member's file already held its report, or does now.
+  spec its_path = report_path(folder, member)
+  claim if succeeds {
+    (any io.read(from, _) returned had { from == its_path and had == report.contents().bytes })
+      or any io.save(to, saved, _) returned _ {
+        to == its_path and saved == report.contents().bytes
+      }
+  }
+
+  path = report_path(folder, member)
+  contents = report.contents()
   had = io.read(path) catch io.Error { reason: :missing, .. } { [] }
   if had != contents.bytes { io.save(path, contents, durable: false) }
 }
