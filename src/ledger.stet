@@ -56,6 +56,11 @@ pub fn Ledger.apply(edit self, settled: Map<Member, Reading>) {
     }
   }
 
+  // A member asks for just what its complete file does, so no conflict is missed.
+  claim every member, reading in settled {
+    if reading is :complete(wished) { identical(@wishes.get(member), wished) }
+  }
+
   for member, reading in settled {
     if problem_with(reading, @wishes.get(member)) is some(problem) {
       @problems[member] = problem

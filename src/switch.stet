@@ -37,6 +37,12 @@ fn read_settings() -> List<Setting> {
 
 // Returns who holds what. The switch is the only record of that from one run to the next.
 pub fn read_holders() -> Holders {
+  // Nothing that the switch has is forgotten, or put down to another member.
+  claim if succeeds {
+    last Switch.settings returned :ok(present)
+      and every setting in present { result.get(setting.item) == setting.member }
+  }
+
   var holders = Holders()
   for setting in read_settings() {
     if holders.put(setting.item, setting.member) is some(other) and other != setting.member {
@@ -63,6 +69,9 @@ fn surplus(present: [Setting], holders: Holders) -> List<Setting> {
 // Returns the settings that the switch lacks, with links after their ports and tags.
 fn lacking(present: [Setting], holders: Holders) -> List<Setting> {
   claim every setting in result { holders.get(setting.item) == setting.member }
+  claim every item, member in holders {
+    present.has(Setting { item, member }) or result.has(Setting { item, member })
+  }
 
   known = Set.of(present)
   var settings = List<Setting>()
@@ -98,6 +107,21 @@ pub fn push(holders: Holders) {
     last Switch.settings returned :ok(present) and every setting in present {
       holders.get(setting.item) == setting.member
         or any Switch.remove(removed) returned :done { removed.has(setting) }
+    }
+  }
+
+  // If it succeeds, the switch has confirmed all that it takes to match `holders`.
+  claim if succeeds {
+    last Switch.settings returned :ok(present) and every setting in present {
+      holders.get(setting.item) == setting.member
+        or any Switch.remove(removed) returned :done { removed.has(setting) }
+    }
+  }
+
+  claim if succeeds {
+    last Switch.settings returned :ok(present) and every item, member in holders {
+      present.has(Setting { item, member })
+        or any Switch.add(added) returned :done { added.has(Setting { item, member }) }
     }
   }
 

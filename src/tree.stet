@@ -218,6 +218,10 @@ fn read_intent(folder: io.Folder, path: Str) -> Reading {
     any intent.parse(_) returned parsed { identical(parsed, wished) }
   }
 
+  claim if succeeds and result is :unconfirmed(version) {
+    any intent.parse(_) returned parsed { identical(parsed, version.wished) }
+  }
+
   {
     // A member's lease on its file would hold up each open for 45 s. With no time to wait, the open
     // is tried once, and fails with :busy.
