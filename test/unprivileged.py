@@ -14,16 +14,19 @@ from running import has_setting, program, report_of, wait_for, wait_until
 
 MEMBER_ID = 12345
 PR_CAPBSET_DROP = 24
+CAP_LEASE = 28
 ACME = Path("in/acme.intent")
 
 
-def drop_capabilities():
+def drop_capabilities(kept):
     for capability in range(int(Path("/proc/sys/kernel/cap_last_cap").read_text()) + 1):
-        assert ctypes.CDLL(None).prctl(PR_CAPBSET_DROP, capability, 0, 0, 0) == 0
+        if capability != kept:
+            assert ctypes.CDLL(None).prctl(PR_CAPBSET_DROP, capability, 0, 0, 0) == 0
 
 
-def unprivileged():
-    return program("--settle", "500ms", "--rescan", "200ms", preexec_fn=drop_capabilities)
+def unprivileged(kept=None):
+    options = ["--settle", "500ms", "--rescan", "200ms"]
+    return program(*options, preexec_fn=lambda: drop_capabilities(kept))
 
 
 def save_by_rename(path, text):
@@ -33,9 +36,8 @@ def save_by_rename(path, text):
     os.rename(draft, path)
 
 
-def expect_acme_keeps(tag):
-    # With CAP_LEASE, the program would know, and wouldn't say "may".
-    wait_until(lambda: "may still be open" in report_of("acme") or not holds(tag))
+def expect_acme_keeps(tag, problem="may still be open"):
+    wait_until(lambda: problem in report_of("acme") or not holds(tag))
     time.sleep(1.5)
     assert holds(tag)
 
@@ -68,5 +70,13 @@ with open(ACME, "r+b", buffering=0) as file:
     Path("out/reports/acme.txt").unlink()
     with unprivileged():
         expect_acme_keeps(101)
-        save_by_rename(ACME, "port 1\nend\n")
+        save_by_rename(ACME, "port 1 vlan 200\nend\n")
         wait_for("vlan 101 bolt")
+
+# The watch takes any writer's close for the end of a save. CAP_LEASE is enough to know better.
+with unprivileged(kept=CAP_LEASE):
+    with open(ACME, "r+b", buffering=0) as file:
+        file.write(b"port 1 vlan 300")
+        open(ACME, "ab").close()
+        expect_acme_keeps(200, problem="is still open")
+    wait_for("port 1 vlan 300 acme")
