@@ -1,5 +1,11 @@
 # Notes
 ## Open questions
+- **Should the program refuse to run without CAP_LEASE?** We let it run, and go by the watch. But
+  the watch doesn't report opens, so it takes any writer's close, or a rename into place, for the end
+  of a save. If a second program closes or `touch`es a file while the first is stalled halfway
+  through overwriting it, or an editor renames a file into place before it has finished, a tag can
+  still be freed early, against rule 2. Nothing that an ordinary user can see tells that from a
+  finished save. With CAP_LEASE, on a local disk, it can't happen.
 - **Can a member give up a tag by editing its file?** SPEC.md frees a tag only when the file has
   been absent for a settle period, "or after a rescan confirms it's gone". We read "it" as the file
   or the tag. So a tag is also freed when a complete file has left it out for a settle period.
@@ -12,6 +18,9 @@
 - **Is a file with a new name the same member?** No. The name is the member, so a file may move
   between folders, but `acme.intent` renamed to `acme-ltd.intent` is one member leaving and another
   arriving.
+- **May one member's folders delay the others?** They can today. While a folder is unreadable, too
+  deep or always changing, no deleted file frees anything, since the file could be in there. Nor is
+  there a limit on how many files a member makes, and each scan reads them all.
 
 ## Rules that always hold
 1. No port or VLAN tag belongs to two members, and my ports carry only my tags.

@@ -25,6 +25,11 @@ It runs until it's stopped, and only reads `intents`. After five seconds:
 It exits with 1 if it can't start, and with 2 for a wrong command line. Once it's running, it logs a
 failure and tries again.
 
+It needn't run as root, but **give it CAP_LEASE,** as with `AmbientCapabilities=CAP_LEASE` in a
+systemd unit. Only then does Linux tell it whether another user's file is still open for writing.
+Without that it goes by the saves that it sees finish, so a member who gave something up while it
+wasn't running is asked to save again. The first question in NOTES.md has what it can then miss.
+
 ## A member's file
 `NAME.intent`, in any folder of the tree, is the file of the member NAME. A name has only a-z, 0-9,
 `-` and `_`. Other files are ignored, and so is anything whose name begins with a dot.
@@ -45,22 +50,50 @@ one gets the rest of its file, and waits. Both of their reports then say so:
 NOTES.md has the finer rules, and the open questions.
 
 ## What's proved
+The numbers are those of the rules in NOTES.md.
+
+**One holder (1).**
 - Each port and tag is assigned to at most one member, which asked for it. A port only carries tags
   of the member that holds it.
 - A free port or tag goes to a member exactly when no other asks for it.
-- A member loses a port or a tag exactly when its file has settled as absent, or as complete and
-  without it. If its file is unsettled or unusable, it keeps everything.
-- What a scan says of a file only settles after a full period in which no scan said otherwise.
+
+**Nothing is freed early (2, 3).**
+- In a round of the loop, a member only loses a port or a tag if that round's scan shows it given
+  up, and its settle period had run before the scan began. What's pushed is the ledger's holders as
+  that round left them, and nothing else changes the switch.
+- "Given up" means that every folder was read and the member's file wasn't found, or that its own
+  file parsed and leaves the item out. Once that has settled, the ledger does free it. A member
+  whose file is unsettled or unusable keeps everything.
+- A file only gives something up if Linux said that it isn't open for writing, or else the watch has
+  reported a close or a rename into place since it last reported a write.
+- A period only runs on while the scans agree. Each change that's read from the watch starts the
+  periods again that it puts in doubt, and nothing ever shortens one. The watch is read between each
+  scan and its decision.
+
+These proofs start from what the walk, the watch and the parser return. Which file name is whose,
+which folders are skipped, and that the watch's changes get read in time, are only tested.
+
+**Both are told (4).** If two members ask for the same port or tag, each one's own report has that
+conflict. Whenever the reports are written, every member's is tried, and unless that fails, its file
+holds the report. The wording of a conflict and the file's name are only tested.
+
+**Pushes and starts (5, 6).**
 - In a push, removals come before additions, and nothing is added until the switch has confirmed the
   removal of every setting that it shouldn't have. Nothing that a member holds is removed.
-- Any two members that ask for the same port or tag are both named in its conflict.
+- If a push succeeds, the switch has confirmed every change that it needed.
+- At the start, each port and tag stays with the member that the switch says has it.
+
+**No delay to others (7).** A reported change to one member's file starts nobody else's period again.
 
 ## What's only tested
-- Parsing, and telling an absent file from a half-written, open or unreadable one.
-- The loop that times the scans and the pushes, and starts a period again when the watch reports a
-  change or loses events.
-- That a change does reach the switch in the end, the switch's file, and writing the reports.
+- Parsing, and so that a half-written file never parses.
+- That a leased file or a named pipe keeps nobody waiting.
+- Without CAP_LEASE: that a file that was only moved, or written unseen, doesn't pass for a finished
+  save, and that a finished one is recognized.
+- That the loop wakes when it should, so that a change reaches the switch and the reports in the end.
+- The switch's file.
 - Restarts, kills, power cuts and a failing disk, on a simulated machine.
 
-The scripts in test/ run the built program against real saves of five kinds, and with 4,094 members
-and a file of the largest size.
+The scripts in test/ run the built program against real saves of five kinds, against leases, and
+with 4,094 members and a file of the largest size. One runs it with no capabilities on another
+user's files, which stands in for an ordinary user. That one is skipped unless the tests run as root.
