@@ -1,8 +1,8 @@
 # Notes
 ## Open questions
 - **Should the program refuse to run without CAP_LEASE?** We let it run, and go by the watch. But
-  the watch doesn't report opens, so it takes any writer's close, or a rename into place, for the end
-  of a save. If a second program closes or `touch`es a file while the first is stalled halfway
+  the watch doesn't report opens, so it takes any writer's close, or a rename into place, for the
+  end of a save. If a second program closes or `touch`es a file while the first is stalled halfway
   through overwriting it, or an editor renames a file into place before it has finished, a tag can
   still be freed early, against rule 2. Nothing that an ordinary user can see tells that from a
   finished save. With CAP_LEASE, on a local disk, it can't happen.
@@ -44,8 +44,8 @@
   and one that arrived inside a folder. If it asks for less it's unusable, and its member is told to
   save it again.
 - Nothing checks who wrote a file. The tree's permissions have to keep members out of each other's
-  files. A planted namesake freezes a member's settings while the real file is in sight, and is taken
-  for the member's file once it's the only one.
+  files. A planted namesake freezes a member's settings while the real file is in sight, and is
+  taken for the member's file once it's the only one.
 - Links to folders aren't followed, so a file that's only behind one is absent.
 - While any folder can't be read, or is more than 32 deep, no file counts as absent.
 - While the top folder is missing or can't be watched, no change settles. An empty top folder frees

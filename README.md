@@ -62,10 +62,11 @@ The numbers are those of the rules in NOTES.md.
   up, and its settle period had run before the scan began. What's pushed is the ledger's holders as
   that round left them, and nothing else changes the switch.
 - "Given up" means that every folder was read and the member's file wasn't found, or that its own
-  file parsed and leaves the item out. Once that has settled, the ledger does free it. A member
-  whose file is unsettled or unusable keeps everything.
+  file parsed and leaves the item out. A member whose file is unsettled or unusable keeps
+  everything.
 - A file only gives something up if Linux said that it isn't open for writing, or else the watch has
   reported a close or a rename into place since it last reported a write.
+- Once a file has settled as absent, or as complete and without an item, the ledger does free it.
 - A period only runs on while the scans agree. Each change that's read from the watch starts the
   periods again that it puts in doubt, and nothing ever shortens one. The watch is read between each
   scan and its decision.
@@ -83,17 +84,20 @@ holds the report. The wording of a conflict and the file's name are only tested.
 - If a push succeeds, the switch has confirmed every change that it needed.
 - At the start, each port and tag stays with the member that the switch says has it.
 
-**No delay to others (7).** A reported change to one member's file starts nobody else's period again.
+**No delay to others (7).** A reported change to one member's file starts nobody else's period
+again.
 
 ## What's only tested
 - Parsing, and so that a half-written file never parses.
 - That a leased file or a named pipe keeps nobody waiting.
 - Without CAP_LEASE: that a file that was only moved, or written unseen, doesn't pass for a finished
   save, and that a finished one is recognized.
-- That the loop wakes when it should, so that a change reaches the switch and the reports in the end.
+- That the loop wakes when it should, so that a change reaches the switch and the reports in the
+  end.
 - The switch's file.
 - Restarts, kills, power cuts and a failing disk, on a simulated machine.
 
 The scripts in test/ run the built program against real saves of five kinds, against leases, and
 with 4,094 members and a file of the largest size. One runs it with no capabilities on another
-user's files, which stands in for an ordinary user. That one is skipped unless the tests run as root.
+user's files, which stands in for an ordinary user. That one is skipped unless the tests run as
+root.

@@ -112,7 +112,7 @@ fn Daemon.follow(edit self) {
   }
 }
 
-// The member's file is nowhere in a tree that was all read, or it is whole and leaves the item out.
+// The member's file is nowhere in a tree that was all read, or it's whole and leaves the item out.
 spec fn shows_given_up(scan: Scan, saves: Saves, member: Member, item: Item) -> Bool {
   match scan.found.get(member) {
     some(:complete(wished)) => not wished.has(item)
@@ -227,7 +227,6 @@ fn Watcher.take_changes(edit self, limit: Duration) -> Bool? {
   now = Clock.monotonic()
   var matters = false
   for at, change in changes {
-    invariant @settler.only_delays(old @settler)
     invariant every done in changes[..at] { has_restarted(@settler, done, now) }
 
     if @note(change, now) { matters = true }
@@ -259,7 +258,8 @@ fn Watcher.note(edit self, change: unix.Change, now: MonotonicTime) -> Bool {
   claim @settler.only_delays(old @settler)
   claim if succeeds { has_restarted(@settler, change, now) }
 
-  // A write puts its file in doubt.
+  // A write puts its file in doubt, and no change is made up or put down to the wrong member.
+  claim before Saves.note(_, member, noted) { noted == change and member_changed(change) == member }
   claim if change.kind is :written
       and not change.was_listed
       and member_changed(change) is some(writer) {
