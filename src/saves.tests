@@ -118,6 +118,16 @@ test "a file that's still open frees nothing, wherever it goes and whatever the 
   })
 }
 
+test "a file that's still open frees nothing when a namesake is saved in another folder" {
+  beside_daemon(() => {
+    _file = overwrite_first_line()
+    pause(10s)
+    io.save("in/b/acme.intent", "", durable: false)
+    io.remove("in/b/acme.intent", durable: false)
+    expect_acme_is_waited_for()
+  })
+}
+
 test "a file that was overwritten before the start frees nothing, even if it moves" {
   file = overwrite_first_line()
   beside_daemon(() => {
