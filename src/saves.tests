@@ -229,8 +229,20 @@ type Step =
   | move_file
   | move_folder
   | lose_events
+  | namesake(Visit)  // Another member has a file of the same name for an instant.
   | wait_briefly
   | wait_long
+
+type Visit = written | renamed_in | renamed_in_and_out
+
+fn Visit.make(self) {
+  draft: Path = "in/b/draft"
+  namesake: Path = "in/b/acme.intent"
+  io.open_to_write(if self is :written { namesake } else { draft }, durable: false).add("end")
+  if self is not :written { io.rename(draft, namesake, durable: false) }
+  if self is :renamed_in_and_out { io.rename(namesake, draft, durable: false) }
+  io.remove(namesake, durable: false)
+}
 
 type Steps = List<Step> where it.size <= 14
 
@@ -279,6 +291,7 @@ fn Truth.take_step(edit self, step: Step, edit file: io.File?) {
       @folder += "a"
     }
     :lose_events => Watch.emit(-1, :events_lost, false, 0, [])
+    :namesake(visit) => visit.make()
     :wait_briefly => @wait(2s)
     :wait_long => @wait(7s)
   }
