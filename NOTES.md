@@ -38,11 +38,11 @@
   member's last good wishes stand, so it can still get a tag that it was waiting for.
 - Linux only tells a file's owner, or a process with CAP_LEASE such as root's, that the file is open
   for writing. Otherwise a file counts as open from a write until the watch reports a close, or that
-  another file was renamed over it.
+  another file was renamed over it. That has to be at the file's own path, and not a namesake's.
 - If Linux won't tell and the watch didn't see the save finish, a file can ask for more, but can't
   give anything up. That's so of a save from before the program started, one whose events were lost,
-  and one that arrived inside a folder. If it asks for less it's unusable, and its member is told to
-  save it again.
+  one that arrived inside a folder, and one that moved or met a namesake before a scan had read it.
+  If it asks for less it's unusable, and its member is told to save it again.
 - Nothing checks who wrote a file. The tree's permissions have to keep members out of each other's
   files. A planted namesake freezes a member's settings while the real file is in sight, and is
   taken for the member's file once it's the only one.

@@ -1,5 +1,6 @@
 // Tells from the watch whether a save has finished, for the files that a scan can't confirm.
 import io
+import system
 import unix
 import ./items { Item, Member }
 import ./tree { Reading, Version }
@@ -13,6 +14,7 @@ type Sign =
 
 data Trail {
   sign: Sign = :nothing,
+  changed_path: Text = "",    // The path of the latest change, which may be a namesake's.
   scanned: io.Stat? = none,   // The file that was last read, unless it may have been written since.
   may_be_away: Bool = false,  // That file may have been moved, so a rename could bring it back.
   was_renamed: Bool = false,  // Since the last scan, a file was renamed into place.
@@ -28,11 +30,13 @@ fn Trail.was_replaced(self, stat: io.Stat) -> Bool {
 fn Trail.is_still_finished(self, version: Version) -> Bool {
   @sign is :finished(stat, wished)
     and wished == version.wished
-    and (stat == version.stat or @was_touched)
+    and (stat == version.stat or (@was_touched and @changed_path == version.path))
 }
 
+// A change only vouches for the file at its own path.
 fn Trail.has_finished(self, version: Version) -> Bool {
-  @sign is :closed or @was_replaced(version.stat) or @is_still_finished(version)
+  (@changed_path == version.path and (@sign is :closed or @was_replaced(version.stat)))
+    or @is_still_finished(version)
 }
 
 // Forgets what the watch has just shown, so that it can't vouch for a later write.
@@ -63,6 +67,9 @@ fn Trail.note_scan(edit self, reading: Reading) {
 }
 
 fn Trail.note_change(edit self, change: unix.Change) {
+  path = system.decode_file_name(change.name)
+  if path != @changed_path { @forget_news() }
+
   match change.kind {
     // The watch makes up a write and a close for each file that it finds in a new folder.
     _ if change.was_listed => @lose_track()
@@ -73,6 +80,8 @@ fn Trail.note_change(edit self, change: unix.Change) {
     :metadata_changed => @was_touched = true
     else => {}
   }
+
+  @changed_path = path
 }
 
 fn Trail.judge(self, reading: Reading) -> Reading {

@@ -202,7 +202,7 @@ test "a rename counts even if a scan read the new file before the watch reported
   io.save("in/a/acme.intent", without_tag)
   readings = Map.of_pairs<Member, Reading>([("acme", unconfirmed())])
   expect saves.judge(readings) == readings
-  saves.note("acme", unix.Change { id: 0, kind: :moved_here })
+  saves.note("acme", unix.Change { id: 0, kind: :moved_here, name: "a/acme.intent".bytes })
   saves.remember(readings)
   expect saves.judge(readings)["acme"] is :complete(_)
 }
