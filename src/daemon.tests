@@ -98,6 +98,16 @@ test "a folder that can't be read frees nothing" {
   expect Switch.remove never called and Log.lines.has("the folder a can't be read")
 }
 
+test "a namesake frees nothing while the real file's folder can't be read" {
+  beside_daemon(() => {
+    file_details.chmod("in/a", 0)
+    io.save("in/b/acme.intent", "end")
+    pause(5m)
+  })
+
+  expect Switch.remove never called
+}
+
 test "a push that fails is tried again, and the reports wait for it" {
   beside_daemon(() => {
     for _ in 0..3 { Switch.add.answer_next(:timed_out) }
