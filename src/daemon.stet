@@ -112,13 +112,14 @@ fn Daemon.follow(edit self) {
   }
 }
 
-// The member's file is nowhere in a tree that was all read, or it's whole and leaves the item out.
+// All of the tree was read, and the member's file is nowhere in it, or is whole and leaves the item
+// out.
 spec fn shows_given_up(scan: Scan, saves: Saves, member: Member, item: Item) -> Bool {
-  match scan.found.get(member) {
+  scan.unread_folders.is_empty() and match scan.found.get(member) {
     some(:complete(wished)) => not wished.has(item)
     some(:unconfirmed(version)) => not version.wished.has(item) and not saves.doubts(member)
     some(_) => false
-    none => scan.unread_folders.is_empty()
+    none => true
   }
 }
 
