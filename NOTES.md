@@ -18,9 +18,11 @@
 - **Is a file with a new name the same member?** No. The name is the member, so a file may move
   between folders, but `acme.intent` renamed to `acme-ltd.intent` is one member leaving and another
   arriving.
-- **May one member's folders delay the others?** They can today. While a folder is unreadable, too
-  deep or always changing, no deleted file frees anything, since the file could be in there. Nor is
-  there a limit on how many files a member makes, and each scan reads them all.
+- **May one member's folders delay the others?** They can today. While a folder is unreadable or too
+  deep, nobody can give anything up, since a member's real file could be in there. That includes a
+  `lost+found` that only root may read. Letting edits through would let an old or planted copy give
+  away the real file's tags. While a folder is always changing, no deleted file frees anything. Nor
+  is there a limit on how many files a member makes, and each scan reads them all.
 
 ## Rules that always hold
 1. No port or VLAN tag belongs to two members, and my ports carry only my tags.
@@ -44,10 +46,11 @@
   one that arrived inside a folder, and one that moved or met a namesake before a scan had read it.
   If it asks for less it's unusable, and its member is told to save it again.
 - Nothing checks who wrote a file. The tree's permissions have to keep members out of each other's
-  files. A planted namesake freezes a member's settings while the real file is in sight, and is
-  taken for the member's file once it's the only one.
+  files. A planted namesake freezes a member's settings, and is taken for the member's file once
+  it's the only one.
 - Links to folders aren't followed, so a file that's only behind one is absent.
-- While any folder can't be read, or is more than 32 deep, no file counts as absent.
+- While any folder can't be read, or is more than 32 deep, no file counts as absent, and a file
+  that asks for less than before is unusable.
 - While the top folder is missing or can't be watched, no change settles. An empty top folder frees
   everything.
 - Any change to a file starts its settle period again. Any change to a folder does so for the absent

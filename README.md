@@ -61,9 +61,8 @@ The numbers are those of the rules in NOTES.md.
 - In a round of the loop, a member only loses a port or a tag if that round's scan shows it given
   up, and its settle period had run before the scan began. What's pushed is the ledger's holders as
   that round left them, and nothing else changes the switch.
-- "Given up" means that every folder was read and the member's file wasn't found, or that its own
-  file parsed and leaves the item out. A member whose file is unsettled or unusable keeps
-  everything.
+- "Given up" means that every folder was read, and the member's file either wasn't found, or parsed
+  and leaves the item out. A member whose file is unsettled or unusable keeps everything.
 - A file only gives something up if Linux said that it isn't open for writing, or else the watch has
   reported a close or a rename into place since it last reported a write.
 - Once a file has settled as absent, or as complete and without an item, the ledger does free it.

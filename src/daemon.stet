@@ -150,7 +150,16 @@ fn Daemon.update_ledger(edit self, edit watcher: Watcher, began: MonotonicTime) 
 
   scan = tree.scan(@options.intents)
   readings = scan.readings(@ledger.members())
-  watcher.settler.observe(watcher.saves.judge(readings), Clock.monotonic())
+  judged = scan.hold_back(watcher.saves.judge(readings), @ledger.wishes)
+
+  // The proof's main step: all that can free an item comes from a scan that shows it given up.
+  prove every item, member in @ledger.holders {
+    if ledger.gives_up(judged.get(member), item) {
+      shows_given_up(scan, old watcher.saves, member, item)
+    }
+  }
+
+  watcher.settler.observe(judged, Clock.monotonic())
 
   // The scan may have landed in the middle of a save whose changes haven't been read yet.
   is_stale = watcher.catch_up()

@@ -108,6 +108,25 @@ test "a namesake frees nothing while the real file's folder can't be read" {
   expect Switch.remove never called
 }
 
+test "while a folder can't be read, a member can ask for more, and waits to give anything up" {
+  beside_daemon(() => {
+    io.make_folders("in/private")
+    file_details.chmod("in/private", 0)
+    io.save("in/a/acme.intent", "port 1\nend")
+    io.save("in/b/bolt.intent", "port 2 vlan 10 11\nend")
+    pause(6s)
+    expect has_tag("acme") and io.read_text("switch").contains("vlan 11 bolt")
+    expect io.read_text("reports/acme.txt")
+      .starts_with("problem: nothing can be given up while the folder private can't be read")
+
+    file_details.chmod("in/private", 0o755)
+    pause(4.9s)
+    expect has_tag("acme")
+    pause(400ms)
+    expect has_tag("bolt")
+  })
+}
+
 test "a push that fails is tried again, and the reports wait for it" {
   beside_daemon(() => {
     for _ in 0..3 { Switch.add.answer_next(:timed_out) }

@@ -31,7 +31,7 @@ pub fn Ledger.new(holders: Holders) -> Ledger {
 // Returns each member that has asked for something, or has a problem.
 pub fn Ledger.members(self) -> Set<Member> { Set.of(@wishes.keys() + @problems.keys()) }
 
-spec fn gives_up(reading: Reading?, item: Item) -> Bool {
+pub spec fn gives_up(reading: Reading?, item: Item) -> Bool {
   match reading {
     some(:absent) => true
     some(:complete(wished)) => not wished.has(item)

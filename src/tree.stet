@@ -3,6 +3,7 @@
 import io
 import system
 import tasks
+import ./allocation { Wishes, asks }
 import ./intent
 import ./items { Item, Member }
 
@@ -29,6 +30,7 @@ pub type Problem =
   | maybe_open(path: Text)
   | several_files(paths: List<Text>)
   | out_of_sight(folder: Text)
+  | maybe_namesake(unread_folder: Text)
 
 pub Problem is Shown {
   fn text(self) -> Text {
@@ -39,6 +41,7 @@ pub Problem is Shown {
       :maybe_open(path) => "{path} may still be open for writing, so close it or save it again"
       :several_files(paths) => "there is more than one file: {paths.join(", ")}"
       :out_of_sight(folder) => "no file was found, but {describe_unread(folder)}"
+      :maybe_namesake(folder) => "nothing can be given up while {describe_unread(folder)}"
     }
   }
 }
@@ -77,6 +80,41 @@ pub fn Scan.readings(self, known: Set<Member>) -> Map<Member, Reading> {
 
 fn Scan.not_found(self) -> Reading {
   if @unread_folders.first() is some(folder) { :unusable(:out_of_sight(folder)) } else { :absent }
+}
+
+// Returns the readings, with any that asks for less than before made unusable if a folder wasn't
+// read. The member's real file could be in there, and this one a namesake.
+pub fn Scan.hold_back(
+  self,
+  readings: Map<Member, Reading>,
+  wishes: Wishes,
+) -> Map<Member, Reading> {
+  claim every member, reading in result {
+    identical(readings.get(member), reading)
+      or (reading is :unusable(_) and not @unread_folders.is_empty())
+  }
+
+  claim every member: Member, item: Item {
+    if result.get(member) is some(:complete(wished)) and asks(wishes, member, item) {
+      wished.has(item) or @unread_folders.is_empty()
+    }
+  }
+
+  var checked = Map<Member, Reading>()
+  for member, reading in readings {
+    checked[member] = if @unread_folders.first() is some(folder)
+        and asks_less(reading, wishes.get(member)) {
+      :unusable(:maybe_namesake(folder))
+    } else {
+      reading
+    }
+  }
+
+  checked
+}
+
+fn asks_less(reading: Reading, wished: Set<Item>?) -> Bool {
+  reading is :complete(latest) and wished is some(before) and not latest.has_all(before)
 }
 
 // Returns what the technician should know, apart from what concerns a member.
