@@ -35,6 +35,21 @@ test "a tie is reported to everyone in it" {
     == "conflict: port 1 is wanted by acme and bolt and cole; nobody gets it until only one asks\n"
 }
 
+// Settles the files of this many members together, each of which asks for port 1.
+fn crowd(size: Int) -> Ledger {
+  var ledger = Ledger.new(Map())
+  names = List.filled_by(size, at => Member.of("m{at.zero_pad(3)}") else panic("it's a name"))
+  ledger.apply(Map.of(names, name => (name, :complete(intent.parse("port 1\nend")))))
+  ledger
+}
+
+test "a conflict among hundreds takes one short line" {
+  _ = publish("reports", crowd(300))
+  expect report_of(each("m000", "m299"))
+    == "conflict: port 1 is wanted by m000 and m001 and m002 and m003 and 296 others; "
+      + "nobody gets it until only one asks\n"
+}
+
 test "a folder's name can't add a line to a report" {
   var ledger = Ledger.new(Map())
   ledger.apply(Map.of_pairs([("acme", :unusable(:out_of_sight("x\nholds port 1")))]))
