@@ -35,19 +35,34 @@ test "a tie is reported to everyone in it" {
     == "conflict: port 1 is wanted by acme and bolt and cole; nobody gets it until only one asks\n"
 }
 
-// Settles the files of this many members together, each of which asks for port 1.
-fn crowd(size: Int) -> Ledger {
+// Settles the files of this many members together, each of which has these lines.
+fn crowd(size: Int, lines: Str) -> Ledger {
   var ledger = Ledger.new(Map())
   names = List.filled_by(size, at => Member.of("m{at.zero_pad(3)}") else panic("it's a name"))
-  ledger.apply(Map.of(names, name => (name, :complete(intent.parse("port 1\nend")))))
+  ledger.settle(names.map(name => (copy name, lines)))
   ledger
 }
 
 test "a conflict among hundreds takes one short line" {
-  _ = publish("reports", crowd(300))
+  _ = publish("reports", crowd(300, "port 1"))
   expect report_of(each("m000", "m299"))
     == "conflict: port 1 is wanted by m000 and m001 and m002 and m003 and 296 others; "
       + "nobody gets it until only one asks\n"
+}
+
+type CrowdSize = Int where 2 <= it <= 100
+type TagCount = Int where 1 <= it <= 5
+
+test "what's reported and logged grows no faster than what's asked for" (
+  size: CrowdSize,
+  tags: TagCount,
+) {
+  ledger = crowd(size, List.filled_by(tags, at => "port 1 vlan {at + 1}").join("\n"))
+  logged = publish("reports", ledger)
+  conflict_count = size * (1 + tags)
+  expect logged.size == conflict_count
+  expect logged.sum(line => line.size) <= 150 * conflict_count
+  expect ledger.members().keys().sum(name => report_of(name).size) <= 150 * conflict_count
 }
 
 test "a folder's name can't add a line to a report" {
