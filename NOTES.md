@@ -63,5 +63,7 @@
 - A tag stays with its member even if the port that was to carry it was refused.
 - No port or tag is reserved. To keep an uplink or VLAN 1 from members, the technician claims it in
   a file of their own.
+- A conflict among more than five members names four, and counts the rest. The log has a line for
+  each of them.
 - Reports are only written after a push has succeeded, and a member's is removed when it leaves.
 - SIGTERM, SIGINT and SIGHUP let a push finish, for up to 30 seconds.

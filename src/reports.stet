@@ -8,9 +8,12 @@ import ./ledger { Ledger }
 
 const suffix = ".txt"
 
+// Naming every member of a conflict to every other would take the square of their number.
+const max_names = 5
+
 // Returns the ports and tags that several members ask for.
 fn conflicts(wishes: Wishes) -> Askers {
-  // Any two members that ask for the same port or tag are both named in its conflict.
+  // Any two members that ask for the same port or tag are both in its conflict.
   claim every first: Member, second: Member, item: Item {
     both_ask = asks(wishes, first, item) and asks(wishes, second, item)
     if first != second and both_ask and item is not :link(_, _) {
@@ -29,7 +32,14 @@ fn describe_conflict(item: Item, members: Set<Member>, holder: Member?) -> Text 
     none => "nobody gets it until only one asks"
   }
 
-  "conflict: {item} is wanted by {members.keys().sorted().join(" and ")}; {outcome}"
+  "conflict: {item} is wanted by {list_names(members)}; {outcome}"
+}
+
+fn list_names(members: Set<Member>) -> Text {
+  names = members.keys().sorted()
+  if names.size <= max_names { return names.join(" and ") }
+  shown = names.first_items(max_names - 1)
+  "{shown.join(" and ")} and {names.size - shown.size} others"
 }
 
 // What needs someone's attention, and what the member holds.
@@ -40,7 +50,7 @@ spec fn is_told(reports: Map<Member, Report>, member: Member, notice: Text) -> B
 }
 
 fn reports_for(ledger: Ledger) -> Map<Member, Report> {
-  // If two members ask for the same port or tag, the report of each has a conflict that names both.
+  // If two members ask for the same port or tag, the report of each has a conflict between them.
   claim every first: Member, second: Member, item: Item {
     both_ask = asks(ledger.wishes, first, item) and asks(ledger.wishes, second, item)
     if first != second and both_ask and item is not :link(_, _) {

@@ -50,6 +50,12 @@ test "a conflict among hundreds takes one short line" {
       + "nobody gets it until only one asks\n"
 }
 
+test "up to five members in a conflict are all named" {
+  (size, last) = each((5, "m004"), (6, "2 others"))
+  _ = publish("reports", crowd(size, "port 1"))
+  expect report_of("m004").contains(" m003 and {last}; ")
+}
+
 type CrowdSize = Int where 2 <= it <= 100
 type TagCount = Int where 1 <= it <= 5
 
