@@ -97,6 +97,18 @@ test "it doesn't start without its tree, or with a switch that it can't make sen
   })
 }
 
+test "a port that carries a member's tag at the start is enough to hold both" with scenarios {
+  files = [
+    ("in/acme.intent", acme_file.bytes),
+    ("in/bolt.intent", bolt_file.bytes),
+    ("out/switch.conf", "port 1 vlan 10 acme\n".bytes),
+  ]
+
+  scenarios.run(main, autostart: false, files: files, () => {
+    expect_acme_kept_tag(start_command("in out"))
+  })
+}
+
 test "a second copy refuses to start" with scenarios {
   with_contest(_ => {
     expect run_command("in out")
