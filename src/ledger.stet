@@ -14,9 +14,8 @@ pub type Ledger {
 
 // Until its file has settled, each member is taken to ask for just what it holds.
 pub fn Ledger.new(holders: Holders) -> Ledger {
-  claim every item, member in holders {
-    if item is not :link(_, _) { result.holders.get(item) == member }
-  }
+  proved require has_sound_links(holders)
+  claim every item, member in holders { result.holders.get(item) == member }
 
   var wishes = Wishes()
   for item, member in holders {
