@@ -58,8 +58,9 @@
 - After a restart, a member whose file is unusable asks for just what it holds. What it was waiting
   for is forgotten until the file is mended.
 - A change by hand to switch.conf is undone at the next scan, but is believed if the program wasn't
-  running. A line that isn't a setting stops all pushes until it's mended or the file is removed. At
-  the start, such a line or a second holder makes the program exit.
+  running. `port 1 vlan 100 acme` is then enough to give Acme the port and the tag. A line that
+  isn't a setting stops all pushes until it's mended or the file is removed. At the start, such a
+  line or a second holder makes the program exit.
 - A tag stays with its member even if the port that was to carry it was refused.
 - No port or tag is reserved. To keep an uplink or VLAN 1 from members, the technician claims it in
   a file of their own.

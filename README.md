@@ -81,7 +81,8 @@ holds the report. The wording of a conflict and the file's name are only tested.
 - In a push, removals come before additions, and nothing is added until the switch has confirmed the
   removal of every setting that it shouldn't have. Nothing that a member holds is removed.
 - If a push succeeds, the switch has confirmed every change that it needed.
-- At the start, each port and tag stays with the member that the switch says has it.
+- At the start, every setting that the switch has stays with its member, down to which port carries
+  which tag.
 
 **No delay to others (7).** A reported change to one member's file starts nobody else's period
 again.

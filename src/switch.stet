@@ -1,6 +1,6 @@
 // The switch, and how it's brought into line with the ledger.
 import system
-import ./allocation { Holders }
+import ./allocation { Holders, has_sound_links }
 import ./items { Item, Member }
 
 pub data Setting { item: Item, member: Member }
@@ -43,14 +43,26 @@ pub fn read_holders() -> Holders {
       and every setting in present { result.get(setting.item) == setting.member }
   }
 
+  claim if succeeds { has_sound_links(result) }
+
   var holders = Holders()
   for setting in read_settings() {
-    if holders.put(setting.item, setting.member) is some(other) and other != setting.member {
-      fail SwitchError.two_holders(setting.item)
+    // A link that was set by hand may lack the settings for its port and its tag.
+    if setting.item is :link(port, tag) {
+      hold(edit holders, :port(port), setting.member)
+      hold(edit holders, :tag(tag), setting.member)
     }
+
+    hold(edit holders, setting.item, setting.member)
   }
 
   holders
+}
+
+fn hold(edit holders: Holders, item: Item, member: Member) {
+  if holders.put(item, member) is some(other) and other != member {
+    fail SwitchError.two_holders(item)
+  }
 }
 
 // Returns the settings that the switch has and shouldn't, with links before their ports and tags.

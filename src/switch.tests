@@ -68,6 +68,12 @@ test "a second holder is refused when it's read, and removed by a push" {
   expect read_holders() == held_by("acme")
 }
 
+test "a link can't give another member's port or tag a second holder" {
+  (link, taken) = each((Item.link(2, 10), Item.tag(10)), (:link(1, 11), :port(1)))
+  Switch.present.push(Setting { item: link, member: "bolt" })
+  expect read_holders() fails :two_holders(item) and item == taken
+}
+
 table Name | member: Member {
   acme     | "acme"
   bolt     | "bolt"
