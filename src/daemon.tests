@@ -22,12 +22,14 @@ with Fs, Disk, Disks, FileInfo, FileControl = contested_disk(),
   Switch = SwitchFile { path: "switch" }
 
 // Runs the daemon for as long as the scene lasts, which begins once the files have settled.
-fn beside_daemon(scene: concurrent fn() fails io.Error) {
+fn beside_daemon(scene: concurrent fn() fails io.Error) { beside_daemon_from(10s, scene) }
+
+fn beside_daemon_from(start: Duration, scene: concurrent fn() fails io.Error) {
   options = Options { intents: "in", reports: "reports", settle: 5s, rescan: 1m }
   tasks.cancel_when(
     () => run(options),
     () => {
-      pause(10s)
+      pause(start)
       scene() catch e { panic("the scene failed: {e}") }
     },
   )
@@ -149,4 +151,37 @@ test "a switch that's been wiped or changed by hand is put right" {
   })
 
   expect Fs.files["switch"] == had
+}
+
+const cole_file = "port 1\nend\n"
+
+// Runs the scene just after a restart. Cole holds nothing, and is waiting for Acme's port.
+fn after_restart(scene: concurrent fn() fails io.Error) {
+  Fs.files["in/c/cole.intent"] = copy cole_file.bytes
+  beside_daemon(() => {})
+  beside_daemon_from(100ms, scene)
+}
+
+fn has_conflict(member: Str, item: Str) -> Bool {
+  io.read_text("reports/{member}.txt").contains("conflict: {item} ")
+}
+
+test "after a restart, the old reports stand until files have settled, however long that takes" {
+  after_restart(() => {
+    pause(3s)
+    lose_events()
+    pause(3s)
+    lose_events()
+    pause(1s)
+    expect has_conflict(each("acme", "bolt"), "vlan 10")
+  })
+}
+
+test "a member that saves its file just after a restart keeps its report" {
+  after_restart(() => {
+    pause(3s)
+    io.save("in/c/cole.intent", cole_file)
+    pause(3s)
+    expect has_conflict("cole", "port 1")
+  })
 }
