@@ -185,3 +185,28 @@ test "a member that saves its file just after a restart keeps its report" {
     expect has_conflict("cole", "port 1")
   })
 }
+
+// None of these changes what anyone asks for.
+type Stir = lost_events | other_file | cole_saves | cole_hidden | wait
+type Stirs = List<Stir> where it.size <= 10
+
+test "a restart takes no conflict from the report of a member that's still there" (stirs: Stirs) {
+  after_restart(() => {
+    for stir in stirs {
+      match stir {
+        :lost_events => lose_events()
+        :other_file => io.save("in/b/Misnamed.intent", "")
+        :cole_saves => {
+          file_details.chmod("in/c", 0o755)
+          io.save("in/c/cole.intent", cole_file)
+        }
+        :cole_hidden => file_details.chmod("in/c", 0)
+        :wait => {}
+      }
+
+      pause(2s)
+      expect has_conflict("acme", "vlan 10") and has_conflict("bolt", "vlan 10")
+      expect has_conflict("cole", "port 1")
+    }
+  })
+}
