@@ -55,8 +55,9 @@
   everything.
 - Any change to a file starts its settle period again. Any change to a folder does so for the absent
   files. Lost events, a failure to read or watch the top folder, or a restart do so for all.
-- After a restart, a member whose file is unusable asks for just what it holds. What it was waiting
-  for is forgotten until the file is mended.
+- After a restart, the old reports stand until some file has settled. A member whose own file hasn't
+  settled by then, or is unusable, asks for just what it holds. What it was waiting for is forgotten
+  meanwhile, so that conflict is left out of the reports that are written.
 - A change by hand to switch.conf is undone at the next scan, but is believed if the program wasn't
   running. `port 1 vlan 100 acme` is then enough to give Acme the port and the tag. A line that
   isn't a setting stops all pushes until it's mended or the file is removed. At the start, such a

@@ -78,7 +78,7 @@ fn Daemon.follow(edit self) {
     last Daemon.update_ledger(updated) returned _ and identical(pushed, updated.ledger.holders)
   }
 
-  claim before reports.publish(_, published) {
+  claim before reports.publish(_, published, _) {
     last Daemon.update_ledger(updated) returned _ and identical(published, updated.ledger)
   }
 
@@ -89,12 +89,13 @@ fn Daemon.follow(edit self) {
 
   // A new ledger knows of no conflicts until the files have settled, so the last run's reports
   // stand until then.
-  reports_from = Clock.monotonic() + @options.settle
+  var has_settled = false
 
   while not tasks.is_canceled() {
     began = Clock.monotonic()
     (scan, is_stale) = @update_ledger(edit watcher, began)
     if tasks.is_canceled() { return }
+    if not watcher.settler.is_all_pending(began) { has_settled = true }
 
     // The watch stays on while the switch is down, so that no save's close is missed.
     tasks.uncanceled(forever, () => switch.push(@ledger.holders)) catch e {
@@ -103,7 +104,7 @@ fn Daemon.follow(edit self) {
     }
 
     if @last_failure.take() is not none { Log.line("working again") }
-    if began >= reports_from { @report(scan) }
+    if has_settled { @report(scan) }
 
     if not is_stale {
       next_rescan = began + @options.rescan
@@ -172,7 +173,7 @@ fn Daemon.update_ledger(edit self, edit watcher: Watcher, began: MonotonicTime) 
 }
 
 fn Daemon.report(edit self, scan: Scan) {
-  notices = scan.notices() + reports.publish(@options.reports, @ledger)
+  notices = scan.notices() + reports.publish(@options.reports, @ledger, scan)
   if tasks.is_canceled() { return }
 
   for notice in notices {

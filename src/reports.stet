@@ -5,6 +5,7 @@ import system
 import ./allocation { Askers, Holders, Wishes, asks }
 import ./items { Item, Member }
 import ./ledger { Ledger }
+import ./tree { Scan }
 
 const suffix = ".txt"
 
@@ -111,7 +112,7 @@ fn Report.contents(self) -> Text {
 
 // Brings the folder of reports up to date. Returns what the technician should know, which is each
 // member's notices, and any report that couldn't be written.
-pub fn publish(folder: Path, ledger: Ledger) -> List<Text> {
+pub fn publish(folder: Path, ledger: Ledger, scan: Scan) -> List<Text> {
   // Each member's own report is saved under its own name, whatever becomes of the others.
   claim before save_report(to, member, report) {
     to == folder and identical(reports_for(ledger).get(member), report)
@@ -121,7 +122,7 @@ pub fn publish(folder: Path, ledger: Ledger) -> List<Text> {
 
   reports = reports_for(ledger)
   var notices = List<Text>()
-  tidy(folder, reports) catch e { notices.push("the reports can't be tidied: {e}") }
+  tidy(folder, reports, scan) catch e { notices.push("the reports can't be tidied: {e}") }
 
   for member, report in reports {
     for notice in report.notices { notices.push("{member}: {notice}") }
@@ -133,12 +134,15 @@ pub fn publish(folder: Path, ledger: Ledger) -> List<Text> {
   notices
 }
 
-// Makes the folder, and removes the reports of members that have left.
-fn tidy(folder: Path, reports: Map<Member, Report>) {
+// Makes the folder, and removes the reports of members that have left. After a restart, the ledger
+// doesn't know of a member that holds nothing until its file has settled, so the scan has to agree.
+fn tidy(folder: Path, reports: Map<Member, Report>, scan: Scan) {
   io.make_folders(folder, durable: false)
   for name in io.list_names(folder) {
     member = Member.of(name.strip_suffix(suffix) else continue) else continue
-    if not reports.has(member) { io.remove("{folder}/{name}", durable: false) }
+    if not reports.has(member) and scan.shows_absent(member) {
+      io.remove("{folder}/{name}", durable: false)
+    }
   }
 }
 

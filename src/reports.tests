@@ -8,6 +8,12 @@ fn Ledger.settle(edit self, files: [(Member, Str)]) {
   @apply(Map.of(files, ((member, lines)) => (member, :complete(intent.parse("{lines}\nend")))))
 }
 
+// The tree is empty, so a member that isn't in the ledger has left.
+fn publish_all(ledger: Ledger) -> List<Text> {
+  io.make_folders("in")
+  publish("reports", ledger, tree.scan("in"))
+}
+
 fn report_of(member: Str) -> Text { io.read_text("reports/{member}.txt") }
 
 test "a conflict is reported to the holder and to the member that's refused, until it ends" {
@@ -16,13 +22,13 @@ test "a conflict is reported to the holder and to the member that's refused, unt
   ledger.settle([("acme", "port 2 vlan 10"), ("cole", "port 3")])
 
   conflict = "conflict: vlan 10 is wanted by acme and bolt; bolt keeps it"
-  expect publish("reports", ledger) == ["bolt: {conflict}", "acme: {conflict}"]
+  expect publish_all(ledger) == ["bolt: {conflict}", "acme: {conflict}"]
   expect report_of("acme") == "{conflict}\nholds port 2\n"
   expect report_of("bolt") == "{conflict}\nholds port 1\nholds vlan 10\nholds port 1 vlan 10\n"
   expect report_of("cole") == "ok\nholds port 3\n"
 
   ledger.apply(Map.of_pairs([("bolt", :absent)]))
-  expect publish("reports", ledger).is_empty()
+  expect publish_all(ledger).is_empty()
   expect io.list_names("reports") == ["acme.txt", "cole.txt"]
   expect report_of("acme").starts_with("ok\n")
 }
@@ -30,7 +36,7 @@ test "a conflict is reported to the holder and to the member that's refused, unt
 test "a tie is reported to everyone in it" {
   var ledger = Ledger.new(Map())
   ledger.settle([("acme", "port 1"), ("bolt", "port 1"), ("cole", "port 1")])
-  _ = publish("reports", ledger)
+  _ = publish_all(ledger)
   expect report_of(each("acme", "bolt", "cole"))
     == "conflict: port 1 is wanted by acme and bolt and cole; nobody gets it until only one asks\n"
 }
@@ -44,7 +50,7 @@ fn crowd(size: Int, lines: Str) -> Ledger {
 }
 
 test "a conflict among hundreds takes one short line" {
-  _ = publish("reports", crowd(300, "port 1"))
+  _ = publish_all(crowd(300, "port 1"))
   expect report_of(each("m000", "m299"))
     == "conflict: port 1 is wanted by m000 and m001 and m002 and m003 and 296 others; "
       + "nobody gets it until only one asks\n"
@@ -52,7 +58,7 @@ test "a conflict among hundreds takes one short line" {
 
 test "up to five members in a conflict are all named" {
   (size, last) = each((5, "m004"), (6, "2 others"))
-  _ = publish("reports", crowd(size, "port 1"))
+  _ = publish_all(crowd(size, "port 1"))
   expect report_of("m004").contains(" m003 and {last}; ")
 }
 
@@ -64,7 +70,7 @@ test "what's reported and logged grows no faster than what's asked for" (
   tags: TagCount,
 ) {
   ledger = crowd(size, List.filled_by(tags, at => "port 1 vlan {at + 1}").join("\n"))
-  logged = publish("reports", ledger)
+  logged = publish_all(ledger)
   conflict_count = size * (1 + tags)
   expect logged.size == conflict_count
   expect logged.sum(line => line.size) <= 150 * conflict_count
@@ -74,7 +80,7 @@ test "what's reported and logged grows no faster than what's asked for" (
 test "a folder's name can't add a line to a report" {
   var ledger = Ledger.new(Map())
   ledger.apply(Map.of_pairs([("acme", :unusable(:out_of_sight("x\nholds port 1")))]))
-  _ = publish("reports", ledger)
+  _ = publish_all(ledger)
   expect report_of("acme").lines().size == 1
 }
 
@@ -82,7 +88,6 @@ test "a report that can't be written doesn't hold up the others" {
   io.make_folders("reports/acme.txt")
   var ledger = Ledger.new(Map())
   ledger.settle([("acme", "port 1"), ("bolt", "port 2")])
-  expect publish("reports", ledger) is [notice]
-    and notice.starts_with("acme: the report can't be written")
+  expect publish_all(ledger) is [notice] and notice.starts_with("acme: the report can't be written")
   expect report_of("bolt") == "ok\nholds port 2\n"
 }

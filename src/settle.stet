@@ -122,6 +122,12 @@ pub fn Settler.settled(self, scan_began: MonotonicTime) -> Map<Member, Reading> 
   readings
 }
 
+// Returns whether there are readings, and none had lasted a full period when the latest scan began.
+pub fn Settler.is_all_pending(self, scan_began: MonotonicTime) -> Bool {
+  not @sightings.is_empty()
+    and @sightings.all((_, sighting) => scan_began - sighting.since < @period)
+}
+
 // Returns the earliest time at which another scan could settle something more.
 pub fn Settler.next_due(self, scan_began: MonotonicTime) -> MonotonicTime? {
   @sightings.map((_, sighting) => sighting.since + @period).filter(due => due > scan_began).min()

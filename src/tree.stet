@@ -54,7 +54,7 @@ pub type Scan {
   // A file that was found is never absent, even if it's gone by the time that it's read.
   claim every _, reading in @found { reading is not :absent }
 
-pub spec fn Scan.shows_absent(self, member: Member) -> Bool {
+pub fn Scan.shows_absent(self, member: Member) -> Bool {
   @unread_folders.is_empty() and not @found.has(member)
 }
 
