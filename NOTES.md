@@ -21,8 +21,18 @@
 - **May one member's folders delay the others?** They can today. While a folder is unreadable or too
   deep, nobody can give anything up, since a member's real file could be in there. That includes a
   `lost+found` that only root may read. Letting edits through would let an old or planted copy give
-  away the real file's tags. While a folder is always changing, no deleted file frees anything. Nor
-  is there a limit on how many files a member makes, and each scan reads them all.
+  away the real file's tags. While a folder is always changing, no deleted file frees anything.
+- **Should a member's writes and files be limited?** They aren't, so rule 7 can be broken. A member
+  that writes fast enough makes Linux drop events, which starts everyone's period again, and isn't
+  logged. In a tree of 4,000 members, one busy loop held up every change for as long as it ran. We
+  wait, since a dropped event could be part of a save. And each scan reads every file: 20 of the
+  largest size took 1.9 GB of memory, and delayed another member's change by 5 seconds.
+- **Should a member be tied to a folder or a user?** It's only a file name today. So anyone who can
+  write in the tree can plant a namesake, which freezes a member's settings, or can ask for every
+  free tag under new names. SPEC.md doesn't say how members are told apart.
+- **Should a tree that looks empty free everything?** It does, so a disk that isn't mounted yet
+  takes every member off the switch. A member whose folder is replaced with a link to it loses
+  everything too. The alternative is to wait for the technician.
 
 ## Rules that always hold
 1. No port or VLAN tag belongs to two members, and my ports carry only my tags.

@@ -64,7 +64,8 @@ The numbers are those of the rules in NOTES.md.
 - "Given up" means that every folder was read, and the member's file either wasn't found, or parsed
   and leaves the item out. A member whose file is unsettled or unusable keeps everything.
 - A file only gives something up if Linux said that it isn't open for writing, or else the watch has
-  reported a close or a rename into place since it last reported a write.
+  reported a close or a rename into place since it last reported a write. That the close or rename
+  was of this very file, and not of one with the same name in another folder, is only tested.
 - Once a file has settled as absent, or as complete and without an item, the ledger does free it.
 - A period only runs on while the scans agree. Each change that's read from the watch starts the
   periods again that it puts in doubt, and nothing ever shortens one. The watch is read between each
@@ -73,9 +74,10 @@ The numbers are those of the rules in NOTES.md.
 These proofs start from what the walk, the watch and the parser return. Which file name is whose,
 which folders are skipped, and that the watch's changes get read in time, are only tested.
 
-**Both are told (4).** If two members ask for the same port or tag, each one's own report has that
-conflict. Whenever the reports are written, every member's is tried, and unless that fails, its file
-holds the report. The wording of a conflict and the file's name are only tested.
+**Both are told (4).** If two members' settled files ask for the same port or tag, each one's own
+report has that conflict. Whenever the reports are written, every member's is tried, and unless that
+fails, its file holds the report. The wording of a conflict, the file's name, and when reports are
+written or removed are only tested.
 
 **Pushes and starts (5, 6).**
 - In a push, removals come before additions, and nothing is added until the switch has confirmed the
@@ -85,7 +87,8 @@ holds the report. The wording of a conflict and the file's name are only tested.
   which tag.
 
 **No delay to others (7).** A reported change to one member's file starts nobody else's period
-again.
+again. A member can still hold the others up, by its folders or by a flood of writes, as the open
+questions in NOTES.md say.
 
 ## What's only tested
 - Parsing, and so that a half-written file never parses.
