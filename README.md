@@ -28,7 +28,7 @@ failure and tries again.
 It needn't run as root, but **give it CAP_LEASE,** as with `AmbientCapabilities=CAP_LEASE` in a
 systemd unit. Only then does Linux tell it whether another user's file is still open for writing.
 Without that it goes by the saves that it sees finish, so a member who gave something up while it
-wasn't running is asked to save again. The first question in NOTES.md has what it can then miss.
+wasn't running is asked to save again. NOTES.md has what it can then miss.
 
 ## A member's file
 `NAME.intent`, in any folder of the tree, is the file of the member NAME. A name has only a-z, 0-9,
@@ -47,7 +47,7 @@ one gets the rest of its file, and waits. Both of their reports then say so:
 
     conflict: vlan 100 is wanted by acme and bolt; acme keeps it
 
-NOTES.md has the finer rules, and the open questions.
+NOTES.md has the finer rules.
 
 ## What's proved
 The numbers are those of the rules in NOTES.md.
@@ -87,8 +87,7 @@ written or removed are only tested.
   which tag.
 
 **No delay to others (7).** A reported change to one member's file starts nobody else's period
-again. A member can still hold the others up, by its folders or by a flood of writes, as the open
-questions in NOTES.md say.
+again. A member can still hold the others up, by its folders or by a flood of writes.
 
 ## What's only tested
 - Parsing, and so that a half-written file never parses.
