@@ -186,6 +186,14 @@ test "a member that saves its file just after a restart keeps its report" {
   })
 }
 
+test "a start on an empty tree keeps the report of a member that holds nothing" {
+  after_restart(() => {
+    for folder in ["a", "b", "c"] { io.remove_tree("in/{folder}") }
+    pause(1m)
+    expect io.exists("reports/cole.txt")
+  })
+}
+
 // None of these changes what anyone asks for.
 type Stir = lost_events | other_file | cole_saves | cole_hidden | wait
 type Stirs = List<Stir> where it.size <= 10

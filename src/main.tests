@@ -223,6 +223,75 @@ test "nothing is freed while the whole tree is away, and a new tree is followed"
   })
 }
 
+test "a start on an empty tree frees nothing, and tells each member why" with scenarios {
+  with_contest(first => {
+    first.signal(:term)
+    _ = first.wait_for_exit(1s)
+    for folder in ["a", "b"] { rename("in/{folder}", folder) }
+
+    second = start_command("in out")
+    wait(15s)
+    expect settings() == acme_has_tag
+    problem = "problem: the tree has no member's file at all; the previous assignments stay\n"
+    expect report_of("acme") == "{problem}holds port 1\nholds vlan 10\nholds port 1 vlan 10\n"
+    expect report_of("bolt") == "{problem}holds port 2\n"
+    expect second.stderr() == "acme: {problem}bolt: {problem}"
+
+    for folder in ["a", "b"] { rename(folder, "in/{folder}") }
+    expect_acme_kept_tag(second)
+    for member in ["acme", "bolt"] {
+      expect report_of(member)
+        .starts_with("conflict: vlan 10 is wanted by acme and bolt; acme keeps")
+    }
+  })
+}
+
+// Leaves the folders and a file that's ignored, for three settle periods.
+fn empty_the_tree() {
+  save("in/a/Old Copy.intent", acme_file)
+  remove("in/a/acme.intent")
+  remove("in/b/bolt.intent")
+  wait(15s)
+  expect settings() == acme_has_tag
+}
+
+test "files that come back to an empty tree one by one lose nothing" with scenarios {
+  with_contest(program => {
+    empty_the_tree()
+    save("in/b/bolt.intent", bolt_file)
+    wait(2.5s)
+    save("in/a/acme.intent", acme_file)
+    expect_acme_kept_tag(program)
+  })
+}
+
+test "absence counts from when an empty tree gets a member's file, usable or not" with scenarios {
+  with_contest(program => {
+    empty_the_tree()
+    save("in/b/bolt.intent", each(bolt_file, "port"))
+    wait(4.9s)
+    expect settings() == acme_has_tag
+    wait(400ms)
+    expect settings() == bolt_has_tag
+    expect program.stderr().contains(
+      "remove port 1 vlan 10 acme\nremove vlan 10 acme\nremove port 1 acme\nadd vlan 10 bolt\n"
+    )
+  })
+}
+
+test "the last member leaves by saving a file that asks for nothing" with scenarios {
+  scenarios.run(main, autostart: false, files: [("in/acme.intent", acme_file)], () => {
+    _ = start_command("in out")
+    wait(6s)
+    remove("in/acme.intent")
+    wait(2m)
+    expect settings() == "port 1 acme\nvlan 10 acme\nport 1 vlan 10 acme\n"
+    save("in/acme.intent", "end")
+    wait(5.3s)
+    expect settings() == "" and report_of("acme") == "ok\n"
+  })
+}
+
 // Makes every use of the switch wait, until `resume_switch`.
 fn stall_switch() {
   expect main_host().edit_disk(disk => disk.stall("out/switch.conf"))
