@@ -138,6 +138,13 @@ fn Daemon.update_ledger(edit self, edit watcher: Watcher, began: MonotonicTime) 
     }
   }
 
+  // A tree with no member's file in it costs nobody anything.
+  claim every item, member in old @ledger.holders {
+    if @ledger.holders.get(item) != member {
+      last tree.scan returned scan and not scan.found.is_empty()
+    }
+  }
+
   // A period counts from after the scan, and the watch is read between the scan and the decision.
   claim before Settler.observe(_, _, now) {
     last Clock.monotonic returned time

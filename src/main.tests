@@ -462,3 +462,71 @@ test "a file's absence counts from when it was first deleted" with scenarios {
     Turn { pause: :short },
   ])
 }
+
+// A member's file comes or goes, or time passes. While the switch is stalled, there are no scans.
+type Move = toggle(Name) | wait | wait_stalled(toggled: Name?)
+type Moves = List<Move> where it.size <= 12
+
+// Whose files are in the tree, and for how long others have been there without Acme's.
+data Census { present: Set<Name>, acme_away: Duration = 0s, acme_has_left: Bool = false }
+
+fn Census.toggle(edit self, name: Name) {
+  path = "in/{name.name}.intent"
+  if @present.has(name) {
+    @present.swap_remove(name)
+    remove(path)
+  } else {
+    @present.add(name)
+    save(path, "port {name.port}\nend\n")
+  }
+
+  if not @is_acme_away() { @acme_away = 0s }
+}
+
+fn Census.is_acme_away(self) -> Bool { not @present.is_empty() and not @present.has(:acme) }
+
+fn Census.wait(edit self) {
+  wait(3s)
+  if @is_acme_away() { @acme_away += 3s }
+  if @acme_away >= 5s { @acme_has_left = true }
+}
+
+fn check_moves(moves: [Move]) {
+  scenarios.run(main, autostart: false, files: [("in/notes", "")], () => {
+    program = start_command("in out")
+    var census = Census { present: Set() }
+    for name in [Name.acme, :bolt] { census.toggle(name) }
+    wait(6s)
+
+    for move in moves + [Move.wait, :wait] {
+      match move {
+        :toggle(name) => census.toggle(name)
+        :wait => census.wait()
+        :wait_stalled(toggled) => {
+          stall_switch()
+          census.wait()
+          if toggled is some(name) {
+            for _ in 0..2 { census.toggle(name) }
+          }
+
+          resume_switch()
+        }
+      }
+
+      expect census.acme_has_left or not program.stderr().contains("remove port 1 acme")
+    }
+
+    // The last two waits were a full period with nothing in the way.
+    if census.is_acme_away() { expect not settings().contains("acme") }
+  })
+}
+
+test "a file is only absent for as long as the tree has another member's" (moves: Moves)
+    with scenarios {
+  check_moves(moves)
+}
+
+test "a tree that's only empty for an instant between scans starts each absence again"
+    with scenarios {
+  check_moves([:toggle(:acme), :wait_stalled(:bolt), :wait, :toggle(:acme)])
+}
