@@ -12,6 +12,7 @@ None.
 6. A restart, a crash or a power cut doesn't give away what I hold.
 7. Nobody's file can keep the program waiting. Another member's folders or writes may delay what I
    give up, since keeping a tag is the safe side.
+8. A tree with no member's file in it never costs me a port or a tag.
 
 ## Other rules
 - A member can give a port or a tag up by editing its file. A file gives something up if it asks for
@@ -41,8 +42,12 @@ None.
 - Links to folders aren't followed, so a file that's only behind one is absent.
 - While any folder can't be read, or is more than 32 deep, no file counts as absent, and a file
   that asks for less than before is unusable.
-- While the top folder is missing or can't be watched, no change settles. An empty top folder frees
-  everything.
+- While the top folder is missing or can't be watched, no change settles.
+- While the tree has no member's file at all, nobody counts as absent. Each member keeps what it
+  holds and what it was waiting for, and has a problem in its report and the log. No report is
+  removed. An unusable file counts as a member's file, and an ignored one doesn't.
+- Once a member's file appears in such a tree, the others' absence counts from then. It also starts
+  again if all the files that one scan found are moved or removed before the next.
 - Any change to a file starts its settle period again. Any change to a folder does so for the absent
   files. Lost events, a failure to read or watch the top folder, or a restart do so for all.
 - After a restart, the old reports stand until some file has settled. A member whose own file hasn't

@@ -47,6 +47,9 @@ one gets the rest of its file, and waits. Both of their reports then say so:
 
     conflict: vlan 100 is wanted by acme and bolt; acme keeps it
 
+A member leaves by deleting its file. But a tree with no member's file at all frees nothing, since
+it may be a disk that isn't mounted yet, so the last member leaves by saving a file with only `end`.
+
 NOTES.md has the finer rules.
 
 ## What's proved
@@ -57,12 +60,14 @@ The numbers are those of the rules in NOTES.md.
   of the member that holds it.
 - A free port or tag goes to a member exactly when no other asks for it.
 
-**Nothing is freed early (2, 3).**
+**Nothing is freed early (2, 3, 8).**
 - In a round of the loop, a member only loses a port or a tag if that round's scan shows it given
   up, and its settle period had run before the scan began. What's pushed is the ledger's holders as
   that round left them, and nothing else changes the switch.
 - "Given up" means that every folder was read, and the member's file either wasn't found, or parsed
   and leaves the item out. A member whose file is unsettled or unusable keeps everything.
+- Nobody loses anything in a round whose scan found no member's file. That absence starts again
+  after the tree was empty between two scans is only tested.
 - A file only gives something up if Linux said that it isn't open for writing, or else the watch has
   reported a close or a rename into place since it last reported a write. That the close or rename
   was of this very file, and not of one with the same name in another folder, is only tested.

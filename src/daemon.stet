@@ -167,10 +167,16 @@ fn Daemon.update_ledger(edit self, edit watcher: Watcher, began: MonotonicTime) 
     }
   }
 
-  watcher.settler.observe(judged, Clock.monotonic())
+  scanned = Clock.monotonic()
+  watcher.settler.observe(judged, scanned)
+  there_before = watcher.note_found(scan)
 
   // The scan may have landed in the middle of a save whose changes haven't been read yet.
   is_stale = watcher.catch_up()
+
+  // Unless one file has stayed since the scan before, the tree may have been empty in between.
+  if watcher.departed.has_all(there_before) { watcher.settler.restart_absent(scanned) }
+
   if not tasks.is_canceled() {
     watcher.saves.remember(readings)
     @ledger.apply(watcher.settler.settled(began))
@@ -190,12 +196,28 @@ fn Daemon.report(edit self, scan: Scan) {
   @notices = Set.of(notices)
 }
 
-type Watcher { top: Path, watched: io.Stat, watch: TreeWatch, settler: Settler, saves: Saves }
+type Watcher {
+  top: Path,
+  watched: io.Stat,
+  watch: TreeWatch,
+  settler: Settler,
+  saves: Saves,
+  // The members whose files the latest scan found, and those reported removed or moved since.
+  found: Set<Member> = Set(),
+  departed: Set<Member> = Set(),
+}
 
 fn Watcher.start(top: Path, period: Duration) -> Watcher {
   watched = io.stat(top) else fail io.error(top, :missing)
   watch = file_watch.watch_tree_filtered(top, [], tree.is_skipped)
   Watcher { top, watched, watch, settler: Settler.new(period), saves: Saves.new() }
+}
+
+// Returns the members whose files the scan before this one found, and that hadn't departed yet.
+fn Watcher.note_found(edit self, scan: Scan) -> Set<Member> {
+  stayed = @found.difference(@departed)
+  (@found, @departed) = (Set.of(scan.found.keys()), Set())
+  stayed
 }
 
 // Reads the changes that are waiting, and returns whether any of them calls for another scan.
@@ -310,6 +332,7 @@ fn Watcher.note(edit self, change: unix.Change, now: MonotonicTime) -> Bool {
   if member_changed(change) is some(member) {
     @settler.restart(member, now)
     @saves.note(member, change)
+    if change.kind is :removed | :moved_away { @departed.add(member) }
   }
 
   // Even a misnamed file calls for a scan, which will point it out.

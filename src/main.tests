@@ -412,9 +412,10 @@ fn holder_of(tag: Int) -> Name? {
 // What a member's file has been, and for how long.
 data History { latest: Edit = :delete, age: Duration = 0s, settled: Edit = :delete }
 
-// Plays the turns, and compares the switch with a model after each.
+// Plays the turns, and compares the switch with a model after each. A fourth member stays, so the
+// tree is never empty.
 fn check_turns(turns: [Turn]) {
-  scenarios.run(main, autostart: false, files: [("in/notes", "")], () => {
+  scenarios.run(main, autostart: false, files: [("in/idle.intent", "end")], () => {
     _ = start_command("in out")
     var files = Map.of(Name.all, name => (name, History {}))
     for turn in turns {

@@ -8,9 +8,9 @@ fn Ledger.settle(edit self, files: [(Member, Str)]) {
   @apply(Map.of(files, ((member, lines)) => (member, :complete(intent.parse("{lines}\nend")))))
 }
 
-// The tree is empty, so a member that isn't in the ledger has left.
+// The tree only has a newcomer's file, so a member that isn't in the ledger has left.
 fn publish_all(ledger: Ledger) -> List<Text> {
-  io.make_folders("in")
+  Fs.files["in/newcomer.intent"] = []
   publish("reports", ledger, tree.scan("in"))
 }
 

@@ -31,6 +31,7 @@ pub type Problem =
   | several_files(paths: List<Text>)
   | out_of_sight(folder: Text)
   | maybe_namesake(unread_folder: Text)
+  | empty_tree
 
 pub Problem is Shown {
   fn text(self) -> Text {
@@ -42,6 +43,7 @@ pub Problem is Shown {
       :several_files(paths) => "there is more than one file: {paths.join(", ")}"
       :out_of_sight(folder) => "no file was found, but {describe_unread(folder)}"
       :maybe_namesake(folder) => "nothing can be given up while {describe_unread(folder)}"
+      :empty_tree => "the tree has no member's file at all"
     }
   }
 }
@@ -54,13 +56,14 @@ pub type Scan {
   // A file that was found is never absent, even if it's gone by the time that it's read.
   claim every _, reading in @found { reading is not :absent }
 
+// A tree with no member's file in it may be a disk that isn't mounted yet.
 pub fn Scan.shows_absent(self, member: Member) -> Bool {
-  @unread_folders.is_empty() and not @found.has(member)
+  @unread_folders.is_empty() and not @found.is_empty() and not @found.has(member)
 }
 
 // Returns what the scan says about each member that it found, and each of those already known.
 pub fn Scan.readings(self, known: Set<Member>) -> Map<Member, Reading> {
-  // A member is absent exactly when every folder was read and its file wasn't found.
+  // A member is absent exactly when every folder was read, and only others' files were found.
   claim every member: Member {
     (result.get(member) is some(:absent)) == (known.has(member) and @shows_absent(member))
   }
@@ -79,7 +82,8 @@ pub fn Scan.readings(self, known: Set<Member>) -> Map<Member, Reading> {
 }
 
 fn Scan.not_found(self) -> Reading {
-  if @unread_folders.first() is some(folder) { :unusable(:out_of_sight(folder)) } else { :absent }
+  if @unread_folders.first() is some(folder) { return :unusable(:out_of_sight(folder)) }
+  if @found.is_empty() { :unusable(:empty_tree) } else { :absent }
 }
 
 // Returns the readings, with any that asks for less than before made unusable if a folder wasn't
