@@ -129,6 +129,40 @@ test "while a folder can't be read, a member can ask for more, and waits to give
   })
 }
 
+fn make_unreadable_folder(path: Path) {
+  io.make_folders(path)
+  file_details.chmod(path, 0)
+}
+
+test "a disk's own lost+found holds nothing back, and isn't mentioned" {
+  make_unreadable_folder("in/lost+found")
+  is_deleted = each(false, true)
+  beside_daemon(() => {
+    if is_deleted {
+      io.remove("in/a/acme.intent")
+    } else {
+      io.save("in/a/acme.intent", "port 1\nend")
+    }
+
+    pause(5.3s)
+    expect has_tag("bolt")
+    for name in io.list_names("reports") { expect io.read_text("reports/{name}").starts_with("ok") }
+  })
+
+  expect not Log.lines.any(line => line.contains("lost+found"))
+}
+
+test "a lost+found in a member's folder holds things back like any other" {
+  make_unreadable_folder("in/b/lost+found")
+  beside_daemon(() => {
+    io.save("in/a/acme.intent", "port 1\nend")
+    pause(2m)
+    expect has_tag("acme")
+    expect io.read_text("reports/acme.txt")
+      .starts_with("problem: nothing can be given up while the folder b/lost+found can't be read")
+  })
+}
+
 test "a push that fails is tried again, and the reports wait for it" {
   beside_daemon(() => {
     for _ in 0..3 { Switch.add.answer_next(:timed_out) }
