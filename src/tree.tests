@@ -82,6 +82,46 @@ test "a folder that's too deep isn't searched, and nobody is known to be absent 
   expect scan("in").notices() == ["the folder {deepest}more is more than 32 deep"]
 }
 
+table FolderName | text: Str {
+  lost_found     | "lost+found"
+  capitals       | "Lost+Found"
+  longer         | "lost+found2"
+  floor          | "floor"
+}
+
+table Access | mode: Int {
+  open       | 0o755
+  closed     | 0
+  unlisted   | 0o111
+  unentered  | 0o444
+}
+
+data Folder { name: FolderName, access: Access }
+type Nest = List<Folder> where 1 <= it.size <= 3
+
+test "a file is found or holds things back, unless it's in the top's unreadable lost+found" (
+  nest: Nest,
+) {
+  paths = List.filled_by(nest.size, at => nest[..at + 1].map(folder => folder.name.text).join("/"))
+  put("bolt.intent", "end")
+  put("{paths[nest.size - 1]}/acme.intent", "end")
+  top: Path = "in"
+  for at, path in reverse paths {
+    file_details.chmod(top.inside(path) else panic("it's relative"), nest[at].access.mode)
+  }
+
+  (expected, notices): (Reading, List<Text>) = match nest.find_where(
+    folder => folder.access is not :open
+  ) {
+    none => (:complete(Set()), [])
+    some(0) if nest[0].name is :lost_found => (:absent, [])
+    some(at) => (:unusable(:out_of_sight(paths[at])), ["the folder {paths[at]} can't be read"])
+  }
+
+  expect scan("in").readings(Set.of<Member>(["acme"]))["acme"] == expected
+  expect scan("in").notices() == notices
+}
+
 test "a missing tree isn't an empty one" {
   expect scan("in") fails io.Error { reason: :missing, .. }
 }
