@@ -42,6 +42,9 @@ None.
 - Links to folders aren't followed, so a file that's only behind one is absent.
 - While any folder can't be read, or is more than 32 deep, no file counts as absent, and a file
   that asks for less than before is unusable.
+- The exception is an unreadable folder named exactly `lost+found`, directly in the top folder. It
+  counts as empty and isn't logged, so a file that's only in there is absent. A readable one is read
+  like any other.
 - While the top folder is missing or can't be watched, no change settles.
 - While the tree has no member's file at all, nobody counts as absent. Each member keeps what it
   holds and what it was waiting for, and has a problem in its report and the log. No report is

@@ -64,8 +64,9 @@ The numbers are those of the rules in NOTES.md.
 - In a round of the loop, a member only loses a port or a tag if that round's scan shows it given
   up, and its settle period had run before the scan began. What's pushed is the ledger's holders as
   that round left them, and nothing else changes the switch.
-- "Given up" means that every folder was read, and the member's file either wasn't found, or parsed
-  and leaves the item out. A member whose file is unsettled or unusable keeps everything.
+- "Given up" means that every folder was read, apart from the top's `lost+found`, and the member's
+  file either wasn't found, or parsed and leaves the item out. A member whose file is unsettled or
+  unusable keeps everything.
 - Nobody loses anything in a round whose scan found no member's file. That absence starts again
   after the tree was empty between two scans is only tested.
 - A file only gives something up if Linux said that it isn't open for writing, or else the watch has

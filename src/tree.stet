@@ -16,6 +16,9 @@ const max_file_bytes = 1 << 20
 // Nor may one stall the others. Following a chain of 1,000 folders takes over 10 seconds.
 const max_folder_depth = 32
 
+// A disk has this folder at its top, and only root may read it.
+const lost_and_found = "lost+found"
+
 // What one scan says about a member.
 pub type Reading = complete(Set<Item>) | unconfirmed(Version) | absent | unusable(Problem)
 
@@ -168,11 +171,14 @@ pub fn scan(top: Path) -> Scan {
     }
   }
 
-  // No folder is left out of those that weren't read, whether the walk failed on it or stayed out.
+  // Only the top's lost+found is left out of the folders that weren't read, whether the walk failed
+  // on them or stayed out.
   claim if succeeds and result.unread_folders.is_empty() {
-    last walk returned (entries, unreadable) and unreadable.is_empty() and every entry in entries {
-      if entry.stat.kind is :folder { is_hidden(entry.name) or not is_skipped(entry.name, true) }
-    }
+    last walk returned (entries, unreadable)
+      and (every path in unreadable { path == "lost+found" })
+      and every entry in entries {
+        if entry.stat.kind is :folder { is_hidden(entry.name) or not is_skipped(entry.name, true) }
+      }
   }
 
   // A member's wishes are read from its own file.
@@ -198,7 +204,8 @@ pub fn scan(top: Path) -> Scan {
     }
   }
 
-  Scan { found, unread_folders: unreadable + too_deep, misnamed_files }
+  unread_folders = unreadable.filter(path => path != lost_and_found) + too_deep
+  Scan { found, unread_folders, misnamed_files }
 }
 
 // Returns all that's in the tree, and the folders that couldn't be read.
@@ -207,7 +214,7 @@ fn walk(folder: io.Folder) -> (List<io.Entry>, List<Text>) {
   entries = folder.walk(
     enter: below => not is_skipped(below, is_folder: true),
     on_failure: (below, _) => {
-      claim not unreadable.is_empty()
+      claim unreadable.has(below)
 
       unreadable.push(below)
     },

@@ -10,7 +10,7 @@ import sys
 import time
 from pathlib import Path
 
-from running import has_setting, program, report_of, wait_for, wait_until
+from running import has_setting, program, report_of, text_of, wait_for, wait_until
 
 MEMBER_ID = 12345
 PR_CAPBSET_DROP = 24
@@ -54,6 +54,10 @@ except OSError as error:
     Path(os.environ["SKIP_FILE"]).write_text(f"only root can give a file away: {error}")
     sys.exit()
 
+# The tree has a disk of its own, whose lost+found the program may not read.
+Path("in/lost+found").mkdir(0o700)
+os.chown("in/lost+found", MEMBER_ID, MEMBER_ID)
+
 with unprivileged():
     wait_for("port 1 vlan 100 acme")
     save_by_rename("in/bolt.intent", "port 2 vlan 100 101\nend\n")
@@ -80,3 +84,5 @@ with unprivileged(kept=CAP_LEASE):
         open(ACME, "ab").close()
         expect_acme_keeps(200, problem="is still open")
     wait_for("port 1 vlan 300 acme")
+
+assert "lost+found" not in text_of("log")
