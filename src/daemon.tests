@@ -68,6 +68,44 @@ test "rescans that each land in the middle of a save free nothing" {
   expect Switch.remove never called
 }
 
+fn lose_events_each_second(seconds: Int) {
+  for _ in 0..seconds {
+    pause(1s)
+    lose_events()
+  }
+}
+
+const loss_notice =
+  "events were lost, so nothing can be given up until 5s has passed with none lost"
+
+test "while events are being lost, a new member gets a free tag, and nobody gives one up" {
+  beside_daemon(() => {
+    io.save("in/a/acme.intent", "port 1\nend")
+    io.save("in/cafe.intent", "port 3 vlan 300\nend")
+    lose_events_each_second(6)
+    expect io.read_text("switch").lines().has("port 3 vlan 300 cafe")
+    lose_events_each_second(19)
+    pause(4.9s)
+    expect has_tag("acme")
+    pause(400ms)
+    expect has_tag("bolt")
+  })
+
+  expect Log.lines.count(line => line == loss_notice) == 1
+}
+
+test "lost events are logged again only after a settle period with none" {
+  (gap, count) = each((4.9s, 1), (5.2s, 3), (2m, 3))
+  beside_daemon(() => {
+    for _ in 0..3 {
+      lose_events_each_second(2)
+      pause(gap - 1s)
+    }
+  })
+
+  expect Log.lines.count(line => line == loss_notice) == count
+}
+
 test "a folder that came and went unseen may have had the file in it" {
   name = each("passing", "passing.intent")
   beside_daemon(() => {

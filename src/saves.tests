@@ -195,6 +195,17 @@ test "a finished save still counts after what leaves the file's contents alone" 
   })
 }
 
+test "a file whose close was lost can still ask for more" {
+  beside_daemon(() => {
+    file = io.open_to_write("in/a/acme.intent")  // To the watch, this is a close that never comes.
+    file.write_at(0, "port 1 vlan 100 300\nend\n")
+    pause(1s)
+    Watch.emit(-1, :events_lost, false, 0, [])
+    pause(5.3s)
+    expect io.read_text("switch").lines().has("vlan 300 acme")
+  })
+}
+
 test "a rename counts even if a scan read the new file before the watch reported it" {
   var saves = Saves.new()
   saves.remember(Map.of_pairs([("acme", unconfirmed())]))

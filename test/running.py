@@ -11,7 +11,7 @@ def program(*options, **how):
     with open("log", "a") as log:
         daemon = subprocess.Popen([os.environ["PROGRAM"], "in", "out", *options], stderr=log, **how)
     try:
-        yield
+        yield daemon
         assert daemon.poll() is None, text_of("log")
     finally:
         daemon.kill()
