@@ -37,7 +37,8 @@ fn beside_daemon_from(start: Duration, scene: concurrent fn() fails io.Error) {
 
 fn pause(time: Duration) { _ = tasks.sleep(time) }
 fn lose_events() { Watch.emit(-1, :events_lost, false, 0, []) }
-fn has_tag(member: Str) -> Bool { io.read_text("switch").lines().has("vlan 10 {member}") }
+fn has_setting(line: Str) -> Bool { io.read_text("switch").lines().has(line) }
+fn has_tag(member: Str) -> Bool { has_setting("vlan 10 {member}") }
 
 test "after lost events, a second scan confirms that a file is gone, and removals go first" {
   beside_daemon(() => {
@@ -83,7 +84,7 @@ test "while events are being lost, a new member gets a free tag, and nobody give
     io.save("in/a/acme.intent", "port 1\nend")
     io.save("in/cafe.intent", "port 3 vlan 300\nend")
     lose_events_each_second(6)
-    expect io.read_text("switch").lines().has("port 3 vlan 300 cafe")
+    expect has_setting("port 3 vlan 300 cafe")
     lose_events_each_second(19)
     pause(4.9s)
     expect has_tag("acme")
@@ -92,6 +93,52 @@ test "while events are being lost, a new member gets a free tag, and nobody give
   })
 
   expect Log.lines.count(line => line == loss_notice) == 1
+}
+
+// What a member does to its file, and a setting that comes or goes once that counts.
+table Edit      | file: Str | text: Str?                    | setting: Str          | gives_up: Bool {
+  joins         | "cafe"    | "port 3 vlan 30\nend"         | "vlan 30 cafe"        | false
+  adds          | "a/acme"  | "port 1 vlan 10 11\nend"      | "vlan 11 acme"        | false
+  drops         | "a/acme"  | "port 1\nend"                 | "vlan 10 acme"        | true
+  swaps         | "a/acme"  | "port 1 vlan 11\nend"         | "vlan 11 acme"        | true
+  unlinks       | "a/acme"  | "port 1\nport 3 vlan 10\nend" | "port 1 vlan 10 acme" | true
+  stops_waiting | "b/bolt"  | "port 2 vlan 11\nend"         | "vlan 11 bolt"        | true
+  leaves        | "a/acme"  | none                          | "port 1 acme"         | true
+}
+
+fn Edit.make_unreported(self) {
+  path = "in/{@file}.intent"
+  match @text {
+    some(text) => Fs.files[path] = copy text.bytes
+    none => Fs.files.swap_remove(path)
+  }
+}
+
+type Losses = List<Bool> where it.size <= 12
+
+test "an edit counts after a period, which each loss starts again if it gives anything up" (
+  change: Edit,
+  losses: Losses,
+) {
+  beside_daemon(() => {
+    had_setting = has_setting(change.setting)
+    change.make_unreported()
+    lose_events()
+
+    var waited = 0s, counts = false
+    for is_lost in losses + [false, false, false] {
+      // This looks just before a period could end, just after, and before the next loss.
+      for time in [900ms, 400ms, 700ms] {
+        pause(time)
+        waited += time
+        if waited >= 5s { counts = true }
+        expect (has_setting(change.setting) != had_setting) == counts
+      }
+
+      if is_lost { lose_events() }
+      if is_lost and change.gives_up { waited = 0s }
+    }
+  })
 }
 
 test "lost events are logged again only after a settle period with none" {
