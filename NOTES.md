@@ -1,6 +1,8 @@
 # Notes
 ## Open questions
-None.
+- **Should a file that both gives something up and asks for more get the more during a flood?** It
+  doesn't. The whole file waits, even if all that it drops is a tag that it was waiting for. To get
+  a free tag meanwhile, a member has to leave the rest of its file as it was.
 
 ## Rules that always hold
 1. No port or VLAN tag belongs to two members, and my ports carry only my tags.
@@ -10,9 +12,11 @@ None.
 4. If another member and I ask for the same port or tag, we're both told.
 5. In each push, the switch gets every removal before any addition.
 6. A restart, a crash or a power cut doesn't give away what I hold.
-7. Nobody's file can keep the program waiting. Another member's folders or writes may delay what I
-   give up, since keeping a tag is the safe side.
+7. Nobody's file can keep the program waiting, and another member's flood of writes can't keep me
+   from getting a free port or tag. Its folders or writes may delay what I give up, since keeping a
+   tag is the safe side.
 8. A tree with no member's file in it never costs me a port or a tag.
+9. Lost events never shorten the wait before something of mine is freed.
 
 ## Other rules
 - A member can give a port or a tag up by editing its file. A file gives something up if it asks for
@@ -52,7 +56,10 @@ None.
 - Once a member's file appears in such a tree, the others' absence counts from then. It also starts
   again if all the files that one scan found are moved or removed before the next.
 - Any change to a file starts its settle period again. Any change to a folder does so for the absent
-  files. Lost events, a failure to read or watch the top folder, or a restart do so for all.
+  files. A failure to read or watch the top folder, or a restart, does so for all.
+- Lost events start the period again for a deleted file, and one that gives anything up. Any other
+  file counts once it has read the same for a period. The log says `events were lost` once, and not
+  again until a period has passed with none lost.
 - After a restart, the old reports stand until some file has settled. A member whose own file hasn't
   settled by then, or is unusable, asks for just what it holds. What it was waiting for is forgotten
   meanwhile, so that conflict is left out of the reports that are written.

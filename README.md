@@ -60,13 +60,14 @@ The numbers are those of the rules in NOTES.md.
   of the member that holds it.
 - A free port or tag goes to a member exactly when no other asks for it.
 
-**Nothing is freed early (2, 3, 8).**
+**Nothing is freed early (2, 3, 8, 9).**
 - In a round of the loop, a member only loses a port or a tag if that round's scan shows it given
   up, and its settle period had run before the scan began. What's pushed is the ledger's holders as
   that round left them, and nothing else changes the switch.
 - "Given up" means that every folder was read, apart from the top's `lost+found`, and the member's
   file either wasn't found, or parsed and leaves the item out. A member whose file is unsettled or
   unusable keeps everything.
+- Nobody loses a port or a tag until a full period after the watch last reported lost events.
 - Nobody loses anything in a round whose scan found no member's file. That absence starts again
   after the tree was empty between two scans is only tested.
 - A file only gives something up if Linux said that it isn't open for writing, or else the watch has
@@ -93,7 +94,8 @@ written or removed are only tested.
   which tag.
 
 **No delay to others (7).** A reported change to one member's file starts nobody else's period
-again. A member can still hold the others up, by its folders or by a flood of writes.
+again, and lost events don't start that of a file that gives nothing up. That such a file goes on
+reading the same, and so gets its free tag during a flood, is only tested.
 
 ## What's only tested
 - Parsing, and so that a half-written file never parses.
@@ -102,10 +104,10 @@ again. A member can still hold the others up, by its folders or by a flood of wr
   save, and that a finished one is recognized.
 - That the loop wakes when it should, so that a change reaches the switch and the reports in the
   end.
-- The switch's file.
+- The switch's file, and what's logged.
 - Restarts, kills, power cuts and a failing disk, on a simulated machine.
 
-The scripts in test/ run the built program against real saves of five kinds, against leases, and
-with 4,094 members and a file of the largest size. One runs it with no capabilities on another
-user's files, which stands in for an ordinary user. That one is skipped unless the tests run as
-root.
+The scripts in test/ run the built program against real saves of five kinds, against leases and a
+flood of writes, and with 4,094 members and a file of the largest size. One runs it with no
+capabilities on another user's files, which stands in for an ordinary user. That one is skipped
+unless the tests run as root.

@@ -31,6 +31,7 @@ type Daemon {
   // What has been logged and is still so, to keep each round from logging it again.
   last_failure: Text? = none,
   notices: Set<Text> = Set(),
+  recent_loss: MonotonicTime? = none,  // When events were last lost, until a period has passed.
 }
 
 // Runs until the task is canceled. Fails only if it can't learn who holds what at the start.
@@ -96,6 +97,7 @@ fn Daemon.follow(edit self) {
     (scan, is_stale) = @update_ledger(edit watcher, began)
     if tasks.is_canceled() { return }
     if not watcher.settler.is_all_pending(began) { has_settled = true }
+    @log_loss(watcher.settler.last_loss, began)
 
     // The watch stays on while the switch is down, so that no save's close is missed.
     tasks.uncanceled(forever, () => switch.push(@ledger.holders)) catch e {
@@ -107,10 +109,28 @@ fn Daemon.follow(edit self) {
     if has_settled { @report(scan) }
 
     if not is_stale {
-      next_rescan = began + @options.rescan
-      watcher.wait_for_change(min(watcher.settler.next_due(began) else next_rescan, next_rescan))
+      var deadline = began + @options.rescan
+      if watcher.settler.next_due(began) is some(due) { deadline = min(deadline, due) }
+      if @recent_loss is some(loss) { deadline = min(deadline, loss + @options.settle) }
+      watcher.wait_for_change(deadline)
     }
   }
+}
+
+// Logs the first of a run of losses. It takes a round to end the run, since the watch isn't read
+// during a slow one, and a gap between two reports of a loss may not have been a quiet one.
+fn Daemon.log_loss(edit self, last_loss: MonotonicTime?, began: MonotonicTime) {
+  loss = last_loss else @recent_loss else return
+  if began - loss >= @options.settle {
+    @recent_loss = none
+    return
+  }
+
+  if @recent_loss is none {
+    Log.line("events were lost, so nothing can be given up until that stops for {@options.settle}")
+  }
+
+  @recent_loss = loss
 }
 
 // All of the tree was read, and the member's file is nowhere in it, or is whole and leaves the item
@@ -135,6 +155,15 @@ fn Daemon.update_ledger(edit self, edit watcher: Watcher, began: MonotonicTime) 
         and shows_given_up(scan, old watcher.saves, member, item)
         and watcher.settler.sightings.get(member) is some(sighting)
         and began - sighting.since >= watcher.settler.period
+    }
+  }
+
+  // Nor until a full period after events were last lost.
+  claim every item, member in old @ledger.holders {
+    if item is not :link(_, _)
+        and @ledger.holders.get(item) != member
+        and watcher.settler.last_loss is some(loss) {
+      began - loss >= watcher.settler.period
     }
   }
 
@@ -176,6 +205,12 @@ fn Daemon.update_ledger(edit self, edit watcher: Watcher, began: MonotonicTime) 
 
   // Unless one file has stayed since the scan before, the tree may have been empty in between.
   if watcher.departed.has_all(there_before) { watcher.settler.restart_absent(scanned) }
+  watcher.settler.wait_out_loss(@ledger.wishes)
+
+  // So each reading that's waiting is still this scan's.
+  prove every member, sighting in watcher.settler.sightings {
+    judged.get(member) == sighting.reading
+  }
 
   if not tasks.is_canceled() {
     watcher.saves.remember(readings)
@@ -283,12 +318,14 @@ fn member_changed(change: unix.Change) -> Member? {
   tree.member_at(system.decode_file_name(change.name))
 }
 
-// Each period that the change puts in doubt counts from `now` or later.
+// Each period that the change puts in doubt counts from `now` or later. A loss is only recorded,
+// since which periods it puts in doubt depends on the ledger.
 spec fn has_restarted(settler: Settler, change: unix.Change, now: MonotonicTime) -> Bool {
+  if change.kind is :events_lost { return settler.has_loss_since(now) }
+
   every member, sighting in settler.sightings {
-    is_in_doubt = change.kind is :events_lost
-      or member_changed(change) == member
-      or (change.is_folder and sighting.reading is :absent)
+    is_in_doubt =
+      member_changed(change) == member or (change.is_folder and sighting.reading is :absent)
     if is_in_doubt { sighting.since >= now }
   }
 }
@@ -306,11 +343,9 @@ fn Watcher.note(edit self, change: unix.Change, now: MonotonicTime) -> Bool {
     @saves.doubts(writer)
   }
 
-  // A change to one member's file delays nobody else.
+  // A change to one member's file delays nobody else, and a loss starts no period again by itself.
   claim every other: Member {
-    if change.kind is not :events_lost
-        and not change.is_folder
-        and member_changed(change) != other {
+    if not change.is_folder and member_changed(change) != other {
       identical(@settler.sightings.get(other), (old @settler).sightings.get(other))
     }
   }
@@ -318,7 +353,7 @@ fn Watcher.note(edit self, change: unix.Change, now: MonotonicTime) -> Bool {
   if change.kind is :watch_ended { fail tree_moved() }
 
   if change.kind is :events_lost {
-    @settler.restart_all(now)
+    @settler.note_lost_events(now)
     @saves.note_lost_events()
     return true
   }

@@ -76,8 +76,7 @@ fn lose_events_each_second(seconds: Int) {
   }
 }
 
-const loss_notice =
-  "events were lost, so nothing can be given up until 5s has passed with none lost"
+const loss_notice = "events were lost, so nothing can be given up until that stops for 5s"
 
 test "while events are being lost, a new member gets a free tag, and nobody gives one up" {
   beside_daemon(() => {

@@ -133,7 +133,10 @@ pub fn Saves.note(edit self, member: Member, change: unix.Change) {
 pub fn Saves.note_lost_events(edit self) {
   claim @keeps_doubts(old self)
 
-  for _, edit trail in @trails { trail.lose_track() }
+  for _, edit trail in @trails {
+    trail.lose_track()
+    if trail.sign is :writing { trail.sign = :nothing }  // Its close may be among those lost.
+  }
 }
 
 // The watch doesn't say whose files were in it.

@@ -1,5 +1,6 @@
 // Holds back what a scan says about a member until it has been true for a full settle period.
-import ./items { Member }
+import ./allocation { Wishes, asks }
+import ./items { Item, Member }
 import ./tree { Reading }
 
 pub data Sighting { reading: Reading, since: MonotonicTime }
@@ -7,8 +8,9 @@ pub data Sighting { reading: Reading, since: MonotonicTime }
 pub type Settler {
   pub readonly period: Duration,
   pub readonly sightings: Map<Member, Sighting> = Map(),
+  pub readonly last_loss: MonotonicTime? = none,  // When the watch last said that it lost events.
 }
-  claim every method { @period == old @period }
+  claim every method { @period == old @period and @has_loss_since(old @last_loss) }
 
   // Nothing ever shortens a period that's under way.
   claim every method {
@@ -24,13 +26,19 @@ pub spec fn Settler.counts_from(self, member: Member, time: MonotonicTime) -> Bo
   if @sightings.get(member) is some(sighting) { sighting.since >= time }
 }
 
+pub spec fn Settler.has_loss_since(self, time: MonotonicTime?) -> Bool {
+  if time is some(earliest) { @last_loss is some(loss) and loss >= earliest }
+}
+
 // The same readings are waiting, and none will settle any sooner.
 pub spec fn Settler.only_delays(self, before: Settler) -> Bool {
-  @period == before.period and every member, sighting in @sightings {
-    before.sightings.get(member) is some(earlier)
-      and identical(sighting.reading, earlier.reading)
-      and sighting.since >= earlier.since
-  }
+  @period == before.period
+    and @has_loss_since(before.last_loss)
+    and every member, sighting in @sightings {
+      before.sightings.get(member) is some(earlier)
+        and identical(sighting.reading, earlier.reading)
+        and sighting.since >= earlier.since
+    }
 }
 
 pub fn Settler.new(period: Duration) -> Settler {
@@ -94,11 +102,44 @@ pub fn Settler.restart_absent(edit self, now: MonotonicTime) {
   }
 }
 
-pub fn Settler.restart_all(edit self, now: MonotonicTime) {
-  claim @only_delays(old self)
-  claim every member: Member { @counts_from(member, now) }
+pub fn Settler.note_lost_events(edit self, now: MonotonicTime) {
+  claim @has_loss_since(now) and identical(@sightings, old @sightings)
 
-  for _, edit sighting in @sightings { sighting.restart(now) }
+  @last_loss = max(@last_loss else now, now)
+}
+
+// Has each reading that gives anything up count from the last loss, which may have hidden a save.
+pub fn Settler.wait_out_loss(edit self, wishes: Wishes) {
+  claim @only_delays(old self) and @last_loss == old @last_loss
+  claim every _, sighting in @sightings {
+    if @last_loss is some(loss) and sighting.reading is :absent { sighting.since >= loss }
+  }
+
+  claim every member: Member, item: Item {
+    if @last_loss is some(loss)
+        and @sightings.get(member)?.reading is some(:complete(wished))
+        and asks(wishes, member, item) {
+      wished.has(item) or @counts_from(member, loss)
+    }
+  }
+
+  // A file that gives nothing up isn't delayed.
+  claim every member, before in old @sightings {
+    asks_for_all = match before.reading {
+      :complete(wished) => every item: Item { wished.has(item) or not asks(wishes, member, item) }
+      :unconfirmed(_) | :unusable(_) => true
+      :absent => false
+    }
+
+    if asks_for_all { identical(@sightings.get(member), before) }
+  }
+
+  loss = @last_loss else return
+  for member, edit sighting in @sightings {
+    if sighting.reading is :absent or tree.asks_less(sighting.reading, wishes.get(member)) {
+      sighting.restart(loss)
+    }
+  }
 }
 
 // Returns the readings that had lasted a full period when the latest scan began.

@@ -35,13 +35,22 @@ test "a period can be started again between scans" {
   expect settler.settled(at(6s)).keys() == ["acme"]
   settler.restart_absent(at(3s))
   expect settler.settled(at(7s)).keys() == ["bolt"]
-  settler.restart_all(at(4s))
+}
+
+test "a loss only starts the periods again of those who give something up" {
+  var settler = two_members()
+  settler.note_lost_events(at(4s))
+  settler.wait_out_loss(Map())
+  expect settler.settled(at(8s)).keys() == ["bolt"]
+  settler.wait_out_loss(Map.of_pairs([("bolt", Set.of<Item>([:port(2)]))]))
   expect settler.settled(at(8s)).is_empty()
+  expect settler.settled(at(9s)).keys() == ["acme", "bolt"]
 }
 
 test "starting a period again with an earlier time doesn't shorten it" {
   var settler = two_members()
   settler.restart("bolt", at(0s))
-  settler.restart_all(at(0s))
+  settler.note_lost_events(at(0s))
+  settler.wait_out_loss(Map.of_pairs([("bolt", Set.of<Item>([:port(2)]))]))
   expect settler.settled(at(5s)).keys() == ["acme"]
 }

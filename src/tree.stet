@@ -120,7 +120,7 @@ pub fn Scan.hold_back(
   checked
 }
 
-fn asks_less(reading: Reading, wished: Set<Item>?) -> Bool {
+pub fn asks_less(reading: Reading, wished: Set<Item>?) -> Bool {
   reading is :complete(latest) and wished is some(before) and not latest.has_all(before)
 }
 
