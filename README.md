@@ -28,7 +28,8 @@ failure and tries again.
 It needn't run as root, but **give it CAP_LEASE,** as with `AmbientCapabilities=CAP_LEASE` in a
 systemd unit. Only then does Linux tell it whether another user's file is still open for writing.
 Without that it goes by the saves that it sees finish, so a member who gave something up while it
-wasn't running is asked to save again. NOTES.md has what it can then miss.
+wasn't running is asked to save again. The first time in a run that Linux won't say, the log has a
+line that names CAP_LEASE. NOTES.md has what the program can then miss.
 
 ## A member's file
 `NAME.intent`, in any folder of the tree, is the file of the member NAME. A name has only a-z, 0-9,

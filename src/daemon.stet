@@ -25,6 +25,9 @@ const longest_catch_up = 250ms
 // How long a push may go on after the program has been asked to stop.
 pub const grace = 30s
 
+const lease_warning = "Linux won't say whether a member's file is open for writing, as when "
+  + "CAP_LEASE is missing, so a tag could be freed early if two programs write one file"
+
 type Daemon {
   options: Options,
   ledger: Ledger,
@@ -32,6 +35,7 @@ type Daemon {
   last_failure: Text? = none,
   notices: Set<Text> = Set(),
   recent_loss: MonotonicTime? = none,  // When events were last lost, until a period has passed.
+  has_warned_of_lease: Bool = false,
 }
 
 // Runs until the task is canceled. Fails only if it can't learn who holds what at the start.
@@ -98,6 +102,7 @@ fn Daemon.follow(edit self) {
     if tasks.is_canceled() { return }
     if not watcher.settler.is_all_pending(began) { has_settled = true }
     @log_loss(watcher.settler.last_loss, began)
+    if scan.has_unknown_writers { @warn_of_lease() }
 
     // The watch stays on while the switch is down, so that no save's close is missed.
     tasks.uncanceled(forever, () => switch.push(@ledger.holders)) catch e {
@@ -131,6 +136,11 @@ fn Daemon.log_loss(edit self, last_loss: MonotonicTime?, began: MonotonicTime) {
   }
 
   @recent_loss = loss
+}
+
+fn Daemon.warn_of_lease(edit self) {
+  if replace(edit @has_warned_of_lease, true) { return }
+  Log.line(system.unquoted_line(lease_warning))
 }
 
 // All of the tree was read, and the member's file is nowhere in it, or is whole and leaves the item

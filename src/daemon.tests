@@ -271,6 +271,16 @@ test "a switch that's been wiped or changed by hand is put right" {
   expect Fs.files["switch"] == had
 }
 
+test "the log doesn't name CAP_LEASE while Linux says whether files are open" {
+  beside_daemon(() => {
+    _file = io.open_to_write("in/a/acme.intent")
+    io.save("in/b/bolt.intent", "port")
+    pause(2m)
+  })
+
+  expect not Log.lines.any(line => line.contains("CAP_LEASE"))
+}
+
 const cole_file = "port 1\nend\n"
 
 // Runs the scene just after a restart. Cole holds nothing, and is waiting for Acme's port.

@@ -233,6 +233,28 @@ test "a save is seen to finish while the switch is down" {
   })
 }
 
+test "the log names CAP_LEASE once in a run, even if no file parses" {
+  if each(false, true) {
+    for path in ["in/a/acme.intent", "in/b/bolt.intent"] { Fs.files[path] = [] }
+  }
+
+  beside_daemon(() => {
+    expect Log.lines.count(line => line.contains("CAP_LEASE")) == 1
+    for text in [without_tag, with_tag] {
+      io.save("in/a/acme.intent", text)
+      pause(10s)
+    }
+
+    // This starts a new watch, in the same run.
+    io.rename("in", "away")
+    pause(10s)
+    io.rename("away", "in")
+    pause(2m)
+  })
+
+  expect Log.lines.count(line => line.contains("CAP_LEASE")) == 1
+}
+
 type Step =
   | overwrite(keeps_tag: Bool)  // This leaves the file open.
   | close

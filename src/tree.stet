@@ -54,6 +54,8 @@ pub Problem is Shown {
 pub type Scan {
   pub readonly found: Map<Member, Reading> = Map(),
   pub readonly unread_folders: List<Text> = [],
+  // Linux wouldn't say whether some member's file is open for writing, usable or not.
+  pub readonly has_unknown_writers: Bool = false,
   misnamed_files: List<Text> = [],  // They end in .intent, but aren't named for a member.
 }
   // A file that was found is never absent, even if it's gone by the time that it's read.
@@ -195,17 +197,17 @@ pub fn scan(top: Path) -> Scan {
   too_deep = entries.filter(hides_files).map(entry => copy entry.name)
   (paths, misnamed_files) = intent_files(entries)
 
-  var found = Map<Member, Reading>()
+  var found = Map<Member, Reading>(), has_unknown_writers = false
   for member, its_paths in paths {
     found[member] = if its_paths is [path] {
-      read_intent(folder, path)
+      read_intent(folder, path, edit has_unknown_writers)
     } else {
       :unusable(:several_files(its_paths))
     }
   }
 
   unread_folders = unreadable.filter(path => path != lost_and_found) + too_deep
-  Scan { found, unread_folders, misnamed_files }
+  Scan { found, unread_folders, has_unknown_writers, misnamed_files }
 }
 
 // Returns all that's in the tree, and the folders that couldn't be read.
@@ -252,7 +254,7 @@ fn intent_files(entries: [io.Entry]) -> (Map<Member, List<Text>>, List<Text>) {
   (paths, misnamed)
 }
 
-fn read_intent(folder: io.Folder, path: Str) -> Reading {
+fn read_intent(folder: io.Folder, path: Str, edit has_unknown_writers: Bool) -> Reading {
   claim if succeeds { result is not :absent }
 
   // A file is only complete if Linux said that nobody has it open for writing.
@@ -276,6 +278,8 @@ fn read_intent(folder: io.Folder, path: Str) -> Reading {
     // is tried once, and fails with :busy.
     (file, has_writer) =
       tasks.limit_waits(0s, () => (folder.open(path), folder.is_open_for_writing(path)))
+
+    if has_writer is none { has_unknown_writers = true }
 
     // A file that's overwritten in place can be half new and still have its old `end`.
     if has_writer == true { return :unusable(:being_written(path)) }

@@ -44,3 +44,4 @@ with program("--settle", "500ms"):
     os.close(acme_lease)
     Path("in/acme.intent").write_text("port 1\nend\n")
     wait_for("vlan 100 cole", PATIENCE)
+    assert "CAP_LEASE" not in text_of("log")

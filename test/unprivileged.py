@@ -46,6 +46,10 @@ def holds(tag):
     return has_setting(f"port 1 vlan {tag} acme")
 
 
+def lease_warnings():
+    return sum("CAP_LEASE" in line for line in text_of("log").splitlines())
+
+
 os.umask(0o022)
 Path("in").mkdir()
 try:
@@ -67,6 +71,7 @@ with unprivileged():
         file.write(b"port 1 vlan 200")
         expect_acme_keeps(100)
     wait_for("vlan 100 bolt")
+assert lease_warnings() == 1
 
 # The writer begins while the program isn't running, so the watch never sees it.
 with open(ACME, "r+b", buffering=0) as file:
@@ -76,6 +81,7 @@ with open(ACME, "r+b", buffering=0) as file:
         expect_acme_keeps(101)
         save_by_rename(ACME, "port 1 vlan 200\nend\n")
         wait_for("vlan 101 bolt")
+assert lease_warnings() == 2
 
 # The watch takes any writer's close for the end of a save. CAP_LEASE is enough to know better.
 with unprivileged(kept=CAP_LEASE):
@@ -84,5 +90,6 @@ with unprivileged(kept=CAP_LEASE):
         open(ACME, "ab").close()
         expect_acme_keeps(200, problem="is still open")
     wait_for("port 1 vlan 300 acme")
+assert lease_warnings() == 2
 
 assert "lost+found" not in text_of("log")
