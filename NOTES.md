@@ -32,8 +32,9 @@
   member's last good wishes stand, so it can still get a tag that it was waiting for.
 - Linux only tells a file's owner, or a process with CAP_LEASE such as root's, that the file is open
   for writing. Otherwise a file counts as open from a write until the watch reports a close, or that
-  another file was renamed over it. That has to be at the file's own path, and not a namesake's.
-- CAP_LEASE is optional, and rule 2 has one gap without it. A tag can be freed early if a second
+  another file was renamed over it. That has to be at the file's own path, and not a namesake's. If
+  events are lost first, its save counts as one that the watch didn't see finish.
+- CAP_LEASE is optional, and rule 2 has a gap without it. A tag can be freed early if a second
   program closes or `touch`es a file while the first is stalled halfway through overwriting it, or
   if an editor renames a file into place before it has finished.
 - If Linux won't tell and the watch didn't see the save finish, a file can ask for more, but can't

@@ -78,7 +78,7 @@ The numbers are those of the rules in NOTES.md.
 - "Given up" means that every folder was read, apart from the top's `lost+found`, and the member's
   file either wasn't found, or parsed and leaves the item out. A member whose file is unsettled or
   unusable keeps everything.
-- Nobody loses a port or a tag until a full period after the watch last reported lost events.
+- Nobody loses a port or a tag until a full period after lost events were last read from the watch.
 - Nobody loses anything in a round whose scan found no member's file. That absence starts again
   after the tree was empty between two scans is only tested.
 - A file only gives something up if Linux said that it isn't open for writing, or else the watch has
@@ -104,9 +104,10 @@ written or removed are only tested.
 - At the start, every setting that the switch has stays with its member, down to which port carries
   which tag.
 
-**No delay to others (7).** A reported change to one member's file starts nobody else's period
-again, and lost events don't start that of a file that gives nothing up. That such a file goes on
-reading the same, and so gets its free tag during a flood, is only tested.
+**No delay to others (7).** Taking in a change to one member's file starts nobody else's period
+again, and lost events don't start that of a file that gives nothing up. That such a file gets its
+free tag during a flood is only tested. So is that one member's moves only delay another's deletion
+if they may have left the tree empty.
 
 ## What's only tested
 - Parsing, and so that a half-written file never parses.

@@ -94,8 +94,9 @@ test "while events are being lost, a new member gets a free tag, and nobody give
   expect Log.lines.count(line => line == loss_notice) == 1
 }
 
-// What a member does to its file, and a setting that comes or goes once that counts.
-table Edit      | file: Str | text: Str?                    | setting: Str          | gives_up: Bool {
+// What a member does to its file, a setting that comes or goes once that counts, and whether it
+// waits for the losses to stop, as it does if it gives anything up.
+table Edit      | file: Str | text: Str?                    | setting: Str          | waits: Bool {
   joins         | "cafe"    | "port 3 vlan 30\nend"         | "vlan 30 cafe"        | false
   adds          | "a/acme"  | "port 1 vlan 10 11\nend"      | "vlan 11 acme"        | false
   drops         | "a/acme"  | "port 1\nend"                 | "vlan 10 acme"        | true
@@ -135,7 +136,7 @@ test "an edit counts after a period, which each loss starts again if it gives an
       }
 
       if is_lost { lose_events() }
-      if is_lost and change.gives_up { waited = 0s }
+      if is_lost and change.waits { waited = 0s }
     }
   })
 }
