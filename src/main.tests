@@ -466,7 +466,9 @@ test "a file's absence counts from when it was first deleted" with scenarios {
 
 // A member's file comes or goes, or time passes. While the switch is stalled, there are no scans.
 type Move = toggle(Name) | wait | wait_stalled(toggled: Name?)
-type Moves = List<Move> where it.size <= 12
+
+// Stalls in a row have to end within the switch's 30 s, after which the fake disk hangs for good.
+type Moves = List<Move> where it.size <= 12 and it.count(move => move is :wait_stalled(_)) <= 9
 
 // Whose files are in the tree, and for how long others have been there without Acme's.
 data Census { present: Set<Name>, acme_away: Duration = 0s, acme_has_left: Bool = false }
@@ -499,7 +501,8 @@ fn check_moves(moves: [Move]) {
     for name in [Name.acme, :bolt] { census.toggle(name) }
     wait(6s)
 
-    for move in moves + [Move.wait, :wait] {
+    // The fake disk takes up to a second to resume, so one more wait comes before the last two.
+    for move in moves + [Move.wait, :wait, :wait] {
       match move {
         :toggle(name) => census.toggle(name)
         :wait => census.wait()
