@@ -1,15 +1,20 @@
 # Notes
 ## Open questions
-- **Should a file that both gives something up and asks for more get the more during a flood?** It
-  doesn't. The whole file waits, even if all that it drops is a tag that it was waiting for. To get
-  a free tag meanwhile, a member has to leave the rest of its file as it was.
+- **Should striking off the last member free what it holds?** It doesn't. Its file is then ignored,
+  so the tree has no member's file, and rule 8 stands. It's freed once a listed member has a file.
+- **Should a flood of writes delay taking back?** It does, as it delays all that's freed (rule 9).
+  So a member that floods the tree keeps what's overdue until it stops, even if it's struck off.
+- **Without CAP_LEASE, should a roster that was narrowed while the program was stopped take back?**
+  It doesn't until it's saved again, since it may be half overwritten (rule 11). The log says so.
 
 ## Rules that always hold
 1. No port or VLAN tag belongs to two members, and my ports carry only my tags.
 2. Nobody gets my port or tag while I'm saving my file, however my editor does it. I lose one only
-   after my file has been gone, or complete and without it, for a full settle period.
+   after my file has been gone, or complete and without it, for a full settle period, or when the
+   roster takes it back. It only does that while my file is usable and has settled.
 3. If my file doesn't parse or can't be read, I keep what I had.
-4. If another member and I ask for the same port or tag, we're both told.
+4. If another member and I ask for the same port or tag, we're both told. A request that the
+   roster refuses doesn't count, and only its own member is told of it.
 5. In each push, the switch gets every removal before any addition.
 6. A restart, a crash or a power cut doesn't give away what I hold.
 7. Nobody's file can keep the program waiting, and another member's flood of writes can't keep me
@@ -17,6 +22,9 @@
    tag is the safe side.
 8. A tree with no member's file in it never costs me a port or a tag.
 9. Lost events never shorten the wait before something of mine is freed.
+10. I'm never given a port or a tag that the roster in effect doesn't allow me.
+11. A roster that's half-written, broken or missing never takes anything from me.
+12. With a roster, a file that isn't at a listed place never gets or frees anything.
 
 ## Other rules
 - A member can give a port or a tag up by editing its file. A file gives something up if it asks for
@@ -24,12 +32,12 @@
 - One rescan frees nothing. It only confirms what an earlier one saw, a full settle period before.
 - The technician's review holds nothing back. Changes apply by themselves.
 - If two members ask for a free port or tag together, neither gets it until one withdraws.
-- The name is the member, and isn't tied to a folder or a user. A file may move between folders, but
-  `acme.intent` renamed to `acme-ltd.intent` is one member leaving and another arriving.
+- The name is the member, and isn't tied to a user. `acme.intent` renamed to `acme-ltd.intent` is
+  one member leaving and another arriving.
 - There's no limit on the number of files, or on how often they're written.
 - A file is unusable if it doesn't parse, can't be read, is over 1 MiB, is a link or isn't a regular
-  file, is open for writing or under a write lease, or has a namesake in another folder. Its
-  member's last good wishes stand, so it can still get a tag that it was waiting for.
+  file, or is open for writing or under a write lease. Its member's last good wishes stand, so it
+  can still get a tag that it was waiting for.
 - Linux only tells a file's owner, or a process with CAP_LEASE such as root's, that the file is open
   for writing. Otherwise a file counts as open from a write until the watch reports a close, or that
   another file was renamed over it. That has to be at the file's own path, and not a namesake's. If
@@ -42,25 +50,19 @@
   one that arrived inside a folder, and one that moved or met a namesake before a scan had read it.
   If it asks for less it's unusable, and its member is told to save it again.
 - Nothing checks who wrote a file. The tree's permissions have to keep members out of each other's
-  files. A planted namesake freezes a member's settings, and is taken for the member's file once
-  it's the only one. Anyone who can write in the tree can ask for every free tag under new names.
-- Links to folders aren't followed, so a file that's only behind one is absent.
-- While any folder can't be read, or is more than 32 deep, no file counts as absent, and a file
-  that asks for less than before is unusable.
-- The exception is an unreadable folder named exactly `lost+found`, directly in the top folder. It
-  counts as empty and isn't logged, so a file that's only in there is absent. A readable one is read
-  like any other.
+  files, and out of the roster.
 - While the top folder is missing or can't be watched, no change settles.
 - While the tree has no member's file at all, nobody counts as absent. Each member keeps what it
   holds and what it was waiting for, and has a problem in its report and the log. No report is
   removed. An unusable file counts as a member's file, and an ignored one doesn't.
 - Once a member's file appears in such a tree, the others' absence counts from then. It also starts
   again if all the files that one scan found are moved or removed before the next.
-- Any change to a file starts its settle period again. Any change to a folder does so for the absent
-  files. A failure to read or watch the top folder, or a restart, does so for all.
+- Any change to a file starts its settle period again. A failure to read or watch the top folder, or
+  a restart, does so for all.
 - Lost events start the period again for a deleted file, and one that gives anything up. Any other
   file counts once it has read the same for a period. The log says `events were lost` once, and not
   again until a period has passed with none lost.
+- A file that gives anything up waits out a flood as a whole, along with what it adds.
 - After a restart, the old reports stand until some file has settled. A member whose own file hasn't
   settled by then, or is unusable, asks for just what it holds. What it was waiting for is forgotten
   meanwhile, so that conflict is left out of the reports that are written.
@@ -69,9 +71,44 @@
   isn't a setting stops all pushes until it's mended or the file is removed. At the start, such a
   line or a second holder makes the program exit.
 - A tag stays with its member even if the port that was to carry it was refused.
-- No port or tag is reserved. To keep an uplink or VLAN 1 from members, the technician claims it in
-  a file of their own.
 - A conflict among more than five members names four, and counts the rest. The log has a line for
   each of them.
 - Reports are only written after a push has succeeded, and a member's is removed when it leaves.
 - SIGTERM, SIGINT and SIGHUP let a push finish, for up to 30 seconds.
+
+### Without a roster
+- A file may move between folders. One that has a namesake in another folder is unusable, so a
+  planted namesake freezes a member's settings, and is taken for its file once it's the only one.
+- No port or tag is reserved, and anyone who can write in the tree can ask for every free tag under
+  new names.
+- Links to folders aren't followed, so a file that's only behind one is absent.
+- While any folder can't be read, or is more than 32 deep, no file counts as absent, and a file
+  that asks for less than before is unusable.
+- The exception is an unreadable folder named exactly `lost+found`, directly in the top folder. It
+  counts as empty and isn't logged, so a file that's only in there is absent. A readable one is read
+  like any other.
+- Any change to a folder starts the settle period again for the absent files.
+
+### With a roster
+- A folder in the roster has no empty part, so `f1/` and `f1//acme` are mistakes.
+- The roster is unusable whenever a member's file would be, so it mustn't be a link. Its folder has
+  to be readable too, since that's what is watched. The log says why once that has lasted a period.
+- A roster that parses but is open for writing at the start is waited for. The old reports stand
+  until a roster has settled.
+- A roster takes something away if it allows a member less, moves it or strikes it off. Such a one
+  waits out lost events, and is unusable if Linux won't tell and the watch didn't see its save
+  finish. One that only adds counts once it has read the same for a period.
+- If Linux won't tell about the roster at the start, it takes effect, but takes nothing back and
+  strikes nobody off until it's saved again. Its folders are believed meanwhile.
+- When a roster that lists, moves or strikes off a member takes effect, that member's own period
+  starts. So such a change takes two periods in all.
+- Only a file at a listed place is a member's file, so any other leaves the tree empty.
+- A listed member whose folder is missing, unreadable, more than 32 deep or behind a link has a
+  report with that problem, even if it holds nothing. So has one whose file is only elsewhere.
+- A change to a folder starts the period again for the absent files that belong in or under it. A
+  change to a namesake does so only for a listed member whose own file is absent.
+- An unlisted member is allowed nothing. Until it has been absent for a period, what it holds is
+  overdue, and what it was waiting for is refused. No file or folder of its own delays that.
+- Nothing is taken back until a period after events were last lost. The rest of the file applies.
+- An overdue port gains no tag, and an overdue tag no port.
+- Dropping a refused request from a file is asking for less, like dropping any other.
