@@ -6,6 +6,7 @@ import tasks
 import ./allocation { Wishes, asks }
 import ./intent
 import ./items { Item, Member }
+import ./syntax
 
 const suffix = ".intent"
 
@@ -27,7 +28,7 @@ pub type Reading = complete(Set<Item>) | unconfirmed(Version) | absent | unusabl
 pub data Version { path: Text, stat: io.Stat, wished: Set<Item> }
 
 pub type Problem =
-  | malformed(path: Text, intent.ParseError)
+  | malformed(path: Text, syntax.ParseError)
   | unreadable(path: Text, system.FsError)
   | being_written(path: Text)
   | maybe_open(path: Text)
@@ -288,7 +289,7 @@ fn read_intent(folder: io.Folder, path: Str, edit has_unknown_writers: Bool) -> 
     :unconfirmed(Version { path, stat: file.stat(), wished })
   } catch e {
     match e {
-      intent.ParseError(error) => :unusable(:malformed(path, error))
+      syntax.ParseError(error) => :unusable(:malformed(path, error))
       io.Error(error) if error.reason is :canceled => fail error
       io.Error(error) => :unusable(:unreadable(path, error.reason))
     }
