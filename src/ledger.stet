@@ -1,6 +1,7 @@
 // Remembers what each member last asked for, and what it holds.
 import ./allocation { Holders, Wishes, asks, has_sound_links }
 import ./items { Item, Member }
+import ./roster { Roster }
 import ./tree { Problem, Reading, Version }
 
 pub type Ledger {
@@ -8,6 +9,7 @@ pub type Ledger {
   pub readonly wishes: Wishes,
   // The members whose files can't be used. Their last good wishes stand meanwhile.
   pub readonly problems: Map<Member, Problem> = Map(),
+  pub readonly roster: Roster? = none,
 }
   claim has_sound_links(@holders)
   claim every item, member in @holders { asks(@wishes, member, item) }
@@ -30,6 +32,40 @@ pub fn Ledger.new(holders: Holders) -> Ledger {
 // Returns each member that has asked for something, or has a problem.
 pub fn Ledger.members(self) -> Set<Member> { Set.of(@wishes.keys() + @problems.keys()) }
 
+// Without a roster, anyone may have anything.
+pub fn is_allowed(roster: Roster?, member: Member, item: Item) -> Bool {
+  if roster is some(listed) { listed.allows(member, item) } else { true }
+}
+
+// A request isn't refused for as long as its member still holds the item.
+pub spec fn Ledger.counts(self, member: Member, item: Item) -> Bool {
+  asks(@wishes, member, item)
+    and (is_allowed(@roster, member, item) or @holders.get(item) == member)
+}
+
+// Returns the wishes that aren't refused.
+pub fn Ledger.requests(self) -> Wishes {
+  claim every member: Member, item: Item { asks(result, member, item) == @counts(member, item) }
+
+  without_refused(@wishes, @holders, @roster)
+}
+
+fn without_refused(wishes: Wishes, holders: Holders, roster: Roster?) -> Wishes {
+  claim every member: Member, item: Item {
+    asks(result, member, item)
+      == (asks(wishes, member, item)
+        and (is_allowed(roster, member, item) or holders.get(item) == member))
+  }
+
+  var requests = Wishes()
+  for member, wished in wishes {
+    requests[member] =
+      wished.filter(item => is_allowed(roster, member, item) or holders.get(item) == member)
+  }
+
+  requests
+}
+
 pub spec fn gives_up(reading: Reading?, item: Item) -> Bool {
   match reading {
     some(:absent) => true
@@ -38,21 +74,44 @@ pub spec fn gives_up(reading: Reading?, item: Item) -> Bool {
   }
 }
 
-// Takes in the readings that have settled. The other members' wishes stay as they were.
-pub fn Ledger.apply(edit self, settled: Map<Member, Reading>) {
-  // A member loses a port or a tag if its file has gone or leaves it out, and in no other way.
+// Takes in the readings that have settled, and the roster in effect. The other members' wishes stay
+// as they were.
+pub fn Ledger.apply(
+  edit self,
+  settled: Map<Member, Reading>,
+  roster: Roster? = none,
+  may_take_back: Bool = true,
+) {
+  // A member loses a port or a tag if its file has gone or leaves it out, or if it's taken back
+  // while its file is usable, and in no other way.
   claim every item, member in old @holders {
+    is_taken_back = may_take_back
+      and not is_allowed(roster, member, item)
+      and is_usable(settled.get(member), (old @wishes).get(member))
     if item is not :link(_, _) {
-      (@holders.get(item) != member) == gives_up(settled.get(member), item)
+      (@holders.get(item) != member) == (gives_up(settled.get(member), item) or is_taken_back)
     }
   }
 
-  // A member whose file is unsettled, unconfirmed or unusable keeps everything, down to which port
-  // carries what.
+  // A member whose file is unsettled or unusable keeps everything, down to which port carries what.
+  // One whose file is unconfirmed keeps all that it's allowed.
   claim every item, member in old @holders {
-    if settled.get(member) is none | some(:unconfirmed(_)) | some(:unusable(_)) {
+    if settled.get(member) is none | some(:unusable(_))
+        or (settled.get(member) is some(:unconfirmed(_)) and is_allowed(roster, member, item)) {
       @holders.get(item) == member
     }
+  }
+
+  // Nobody is given what the roster doesn't allow.
+  claim every item, member in @holders {
+    is_allowed(roster, member, item) or (old @holders).get(item) == member
+  }
+
+  // A refused request keeps nobody else from a port or a tag.
+  claim every member: Member, item: Item {
+    asks_alone = @counts(member, item)
+      and every other: Member { other == member or not @counts(other, item) }
+    if item is not :link(_, _) and asks_alone { @holders.get(item) == member }
   }
 
   // A member asks for just what its complete file does, so no conflict is missed.
@@ -68,8 +127,37 @@ pub fn Ledger.apply(edit self, settled: Map<Member, Reading>) {
     }
   }
 
+  usable = usable_members(settled, @wishes)
+  kept = @holders.filter(
+    (item, member) => is_allowed(roster, member, item) or not (may_take_back and usable.has(member))
+  )
+
   @wishes = updated(@wishes, settled)
-  @holders = allocation.allocate(@holders, @wishes)
+  @holders = allocation.allocate(kept, without_refused(@wishes, kept, roster))
+  @roster = roster
+}
+
+spec fn is_usable(reading: Reading?, wished: Set<Item>?) -> Bool {
+  match reading {
+    some(:complete(_)) => true
+    some(:unconfirmed(version)) => only_adds(version, wished)
+    some(:absent) | some(:unusable(_)) | none => false
+  }
+}
+
+fn usable_members(settled: Map<Member, Reading>, wishes: Wishes) -> Set<Member> {
+  claim every member: Member {
+    result.has(member) == is_usable(settled.get(member), wishes.get(member))
+  }
+
+  var usable = Set<Member>()
+  for member, reading in settled {
+    if reading is not :absent and problem_with(reading, wishes.get(member)) is none {
+      usable.add(member)
+    }
+  }
+
+  usable
 }
 
 // A file that may be half overwritten can ask for more than before, but never for less.

@@ -73,3 +73,54 @@ test "a file that may be half overwritten can't give anything up, even a place i
   expect ledger.holders == contested().holders and ledger.wishes == contested().wishes
   expect ledger.problems[member] == :maybe_open("file")
 }
+
+// Acme has these tags, and Bolt may have tag 10.
+fn roster_with(tags: Str) -> Roster {
+  roster.parse("member acme in a ports 1 vlans {tags}\nmember bolt in b ports 2 vlans 10\nend")
+}
+
+fn only_acme(reading: Reading) -> Map<Member, Reading> { Map.of_pairs([("acme", reading)]) }
+
+test "a refused request makes no tie, and counts once it's allowed" {
+  var ledger = Ledger.new(Map())
+  files = Map.of_pairs<Member, Reading>([
+    ("acme", file("port 1 vlan 10 11 12")),
+    ("bolt", file("port 2 vlan 10")),
+  ])
+
+  ledger.apply(files, roster_with("11"))
+  expect ledger.holders[:tag(10)] == "bolt" and ledger.holders[:link(1, 11)] == "acme"
+  expect not ledger.holders.has(:tag(12))
+  ledger.apply(Map(), roster_with("10-12"))
+  expect ledger.holders[:tag(10)] == "bolt" and ledger.holders[:link(1, 12)] == "acme"
+}
+
+test "a tag that's taken back goes to the member that was waiting" {
+  var ledger = contested()
+  ledger.apply(
+    only_acme(each(file("port 1 vlan 10"), unconfirmed("port 1 vlan 10"))),
+    roster_with("11"),
+  )
+
+  expect ledger.holders[:link(2, 10)] == "bolt" and ledger.holders[:port(1)] == "acme"
+}
+
+test "nothing is taken back from a member whose file is unsettled or unusable" {
+  var ledger = contested()
+  settled = each(Map<Member, Reading>(), only_acme(broken), only_acme(unconfirmed("port 1")))
+  ledger.apply(settled, roster_with("11"))
+  expect ledger.holders == contested().holders
+}
+
+test "while taking back waits, the rest of a file applies, and what's overdue gains no link" {
+  var ledger = contested()
+  ledger.apply(
+    only_acme(file("port 1 vlan 10 11\nport 3 vlan 10 11")),
+    roster.parse("member acme in a ports 3 vlans 11\nend"),
+    may_take_back: false,
+  )
+
+  expect Set.of(ledger.holders.filter((item, _) => not contested().holders.has(item)).keys())
+    == Set.of<Item>([:port(3), :tag(11), :link(3, 11)])
+  expect ledger.holders[:link(1, 10)] == "acme"
+}

@@ -4,7 +4,7 @@ import printf
 import system
 import ./allocation { Askers, Holders, Wishes, asks }
 import ./items { Item, Member }
-import ./ledger { Ledger }
+import ./ledger { Ledger, is_allowed }
 import ./tree { Scan }
 
 const suffix = ".txt"
@@ -51,11 +51,12 @@ spec fn is_told(reports: Map<Member, Report>, member: Member, notice: Text) -> B
 }
 
 fn reports_for(ledger: Ledger) -> Map<Member, Report> {
-  // If two members ask for the same port or tag, the report of each has a conflict between them.
+  // If two members ask for the same port or tag, and neither is refused, the report of each has a
+  // conflict between them.
   claim every first: Member, second: Member, item: Item {
-    both_ask = asks(ledger.wishes, first, item) and asks(ledger.wishes, second, item)
+    both_ask = ledger.counts(first, item) and ledger.counts(second, item)
     if first != second and both_ask and item is not :link(_, _) {
-      conflicts(ledger.wishes).get(item) is some(members)
+      conflicts(ledger.requests()).get(item) is some(members)
         and members.has(second)
         and is_told(result, first, describe_conflict(item, members, ledger.holders.get(item)))
     }
@@ -67,10 +68,23 @@ fn reports_for(ledger: Ledger) -> Map<Member, Report> {
     reports[member].notices.push("problem: {reason}; the previous assignments stay")
   }
 
+  for member, _ in ledger.wishes { reports[member].notices.append(not_allowed(ledger, member)) }
   for item, member in ledger.holders { reports[member].held.push(item) }
   for _, edit report in reports { report.held.sort_by(item => item.sort_key()) }
-  add_conflicts(edit reports, conflicts(ledger.wishes), ledger.holders)
+  add_conflicts(edit reports, conflicts(ledger.requests()), ledger.holders)
   reports
+}
+
+// Returns a notice of each port and tag that the member asks for and may not have.
+fn not_allowed(ledger: Ledger, member: Member) -> List<Text> {
+  ledger.wishes[member]
+    .filter(item => item is not :link(_, _) and not is_allowed(ledger.roster, member, item))
+    .keys()
+    .sorted_by(item => item.sort_key())
+    .map(item => {
+      state = if ledger.holders.get(item) == member { "overdue" } else { "refused" }
+      "{state}: {item} isn't allowed"
+    })
 }
 
 fn add_conflicts(edit reports: Map<Member, Report>, contested: Askers, holders: Holders) {

@@ -1,5 +1,6 @@
 import system { FakeDisk }
 import ./intent
+import ./roster
 
 with Fs, Disk, FileInfo, FileControl = FakeDisk.new()
 
@@ -90,4 +91,30 @@ test "a report that can't be written doesn't hold up the others" {
   ledger.settle([("acme", "port 1"), ("bolt", "port 2")])
   expect publish_all(ledger) is [notice] and notice.starts_with("acme: the report can't be written")
   expect report_of("bolt") == "ok\nholds port 2\n"
+}
+
+test "what isn't allowed comes between the problem and the conflicts, ports first and rising" {
+  var ledger = Ledger.new(Map())
+  ledger.settle([("acme", "port 10 vlan 20"), ("bolt", "port 1 vlan 3")])
+  ledger.settle([("acme", "port 10 vlan 100 20 3\nport 1"), ("bolt", "port 1 vlan 3 20 100")])
+  ledger.apply(
+    Map.of_pairs([("acme", :unusable(:being_written("acme.intent")))]),
+    roster.parse("member acme in .\nmember bolt in . ports 1 vlans 3 20 100\nend"),
+  )
+
+  expect publish_all(ledger).has("acme: overdue: vlan 20 isn't allowed")
+  expect report_of("acme").lines() == [
+    "problem: acme.intent is still open for writing; the previous assignments stay",
+    "refused: port 1 isn't allowed",
+    "overdue: port 10 isn't allowed",
+    "refused: vlan 3 isn't allowed",
+    "overdue: vlan 20 isn't allowed",
+    "refused: vlan 100 isn't allowed",
+    "conflict: vlan 20 is wanted by acme and bolt; acme keeps it",
+    "holds port 10",
+    "holds vlan 20",
+    "holds port 10 vlan 20",
+  ]
+
+  expect report_of("bolt").count("conflict: ") == 1
 }
