@@ -143,14 +143,14 @@ fn Daemon.warn_of_lease(edit self) {
   Log.line(system.unquoted_line(lease_warning))
 }
 
-// All of the tree was read, and the member's file is nowhere in it, or is whole and leaves the item
+// Wherever the member's file could be was read, and it's nowhere, or is whole and leaves the item
 // out.
 spec fn shows_given_up(scan: Scan, saves: Saves, member: Member, item: Item) -> Bool {
-  scan.unread_folders.is_empty() and match scan.found.get(member) {
+  scan.blind_spot() is none and match scan.found.get(member) {
     some(:complete(wished)) => not wished.has(item)
     some(:unconfirmed(version)) => not version.wished.has(item) and not saves.doubts(member)
     some(_) => false
-    none => true
+    none => not scan.unlocated.has(member)
   }
 }
 

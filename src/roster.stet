@@ -53,6 +53,11 @@ pub fn Roster.allows(self, member: Member, item: Item) -> Bool {
   }
 }
 
+pub fn Roster.folder_of(self, member: Member) -> Str? {
+  listing = try @listings.get(member)
+  listing.folder[..]
+}
+
 pub fn parse(contents: [u8]) -> Roster {
   var listings = Map<Member, Listing>()
   syntax.each_line(contents, words => add_listing(edit listings, words))

@@ -1,11 +1,12 @@
 // Reads the tree of intent files. NAME.intent is the file of the member NAME, in whichever folder
-// it is.
+// it is, or with a roster, in the one that's listed.
 import io
 import system
 import tasks
 import ./allocation { Wishes, asks }
 import ./intent
 import ./items { Item, Member }
+import ./roster { Roster }
 import ./syntax
 
 const suffix = ".intent"
@@ -36,6 +37,8 @@ pub type Problem =
   | out_of_sight(folder: Text)
   | maybe_namesake(unread_folder: Text)
   | empty_tree
+  | no_folder(folder: Text)
+  | misplaced(path: Text)
 
 pub Problem is Shown {
   fn text(self) -> Text {
@@ -48,6 +51,8 @@ pub Problem is Shown {
       :out_of_sight(folder) => "no file was found, but {describe_unread(folder)}"
       :maybe_namesake(folder) => "nothing can be given up while {describe_unread(folder)}"
       :empty_tree => "the tree has no member's file at all"
+      :no_folder(folder) => "the folder {folder} is missing, can't be read or is behind a link"
+      :misplaced(path) => "{path} isn't in the folder that the roster lists"
     }
   }
 }
@@ -55,21 +60,36 @@ pub Problem is Shown {
 pub type Scan {
   pub readonly found: Map<Member, Reading> = Map(),
   pub readonly unread_folders: List<Text> = [],
+  pub readonly has_roster: Bool = false,
+  // The listed members whose files weren't found, but may not be gone.
+  pub readonly unlocated: Map<Member, Problem> = Map(),
   // Linux wouldn't say whether some member's file is open for writing, usable or not.
   pub readonly has_unknown_writers: Bool = false,
-  misnamed_files: List<Text> = [],  // They end in .intent, but aren't named for a member.
+  ignored_files: List<Text> = [],  // They end in .intent, but are no member's.
 }
   // A file that was found is never absent, even if it's gone by the time that it's read.
   claim every _, reading in @found { reading is not :absent }
 
-// A tree with no member's file in it may be a disk that isn't mounted yet.
-pub fn Scan.shows_absent(self, member: Member) -> Bool {
-  @unread_folders.is_empty() and not @found.is_empty() and not @found.has(member)
+// Returns an unread folder that anyone's file could be in. A roster says where each belongs.
+pub fn Scan.blind_spot(self) -> Text? {
+  claim (result is none) == (@has_roster or @unread_folders.is_empty())
+
+  if @has_roster { none } else { @unread_folders.first() }
 }
 
-// Returns what the scan says about each member that it found, and each of those already known.
+// A tree with no member's file in it may be a disk that isn't mounted yet.
+pub fn Scan.shows_absent(self, member: Member) -> Bool {
+  @blind_spot() is none
+    and not @found.is_empty()
+    and not @found.has(member)
+    and not @unlocated.has(member)
+}
+
+// Returns what the scan says about each member that it found or couldn't locate, and each of those
+// already known.
 pub fn Scan.readings(self, known: Set<Member>) -> Map<Member, Reading> {
-  // A member is absent exactly when every folder was read, and only others' files were found.
+  // A member is absent exactly when wherever its file could be was read, and only others' files
+  // were found.
   claim every member: Member {
     (result.get(member) is some(:absent)) == (known.has(member) and @shows_absent(member))
   }
@@ -80,6 +100,10 @@ pub fn Scan.readings(self, known: Set<Member>) -> Map<Member, Reading> {
   }
 
   var readings = copy @found
+  for member, problem in @unlocated {
+    if not readings.has(member) { readings[member] = :unusable(problem) }
+  }
+
   for member in known {
     if not readings.has(member) { readings[member] = @not_found() }
   }
@@ -88,7 +112,7 @@ pub fn Scan.readings(self, known: Set<Member>) -> Map<Member, Reading> {
 }
 
 fn Scan.not_found(self) -> Reading {
-  if @unread_folders.first() is some(folder) { return :unusable(:out_of_sight(folder)) }
+  if @blind_spot() is some(folder) { return :unusable(:out_of_sight(folder)) }
   if @found.is_empty() { :unusable(:empty_tree) } else { :absent }
 }
 
@@ -101,19 +125,18 @@ pub fn Scan.hold_back(
 ) -> Map<Member, Reading> {
   claim every member, reading in result {
     identical(readings.get(member), reading)
-      or (reading is :unusable(_) and not @unread_folders.is_empty())
+      or (reading is :unusable(_) and @blind_spot() is not none)
   }
 
   claim every member: Member, item: Item {
     if result.get(member) is some(:complete(wished)) and asks(wishes, member, item) {
-      wished.has(item) or @unread_folders.is_empty()
+      wished.has(item) or @blind_spot() is none
     }
   }
 
   var checked = Map<Member, Reading>()
   for member, reading in readings {
-    checked[member] = if @unread_folders.first() is some(folder)
-        and asks_less(reading, wishes.get(member)) {
+    checked[member] = if @blind_spot() is some(folder) and asks_less(reading, wishes.get(member)) {
       :unusable(:maybe_namesake(folder))
     } else {
       reading
@@ -130,7 +153,15 @@ pub fn asks_less(reading: Reading, wished: Set<Item>?) -> Bool {
 // Returns what the technician should know, apart from what concerns a member.
 pub fn Scan.notices(self) -> List<Text> {
   @unread_folders.map(folder => describe_unread(folder))
-    + @misnamed_files.map(path => "ignored {path}: a member's name has only a-z, 0-9, - and _")
+    + @ignored_files.map(path => describe_ignored(path))
+}
+
+fn describe_ignored(path: Str) -> Text {
+  if member_at(path) is none {
+    return "ignored {path}: a member's name has only a-z, 0-9, - and _"
+  }
+
+  "ignored {path}: the roster doesn't list this file"
 }
 
 pub fn is_intent_file(path: Str) -> Bool { path.ends_with(suffix) and not is_hidden(path) }
@@ -155,22 +186,44 @@ fn describe_unread(folder: Str) -> Text {
   "the folder {folder} {reason}"
 }
 
-// Returns the member whose file has this path.
+// Returns the member that a file is named for.
 pub fn member_at(path: Str) -> Member? {
   name = path.cut_last('/').1 else path
   Member.of(try name.strip_suffix(suffix))
 }
 
-spec fn owner_of(path: Str) -> Member? {
-  if is_intent_file(path) { member_at(path) } else { none }
+// Returns the member whose file has this path.
+pub fn owner_at(roster: Roster?, path: Str) -> Member? {
+  claim if result is some(member) and roster is some(listed) {
+    member_at(path) == member and listed.folder_of(member) == folder_of(path)
+  }
+
+  claim if roster is none { result == member_at(path) }
+
+  member = try member_at(path)
+  if roster is some(listed) and listed.folder_of(member) != folder_of(path) { none } else { member }
+}
+
+fn folder_of(path: Str) -> Str {
+  if path.cut_last('/') is (folder, some(_)) { folder } else { "" }
+}
+
+pub spec fn owner_of(roster: Roster?, path: Str) -> Member? {
+  if is_intent_file(path) { owner_at(roster, path) } else { none }
 }
 
 // Fails only if the top can't be read, or the task is canceled.
-pub fn scan(top: Path) -> Scan {
+pub fn scan(top: Path, roster: Roster? = none) -> Scan {
+  claim if succeeds { result.has_roster == (roster is not none) }
+
+  // Nothing is opened but a member's own file.
+  claim before read_intent(_, path) { owner_of(roster, path) is not none }
+  claim never uses io.Folder.open except [read_intent]
+
   // A member whose file the walk lists is found.
   claim if succeeds {
     last walk returned (entries, _) and every entry in entries {
-      if owner_of(entry.name) is some(member) { result.found.has(member) }
+      if owner_of(roster, entry.name) is some(member) { result.found.has(member) }
     }
   }
 
@@ -188,7 +241,7 @@ pub fn scan(top: Path) -> Scan {
   claim if succeeds {
     every member, reading in result.found {
       reading is :unusable(_) or any read_intent(_, path) returned its_reading {
-        owner_of(path) == member and identical(its_reading, reading)
+        owner_of(roster, path) == member and identical(its_reading, reading)
       }
     }
   }
@@ -196,7 +249,7 @@ pub fn scan(top: Path) -> Scan {
   folder = io.Folder.open_to_read(top)
   (entries, unreadable) = walk(folder)
   too_deep = entries.filter(hides_files).map(entry => copy entry.name)
-  (paths, misnamed_files) = intent_files(entries)
+  (paths, ignored_files) = intent_files(entries, roster)
 
   var found = Map<Member, Reading>(), has_unknown_writers = false
   for member, its_paths in paths {
@@ -207,8 +260,54 @@ pub fn scan(top: Path) -> Scan {
     }
   }
 
-  unread_folders = unreadable.filter(path => path != lost_and_found) + too_deep
-  Scan { found, unread_folders, has_unknown_writers, misnamed_files }
+  unlocated = match roster {
+    some(listed) =>
+      find_unlocated(listed, found, folders_read(entries, unreadable + too_deep), ignored_files)
+    none => Map()
+  }
+
+  Scan {
+    found,
+    unread_folders: unreadable.filter(path => path != lost_and_found) + too_deep,
+    has_roster: roster is not none,
+    unlocated,
+    has_unknown_writers,
+    ignored_files,
+  }
+}
+
+// The walk follows no link, so a folder that's behind one isn't among these.
+fn folders_read(entries: [io.Entry], unread: [Text]) -> Set<Text> {
+  var folders = Set.of<Text>([""])
+  for entry in entries {
+    if entry.stat.kind is :folder { folders.add(entry.name) }
+  }
+
+  folders.difference(Set.of(unread))
+}
+
+fn find_unlocated(
+  roster: Roster,
+  found: Map<Member, Reading>,
+  folders: Set<Text>,
+  ignored_files: [Text],
+) -> Map<Member, Problem> {
+  var namesakes = Map<Member, Text>()
+  for path in ignored_files {
+    if member_at(path) is some(member) { namesakes[member] = path }
+  }
+
+  var unlocated = Map<Member, Problem>()
+  for member, listing in roster.listings {
+    if found.has(member) { continue }
+    if not folders.has(listing.folder) {
+      unlocated[member] = :no_folder(listing.folder)
+    } else if namesakes.get(member) is some(path) {
+      unlocated[member] = :misplaced(path)
+    }
+  }
+
+  unlocated
 }
 
 // Returns all that's in the tree, and the folders that couldn't be read.
@@ -233,26 +332,26 @@ fn hides_files(entry: io.Entry) -> Bool {
     and not is_hidden(entry.name)
 }
 
-// Returns the paths of each member's files, and of those that aren't named for a member.
-fn intent_files(entries: [io.Entry]) -> (Map<Member, List<Text>>, List<Text>) {
+// Returns the paths of each member's files, and of the intent files that are no member's.
+fn intent_files(entries: [io.Entry], roster: Roster?) -> (Map<Member, List<Text>>, List<Text>) {
   claim every entry in entries {
-    if owner_of(entry.name) is some(member) { result.0.has(member) }
+    if owner_of(roster, entry.name) is some(member) { result.0.has(member) }
   }
 
   claim every member, its_paths in result.0 {
-    every path in its_paths { owner_of(path) == member }
+    every path in its_paths { owner_of(roster, path) == member }
   }
 
-  var paths = Map<Member, List<Text>>(), misnamed = List<Text>()
+  var paths = Map<Member, List<Text>>(), ignored = List<Text>()
   for entry in entries {
     if not is_intent_file(entry.name) { continue }
-    match member_at(entry.name) {
+    match owner_at(roster, entry.name) {
       some(member) => paths.get_or_insert(member, []).push(entry.name)
-      none => misnamed.push(entry.name)
+      none => ignored.push(entry.name)
     }
   }
 
-  (paths, misnamed)
+  (paths, ignored)
 }
 
 fn read_intent(folder: io.Folder, path: Str, edit has_unknown_writers: Bool) -> Reading {

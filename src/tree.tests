@@ -28,7 +28,7 @@ test "editors' temporary files and hidden folders are left out" {
 
 test "a file that isn't named for a member is pointed out" {
   put("a/Acme copy.intent", "end")
-  expect scan("in") == Scan { misnamed_files: ["a/Acme copy.intent"] }
+  expect scan("in") == Scan { ignored_files: ["a/Acme copy.intent"] }
 }
 
 test "a file that doesn't parse is unusable" {
@@ -131,4 +131,79 @@ test "another user's file is unconfirmed, since Linux doesn't say whether it's o
   file_details.chown("in/acme.intent", 1001, none)
   Fs.user = 1000
   expect scan("in").found["acme"] is :unconfirmed(version) and version.wished.keys() == [:port(1)]
+}
+
+fn listed_scan() -> Scan {
+  scan("in", roster.parse("member acme in f1/acme\nmember bolt in .\nend"))
+}
+
+fn acme_reading() -> Reading { listed_scan().readings(Set.of<Member>(["acme"]))["acme"] }
+
+test "with a roster, only the file directly in the listed folder is a member's" {
+  put("bolt.intent", "end")
+  put("f1/acme/acme.intent", "port 1\nend")
+  other = each("acme.intent", "f1/acme.intent", "f1/acme/old/acme.intent", "f1/acme/zed.intent")
+  put(other, "end")
+  expect listed_scan().found.keys() == ["bolt", "acme"]
+  expect acme_reading() == :complete(Set.of<Item>([:port(1)]))
+  expect listed_scan().notices() == ["ignored {other}: the roster doesn't list this file"]
+}
+
+test "a listed member isn't absent if its folder is missing, unreadable or behind a link" {
+  put("bolt.intent", "end")
+  put("real/acme/notes", "")
+  match each("missing", "file", "link", "link above", "unreadable", "unreadable above") {
+    "file" => put("f1/acme", "")
+    "link" => {
+      io.make_folders("in/f1")
+      file_details.make_symlink("../real/acme", "in/f1/acme")
+    }
+    "link above" => file_details.make_symlink("real", "in/f1")
+    "unreadable" => {
+      put("f1/acme/acme.intent", "end")
+      file_details.chmod("in/f1/acme", each(0, 0o111, 0o444))
+    }
+    "unreadable above" => {
+      put("f1/acme/acme.intent", "end")
+      file_details.chmod("in/f1", each(0, 0o111, 0o444))
+    }
+    else => {}
+  }
+
+  expect acme_reading() == :unusable(:no_folder("f1/acme"))
+}
+
+test "a listed folder that's too deep, or is an unreadable lost+found, isn't an empty one" {
+  folder = each("{"d/".repeat(32)}more", "lost+found")
+  put("{folder}/acme.intent", "end")
+  put("lost+found/notes", "")
+  file_details.chmod("in/lost+found", 0)
+  expect scan("in", roster.parse("member acme in {folder}\nend")).readings(Set())["acme"]
+    == :unusable(:no_folder(folder))
+}
+
+test "a listed member isn't absent while a file of its name is elsewhere" {
+  put("bolt.intent", "end")
+  put("f1/acme/notes", "")
+  expect acme_reading() == :absent
+  put("f1/acme.intent", "end")
+  expect acme_reading() == :unusable(:misplaced("f1/acme.intent"))
+}
+
+test "with a roster, someone else's unreadable folder holds nothing back" {
+  put("bolt.intent", "end")
+  put("f1/acme/private/notes", "")
+  file_details.chmod("in/f1/acme/private", 0)
+  expect acme_reading() == :absent
+  wishes = Map.of_pairs<Member, Set<Item>>([("bolt", Set.of<Item>([:port(2)]))])
+  expect listed_scan().hold_back(listed_scan().found, wishes) == listed_scan().found
+  expect listed_scan().notices() == ["the folder f1/acme/private can't be read"]
+}
+
+test "a member that isn't listed is absent, unless no listed member has a file" {
+  put("zed.intent", "end")
+  known = Set.of<Member>(["zed"])
+  expect listed_scan().readings(known)["zed"] == :unusable(:empty_tree)
+  put("bolt.intent", "end")
+  expect listed_scan().readings(known)["zed"] == :absent
 }
