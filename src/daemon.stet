@@ -148,7 +148,7 @@ fn Daemon.warn_of_lease(edit self) {
 spec fn shows_given_up(scan: Scan, saves: Saves, member: Member, item: Item) -> Bool {
   scan.blind_spot() is none and match scan.found.get(member) {
     some(:complete(wished)) => not wished.has(item)
-    some(:unconfirmed(version)) => not version.wished.has(item) and not saves.doubts(member)
+    some(:unconfirmed(version)) => not version.contents.has(item) and not saves.doubts(member)
     some(_) => false
     none => not scan.unlocated.has(member)
   }

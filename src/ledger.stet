@@ -161,8 +161,8 @@ fn usable_members(settled: Map<Member, Reading>, wishes: Wishes) -> Set<Member> 
 }
 
 // A file that may be half overwritten can ask for more than before, but never for less.
-fn only_adds(version: Version, wished: Set<Item>?) -> Bool {
-  if wished is some(before) { version.wished.has_all(before) } else { true }
+fn only_adds(version: Version<Set<Item>>, wished: Set<Item>?) -> Bool {
+  if wished is some(before) { version.contents.has_all(before) } else { true }
 }
 
 fn problem_with(reading: Reading, wished: Set<Item>?) -> Problem? {
@@ -177,7 +177,11 @@ spec fn next_wish(wished: Set<Item>?, reading: Reading?) -> Set<Item>? {
   match reading {
     some(:absent) => none
     some(:complete(latest)) => latest
-    some(:unconfirmed(version)) => if only_adds(version, wished) { version.wished } else { wished }
+    some(:unconfirmed(version)) => if only_adds(version, wished) {
+      version.contents
+    } else {
+      wished
+    }
     some(:unusable(_)) | none => wished
   }
 }
@@ -192,7 +196,7 @@ fn updated(wishes: Wishes, settled: Map<Member, Reading>) -> Wishes {
     match reading {
       :complete(wished) => next[member] = wished
       :unconfirmed(version) => if only_adds(version, wishes.get(member)) {
-        next[member] = version.wished
+        next[member] = version.contents
       }
       :absent => next.swap_remove(member)
       :unusable(_) => {}

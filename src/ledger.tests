@@ -55,7 +55,7 @@ test "a new ledger defends what the members held before" {
 fn unconfirmed(lines: Str) -> Reading {
   modified = system.FileTime.from_seconds(0)
   stat = io.Stat { kind: :file, size: 0, modified, device: 1, inode: 1 }
-  :unconfirmed(Version { path: "file", stat, wished: intent.parse("{lines}\nend") })
+  :unconfirmed(Version { path: "file", stat, contents: intent.parse("{lines}\nend") })
 }
 
 test "a file that may be half overwritten can ask for more" {

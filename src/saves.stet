@@ -3,17 +3,17 @@ import io
 import system
 import unix
 import ./items { Item, Member }
-import ./tree { Reading, Version }
+import ./tree { FileReading, Reading, Version }
 
-// What the watch has shown of a member's file.
-type Sign =
+// What the watch has shown of a file that parses as a T.
+type Sign<T> =
   | nothing
-  | writing                       // It was written, and hasn't been closed since.
-  | closed                        // Whatever the next scan reads is a whole save.
-  | finished(io.Stat, Set<Item>)  // The last scan read this whole save.
+  | writing               // It was written, and hasn't been closed since.
+  | closed                // Whatever the next scan reads is a whole save.
+  | finished(io.Stat, T)  // The last scan read this whole save.
 
-data Trail {
-  sign: Sign = :nothing,
+pub type Trail<T> {
+  sign: Sign<T> = :nothing,
   changed_path: Text = "",    // The path of the latest change, which may be a namesake's.
   scanned: io.Stat? = none,   // The file that was last read, unless it may have been written since.
   may_be_away: Bool = false,  // That file may have been moved, so a rename could bring it back.
@@ -21,40 +21,47 @@ data Trail {
   was_touched: Bool = false,  // Since the last scan, its times, mode or owner were set.
 }
 
+pub fn Trail.new<T>() -> Trail<T> { Trail {} }
+
 // A rename finishes a save, unless it may only have moved the file that was already there.
-fn Trail.was_replaced(self, stat: io.Stat) -> Bool {
+fn Trail.was_replaced<T: Equal + Copy + Owned>(self, stat: io.Stat) -> Bool {
   @was_renamed and (not @may_be_away or @scanned?.is_same_file(stat) == false)
 }
 
 // Events can be lost, and a write through a mapping has none, so this goes by the file itself.
-fn Trail.is_still_finished(self, version: Version) -> Bool {
-  @sign is :finished(stat, wished)
-    and wished == version.wished
+fn Trail.is_still_finished<T: Equal + Copy + Owned>(self, version: Version<T>) -> Bool {
+  @sign is :finished(stat, contents)
+    and contents == version.contents
     and (stat == version.stat or (@was_touched and @changed_path == version.path))
 }
 
 // A change only vouches for the file at its own path.
-fn Trail.has_finished(self, version: Version) -> Bool {
+fn Trail.has_finished<T: Equal + Copy + Owned>(self, version: Version<T>) -> Bool {
   (@changed_path == version.path and (@sign is :closed or @was_replaced(version.stat)))
     or @is_still_finished(version)
 }
 
 // Forgets what the watch has just shown, so that it can't vouch for a later write.
-fn Trail.forget_news(edit self) {
+fn Trail.forget_news<T: Equal + Copy + Owned>(edit self) {
   if @sign is :closed { @sign = :nothing }
   (@was_renamed, @was_touched) = (false, false)
 }
 
 // Anything may have happened to the file.
-fn Trail.lose_track(edit self) {
+fn Trail.lose_track<T: Equal + Copy + Owned>(edit self) {
   @forget_news()
   (@scanned, @may_be_away) = (none, true)
 }
 
-fn Trail.note_scan(edit self, reading: Reading) {
+pub fn Trail.note_lost_events<T: Equal + Copy + Owned>(edit self) {
+  @lose_track()
+  if @sign is :writing { @sign = :nothing }  // Its close may be among those lost.
+}
+
+pub fn Trail.note_scan<T: Equal + Copy + Owned>(edit self, reading: FileReading<T>) {
   if reading is :unconfirmed(version) {
     if @has_finished(version) {
-      @sign = :finished(version.stat, version.wished)
+      @sign = :finished(version.stat, version.contents)
     } else if @sign is :finished(_, _) {
       @sign = :nothing
     }
@@ -66,7 +73,7 @@ fn Trail.note_scan(edit self, reading: Reading) {
   @forget_news()
 }
 
-fn Trail.note_change(edit self, change: unix.Change) {
+pub fn Trail.note_change<T: Equal + Copy + Owned>(edit self, change: unix.Change) {
   path = system.decode_file_name(change.name)
   if path != @changed_path { @forget_news() }
 
@@ -84,14 +91,14 @@ fn Trail.note_change(edit self, change: unix.Change) {
   @changed_path = path
 }
 
-fn Trail.judge(self, reading: Reading) -> Reading {
+pub fn Trail.judge<T: Equal + Copy + Owned>(self, reading: FileReading<T>) -> FileReading<T> {
   :unconfirmed(version) = reading else return reading
-  if @has_finished(version) { return :complete(version.wished) }
+  if @has_finished(version) { return :complete(version.contents) }
   if @sign is :writing { :unusable(:maybe_open(version.path)) } else { reading }
 }
 
 pub type Saves {
-  trails: Map<Member, Trail> = Map(),
+  trails: Map<Member, Trail<Set<Item>>> = Map(),
   // The members whose files have changed since the latest scan began.
   disturbed: Set<Member> = Set(),
 }
@@ -133,10 +140,7 @@ pub fn Saves.note(edit self, member: Member, change: unix.Change) {
 pub fn Saves.note_lost_events(edit self) {
   claim @keeps_doubts(old self)
 
-  for _, edit trail in @trails {
-    trail.lose_track()
-    if trail.sign is :writing { trail.sign = :nothing }  // Its close may be among those lost.
-  }
+  for _, edit trail in @trails { trail.note_lost_events() }
 }
 
 // The watch doesn't say whose files were in it.
@@ -155,7 +159,7 @@ pub fn Saves.judge(edit self, readings: Map<Member, Reading>) -> Map<Member, Rea
     readings.get(member) is some(reading)
       and if reading is :unconfirmed(version) {
         judged is :unconfirmed(_) | :unusable(_)
-          or (judged is :complete(wished) and identical(wished, version.wished))
+          or (judged is :complete(wished) and identical(wished, version.contents))
       } else {
         identical(judged, reading)
       }

@@ -21,12 +21,15 @@ const max_folder_depth = 32
 // A disk has this folder at its top, and only root may read it.
 const lost_and_found = "lost+found"
 
+// What one look says about a file that parses as a T.
+pub type FileReading<T> = complete(T) | unconfirmed(Version<T>) | absent | unusable(Problem)
+
 // What one scan says about a member.
-pub type Reading = complete(Set<Item>) | unconfirmed(Version) | absent | unusable(Problem)
+pub type Reading = FileReading<Set<Item>>
 
 // A file that parses, though someone may be halfway through overwriting it. Linux only tells the
 // file's owner, or a process with CAP_LEASE, whether it's open for writing.
-pub data Version { path: Text, stat: io.Stat, wished: Set<Item> }
+pub data Version<T> { path: Text, stat: io.Stat, contents: T }
 
 pub type Problem =
   | malformed(path: Text, syntax.ParseError)
@@ -370,7 +373,7 @@ fn read_intent(folder: io.Folder, path: Str, edit has_unknown_writers: Bool) -> 
   }
 
   claim if succeeds and result is :unconfirmed(version) {
-    any intent.parse(_) returned parsed { identical(parsed, version.wished) }
+    any intent.parse(_) returned parsed { identical(parsed, version.contents) }
   }
 
   {
@@ -385,7 +388,7 @@ fn read_intent(folder: io.Folder, path: Str, edit has_unknown_writers: Bool) -> 
     if has_writer == true { return :unusable(:being_written(path)) }
     wished = intent.parse(file.read_all(max_file_bytes))
     if has_writer == false { return :complete(wished) }
-    :unconfirmed(Version { path, stat: file.stat(), wished })
+    :unconfirmed(Version { path, stat: file.stat(), contents: wished })
   } catch e {
     match e {
       syntax.ParseError(error) => :unusable(:malformed(path, error))

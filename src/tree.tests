@@ -130,7 +130,7 @@ test "another user's file is unconfirmed, since Linux doesn't say whether it's o
   put("acme.intent", "port 1\nend")
   file_details.chown("in/acme.intent", 1001, none)
   Fs.user = 1000
-  expect scan("in").found["acme"] is :unconfirmed(version) and version.wished.keys() == [:port(1)]
+  expect scan("in").found["acme"] is :unconfirmed(version) and version.contents.keys() == [:port(1)]
 }
 
 fn listed_scan() -> Scan {
