@@ -12,15 +12,10 @@ import ./reports
 import ./saves { Saves }
 import ./settle { Settler }
 import ./switch
+import ./timing { longest_catch_up, quiet_time, retry_delay }
 import ./tree { Scan }
 
 pub data Options { intents: Path, reports: Path, settle: Duration, rescan: Duration }
-
-const retry_delay = 1s
-
-// After a scan, changes are read until there's a pause this long, or for `longest_catch_up`.
-const quiet_time = 50ms
-const longest_catch_up = 250ms
 
 // How long a push may go on after the program has been asked to stop.
 pub const grace = 30s

@@ -53,6 +53,20 @@ pub fn Roster.allows(self, member: Member, item: Item) -> Bool {
   }
 }
 
+fn Allowance.has_all(self, other: Allowance) -> Bool {
+  other.spans.all(span => @covers(span.first, span.last))
+}
+
+// Returns whether each member of the other roster has the same folder here, and is allowed as much.
+pub fn Roster.keeps_all_of(self, other: Roster) -> Bool {
+  other.listings.all(
+    (member, before) => @listings.get(member) is some(listing)
+      and listing.folder == before.folder
+      and listing.ports.has_all(before.ports)
+      and listing.tags.has_all(before.tags)
+  )
+}
+
 pub fn Roster.folder_of(self, member: Member) -> Str? {
   listing = try @listings.get(member)
   listing.folder[..]

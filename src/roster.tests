@@ -79,3 +79,26 @@ test "a line of any bytes is read or refused" (line: List<u8>) {
     return
   }
 }
+
+type Ranges = List<(Small, Small)> where 1 <= it.size <= 4
+
+fn roster_of(ends: Ranges) -> Roster {
+  ranges = ends.map(((one, other)) => " {min(one, other)}-{max(one, other)}").join("")
+  parse("member acme in . ports{ranges}\nend")
+}
+
+test "a roster keeps all of another if it allows each port that the other does" (
+  before: Ranges,
+  after: Ranges,
+) {
+  (first, second) = (roster_of(before), roster_of(after))
+  ports = List.filled_by(20, at => Item.port(at + 1))
+  expect second.keeps_all_of(first)
+    == ports.all(port => second.allows("acme", port) or not first.allows("acme", port))
+}
+
+test "a roster takes something away if it narrows, moves or strikes off a member" {
+  (from, to) = each(("100-109", "101-109"), ("f1/acme", "f1"), ("member acme", "member cole"))
+  expect not parse(example.replace(from, to)).keeps_all_of(parse(example))
+  expect parse(example.replace("end", "member cole in .\nend")).keeps_all_of(parse(example))
+}

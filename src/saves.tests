@@ -4,6 +4,7 @@ import system { Disks, FakeDisk, FakeLog }
 import tasks
 import unix { FakeWatch, FileInfo }
 import ./daemon
+import ./other_user { OtherUser }
 import ./switch { Switch }
 import ./switch_file { SwitchFile }
 
@@ -23,30 +24,6 @@ with Fs, Disk, Disks, FileInfo, FileControl = contested_disk(),
   Watch = FakeWatch.new(),
   Log = FakeLog.new(),
   Switch = SwitchFile { path: "switch" }
-
-data OtherUser {}
-
-OtherUser is FileInfo {
-  fn has_writer_in(self, _folder: system.OpenFile, _name: [u8]) -> FileInfo.has_writer_in {
-    :unknown
-  }
-
-  forward stat,
-    stat_of,
-    id_of,
-    open_parent,
-    read_folder,
-    read_names,
-    read_link_in,
-    disk_space,
-    get_attribute,
-    read_attributes,
-    check_access,
-    real_path_of,
-    take_cause,
-    forget_causes,
-    are_new_files_private
-}
 
 // Runs the daemon for as long as the scene lasts, which begins once the files have settled.
 fn beside_daemon(scene: concurrent fn() fails io.Error) {

@@ -13,7 +13,7 @@ const suffix = ".intent"
 
 // Members write these files, so one of them mustn't be able to use up the memory. This has room for
 // every tag on each of 48 ports.
-const max_file_bytes = 1 << 20
+pub const max_file_bytes = 1 << 20
 
 // Nor may one stall the others. Following a chain of 1,000 folders takes over 10 seconds.
 const max_folder_depth = 32
@@ -377,11 +377,7 @@ fn read_intent(folder: io.Folder, path: Str, edit has_unknown_writers: Bool) -> 
   }
 
   {
-    // A member's lease on its file would hold up each open for 45 s. With no time to wait, the open
-    // is tried once, and fails with :busy.
-    (file, has_writer) =
-      tasks.limit_waits(0s, () => (folder.open(path), folder.is_open_for_writing(path)))
-
+    (file, has_writer) = open_at_once(folder, path)
     if has_writer is none { has_unknown_writers = true }
 
     // A file that's overwritten in place can be half new and still have its old `end`.
@@ -396,4 +392,10 @@ fn read_intent(folder: io.Folder, path: Str, edit has_unknown_writers: Bool) -> 
       io.Error(error) => :unusable(:unreadable(path, error.reason))
     }
   }
+}
+
+// Returns the file, and whether it's open for writing, if Linux will say. A lease on it would hold
+// up each open for 45 s. With no time to wait, the open is tried once, and fails with :busy.
+pub fn open_at_once(folder: io.Folder, path: Str) -> (io.File, Bool?) {
+  tasks.limit_waits(0s, () => (folder.open(path), folder.is_open_for_writing(path)))
 }

@@ -1,0 +1,217 @@
+// Follows the roster's file as carefully as a member's, and keeps the last good roster. It has a
+// watch of its own on the file's folder, which may be outside the tree.
+import error
+import file_watch { TreeWatch }
+import io
+import system
+import tasks
+import unix
+import ./roster { Roster }
+import ./saves { Trail }
+import ./syntax
+import ./timing { longest_catch_up, quiet_time, retry_delay }
+import ./tree { FileReading, Problem, Version }
+
+pub data Place { folder: Path, name: Text }
+
+// A roster that's unconfirmed is in effect, but may be half overwritten, so it takes nothing away.
+pub type Standing = unsettled | unconfirmed | confirmed
+
+pub type RosterFile {
+  place: Place,
+  pub readonly period: Duration,
+  // Until one has settled, this is the roster that was read at the start. It says where to look for
+  // the members' files, so that they can settle meanwhile.
+  pub readonly roster: Roster,
+  pub readonly standing: Standing = :unsettled,
+  pub readonly has_unknown_writer: Bool = false,
+  watch: FolderWatch? = none,
+  trail: Trail<Roster> = Trail.new(),
+  latest: FileReading<Roster> = :absent,
+  since: MonotonicTime,  // The file has read as `latest`, with no change reported, since then.
+  last_loss: MonotonicTime? = none,
+  complaint: Problem? = none,  // What was last logged, until a good roster settles.
+}
+
+type FolderWatch { folder: io.Stat, changes: TreeWatch }
+
+// Fails if the file can't be read or doesn't parse.
+pub fn RosterFile.open(place: Place, period: Duration) -> RosterFile {
+  claim if succeeds { result.standing is :unsettled and result.period == period }
+
+  var file = RosterFile {
+    place,
+    period,
+    roster: Roster { listings: Map() },
+    since: Clock.monotonic(),
+  }
+
+  (version, _) = file.load() catch problem {
+    fail error.other("roster: {system.unquoted_line("{problem}")}")
+  }
+
+  file.roster = version.contents
+  file
+}
+
+// Returns the file, and whether it's open for writing, if Linux will say.
+fn RosterFile.load(edit self) -> (Version<Roster>, Bool?) {
+  path = @place.name
+  {
+    folder = @open_folder()
+    (file, has_writer) = tree.open_at_once(folder, path)
+    if has_writer is none { @has_unknown_writer = true }
+    contents = roster.parse(file.read_all(tree.max_file_bytes))
+    (Version { path, stat: file.stat(), contents }, has_writer)
+  } catch e {
+    match e {
+      syntax.ParseError(error) => fail Problem.malformed(path, error)
+      io.Error(error) => fail Problem.unreadable(path, error.reason)
+    }
+  }
+}
+
+// Opens the file's folder, and makes sure that it's the one that's watched. Linux doesn't report
+// that a path has come to lead somewhere else.
+fn RosterFile.open_folder(edit self) -> io.Folder {
+  watch = @watch.take()
+  folder = io.Folder.open_to_read(@place.folder)
+  stat = folder.stat() else fail folder.error("", :missing)
+  if watch is some(held) and held.folder.is_same_file(stat) {
+    @watch = watch
+  } else {
+    changes = file_watch.watch_tree_filtered(@place.folder, [], is_skipped)
+    @watch = FolderWatch { folder: stat, changes }
+    (@trail, @since) = (Trail.new(), Clock.monotonic())
+  }
+
+  folder
+}
+
+fn is_skipped(_path: [u8], is_folder: Bool) -> Bool { is_folder }
+
+fn RosterFile.read(edit self) -> FileReading<Roster> {
+  (version, has_writer) = @load() catch problem { return :unusable(problem) }
+  match has_writer {
+    some(true) => :unusable(:being_written(version.path))
+    some(false) => :complete(version.contents)
+    none => :unconfirmed(version)
+  }
+}
+
+// Reads the file, and puts it into effect if it has settled. Returns when to do so again, even if
+// no change is reported.
+pub fn RosterFile.update(edit self) -> MonotonicTime? {
+  // Nothing takes effect until it has lasted a full period, and the watch has been read.
+  claim before RosterFile.settle(file, began) {
+    began - file.since >= file.period
+      and after RosterFile.read returned _ { RosterFile.catch_up called }
+  }
+
+  began = Clock.monotonic()
+  reading = @read()
+  judged = @trail.judge(reading)
+  if judged != @latest { (@latest, @since) = (judged, Clock.monotonic()) }
+
+  // The file may have been read in the middle of a save whose changes haven't been read yet.
+  is_stale = @catch_up()
+  if not is_stale { @trail.note_scan(reading) }
+  if began - @since >= @period and not tasks.is_canceled() { @settle(began) }
+
+  if is_stale { return began }
+  if @watch is none { return began + retry_delay }
+  [@since, @last_loss else @since].map(time => time + @period).filter(due => due > began).min()
+}
+
+fn RosterFile.settle(edit self, began: MonotonicTime) {
+  spec is_sure = (old @latest) is :complete(_) and (old self).has_lost_nothing(began)
+
+  // A roster that's missing, broken or open for writing changes nothing.
+  claim if old @latest is :absent | :unusable(_) {
+    identical(@roster, old @roster) and @standing == old @standing
+  }
+
+  // One that may be half-written isn't confirmed, and takes nothing from the one in effect.
+  claim if not is_sure and old @standing is not :confirmed { @standing is not :confirmed }
+  claim if not is_sure and old @standing is not :unsettled {
+    identical(@roster, old @roster) or @roster.keeps_all_of(old @roster)
+  }
+
+  match copy @latest {
+    :complete(latest) if @has_lost_nothing(began) => {
+      (@roster, @standing, @complaint) = (latest, :confirmed, none)
+    }
+    :complete(latest) => _ = @accept_unconfirmed(latest)
+    :unconfirmed(version) => if not @accept_unconfirmed(version.contents) {
+      @complain(:maybe_open(version.path))
+    }
+    :unusable(problem) => @complain(problem)
+    :absent => {}
+  }
+}
+
+// Lost events may have hidden a save.
+fn RosterFile.has_lost_nothing(self, began: MonotonicTime) -> Bool {
+  if @last_loss is some(loss) { began - loss >= @period } else { true }
+}
+
+// Returns false if the roster would take something away from the one in effect.
+fn RosterFile.accept_unconfirmed(edit self, latest: Roster) -> Bool {
+  if @standing is :unsettled {
+    @standing = :unconfirmed
+  } else if not latest.keeps_all_of(@roster) {
+    return false
+  }
+
+  (@roster, @complaint) = (latest, none)
+  true
+}
+
+fn RosterFile.complain(edit self, problem: Problem) {
+  if replace(edit @complaint, problem) == problem { return }
+  outcome = if @standing is :unsettled { "nothing changes yet" } else { "the last good one stands" }
+  Log.line(system.unquoted_line("roster: {problem}; {outcome}"))
+}
+
+// Reads the changes that are waiting, and returns whether the file has to be read again.
+pub fn RosterFile.catch_up(edit self) -> Bool {
+  deadline = Clock.monotonic() + longest_catch_up
+  var matters = false
+  while @next() is some(changes) {
+    now = Clock.monotonic()
+    for change in changes {
+      if @note(change, now) { matters = true }
+    }
+
+    if now >= deadline { break }
+  }
+
+  matters
+}
+
+// A watch that fails has ended.
+fn RosterFile.next(edit self) -> List<unix.Change>? {
+  edit watch = @watch else return none
+  tasks.limit_waits(quiet_time, () => watch.changes.next_skipping(is_skipped)) catch _ {
+    [unix.Change { id: 0, kind: :watch_ended }]
+  }
+}
+
+fn RosterFile.note(edit self, change: unix.Change, now: MonotonicTime) -> Bool {
+  if change.kind is :events_lost {
+    @last_loss = now
+    @trail.note_lost_events()
+    return true
+  }
+
+  if change.kind is :watch_ended {
+    @watch = none
+  } else if system.decode_file_name(change.name) == @place.name {
+    @trail.note_change(change)
+  } else if not change.name.is_empty() {
+    return false
+  }
+
+  @since = now
+  true
+}
