@@ -7,15 +7,23 @@ import system
 import tasks
 import unix
 import ./items { Item, Member }
-import ./ledger { Ledger }
+import ./ledger { Ledger, is_allowed }
 import ./reports
+import ./roster { Roster }
+import ./roster_file { Place, RosterFile, Standing }
 import ./saves { Saves }
 import ./settle { Settler }
 import ./switch
 import ./timing { longest_catch_up, quiet_time, retry_delay }
 import ./tree { Scan }
 
-pub data Options { intents: Path, reports: Path, settle: Duration, rescan: Duration }
+pub data Options {
+  intents: Path,
+  reports: Path,
+  roster: Place? = none,
+  settle: Duration,
+  rescan: Duration,
+}
 
 // How long a push may go on after the program has been asked to stop.
 pub const grace = 30s
@@ -23,9 +31,13 @@ pub const grace = 30s
 const lease_warning = "Linux won't say whether a member's file is open for writing, as when "
   + "CAP_LEASE is missing, so a tag could be freed early if two programs write one file"
 
+const roster_warning = "roster: it may have been open for writing since before the start, so "
+  + "nothing is taken back until it's saved again"
+
 type Daemon {
   options: Options,
   ledger: Ledger,
+  roster_file: RosterFile?,
   // What has been logged and is still so, to keep each round from logging it again.
   last_failure: Text? = none,
   notices: Set<Text> = Set(),
@@ -33,7 +45,8 @@ type Daemon {
   has_warned_of_lease: Bool = false,
 }
 
-// Runs until the task is canceled. Fails only if it can't learn who holds what at the start.
+// Runs until the task is canceled. Fails only if it can't read the roster, or learn who holds what,
+// at the start.
 pub fn run(options: Options) {
   // There's one ledger, and it starts from what the switch holds.
   claim before Ledger.new(holders) {
@@ -43,11 +56,17 @@ pub fn run(options: Options) {
   claim never uses switch.push except [Daemon.follow]
   claim never uses Ledger.apply except [Daemon.follow]
 
-  var daemon = Daemon { options, ledger: Ledger.new(switch.read_holders()) }
+  roster_file = options.roster.map(place => RosterFile.open(place, options.settle))
+  var daemon = Daemon { options, ledger: Ledger.new(switch.read_holders()), roster_file }
   while not tasks.is_canceled() {
     daemon.follow() catch e { daemon.pause_after_failure("{e}") }
   }
 }
+
+fn Daemon.roster(self) -> read Roster? { @roster_file?.roster }
+
+// With no roster, there's none to wait for or to doubt.
+fn Daemon.standing(self) -> Standing { @roster_file?.standing else :confirmed }
 
 fn Daemon.pause_after_failure(edit self, message: Str) {
   if tasks.is_canceled() { return }
@@ -82,8 +101,8 @@ fn Daemon.follow(edit self) {
     last Daemon.update_ledger(updated) returned _ and identical(published, updated.ledger)
   }
 
-  // No change is taken from the watch without being noted.
-  claim never uses TreeWatch.next_skipping except [Watcher.take_changes]
+  // No change is taken from the tree's watch without being noted. The roster has its own.
+  claim never uses TreeWatch.next_skipping except [Watcher.take_changes, RosterFile.catch_up]
 
   var watcher = Watcher.start(@options.intents, @options.settle)
 
@@ -92,12 +111,16 @@ fn Daemon.follow(edit self) {
   var has_settled = false
 
   while not tasks.is_canceled() {
+    roster_due = if edit @roster_file is some(file) { file.update() } else { none }
     began = Clock.monotonic()
     (scan, is_stale) = @update_ledger(edit watcher, began)
     if tasks.is_canceled() { return }
-    if not watcher.settler.is_all_pending(began) { has_settled = true }
+    if @standing() is not :unsettled and not watcher.settler.is_all_pending(began) {
+      has_settled = true
+    }
+
     @log_loss(watcher.settler.last_loss, began)
-    if scan.has_unknown_writers { @warn_of_lease() }
+    if scan.has_unknown_writers or @roster_file?.has_unknown_writer == true { @warn_of_lease() }
 
     // The watch stays on while the switch is down, so that no save's close is missed.
     tasks.uncanceled(forever, () => switch.push(@ledger.holders)) catch e {
@@ -112,8 +135,22 @@ fn Daemon.follow(edit self) {
       var deadline = began + @options.rescan
       if watcher.settler.next_due(began) is some(due) { deadline = min(deadline, due) }
       if @recent_loss is some(loss) { deadline = min(deadline, loss + @options.settle) }
-      watcher.wait_for_change(deadline)
+      if roster_due is some(due) { deadline = min(deadline, due) }
+      @wait_for_change(edit watcher, deadline)
     }
+  }
+}
+
+// A task can only wait on one watch at a time, so the tree's and the roster's take turns.
+fn Daemon.wait_for_change(edit self, edit watcher: Watcher, deadline: MonotonicTime) {
+  edit file = @roster_file else {
+    _ = watcher.wait_for_change(deadline)
+    return
+  }
+
+  while Clock.monotonic() < deadline and not tasks.is_canceled() {
+    if watcher.wait_for_change(min(deadline, Clock.monotonic() + quiet_time)) { return }
+    if Clock.monotonic() < deadline and file.catch_up() { return }
   }
 }
 
@@ -149,15 +186,22 @@ spec fn shows_given_up(scan: Scan, saves: Saves, member: Member, item: Item) -> 
   }
 }
 
+// The member's file was found, and is whole and closed as far as anyone can tell.
+spec fn shows_usable(scan: Scan, member: Member) -> Bool {
+  scan.found.get(member) is some(:complete(_)) | some(:unconfirmed(_))
+}
+
 // Scans the tree, and gives the ledger what had settled by `began`. Returns the scan, and whether
 // the tree has changed since.
 fn Daemon.update_ledger(edit self, edit watcher: Watcher, began: MonotonicTime) -> (Scan, Bool) {
-  // A member only loses a port or a tag if this scan shows that it's been given up, and that has
-  // been so for a full period.
+  // A member only loses a port or a tag if this scan shows that it's been given up, or that its
+  // file is usable and a confirmed roster doesn't allow it. The file has been so for a full period.
   claim every item, member in old @ledger.holders {
+    is_withdrawn = @standing() is :confirmed and not is_allowed(@roster(), member, item)
     if item is not :link(_, _) and @ledger.holders.get(item) != member {
       last tree.scan returned scan
-        and shows_given_up(scan, old watcher.saves, member, item)
+        and (shows_given_up(scan, old watcher.saves, member, item)
+          or (is_withdrawn and shows_usable(scan, member)))
         and watcher.settler.sightings.get(member) is some(sighting)
         and began - sighting.since >= watcher.settler.period
     }
@@ -179,6 +223,23 @@ fn Daemon.update_ledger(edit self, edit watcher: Watcher, began: MonotonicTime) 
     }
   }
 
+  // Nobody is given what the roster doesn't allow, and nothing changes until one has settled.
+  claim every item, member in @ledger.holders {
+    is_allowed(@roster(), member, item) or (old @ledger.holders).get(item) == member
+  }
+
+  claim if @standing() is :unsettled { identical(@ledger, old @ledger) }
+
+  // Only a confirmed roster strikes a member off.
+  claim every item, member in old @ledger.holders {
+    if @roster() is some(listed) and not listed.listings.has(member) {
+      @standing() is :confirmed or @ledger.holders.get(item) == member
+    }
+  }
+
+  // The scan goes by that same roster.
+  claim before tree.scan(_, followed) { identical(followed, (old self).roster()) }
+
   // A period counts from after the scan, and the watch is read between the scan and the decision.
   claim before Settler.observe(_, _, now) {
     last Clock.monotonic returned time
@@ -190,8 +251,9 @@ fn Daemon.update_ledger(edit self, edit watcher: Watcher, began: MonotonicTime) 
     after Settler.observe returned _ { Watcher.catch_up returned _ }
   }
 
-  scan = tree.scan(@options.intents)
-  readings = scan.readings(@ledger.members())
+  watcher.use_roster(@roster(), began)
+  scan = tree.scan(@options.intents, @roster())
+  readings = scan.readings(@members_that_may_leave())
   judged = scan.hold_back(watcher.saves.judge(readings), @ledger.wishes)
 
   // The proof's main step: all that can free an item comes from a scan that shows it given up.
@@ -219,14 +281,27 @@ fn Daemon.update_ledger(edit self, edit watcher: Watcher, began: MonotonicTime) 
 
   if not tasks.is_canceled() {
     watcher.saves.remember(readings)
-    @ledger.apply(watcher.settler.settled(began))
+    if @standing() is not :unsettled {
+      may_take_back = @standing() is :confirmed and watcher.settler.has_waited_out_loss(began)
+      @ledger.apply(watcher.settler.settled(began), @roster(), may_take_back)
+    }
   }
 
   (scan, is_stale)
 }
 
+// A roster that may be half overwritten strikes nobody off.
+fn Daemon.members_that_may_leave(self) -> Set<Member> {
+  if @standing() is :unconfirmed and @roster() is some(listed) {
+    @ledger.members().filter(member => listed.listings.has(member))
+  } else {
+    @ledger.members()
+  }
+}
+
 fn Daemon.report(edit self, scan: Scan) {
-  notices = scan.notices() + reports.publish(@options.reports, @ledger, scan)
+  var notices = scan.notices() + reports.publish(@options.reports, @ledger, scan)
+  if @standing() is :unconfirmed and @ledger.has_overdue() { notices.push(roster_warning) }
   if tasks.is_canceled() { return }
 
   for notice in notices {
@@ -242,6 +317,7 @@ type Watcher {
   watch: TreeWatch,
   settler: Settler,
   saves: Saves,
+  roster: Roster? = none,  // This says whose file a change is to.
   // The members whose files the latest scan found, and those reported removed or moved since.
   found: Set<Member> = Set(),
   departed: Set<Member> = Set(),
@@ -251,6 +327,23 @@ fn Watcher.start(top: Path, period: Duration) -> Watcher {
   watched = io.stat(top) else fail io.error(top, :missing)
   watch = file_watch.watch_tree_filtered(top, [], tree.is_skipped)
   Watcher { top, watched, watch, settler: Settler.new(period), saves: Saves.new() }
+}
+
+// Nothing is known of the file of a member that the roster has just listed, moved or struck off.
+fn Watcher.use_roster(edit self, latest: Roster?, now: MonotonicTime) {
+  claim @settler.only_delays(old @settler) and @saves.keeps_doubts(old @saves)
+
+  if @roster is some(before) and latest is some(after) {
+    for member in before.listings.keys() + after.listings.keys() {
+      if before.folder_of(member) != after.folder_of(member) {
+        @settler.restart(member, now)
+        @saves.forget(member)
+        @departed.add(member)
+      }
+    }
+  }
+
+  @roster = latest
 }
 
 // Returns the members whose files the scan before this one found, and that hadn't departed yet.
@@ -278,12 +371,16 @@ fn Watcher.catch_up(edit self) -> Bool {
   matters
 }
 
-fn Watcher.wait_for_change(edit self, deadline: MonotonicTime) {
+// Returns whether a change that calls for a scan came in time.
+fn Watcher.wait_for_change(edit self, deadline: MonotonicTime) -> Bool {
   claim @settler.only_delays(old @settler)
 
   while Clock.monotonic() < deadline {
-    if @take_changes(deadline - Clock.monotonic()) != false { return }
+    matters = @take_changes(deadline - Clock.monotonic()) else break
+    if matters { return true }
   }
+
+  false
 }
 
 // Waits for some changes, and returns whether any calls for a scan, or none if none came in time.
@@ -299,7 +396,7 @@ fn Watcher.take_changes(edit self, limit: Duration) -> Bool? {
     last Watcher.next returned reported
       and if reported is some(changes) {
         last Clock.monotonic returned now
-          and every change in changes { has_restarted(@settler, change, now) }
+          and every change in changes { has_restarted(@settler, @roster, change, now) }
       }
   }
 
@@ -307,7 +404,7 @@ fn Watcher.take_changes(edit self, limit: Duration) -> Bool? {
   now = Clock.monotonic()
   var matters = false
   for at, change in changes {
-    invariant every done in changes[..at] { has_restarted(@settler, done, now) }
+    invariant every done in changes[..at] { has_restarted(@settler, @roster, done, now) }
 
     if @note(change, now) { matters = true }
   }
@@ -319,18 +416,23 @@ fn Watcher.next(edit self, limit: Duration) -> List<unix.Change>? {
   tasks.limit_waits(limit, () => @watch.next_skipping(tree.is_skipped))
 }
 
-fn member_changed(change: unix.Change) -> Member? {
-  tree.member_at(system.decode_file_name(change.name))
+fn member_changed(roster: Roster?, change: unix.Change) -> Member? {
+  tree.owner_at(roster, system.decode_file_name(change.name))
 }
 
 // Each period that the change puts in doubt counts from `now` or later. A loss is only recorded,
 // since which periods it puts in doubt depends on the ledger.
-spec fn has_restarted(settler: Settler, change: unix.Change, now: MonotonicTime) -> Bool {
+spec fn has_restarted(
+  settler: Settler,
+  roster: Roster?,
+  change: unix.Change,
+  now: MonotonicTime,
+) -> Bool {
   if change.kind is :events_lost { return settler.has_loss_since(now) }
 
   every member, sighting in settler.sightings {
     is_in_doubt =
-      member_changed(change) == member or (change.is_folder and sighting.reading is :absent)
+      member_changed(roster, change) == member or (change.is_folder and sighting.reading is :absent)
     if is_in_doubt { sighting.since >= now }
   }
 }
@@ -338,19 +440,22 @@ spec fn has_restarted(settler: Settler, change: unix.Change, now: MonotonicTime)
 // Starts the periods again that the change puts in doubt. Returns whether it calls for a scan.
 fn Watcher.note(edit self, change: unix.Change, now: MonotonicTime) -> Bool {
   claim @settler.only_delays(old @settler)
-  claim if succeeds { has_restarted(@settler, change, now) }
+  claim if succeeds { has_restarted(@settler, @roster, change, now) }
 
   // A write puts its file in doubt, and no change is made up or put down to the wrong member.
-  claim before Saves.note(_, member, noted) { noted == change and member_changed(change) == member }
+  claim before Saves.note(_, member, noted) {
+    noted == change and member_changed(old @roster, change) == member
+  }
+
   claim if change.kind is :written
       and not change.was_listed
-      and member_changed(change) is some(writer) {
+      and member_changed(@roster, change) is some(writer) {
     @saves.doubts(writer)
   }
 
   // A change to one member's file delays nobody else, and a loss starts no period again by itself.
   claim every other: Member {
-    if not change.is_folder and member_changed(change) != other {
+    if not change.is_folder and member_changed(@roster, change) != other {
       identical(@settler.sightings.get(other), (old @settler).sightings.get(other))
     }
   }
@@ -369,7 +474,7 @@ fn Watcher.note(edit self, change: unix.Change, now: MonotonicTime) -> Bool {
     if change.kind is :moved_away { @saves.note_folder_moved_away() }
   }
 
-  if member_changed(change) is some(member) {
+  if member_changed(@roster, change) is some(member) {
     @settler.restart(member, now)
     @saves.note(member, change)
     if change.kind is :removed | :moved_away { @departed.add(member) }

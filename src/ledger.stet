@@ -43,6 +43,10 @@ pub spec fn Ledger.counts(self, member: Member, item: Item) -> Bool {
     and (is_allowed(@roster, member, item) or @holders.get(item) == member)
 }
 
+pub fn Ledger.has_overdue(self) -> Bool {
+  @holders.any((item, member) => not is_allowed(@roster, member, item))
+}
+
 // Returns the wishes that aren't refused.
 pub fn Ledger.requests(self) -> Wishes {
   claim every member: Member, item: Item { asks(result, member, item) == @counts(member, item) }

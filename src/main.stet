@@ -1,12 +1,15 @@
-// port-intent INTENTS OUT [--settle DURATION] [--rescan DURATION]
+// port-intent INTENTS OUT [--roster FILE] [--settle DURATION] [--rescan DURATION]
 //
 // Follows the members' files below INTENTS, and keeps the switch's settings in OUT/switch.conf
 // and each member's report in OUT/reports.
 import cli
+import error
 import io
+import settings
 import sockets
 import system
 import ./daemon
+import ./roster_file { Place }
 import ./switch { Switch }
 import ./switch_file { SwitchFile }
 
@@ -21,6 +24,7 @@ claim never uses switch.push except [daemon.run]
 data Arguments {
   intents: cli.File,    // the tree of MEMBER.intent files
   out: cli.File,        // the folder for switch.conf and the members' reports
+  roster: cli.File?,    // the list of the members, and of what each may have
   settle: Period = 5s,  // how long a file has to stay the same, or stay away, to count
   rescan: Period = 1m,  // how often to read the tree even if no change is reported
 }
@@ -28,11 +32,21 @@ data Arguments {
 Arguments is cli.Cli {
   intents as "INTENTS"
   out as "OUT"
+  roster as "--roster FILE"
   settle as "--settle DURATION"
   rescan as "--rescan DURATION"
 }
 
 type Period = Duration where it > 0s, "has to be longer than 0s"
+
+// Call this in `settings.load`, which is how the limits come to allow the roster's folder and no
+// other.
+fn roster_place() -> Place? {
+  file = try cli.given<Arguments>().roster
+  (some(folder), some(name)) = (Path.read(file.setting().parent_folder()), file.path().name())
+    else fail error.other("roster: {file} isn't a file")
+  Place { folder, name: "{name}" }
+}
 
 fn serve(arguments: Arguments) -> u8 {
   intents = arguments.intents.path()
@@ -47,6 +61,7 @@ fn serve(arguments: Arguments) -> u8 {
     daemon.run(daemon.Options {
       intents,
       reports: "{out}/reports",
+      roster: settings.load(() => roster_place()),
       settle: arguments.settle,
       rescan: arguments.rescan,
     })

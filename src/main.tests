@@ -534,3 +534,207 @@ test "a tree that's only empty for an instant between scans starts each absence 
     with scenarios {
   check_moves([:toggle(:acme), :wait_stalled(:bolt), :wait, :toggle(:acme)])
 }
+
+const roster_head = """
+  # Nobody may have port 48 or VLAN 1.
+  member acme in f1/acme ports 1-4 9 vlans 100-109
+
+  """
+
+const whole_roster = "{roster_head}member bolt in f2/bolt ports 5-8 vlans 100 200-209\nend\n"
+const narrowed_roster = whole_roster.replace("100-109", "101-109")
+const acme_path = "in/f1/acme/acme.intent"
+const bolt_path = "in/f2/bolt/bolt.intent"
+const acme_has_100 = "port 1 acme\nvlan 100 acme\nport 1 vlan 100 acme\nport 5 bolt\n"
+const bolt_has_100 = "port 5 bolt\nvlan 100 bolt\nport 5 vlan 100 bolt\n"
+const conflict_100 = "conflict: vlan 100 is wanted by acme and bolt; acme keeps it\n"
+
+// The rescan is so rare that only the watches can bring a change about.
+const roster_command = "in out --roster etc/roster --rescan 1h"
+
+fn with_roster_files(switch: Str, scene: fn()) {
+  files = [
+    ("etc/roster", whole_roster.bytes),
+    (acme_path, "port 1 vlan 100\nend\n".bytes),
+    (bolt_path, "port 5 vlan 100\nend\n".bytes),
+    ("out/switch.conf", switch.bytes),
+  ]
+
+  scenarios.run(main, autostart: false, files: files, scene)
+}
+
+// Acme holds tag 100, and Bolt is waiting for it.
+fn with_roster(scene: fn(HostProcess)) {
+  with_roster_files(acme_has_100, () => {
+    program = start_command(roster_command)
+    wait(6s)
+    expect report_of("bolt") == "{conflict_100}holds port 5\n"
+    scene(program)
+  })
+}
+
+fn lines_of(program: HostProcess, prefix: Str) -> List<Text> {
+  program.stderr().lines().filter(line => line.starts_with(prefix)).map(line => copy line)
+}
+
+fn stop(program: HostProcess) {
+  program.signal(:term)
+  _ = program.wait_for_exit(1s)
+}
+
+// Checks that the switch only changes once a period has passed.
+fn expect_after_period(expected: Str) {
+  before = settings()
+  wait(4.9s)
+  expect settings() == before
+  wait(500ms)
+  expect settings() == expected
+}
+
+fn expect_acme_is_refused_100() {
+  expect settings() == "port 1 acme\n{bolt_has_100}"
+  expect report_of("bolt") == "ok\nholds port 5\nholds vlan 100\nholds port 5 vlan 100\n"
+  expect report_of("acme") == "refused: vlan 100 isn't allowed\nholds port 1\n"
+}
+
+test "what the roster doesn't allow is refused, and counts once it does" with scenarios {
+  with_roster(program => {
+    save(acme_path, "port 1 vlan 1 100\nport 48 vlan 101\nend\n")
+    wait(5.4s)
+    expect report_of("acme")
+      == "refused: port 48 isn't allowed\nrefused: vlan 1 isn't allowed\n{conflict_100}"
+        + "holds port 1\nholds vlan 100\nholds vlan 101\nholds port 1 vlan 100\n"
+    expect lines_of(program, "acme: refused: vlan 1 isn't allowed").size == 1
+
+    save("etc/roster", whole_roster.replace("1-4 9", "1-4 9-1000000000"))
+    wait(5.4s)
+    expect settings().lines().has(each("port 48 acme", "port 48 vlan 101 acme"))
+    expect report_of("acme").starts_with("refused: vlan 1 isn't allowed\nconflict")
+  })
+}
+
+test "the roster breaks a tie" with scenarios {
+  with_roster_files("", () => {
+    _ = start_command(roster_command)
+    expect_after_period("port 1 acme\nport 5 bolt\n")
+    save("etc/roster", narrowed_roster)
+    wait(5.4s)
+    expect_acme_is_refused_100()
+  })
+}
+
+fn expect_taken_back_after_period(program: HostProcess) {
+  expect_after_period("port 1 acme\n{bolt_has_100}")
+  expect program.stderr().contains(
+    "remove port 1 vlan 100 acme\nremove vlan 100 acme\n"
+      + "add vlan 100 bolt\nadd port 5 vlan 100 bolt\n"
+  )
+
+  expect_acme_is_refused_100()
+}
+
+test "a tag is taken back after a period, even if it was withdrawn during a stop" with scenarios {
+  with_roster(program => {
+    is_stopped = each(false, true)
+    if is_stopped { stop(program) }
+    save("etc/roster", narrowed_roster)
+    expect_taken_back_after_period(if is_stopped { start_command(roster_command) } else { program })
+  })
+}
+
+fn make_acme_overdue(program: HostProcess) {
+  save(acme_path, "port 1 vlan 100\n")
+  save("etc/roster", narrowed_roster)
+  wait(15s)
+  expect settings() == acme_has_100
+  expect report_of("acme").starts_with("problem: f1/acme/acme.intent: it doesn't finish")
+  expect report_of("acme").cut('\n').1
+    == "overdue: vlan 100 isn't allowed\n{conflict_100}"
+      + "holds port 1\nholds vlan 100\nholds port 1 vlan 100\n"
+  expect lines_of(program, "acme: overdue: vlan 100 isn't allowed").size == 1
+}
+
+test "a tag is overdue while its member's file is unusable" with scenarios {
+  with_roster(program => {
+    make_acme_overdue(program)
+    save(acme_path, "port 1 vlan 100\nend\n")
+    expect_taken_back_after_period(program)
+  })
+}
+
+test "a member that's struck off loses everything, however often it saves" with scenarios {
+  with_roster(program => {
+    make_acme_overdue(program)
+    save("etc/roster", whole_roster.replace("member acme", "# member acme"))
+    for second in 0..11 {
+      expect second > 9 or settings() == acme_has_100
+      save(acme_path, "port 1 vlan 100\n")
+      wait(1s)
+    }
+
+    expect settings() == bolt_has_100 and read_file("out/reports/acme.txt") is none
+    expect lines_of(program, "ignored f1/acme/acme.intent").size == 1
+  })
+}
+
+test "a roster that's missing, cut off, mistaken or open takes nothing away" with scenarios {
+  with_roster(program => {
+    remove("etc/roster")
+    save(bolt_path, "port 5 vlan 100 200\nend\n")
+    wait(15s)
+    expect lines_of(program, "roster:").size == 1 and settings().contains("vlan 200 bolt")
+
+    for at, text in [roster_head, whole_roster.replace("5-8", "8-5")] {
+      save("etc/roster", text)
+      wait(15s)
+      expect lines_of(program, "roster:").size == 2 + at
+    }
+
+    as_member(() => {
+      file = io.open_to_write("etc/roster")
+      file.write_at(0, narrowed_roster)
+      _ = tasks.sleep(15s)
+    })
+
+    expect lines_of(program, "roster:").size == 4 and lines_of(program, "remove").is_empty()
+  })
+}
+
+test "it doesn't start with a roster that it can't read or parse" with scenarios {
+  with_roster(program => {
+    stop(program)
+    reports = (report_of("acme"), report_of("bolt"))
+    for line in [
+      "member bolt in f2/bolt ports 8-5",
+      "member acme in f3",
+      "member bolt in ../f2",
+      "member bolt in /f2",
+      "member bolt in f2 ports",
+      "member bolt in f2 vlans 4000-4095",
+    ] {
+      save("etc/roster", "{roster_head}{line}\nend\n")
+      result = run_command(roster_command)
+      expect result.exit_code == 1 and result.stderr.contains(": line 3: ")
+    }
+
+    for path in ["etc/typo", "typo/roster", "etc", "."] {
+      expect run_command("in out --roster {path}").exit_code == 1
+    }
+
+    expect settings() == acme_has_100 and (report_of("acme"), report_of("bolt")) == reports
+  })
+}
+
+test "no assignment changes until the roster has first settled" with scenarios {
+  with_roster_files(acme_has_100, () => {
+    remove(acme_path)
+    _ = start_command(roster_command)
+    for _ in 0..10 {
+      wait(3s)
+      save("etc/roster", whole_roster)
+    }
+
+    expect settings() == acme_has_100 and report_of("bolt") == ""
+    expect_after_period(bolt_has_100)
+  })
+}

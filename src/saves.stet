@@ -110,7 +110,7 @@ pub spec fn Saves.doubts(self, member: Member) -> Bool {
   }
 }
 
-spec fn Saves.keeps_doubts(self, before: Saves) -> Bool {
+pub spec fn Saves.keeps_doubts(self, before: Saves) -> Bool {
   every member: Member {
     if before.doubts(member) { @doubts(member) }
   }
@@ -141,6 +141,13 @@ pub fn Saves.note_lost_events(edit self) {
   claim @keeps_doubts(old self)
 
   for _, edit trail in @trails { trail.note_lost_events() }
+}
+
+// Call this when another file comes to be the member's.
+pub fn Saves.forget(edit self, member: Member) {
+  claim @keeps_doubts(old self) and @doubts(member)
+
+  @trails.swap_remove(member)
 }
 
 // The watch doesn't say whose files were in it.
