@@ -9,7 +9,7 @@ import unix
 import ./items { Item, Member }
 import ./ledger { Ledger, is_allowed }
 import ./reports
-import ./roster { Roster }
+import ./roster { Roster, is_within }
 import ./roster_file { Place, RosterFile, Standing }
 import ./saves { Saves }
 import ./settle { Settler }
@@ -420,6 +420,15 @@ fn member_changed(roster: Roster?, change: unix.Change) -> Member? {
   tree.owner_at(roster, system.decode_file_name(change.name))
 }
 
+// The change may have had the member's file in it, so an absence isn't certain. With a roster, that
+// takes a folder that the file belongs in or under, or a namesake.
+spec fn may_hide(roster: Roster?, change: unix.Change, member: Member) -> Bool {
+  listed = roster else return change.is_folder
+  path = system.decode_file_name(change.name)
+  listed.listings.get(member) is some(listing)
+    and ((change.is_folder and is_within(listing.folder, path)) or tree.member_at(path) == member)
+}
+
 // Each period that the change puts in doubt counts from `now` or later. A loss is only recorded,
 // since which periods it puts in doubt depends on the ledger.
 spec fn has_restarted(
@@ -431,8 +440,8 @@ spec fn has_restarted(
   if change.kind is :events_lost { return settler.has_loss_since(now) }
 
   every member, sighting in settler.sightings {
-    is_in_doubt =
-      member_changed(roster, change) == member or (change.is_folder and sighting.reading is :absent)
+    is_in_doubt = member_changed(roster, change) == member
+      or (may_hide(roster, change, member) and sighting.reading is :absent)
     if is_in_doubt { sighting.since >= now }
   }
 }
@@ -454,8 +463,11 @@ fn Watcher.note(edit self, change: unix.Change, now: MonotonicTime) -> Bool {
   }
 
   // A change to one member's file delays nobody else, and a loss starts no period again by itself.
+  // With a roster, a folder or a namesake only delays the absence of a member that it concerns.
   claim every other: Member {
-    if not change.is_folder and member_changed(@roster, change) != other {
+    is_absent = (old @settler).sightings.get(other)?.reading is some(:absent)
+    if member_changed(@roster, change) != other
+        and not (may_hide(@roster, change, other) and (is_absent or @roster is none)) {
       identical(@settler.sightings.get(other), (old @settler).sightings.get(other))
     }
   }
@@ -469,7 +481,8 @@ fn Watcher.note(edit self, change: unix.Change, now: MonotonicTime) -> Bool {
   }
 
   // A folder can bring a file in and take it away again before the watch has looked inside.
-  if change.is_folder {
+  @note_by_roster(change, now)
+  if change.is_folder and @roster is none {
     @settler.restart_absent(now)
     if change.kind is :moved_away { @saves.note_folder_moved_away() }
   }
@@ -482,6 +495,23 @@ fn Watcher.note(edit self, change: unix.Change, now: MonotonicTime) -> Bool {
 
   // Even a misnamed file calls for a scan, which will point it out.
   change.is_folder or tree.is_intent_file(system.decode_file_name(change.name))
+}
+
+// Notes what a change to a folder or a namesake means for the listed members that it concerns.
+fn Watcher.note_by_roster(edit self, change: unix.Change, now: MonotonicTime) {
+  listed = @roster else return
+  path = system.decode_file_name(change.name)
+  if tree.member_at(path) is some(member) and listed.listings.has(member) {
+    @settler.restart_if_absent(member, now)
+  }
+
+  if not change.is_folder { return }
+  for member, listing in listed.listings {
+    if not is_within(listing.folder, path) { continue }
+    @settler.restart_if_absent(member, now)
+    if change.kind is :moved_away { @saves.note_moved_with_folder(member) }
+    if change.kind is :removed | :moved_away { @departed.add(member) }
+  }
 }
 
 fn tree_moved() -> error.Error {

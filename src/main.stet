@@ -45,7 +45,7 @@ fn roster_place() -> Place? {
   file = try cli.given<Arguments>().roster
   (some(folder), some(name)) = (Path.read(file.setting().parent_folder()), file.path().name())
     else fail error.other("roster: {file} isn't a file")
-  Place { folder, name: "{name}" }
+  Place { folder, name: system.decode_file_name(name.bytes) }
 }
 
 fn serve(arguments: Arguments) -> u8 {

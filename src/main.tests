@@ -1,4 +1,5 @@
 // These tests run the real main on a simulated machine, with the usual settle period of 5 s.
+import file_details
 import io
 import tasks
 import server/scenarios {
@@ -736,5 +737,124 @@ test "no assignment changes until the roster has first settled" with scenarios {
 
     expect settings() == acme_has_100 and report_of("bolt") == ""
     expect_after_period(bolt_has_100)
+  })
+}
+
+test "files that aren't listed are logged once, and change nothing" with scenarios {
+  with_roster(program => {
+    reports = (report_of("acme"), report_of("bolt"))
+    save("in/f2/bolt/acme.intent", "end")
+    save("in/f2/bolt/zed.intent", "port 6 vlan 201\nend\n")
+    for at in 0..20 {
+      save("in/f2/bolt/big{at}.intent", "port 7\nend".pad_end(1 << 20))
+    }
+
+    wait(15s)
+    expect settings() == acme_has_100 and (report_of("acme"), report_of("bolt")) == reports
+
+    save(acme_path, "port 1 vlan 100 102\nend\n")
+    for _ in 0..11 {
+      save("in/f2/bolt/acme.intent", "end")
+      wait(500ms)
+    }
+
+    expect settings().contains("vlan 102 acme")
+    expect lines_of(program, "ignored f2/bolt/").size == 22
+  })
+}
+
+// Makes and removes a folder every half second.
+fn churn(folder: Str, time: Duration) {
+  for _ in 0..time.ms() / 500 {
+    as_member(() => io.make_folders(inside(folder)))
+    wait(250ms)
+    remove(folder)
+    wait(250ms)
+  }
+}
+
+test "a folder that's unreadable or keeps changing holds back no outsider" with scenarios {
+  with_roster(_ => {
+    as_member(() => {
+      io.make_folders("in/f3/private")
+      file_details.chmod("in/f3/private", 0)
+    })
+
+    remove(acme_path)
+    folder = each("in/f3/tmp", "in/f1/ac", "in/f1/acme/tmp")
+    churn(folder, 4.5s)
+    expect settings() == acme_has_100
+    churn(folder, 1s)
+    expect settings() == bolt_has_100
+  })
+}
+
+test "an absence starts again if the file may have been back between two scans" with scenarios {
+  with_roster(_ => {
+    remove(acme_path)
+    wait(1s)
+    stall_switch()
+    save("in/Stir.intent", "")  // This starts a round, whose push stalls.
+    wait(2s)
+
+    // The last of these leaves the tree empty.
+    name = each("in/f1/acme", "in/f1", "in/acme.intent", "in/f2")
+    if name == "in/acme.intent" {
+      save(name, "end")
+      remove(name)
+    } else {
+      rename(name, "away")
+      rename("away", name)
+    }
+
+    resume_switch()
+    wait(4.9s)
+    expect settings() == acme_has_100
+    wait(2s)
+    expect settings() == bolt_has_100
+  })
+}
+
+test "a member whose folder or file is out of place keeps everything" with scenarios {
+  with_roster(program => {
+    upset = each("folder moved", "folder linked", "file moved")
+    if upset == "file moved" {
+      rename(acme_path, "in/f1/acme.intent")
+    } else {
+      rename("in/f1/acme", "outside")
+    }
+
+    if upset == "folder linked" {
+      as_member(() => file_details.make_symlink("../../outside", "in/f1/acme"))
+    }
+
+    wait(15s)
+    expect settings() == acme_has_100 and report_of("acme").starts_with("problem: ")
+    if upset == "file moved" {
+      save("etc/roster", whole_roster.replace("f1/acme", "f1"))
+      wait(10.5s)
+      expect report_of("acme").starts_with(conflict_100)
+    }
+
+    expect lines_of(program, "remove").is_empty()
+  })
+}
+
+test "a file at a newly listed place has to last a period of its own" with scenarios {
+  with_roster(_ => {
+    save(acme_path, "port 1 vlan 100\n")
+    save("in/f1/acme.intent", "port 1 vlan 100\nend\n")
+    save("etc/roster", narrowed_roster.replace("f1/acme", "f1"))
+    wait(5.2s)
+    expect_after_period("port 1 acme\n{bolt_has_100}")
+  })
+}
+
+test "a roster that lists nobody who has a file frees nothing" with scenarios {
+  with_roster(_ => {
+    save("etc/roster", "end")
+    wait(20s)
+    expect settings() == acme_has_100
+    expect report_of("acme").starts_with("problem: the tree has no member's file at all")
   })
 }

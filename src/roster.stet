@@ -72,6 +72,11 @@ pub fn Roster.folder_of(self, member: Member) -> Str? {
   listing.folder[..]
 }
 
+// Returns whether the folder is the outer one, or is below it.
+pub fn is_within(folder: Str, outer: Str) -> Bool {
+  outer.is_empty() or (folder.strip_prefix(outer) is some(rest) and rest.get(0) is none | some('/'))
+}
+
 pub fn parse(contents: [u8]) -> Roster {
   var listings = Map<Member, Listing>()
   syntax.each_line(contents, words => add_listing(edit listings, words))

@@ -102,3 +102,13 @@ test "a roster takes something away if it narrows, moves or strikes off a member
   expect not parse(example.replace(from, to)).keeps_all_of(parse(example))
   expect parse(example.replace("end", "member cole in .\nend")).keeps_all_of(parse(example))
 }
+
+test is_within {
+  "f1/acme", "f1/acme" => true
+  "f1/acme", "f1"      => true
+  "f1/acme", ""        => true
+  "", ""               => true
+  "f1/acme", "f1/ac"   => false
+  "f1", "f1/acme"      => false
+  "", "f1"             => false
+}

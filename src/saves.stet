@@ -157,6 +157,13 @@ pub fn Saves.note_folder_moved_away(edit self) {
   for _, edit trail in @trails { trail.may_be_away = true }
 }
 
+// With a roster, it's known whose were.
+pub fn Saves.note_moved_with_folder(edit self, member: Member) {
+  claim @keeps_doubts(old self)
+
+  if edit @trails.get(member) is some(trail) { trail.may_be_away = true }
+}
+
 // Returns a scan's readings, with what the watch showed before it worked into the unconfirmed ones.
 pub fn Saves.judge(edit self, readings: Map<Member, Reading>) -> Map<Member, Reading> {
   claim @keeps_doubts(old self)

@@ -91,6 +91,18 @@ pub fn Settler.restart(edit self, member: Member, now: MonotonicTime) {
   if edit @sightings.get(member) is some(sighting) { sighting.restart(now) }
 }
 
+pub fn Settler.restart_if_absent(edit self, member: Member, now: MonotonicTime) {
+  claim @only_delays(old self)
+  claim if @sightings.get(member)?.reading is some(:absent) { @counts_from(member, now) }
+  claim every other: Member {
+    if other != member or (old @sightings).get(other)?.reading is not some(:absent) {
+      identical(@sightings.get(other), (old @sightings).get(other))
+    }
+  }
+
+  if @sightings.get(member)?.reading is some(:absent) { @restart(member, now) }
+}
+
 pub fn Settler.restart_absent(edit self, now: MonotonicTime) {
   claim @only_delays(old self)
   claim every member, sighting in @sightings {
