@@ -858,3 +858,175 @@ test "a roster that lists nobody who has a file frees nothing" with scenarios {
     expect report_of("acme").starts_with("problem: the tree has no member's file at all")
   })
 }
+
+test "members and the technician who save at once hand over just what was withdrawn"
+    with scenarios {
+  with_roster(program => {
+    saves = [
+      ("etc/roster", narrowed_roster[..]),
+      (acme_path, "port 1 vlan 100 101 200\nend"),
+      (bolt_path, "port 5 vlan 100 101 200\nend"),
+    ]
+
+    _ = tasks.map(saves, ((path, text)) => save(path, text))
+    wait(6s)
+    expect [100, 101, 200].map(tag => holder_of(tag)) == [:bolt, :acme, :bolt]
+    expect lines_of(program, "remove").size == 2 and lines_of(program, "add").size == 6
+  })
+}
+
+// What a member or the technician does. Each is given time to settle before the next.
+type Deed =
+  | ask(Name, SmallTag, SmallTag)
+  | spoil_file(Name)
+  | delete_file(Name)
+  | move_folder(Name)     // It leaves the tree, or comes back.
+  | plant_namesake(Name)  // Or remove the one that's there.
+  | allow(Name, SmallTag, SmallTag)
+  | strike_off(Name)
+  | spoil_roster
+  | restart
+
+type Deeds = List<Deed> where it.size <= 10
+type Asking = tags(List<Int>) | spoiled | deleted
+
+// A member as the ticket describes it.
+data Tenant {
+  allowed: List<Int>? = [1, 2, 3],
+  file: Asking = :deleted,
+  is_away: Bool = false,
+  has_namesake: Bool = false,
+  wished: List<Int> = [],
+}
+
+fn Tenant.may_have(self, tag: Int) -> Bool { @allowed?.has(tag) == true }
+
+fn Tenant.has_problem(self) -> Bool {
+  @allowed is not none and (@is_away or @file is :spoiled or (@file is :deleted and @has_namesake))
+}
+
+data Building {
+  tenants: Map<Name, Tenant>,
+  holders: Map<Int, Name> = Map(),
+  is_roster_whole: Bool = true,
+}
+
+fn Building.save_roster(edit self) {
+  var text = "member idle in .\n"
+  for name, tenant in @tenants {
+    tags = (tenant.allowed else continue).map(tag => "{tag}").join(" ")
+    text.add("member {name.name} in {name.name} ports {name.port} vlans {tags}\n")
+  }
+
+  save("etc/roster", "{text}end\n")
+  @is_roster_whole = true
+}
+
+fn Building.write(edit self, name: Name, file: Asking) {
+  @tenants[name].file = file
+  path =
+    "{if @tenants[name].is_away { "." } else { "in" }}/{name.name}/{name.name}.intent".trim_prefix(
+      "./"
+    )
+  match file {
+    :tags(tags) => save(path, "port {name.port} vlan {tags[0]} {tags[1]}\nend\n")
+    :spoiled => save(path, "port {name.port}\n")
+    :deleted => remove(path)
+  }
+}
+
+fn Building.act(edit self, deed: Deed, edit program: HostProcess) {
+  match deed {
+    :ask(name, first, second) => @write(name, :tags([first, second]))
+    :spoil_file(name) => @write(name, :spoiled)
+    :delete_file(name) => @write(name, :deleted)
+    :move_folder(name) => {
+      was_away = replace(edit @tenants[name].is_away, not @tenants[name].is_away)
+      if was_away {
+        rename(name.name, "in/{name.name}")
+      } else {
+        rename("in/{name.name}", name.name)
+      }
+    }
+    :plant_namesake(name) => {
+      had_one = replace(edit @tenants[name].has_namesake, not @tenants[name].has_namesake)
+      path = "in/{name.name}.intent"
+      if had_one { remove(path) } else { save(path, "port {name.port} vlan 1 2 3\nend\n") }
+    }
+    :allow(name, first, second) => {
+      @tenants[name].allowed = [first, second]
+      @save_roster()
+    }
+    :strike_off(name) => {
+      @tenants[name].allowed = none
+      @save_roster()
+    }
+    :spoil_roster => {
+      save("etc/roster", "member idle in .\n")
+      @is_roster_whole = false
+    }
+    :restart => if @is_roster_whole {
+      stop(program)
+      program = start_command(roster_command)
+      for name, edit tenant in @tenants { tenant.wished.retain(tag => @holders.get(tag) == name) }
+    }
+  }
+}
+
+fn Building.askers(self, tag: Int) -> List<Name> {
+  Name.all.filter(
+    name => @tenants[name].wished.has(tag)
+      and (@tenants[name].may_have(tag) or @holders.get(tag) == name)
+  )
+}
+
+fn Building.settle(edit self) {
+  for name, edit tenant in @tenants {
+    if tenant.has_problem() { continue }
+    tenant.wished = if tenant.allowed is not none and tenant.file is :tags(tags) {
+      tags
+    } else {
+      []
+    }
+
+    @holders.retain(
+      (tag, holder) => holder != name or (tenant.wished.has(tag) and tenant.may_have(tag))
+    )
+  }
+
+  for tag in 1..=3 {
+    if @askers(tag) is [only] { @holders[tag] = only }
+  }
+}
+
+fn Building.check(self) {
+  for tag in 1..=3 {
+    expect holder_of(tag) == @holders.get(tag)
+    for name, tenant in @tenants {
+      (report, holds) = (report_of(name.name), @holders.get(tag) == name)
+      is_barred = tenant.wished.has(tag) and not tenant.may_have(tag)
+      expect report.starts_with("problem: ") == tenant.has_problem()
+      expect report.contains("refused: vlan {tag} ") == (is_barred and not holds)
+      expect report.contains("overdue: vlan {tag} ") == (is_barred and holds)
+      expect report.contains("conflict: vlan {tag} ")
+        == (@askers(tag).has(name) and @askers(tag).size > 1)
+    }
+  }
+}
+
+test "with a roster, the switch and the reports match a model of the rules" (deeds: Deeds)
+    with scenarios {
+  set_time_limit(120s)
+  files = ["in/idle.intent", "in/acme/notes", "in/bolt/notes", "in/cole/notes", "etc/roster"]
+  scenarios.run(main, autostart: false, files: files.map(path => (path, "end".bytes)), () => {
+    var building = Building { tenants: Map.of(Name.all, name => (name, Tenant {})) }
+    building.save_roster()
+    var program = start_command(roster_command)
+    for deed in [Deed.ask(:acme, 1, 2), :ask(:bolt, 2, 3)] + deeds {
+      building.act(deed, edit program)
+      wait(11s)
+      building.settle()
+      building.check()
+    }
+  })
+}
