@@ -25,7 +25,9 @@ with Fs, Disk, Disks, FileInfo, FileControl = contested_disk(),
 fn beside_daemon(scene: concurrent fn() fails io.Error) { beside_daemon_from(10s, scene) }
 
 fn beside_daemon_from(start: Duration, scene: concurrent fn() fails io.Error) {
-  options = Options { intents: "in", reports: "reports", settle: 5s, rescan: 1m }
+  // A test gives the daemon a roster by saving one first.
+  roster = if Fs.files.has("etc/roster") { Place { folder: "etc", name: "roster" } } else { none }
+  options = Options { intents: "in", reports: "reports", roster, settle: 5s, rescan: 1m }
   tasks.cancel_when(
     () => run(options),
     () => {
@@ -345,5 +347,54 @@ test "a restart takes no conflict from the report of a member that's still there
       expect has_conflict("acme", "vlan 10") and has_conflict("bolt", "vlan 10")
       expect has_conflict("cole", "port 1")
     }
+  })
+}
+
+fn save_roster(acme_tags: Str) {
+  io.make_folders("etc")
+  io.save(
+    "etc/roster",
+    "member acme in a ports 1 vlans {acme_tags}\nmember bolt in b ports 2 vlans 10\nend",
+  )
+}
+
+test "while events are being lost, nothing is taken back, and a free tag is still given" {
+  save_roster("10")
+  beside_daemon(() => {
+    save_roster("11")
+    pause(1s)
+    io.save("in/a/acme.intent", "port 1 vlan 10 11\nend")
+    pause(3.5s)
+    lose_events_each_second(10)
+    expect has_setting("port 1 vlan 11 acme")
+    expect io.read_text("reports/acme.txt").starts_with("overdue: vlan 10 isn't allowed")
+    pause(4.9s)
+    expect has_tag("acme")
+    pause(500ms)
+    expect has_tag("bolt")
+  })
+}
+
+test "a roster that's changed with no report is found by the regular rescan" {
+  save_roster("10")
+  beside_daemon(() => {
+    Fs.files["etc/roster"] = Fs.files["etc/roster"].replace("1 vlans 10", "1 vlans 11")
+    pause(1m + 6s)
+    expect has_tag("bolt")
+  })
+}
+
+test "a roster that's saved while the tree is away takes effect once it's back" {
+  save_roster("10")
+  beside_daemon(() => {
+    io.rename("in", "away")
+    pause(2s)
+    save_roster("11")
+    pause(10s)
+    io.rename("away", "in")
+    pause(4.9s)
+    expect has_tag("acme")
+    pause(2s)
+    expect has_tag("bolt")
   })
 }

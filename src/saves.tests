@@ -5,6 +5,7 @@ import tasks
 import unix { FakeWatch, FileInfo }
 import ./daemon
 import ./other_user { OtherUser }
+import ./roster_file { Place }
 import ./switch { Switch }
 import ./switch_file { SwitchFile }
 
@@ -27,7 +28,9 @@ with Fs, Disk, Disks, FileInfo, FileControl = contested_disk(),
 
 // Runs the daemon for as long as the scene lasts, which begins once the files have settled.
 fn beside_daemon(scene: concurrent fn() fails io.Error) {
-  options = daemon.Options { intents: "in", reports: "reports", settle: 5s, rescan: 1m }
+  // A test gives the daemon a roster by saving one first.
+  roster = if Fs.files.has("etc/roster") { Place { folder: "etc", name: "roster" } } else { none }
+  options = daemon.Options { intents: "in", reports: "reports", roster, settle: 5s, rescan: 1m }
   tasks.cancel_when(
     () => with FileInfo = OtherUser {} { daemon.run(options) },
     () => {
@@ -342,4 +345,61 @@ test "a finished save doesn't vouch for the same bytes, written again while even
 
 test "a file that was written while events were lost isn't a new one when it moves" {
   check_steps([:move_file, :lose_events, :overwrite(false), :lose_events, :move_file, :wait_long])
+}
+
+const acme_listed = "member acme in a ports 1 vlans 100 200\n"
+const bolt_listed = "member bolt in b ports 2 vlans 100\nend\n"
+
+fn save_roster(acme_line: Str) {
+  io.make_folders("etc")
+  io.save("etc/roster", "{acme_line}{bolt_listed}")
+}
+
+test "a roster from before the start gives, but takes nothing until it's saved again" {
+  acme_line = each("member acme in a ports 1 vlans 200\n", "")
+  save_roster(acme_line)
+  beside_daemon(() => {
+    pause(20s)
+    expect has_tag("acme") and io.read_text("switch").contains("port 2 bolt")
+    expect io.read_text("reports/acme.txt").contains("overdue: vlan 100 isn't allowed")
+    save_roster(acme_line)
+    if acme_line.is_empty() { pause(5s) }
+    pause(4.9s)
+    expect has_tag("acme")
+    pause(600ms)
+    expect has_tag("bolt")
+  })
+
+  expect Log.lines.count(line => line.starts_with("roster: ")) == 1
+}
+
+test "with a roster, a finished save counts whatever happens to a namesake or another folder" {
+  save_roster(acme_listed)
+  beside_daemon(() => {
+    file = overwrite_first_line()
+    pause(1s)
+    Watch.emit(-1, :events_lost, false, 0, [])
+    pause(1s)
+    io.rename("in/b", "away")
+    io.rename("away", "in/b")
+    io.save("in/a/acme.intent", without_tag)
+    io.save("in/b/acme.intent", with_tag)
+    expect_bolt_gets_tag()
+    file.close()
+  })
+
+  expect not Log.lines.any(line => line.starts_with("roster: "))
+}
+
+test "a save at a member's old place doesn't vouch for an open file at its new one" {
+  save_roster(acme_listed)
+  beside_daemon(() => {
+    io.save("in/a/acme.intent", with_tag)
+    file = io.open_to_write("in/b/acme.intent")
+    file.write_at(0, without_tag)
+    save_roster(acme_listed.replace("in a", "in b"))
+    expect_acme_is_waited_for()
+    file.close()
+    expect_bolt_gets_tag()
+  })
 }

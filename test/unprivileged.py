@@ -24,8 +24,8 @@ def drop_capabilities(kept):
             assert ctypes.CDLL(None).prctl(PR_CAPBSET_DROP, capability, 0, 0, 0) == 0
 
 
-def unprivileged(kept=None):
-    options = ["--settle", "500ms", "--rescan", "200ms"]
+def unprivileged(*more, kept=None):
+    options = ["--settle", "500ms", "--rescan", "200ms", *more]
     return program(*options, preexec_fn=lambda: drop_capabilities(kept))
 
 
@@ -91,5 +91,16 @@ with unprivileged(kept=CAP_LEASE):
         expect_acme_keeps(200, problem="is still open")
     wait_for("port 1 vlan 300 acme")
 assert lease_warnings() == 2
+
+# Nor will Linux say whether another user's roster is open.
+ROSTER = Path("in/roster")
+save_by_rename(ROSTER, "member acme in . ports 1 vlans 300\nend\n")
+with open(ROSTER, "r+b", buffering=0) as file:
+    file.write(b"member acme in . ports 1 vlans 400")
+    with unprivileged("--roster", ROSTER):
+        expect_acme_keeps(300, problem="overdue")
+        assert has_setting("port 2 bolt") and "saved again" in text_of("log")
+        file.close()
+        wait_until(lambda: not holds(300) and not has_setting("port 2 bolt"))
 
 assert "lost+found" not in text_of("log")
