@@ -887,6 +887,8 @@ type Deed =
   | spoil_roster
   | restart
 
+const quick_command = "{roster_command} --settle 500ms"
+
 type Deeds = List<Deed> where it.size <= 10
 type Asking = tags(List<Int>) | spoiled | deleted
 
@@ -967,7 +969,7 @@ fn Building.act(edit self, deed: Deed, edit program: HostProcess) {
     }
     :restart => if @is_roster_whole {
       stop(program)
-      program = start_command(roster_command)
+      program = start_command(quick_command)
       for name, edit tenant in @tenants { tenant.wished.retain(tag => @holders.get(tag) == name) }
     }
   }
@@ -1014,19 +1016,32 @@ fn Building.check(self) {
   }
 }
 
-test "with a roster, the switch and the reports match a model of the rules" (deeds: Deeds)
-    with scenarios {
-  set_time_limit(120s)
+// Acme starts with tags 1 and 2, and Bolt is waiting for tag 2.
+fn check_deeds(deeds: [Deed]) {
   files = ["in/idle.intent", "in/acme/notes", "in/bolt/notes", "in/cole/notes", "etc/roster"]
   scenarios.run(main, autostart: false, files: files.map(path => (path, "end".bytes)), () => {
     var building = Building { tenants: Map.of(Name.all, name => (name, Tenant {})) }
     building.save_roster()
-    var program = start_command(roster_command)
+    var program = start_command(quick_command)
     for deed in [Deed.ask(:acme, 1, 2), :ask(:bolt, 2, 3)] + deeds {
       building.act(deed, edit program)
-      wait(11s)
+      wait(2s)
       building.settle()
       building.check()
     }
   })
+}
+
+test "with a roster, the switch and the reports match a model of the rules" (deeds: Deeds)
+    with scenarios {
+  set_time_limit(120s)
+  check_deeds(deeds)
+}
+
+test "whatever state a file is in, what's withdrawn goes as the model says" with scenarios {
+  set_time_limit(120s)
+  name = each(Name.acme, :bolt)
+  upset = each(Deed.spoil_file(name), :move_folder(name), :plant_namesake(name), :delete_file(name))
+  withdrawal = each(Deed.allow(name, 1, 3), :strike_off(name))
+  check_deeds([upset, withdrawal, :restart, :spoil_roster, :ask(name, 1, 2), upset])
 }
