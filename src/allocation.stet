@@ -19,7 +19,7 @@ spec fn asks_alone(wishes: Wishes, member: Member, item: Item) -> Bool {
     and every other: Member { other == member or not asks(wishes, other, item) }
 }
 
-spec fn is_listed(askers: Askers, member: Member, item: Item) -> Bool {
+pub spec fn is_listed(askers: Askers, member: Member, item: Item) -> Bool {
   askers.get(item) is some(members) and members.has(member)
 }
 

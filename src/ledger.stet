@@ -1,5 +1,5 @@
 // Remembers what each member last asked for, and what it holds.
-import ./allocation { Holders, Wishes, asks, has_sound_links }
+import ./allocation { Askers, Holders, Wishes, asks, has_sound_links }
 import ./items { Item, Member }
 import ./roster { Roster }
 import ./tree { Problem, Reading, Version }
@@ -47,11 +47,14 @@ pub fn Ledger.has_overdue(self) -> Bool {
   @holders.any((item, member) => not is_allowed(@roster, member, item))
 }
 
-// Returns the wishes that aren't refused.
-pub fn Ledger.requests(self) -> Wishes {
-  claim every member: Member, item: Item { asks(result, member, item) == @counts(member, item) }
+// Returns who asks for each item, and isn't refused.
+pub fn Ledger.askers(self) -> Askers {
+  claim every member: Member, item: Item {
+    allocation.is_listed(result, member, item) == @counts(member, item)
+  }
 
-  without_refused(@wishes, @holders, @roster)
+  if @roster is none { return allocation.askers_of(@wishes) }
+  allocation.askers_of(without_refused(@wishes, @holders, @roster))
 }
 
 fn without_refused(wishes: Wishes, holders: Holders, roster: Roster?) -> Wishes {
@@ -132,13 +135,19 @@ pub fn Ledger.apply(
   }
 
   usable = usable_members(settled, @wishes)
-  kept = @holders.filter(
-    (item, member) => is_allowed(roster, member, item) or not (may_take_back and usable.has(member))
-  )
-
   @wishes = updated(@wishes, settled)
-  @holders = allocation.allocate(kept, without_refused(@wishes, kept, roster))
   @roster = roster
+
+  // With no roster, there's no need for a filtered copy of what may be millions of wishes.
+  @holders = if roster is none {
+    allocation.allocate(@holders, @wishes)
+  } else {
+    kept = @holders.filter(
+      (item, member) => is_allowed(roster, member, item)
+        or not (may_take_back and usable.has(member))
+    )
+    allocation.allocate(kept, without_refused(@wishes, kept, roster))
+  }
 }
 
 spec fn is_usable(reading: Reading?, wished: Set<Item>?) -> Bool {

@@ -13,17 +13,16 @@ const suffix = ".txt"
 const max_names = 5
 
 // Returns the ports and tags that several members ask for.
-fn conflicts(wishes: Wishes) -> Askers {
-  // Any two members that ask for the same port or tag are both in its conflict.
+fn conflicts(ledger: Ledger) -> Askers {
+  // Any two members that ask for the same port or tag, and aren't refused, are in its conflict.
   claim every first: Member, second: Member, item: Item {
-    both_ask = asks(wishes, first, item) and asks(wishes, second, item)
+    both_ask = ledger.counts(first, item) and ledger.counts(second, item)
     if first != second and both_ask and item is not :link(_, _) {
       result.get(item) is some(members) and members.has(first) and members.has(second)
     }
   }
 
-  allocation.askers_of(wishes)
-    .filter((item, members) => members.size > 1 and item is not :link(_, _))
+  ledger.askers().filter((item, members) => members.size > 1 and item is not :link(_, _))
 }
 
 // Every member in the conflict gets these same words.
@@ -56,7 +55,7 @@ fn reports_for(ledger: Ledger) -> Map<Member, Report> {
   claim every first: Member, second: Member, item: Item {
     both_ask = ledger.counts(first, item) and ledger.counts(second, item)
     if first != second and both_ask and item is not :link(_, _) {
-      conflicts(ledger.requests()).get(item) is some(members)
+      conflicts(ledger).get(item) is some(members)
         and members.has(second)
         and is_told(result, first, describe_conflict(item, members, ledger.holders.get(item)))
     }
@@ -71,7 +70,7 @@ fn reports_for(ledger: Ledger) -> Map<Member, Report> {
   for member, _ in ledger.wishes { reports[member].notices.append(not_allowed(ledger, member)) }
   for item, member in ledger.holders { reports[member].held.push(item) }
   for _, edit report in reports { report.held.sort_by(item => item.sort_key()) }
-  add_conflicts(edit reports, conflicts(ledger.requests()), ledger.holders)
+  add_conflicts(edit reports, conflicts(ledger), ledger.holders)
   reports
 }
 
