@@ -263,6 +263,18 @@ fn Daemon.update_ledger(edit self, edit watcher: Watcher, began: MonotonicTime) 
     }
   }
 
+  prove every member, reading in judged {
+    if reading is :complete(_) | :unconfirmed(_) { shows_usable(scan, member) }
+  }
+
+  prove every _, member in @ledger.holders {
+    if @standing() is :unconfirmed
+        and @roster() is some(listed)
+        and not listed.listings.has(member) {
+      judged.get(member) is none | some(:unusable(_))
+    }
+  }
+
   scanned = Clock.monotonic()
   watcher.settler.observe(judged, scanned)
   there_before = watcher.note_found(scan)
@@ -283,7 +295,19 @@ fn Daemon.update_ledger(edit self, edit watcher: Watcher, began: MonotonicTime) 
     watcher.saves.remember(readings)
     if @standing() is not :unsettled {
       may_take_back = @standing() is :confirmed and watcher.settler.has_waited_out_loss(began)
-      @ledger.apply(watcher.settler.settled(began), @roster(), may_take_back)
+      settled = watcher.settler.settled(began)
+      prove every member, reading in settled { judged.get(member) == reading }
+      prove every item, member in @ledger.holders {
+        if ledger.gives_up(settled.get(member), item) { ledger.gives_up(judged.get(member), item) }
+      }
+
+      prove every member: Member {
+        if ledger.is_usable(settled.get(member), @ledger.wishes.get(member)) {
+          shows_usable(scan, member)
+        }
+      }
+
+      @ledger.apply(settled, @roster(), may_take_back)
     }
   }
 
@@ -292,6 +316,10 @@ fn Daemon.update_ledger(edit self, edit watcher: Watcher, began: MonotonicTime) 
 
 // A roster that may be half overwritten strikes nobody off.
 fn Daemon.members_that_may_leave(self) -> Set<Member> {
+  claim if @standing() is :unconfirmed and @roster() is some(listed) {
+    every member in result { listed.listings.has(member) }
+  }
+
   if @standing() is :unconfirmed and @roster() is some(listed) {
     @ledger.members().filter(member => listed.listings.has(member))
   } else {
@@ -499,6 +527,20 @@ fn Watcher.note(edit self, change: unix.Change, now: MonotonicTime) -> Bool {
 
 // Notes what a change to a folder or a namesake means for the listed members that it concerns.
 fn Watcher.note_by_roster(edit self, change: unix.Change, now: MonotonicTime) {
+  claim @settler.only_delays(old @settler) and identical(@roster, old @roster)
+  claim every member, sighting in @settler.sightings {
+    if @roster is not none and may_hide(@roster, change, member) and sighting.reading is :absent {
+      sighting.since >= now
+    }
+  }
+
+  claim every other: Member {
+    is_absent = (old @settler).sightings.get(other)?.reading is some(:absent)
+    if not (may_hide(@roster, change, other) and is_absent) {
+      identical(@settler.sightings.get(other), (old @settler).sightings.get(other))
+    }
+  }
+
   listed = @roster else return
   path = system.decode_file_name(change.name)
   if tree.member_at(path) is some(member) and listed.listings.has(member) {
@@ -507,6 +549,14 @@ fn Watcher.note_by_roster(edit self, change: unix.Change, now: MonotonicTime) {
 
   if not change.is_folder { return }
   for member, listing in listed.listings {
+    invariant every other, sighting in @settler.sightings {
+      if may_hide(@roster, change, other)
+          and sighting.reading is :absent
+          and (not _rest.has(other) or tree.member_at(path) == other) {
+        sighting.since >= now
+      }
+    }
+
     if not is_within(listing.folder, path) { continue }
     @settler.restart_if_absent(member, now)
     if change.kind is :moved_away { @saves.note_moved_with_folder(member) }

@@ -43,6 +43,10 @@ pub spec fn Ledger.counts(self, member: Member, item: Item) -> Bool {
     and (is_allowed(@roster, member, item) or @holders.get(item) == member)
 }
 
+spec fn Ledger.counts_alone(self, member: Member, item: Item) -> Bool {
+  @counts(member, item) and every other: Member { other == member or not @counts(other, item) }
+}
+
 pub fn Ledger.has_overdue(self) -> Bool {
   @holders.any((item, member) => not is_allowed(@roster, member, item))
 }
@@ -66,6 +70,13 @@ fn without_refused(wishes: Wishes, holders: Holders, roster: Roster?) -> Wishes 
 
   var requests = Wishes()
   for member, wished in wishes {
+    invariant every other: Member, item: Item {
+      asks(requests, other, item)
+        == (asks(wishes, other, item)
+          and not _rest.has(other)
+          and (is_allowed(roster, other, item) or holders.get(item) == other))
+    }
+
     requests[member] =
       wished.filter(item => is_allowed(roster, member, item) or holders.get(item) == member)
   }
@@ -116,9 +127,7 @@ pub fn Ledger.apply(
 
   // A refused request keeps nobody else from a port or a tag.
   claim every member: Member, item: Item {
-    asks_alone = @counts(member, item)
-      and every other: Member { other == member or not @counts(other, item) }
-    if item is not :link(_, _) and asks_alone { @holders.get(item) == member }
+    if item is not :link(_, _) and @counts_alone(member, item) { @holders.get(item) == member }
   }
 
   // A member asks for just what its complete file does, so no conflict is missed.
@@ -139,18 +148,40 @@ pub fn Ledger.apply(
   @roster = roster
 
   // With no roster, there's no need for a filtered copy of what may be millions of wishes.
-  @holders = if roster is none {
-    allocation.allocate(@holders, @wishes)
-  } else {
-    kept = @holders.filter(
-      (item, member) => is_allowed(roster, member, item)
-        or not (may_take_back and usable.has(member))
-    )
-    allocation.allocate(kept, without_refused(@wishes, kept, roster))
+  if roster is none {
+    @holders = allocation.allocate(@holders, @wishes)
+    return
+  }
+
+  kept = after_taking_back(@holders, roster, if may_take_back { usable } else { Set() })
+  requests = without_refused(@wishes, kept, roster)
+  prove every item, member in kept {
+    if settled.get(member) is none | some(:unusable(_)) | some(:unconfirmed(_)) {
+      asks(requests, member, item)
+    }
+  }
+
+  @holders = allocation.allocate(kept, requests)
+  prove every item, member in kept {
+    if settled.get(member) is none | some(:unusable(_)) | some(:unconfirmed(_)) {
+      @holders.get(item) == member
+    }
   }
 }
 
-spec fn is_usable(reading: Reading?, wished: Set<Item>?) -> Bool {
+// Returns the holders, without what these members hold and aren't allowed.
+fn after_taking_back(holders: Holders, roster: Roster?, members: Set<Member>) -> Holders {
+  proved require has_sound_links(holders)
+  claim has_sound_links(result)
+  claim every item, member in result { holders.get(item) == member }
+  claim every item, member in holders {
+    (result.get(item) == member) == (is_allowed(roster, member, item) or not members.has(member))
+  }
+
+  holders.filter((item, member) => is_allowed(roster, member, item) or not members.has(member))
+}
+
+pub spec fn is_usable(reading: Reading?, wished: Set<Item>?) -> Bool {
   match reading {
     some(:complete(_)) => true
     some(:unconfirmed(version)) => only_adds(version, wished)

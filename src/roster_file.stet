@@ -91,6 +91,12 @@ fn RosterFile.open_folder(edit self) -> io.Folder {
 fn is_skipped(_path: [u8], is_folder: Bool) -> Bool { is_folder }
 
 fn RosterFile.read(edit self) -> FileReading<Roster> {
+  // A roster is only complete if it parsed, and Linux said that nobody has it open for writing.
+  claim if result is :complete(contents) {
+    (any roster.parse(_) returned parsed { identical(parsed, contents) })
+      and any io.Folder.is_open_for_writing(_, _) returned answer { answer == false }
+  }
+
   (version, has_writer) = @load() catch problem { return :unusable(problem) }
   match has_writer {
     some(true) => :unusable(:being_written(version.path))
@@ -106,6 +112,10 @@ pub fn RosterFile.update(edit self) -> MonotonicTime? {
   claim before RosterFile.settle(file, began) {
     began - file.since >= file.period
       and after RosterFile.read returned _ { RosterFile.catch_up called }
+  }
+
+  claim if RosterFile.settle never called {
+    identical(@roster, old @roster) and @standing == old @standing
   }
 
   began = Clock.monotonic()
@@ -130,6 +140,11 @@ fn RosterFile.settle(edit self, began: MonotonicTime) {
   claim if old @latest is :absent | :unusable(_) {
     identical(@roster, old @roster) and @standing == old @standing
   }
+
+  // What takes effect is what the file has read as.
+  claim identical(@roster, old @roster)
+    or (old @latest is :complete(latest) and identical(@roster, latest))
+    or (old @latest is :unconfirmed(version) and identical(@roster, version.contents))
 
   // One that may be half-written isn't confirmed, and takes nothing from the one in effect.
   claim if not is_sure and old @standing is not :confirmed { @standing is not :confirmed }

@@ -104,6 +104,11 @@ pub fn Scan.readings(self, known: Set<Member>) -> Map<Member, Reading> {
 
   var readings = copy @found
   for member, problem in @unlocated {
+    invariant every _, reading in readings { reading is not :absent }
+    invariant every other: Member {
+      readings.has(other) == (@found.has(other) or (@unlocated.has(other) and not _rest.has(other)))
+    }
+
     if not readings.has(member) { readings[member] = :unusable(problem) }
   }
 
@@ -223,6 +228,11 @@ pub fn scan(top: Path, roster: Roster? = none) -> Scan {
   claim before read_intent(_, path) { owner_of(roster, path) is not none }
   claim never uses io.Folder.open except [read_intent]
 
+  // With a roster, only a listed member has a file.
+  claim if succeeds and roster is some(listed) {
+    every member, _ in result.found { listed.listings.has(member) }
+  }
+
   // A member whose file the walk lists is found.
   claim if succeeds {
     last walk returned (entries, _) and every entry in entries {
@@ -295,13 +305,31 @@ fn find_unlocated(
   folders: Set<Text>,
   ignored_files: [Text],
 ) -> Map<Member, Problem> {
+  // A listed member is only left to be absent if its folder was read, and it has no namesake.
+  claim every member, listing in roster.listings {
+    found.has(member)
+      or result.has(member)
+      or (folders.has(listing.folder) and every path in ignored_files { member_at(path) != member })
+  }
+
   var namesakes = Map<Member, Text>()
-  for path in ignored_files {
+  for at, path in ignored_files {
+    invariant every done in ignored_files[..at] {
+      if member_at(done) is some(member) { namesakes.has(member) }
+    }
+
     if member_at(path) is some(member) { namesakes[member] = path }
   }
 
   var unlocated = Map<Member, Problem>()
   for member, listing in roster.listings {
+    invariant every other, its in roster.listings {
+      _rest.has(other)
+        or found.has(other)
+        or unlocated.has(other)
+        or (folders.has(its.folder) and not namesakes.has(other))
+    }
+
     if found.has(member) { continue }
     if not folders.has(listing.folder) {
       unlocated[member] = :no_folder(listing.folder)
@@ -339,6 +367,10 @@ fn hides_files(entry: io.Entry) -> Bool {
 fn intent_files(entries: [io.Entry], roster: Roster?) -> (Map<Member, List<Text>>, List<Text>) {
   claim every entry in entries {
     if owner_of(roster, entry.name) is some(member) { result.0.has(member) }
+  }
+
+  claim every member, _ in result.0 {
+    if roster is some(listed) { listed.listings.has(member) }
   }
 
   claim every member, its_paths in result.0 {
