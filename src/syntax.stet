@@ -9,7 +9,7 @@ pub table Mistake | message: Str {
   bad_tag         | "a VLAN tag is a whole number from 1 to 4094"
   after_end       | "only comments may follow \"end\""
   // These are only made in the roster.
-  unknown_listing | "expected \"member NAME in FOLDER [ports RANGE...] [vlans RANGE...]\" or \"end\""
+  unknown_listing | `expected "member NAME in FOLDER [ports RANGE...] [vlans RANGE...]" or "end"`
   bad_name        | "a member's name has only a-z, 0-9, - and _"
   listed_twice    | "this member is already listed"
   bad_folder      | "a folder is \".\", or a path below it with no empty or hidden part"

@@ -216,7 +216,7 @@ fn folder_of(path: Str) -> Str {
   if path.cut_last('/') is (folder, some(_)) { folder } else { "" }
 }
 
-pub spec fn owner_of(roster: Roster?, path: Str) -> Member? {
+spec fn owner_of(roster: Roster?, path: Str) -> Member? {
   if is_intent_file(path) { owner_at(roster, path) } else { none }
 }
 
@@ -226,7 +226,7 @@ pub fn scan(top: Path, roster: Roster? = none) -> Scan {
 
   // Nothing is opened but a member's own file.
   claim before read_intent(_, path) { owner_of(roster, path) is not none }
-  claim never uses io.Folder.open except [read_intent]
+  claim never uses files except [io.Folder.open_to_read, walk, read_intent]
 
   // With a roster, only a listed member has a file.
   claim if succeeds and roster is some(listed) {
