@@ -42,9 +42,9 @@
   for writing. Otherwise a file counts as open from a write until the watch reports a close, or that
   another file was renamed over it. That has to be at the file's own path, and not a namesake's. If
   events are lost first, its save counts as one that the watch didn't see finish.
-- CAP_LEASE is optional, and rule 2 has a gap without it. A tag can be freed early if a second
-  program closes or `touch`es a file while the first is stalled halfway through overwriting it, or
-  if an editor renames a file into place before it has finished.
+- CAP_LEASE is optional, and rules 2 and 11 have a gap without it. A tag can be freed early if a
+  second program closes or `touch`es a file while the first is stalled halfway through overwriting
+  it, or if an editor renames a file into place before it has finished.
 - If Linux won't tell and the watch didn't see the save finish, a file can ask for more, but can't
   give anything up. That's so of a save from before the program started, one whose events were lost,
   one that arrived inside a folder, and one that moved or met a namesake before a scan had read it.
@@ -101,7 +101,7 @@
 - If Linux won't tell about the roster at the start, it takes effect, but takes nothing back and
   strikes nobody off until it's saved again. Its folders are believed meanwhile.
 - When a roster that lists, moves or strikes off a member takes effect, that member's own period
-  starts. So such a change takes two periods in all.
+  starts. So such a change takes two periods in all. The watch hasn't seen any earlier save there.
 - Only a file at a listed place is a member's file, so any other leaves the tree empty.
 - A listed member whose folder is missing, unreadable, more than 32 deep or behind a link has a
   report with that problem, even if it holds nothing. So has one whose file is only elsewhere.

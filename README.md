@@ -19,6 +19,7 @@ It runs until it's stopped, and only reads `intents`. After five seconds:
 
 | Option | Default | What it sets |
 |-|-|-|
+| `--roster` | none | the file that lists the members, and what each may have |
 | `--settle` | `5s` | how long a file has to stay the same, or stay away, before that counts |
 | `--rescan` | `1m` | how often the tree and the switch are read even if no change is reported |
 
@@ -28,12 +29,14 @@ failure and tries again.
 It needn't run as root, but **give it CAP_LEASE,** as with `AmbientCapabilities=CAP_LEASE` in a
 systemd unit. Only then does Linux tell it whether another user's file is still open for writing.
 Without that it goes by the saves that it sees finish, so a member who gave something up while it
-wasn't running is asked to save again. The first time in a run that Linux won't say, the log has a
-line that names CAP_LEASE. NOTES.md has what the program can then miss.
+wasn't running is asked to save again, and so is a technician whose roster took something back. The
+first time in a run that Linux won't say, the log has a line that names CAP_LEASE. NOTES.md has what
+the program can then miss.
 
 ## A member's file
-`NAME.intent`, in any folder of the tree, is the file of the member NAME. A name has only a-z, 0-9,
-`-` and `_`. Other files are ignored, and so is anything whose name begins with a dot.
+`NAME.intent` is the file of the member NAME. Without a roster, it may be in any folder of the tree.
+A name has only a-z, 0-9, `-` and `_`. Other files are ignored, and so is anything whose name begins
+with a dot.
 
     # The front desk carries two tags, and port 2 is held with none.
     port 1 vlan 100 101
@@ -50,6 +53,37 @@ one gets the rest of its file, and waits. Both of their reports then say so:
 
 A member leaves by deleting its file. But a tree with no member's file at all frees nothing, since
 it may be a disk that isn't mounted yet, so the last member leaves by saving a file with only `end`.
+
+## The roster
+Without one, anyone who can write in the tree can have any free port or tag. With `--roster FILE`,
+the technician says who the members are, where their files are, and what each may have.
+
+    # Nobody may have port 48 or VLAN 1.
+    member acme in f1/acme ports 1-4 9 vlans 100-109
+    member bolt in f2/bolt ports 5-8 vlans 100 200-209
+    end
+
+Comments, the size limit and `end` are as in a member's file. The folder is `.` for the top of the
+tree, or a path below it with no part that begins with a dot. `ports` comes before `vlans`, and
+leaving either out allows none. A name is listed once. Folders may be shared, and allowances may
+overlap.
+
+The roster may be outside the tree, in any folder that the program can read. A save takes effect
+after a settle period, and no assignment changes until it has first settled. While it's missing or
+unusable, the last good one stands, and a line in the log that begins `roster:` says why. If it
+can't be read or doesn't parse at the start, the program exits with 1.
+
+- **Whose file is whose.** Only `NAME.intent` directly in the listed folder counts. Any other is
+  logged as ignored, and never opened. A member keeps what it has, with a problem, if its folder is
+  missing, unreadable or behind a link, or its file is only found elsewhere. Such a folder holds
+  back nobody else.
+- **Refusing.** What's outside a member's allowance makes no conflict, and the rest of its file
+  applies. Its report and the log say `refused: vlan 1 isn't allowed`, until the roster allows it.
+- **Taking back.** Narrow an allowance, and what the member held outside it is freed. If its file is
+  unusable or hasn't settled, it keeps that meanwhile, and is told
+  `overdue: vlan 100 isn't allowed`.
+- **Striking off.** Delete a member's line, and it counts as absent whatever its file says. It loses
+  everything two periods after the save, so long as some listed member has a file.
 
 NOTES.md has the finer rules.
 
@@ -69,15 +103,16 @@ The numbers are those of the rules in NOTES.md.
 **One holder (1).**
 - Each port and tag is assigned to at most one member, which asked for it. A port only carries tags
   of the member that holds it.
-- A free port or tag goes to a member exactly when no other asks for it.
+- A free port or tag goes to a member exactly when no other asks for it. Refused requests don't
+  count.
 
 **Nothing is freed early (2, 3, 8, 9).**
 - In a round of the loop, a member only loses a port or a tag if that round's scan shows it given
-  up, and its settle period had run before the scan began. What's pushed is the ledger's holders as
-  that round left them, and nothing else changes the switch.
-- "Given up" means that every folder was read, apart from the top's `lost+found`, and the member's
-  file either wasn't found, or parsed and leaves the item out. A member whose file is unsettled or
-  unusable keeps everything.
+  up, or the roster takes it back, and its settle period had run before the scan began. What's
+  pushed is the ledger's holders as that round left them, and nothing else changes the switch.
+- "Given up" means that the member's file either wasn't found, or parsed and leaves the item out.
+  Without a roster, every folder was read too, apart from the top's `lost+found`. A member whose
+  file is unsettled or unusable keeps everything.
 - Nobody loses a port or a tag until a full period after lost events were last read from the watch.
 - Nobody loses anything in a round whose scan found no member's file. That absence starts again
   after the tree was empty between two scans is only tested.
@@ -92,10 +127,23 @@ The numbers are those of the rules in NOTES.md.
 These proofs start from what the walk, the watch and the parser return. Which file name is whose,
 which folders are skipped, and that the watch's changes get read in time, are only tested.
 
-**Both are told (4).** If two members' settled files ask for the same port or tag, each one's own
-report has that conflict. Whenever the reports are written, every member's is tried, and unless that
-fails, its file holds the report. The wording of a conflict, the file's name, and when reports are
-written or removed are only tested.
+**The roster (10, 11, 12).**
+- Nobody is given a port or a tag that the roster in effect doesn't allow, and no holder changes
+  until a roster has settled. What a line of the roster allows is only tested.
+- An item is only taken back if that roster doesn't allow it, and the member's file parsed and has
+  settled. Nothing is taken back, and nobody is struck off, until some roster in this run has been
+  confirmed, which means known to be closed, with no events lost for a period.
+- The roster in effect only changes to one that's recorded as unchanged for a period, and never
+  while the file is recorded as missing or unusable. One that isn't confirmed can't narrow the one
+  in effect. Keeping that record from the file and its watch, and telling whether a roster narrows
+  another, are only tested.
+- A scan opens no file but those at listed places, and takes wishes from no other. That a listed
+  member isn't absent while its folder or file is out of place is only tested.
+
+**Both are told (4).** If two members' settled files ask for the same port or tag, and neither is
+refused, each one's own report has that conflict. Whenever the reports are written, every member's
+is tried, and unless that fails, its file holds the report. The wording of a conflict, the `refused`
+and `overdue` lines, the file's name, and when reports are written or removed are only tested.
 
 **Pushes and starts (5, 6).**
 - In a push, removals come before additions, and nothing is added until the switch has confirmed the
@@ -107,7 +155,8 @@ written or removed are only tested.
 **No delay to others (7).** Taking in a change to one member's file starts nobody else's period
 again, and lost events don't start that of a file that gives nothing up. That such a file gets its
 free tag during a flood is only tested. So is that one member's moves only delay another's deletion
-if they may have left the tree empty.
+if they may have left the tree empty. With a roster, taking in a change to a folder or a namesake
+only starts the period again of an absent member that belongs in or under it, or has that name.
 
 ## What's only tested
 - Parsing, and so that a half-written file never parses.
@@ -116,10 +165,11 @@ if they may have left the tree empty.
   save, and that a finished one is recognized.
 - That the loop wakes when it should, so that a change reaches the switch and the reports in the
   end.
+- The roster's rules as a whole, against a model of them.
 - The switch's file, and what's logged.
 - Restarts, kills, power cuts and a failing disk, on a simulated machine.
 
-The scripts in test/ run the built program against real saves of five kinds, against leases and a
-flood of writes, and with 4,094 members and a file of the largest size. One runs it with no
-capabilities on another user's files, which stands in for an ordinary user. That one is skipped
-unless the tests run as root.
+The scripts in test/ run the built program against real saves of five kinds, against leases, a flood
+of writes and a changing roster, and with 4,094 members, a file of the largest size and a roster of
+that size. One runs it with no capabilities on another user's files, which stands in for an ordinary
+user. That one is skipped unless the tests run as root.
