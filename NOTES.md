@@ -1,11 +1,11 @@
 # Notes
 ## Open questions
-- **Should striking off the last member free what it holds?** It doesn't. Its file is then ignored,
-  so the tree has no member's file, and rule 8 stands. It's freed once a listed member has a file.
-- **Should a flood of writes delay taking back?** It does, as it delays all that's freed (rule 9).
-  So a member that floods the tree keeps what's overdue until it stops, even if it's struck off.
-- **Without CAP_LEASE, should a roster that was narrowed while the program was stopped take back?**
-  It doesn't until it's saved again, since it may be half overwritten (rule 11). The log says so.
+- **How long should `--once` wait for a file that keeps changing?** It waits three settle periods.
+  That member then has a problem, and the run exits with 3. If no roster has settled, it's 1.
+- **Should `--once` exit with 0 if a folder can't be read, and there's no roster?** It exits with 3,
+  even if no known member has a problem, since a member's file may be in there (rule 14).
+- **Without CAP_LEASE, should `--once` free what another user's file gave up?** It doesn't, since
+  that save came before the start (rules 2 and 11). Saving again only helps during a run.
 
 ## Rules that always hold
 1. No port or VLAN tag belongs to two members, and my ports carry only my tags.
@@ -25,6 +25,8 @@
 10. I'm never given a port or a tag that the roster in effect doesn't allow me.
 11. A roster that's half-written, broken or missing never takes anything from me.
 12. With a roster, a file that isn't at a listed place never gets or frees anything.
+13. A run with `--once` always ends by itself.
+14. If it exits with 0, I have all that my file asked for, and my report says so.
 
 ## Other rules
 - A member can give a port or a tag up by editing its file. A file gives something up if it asks for
@@ -102,13 +104,30 @@
   strikes nobody off until it's saved again. Its folders are believed meanwhile.
 - When a roster that lists, moves or strikes off a member takes effect, that member's own period
   starts. So such a change takes two periods in all. The watch hasn't seen any earlier save there.
-- Only a file at a listed place is a member's file, so any other leaves the tree empty.
+- Only a file at a listed place is a member's file, so any other leaves the tree empty. So striking
+  off the last member that has a file frees nothing, until a listed member has one.
 - A listed member whose folder is missing, unreadable, more than 32 deep or behind a link has a
   report with that problem, even if it holds nothing. So has one whose file is only elsewhere.
 - A change to a folder starts the period again for the absent files that belong in or under it. A
   change to a namesake does so only for a listed member whose own file is absent.
 - An unlisted member is allowed nothing. Until it has been absent for a period, what it holds is
   overdue, and what it was waiting for is refused. No file or folder of its own delays that.
-- Nothing is taken back until a period after events were last lost. The rest of the file applies.
+- Nothing is taken back until a period after events were last lost, even from a member that's struck
+  off and is causing the flood. The rest of the file applies.
 - An overdue port gains no tag, and an overdue tag no port.
 - Dropping a refused request from a file is asking for less, like dropping any other.
+
+### With `--once`
+- Each run is a restart, so it takes a settle period, however old the files are. With no member and
+  no roster, there's nothing to wait for.
+- It ends once the roster and each member's file have settled, usable or not, and no lost events are
+  holding up what's overdue. A file that goes away during the run has to stay away for a period.
+- The scan that begins three periods or more after the first is the last. A member whose file or
+  absence hasn't settled by then keeps what it has, with a problem.
+- If no roster has settled by then, the old reports stand. If one has, a later save that's unusable
+  or hasn't settled is only logged, and the exit code goes by the roster in effect.
+- The exit code is about the tree as the last scan found it.
+- In a tree with no member's file, an old report that isn't `ok` makes the exit code 3, even if its
+  member holds nothing.
+- If a report can't be written, the switch has already changed, and the other reports are tried.
+- A signal ends the run as it does the running program, and never with 0.
