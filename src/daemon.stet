@@ -328,7 +328,7 @@ fn Daemon.members_that_may_leave(self) -> Set<Member> {
 }
 
 fn Daemon.report(edit self, scan: Scan) {
-  var notices = scan.notices() + reports.publish(@options.reports, @ledger, scan)
+  var notices = scan.notices() + reports.publish(@options.reports, @ledger, scan).notices
   if @standing() is :unconfirmed and @ledger.has_overdue() { notices.push(roster_warning) }
   if tasks.is_canceled() { return }
 

@@ -123,9 +123,16 @@ fn Report.contents(self) -> Text {
   text
 }
 
-// Brings the folder of reports up to date. Returns what the technician should know, which is each
-// member's notices, and any report that couldn't be written.
-pub fn publish(folder: Path, ledger: Ledger, scan: Scan) -> List<Text> {
+// The notices are for the technician. They're each member's, and any failure to update the folder.
+pub data Published { notices: List<Text> = [], has_failed: Bool = false }
+
+fn Published.note_failure(edit self, notice: Text) {
+  @notices.push(notice)
+  @has_failed = true
+}
+
+// Brings the folder of reports up to date.
+pub fn publish(folder: Path, ledger: Ledger, scan: Scan) -> Published {
   // Each member's own report is saved under its own name, whatever becomes of the others.
   claim before save_report(to, member, report) {
     to == folder and identical(reports_for(ledger).get(member), report)
@@ -134,17 +141,17 @@ pub fn publish(folder: Path, ledger: Ledger, scan: Scan) -> List<Text> {
   claim every member, _ in reports_for(ledger) { save_report(member: member) called }
 
   reports = reports_for(ledger)
-  var notices = List<Text>()
-  tidy(folder, reports, scan) catch e { notices.push("the reports can't be tidied: {e}") }
+  var published = Published {}
+  tidy(folder, reports, scan) catch e { published.note_failure("the reports can't be tidied: {e}") }
 
   for member, report in reports {
-    for notice in report.notices { notices.push("{member}: {notice}") }
+    for notice in report.notices { published.notices.push("{member}: {notice}") }
     save_report(folder, member, report) catch e {
-      notices.push("{member}: the report can't be written: {e}")
+      published.note_failure("{member}: the report can't be written: {e}")
     }
   }
 
-  notices
+  published
 }
 
 // Makes the folder, and removes the reports of members that have left. After a restart, the ledger

@@ -12,7 +12,7 @@ fn Ledger.settle(edit self, files: [(Member, Str)]) {
 // The tree only has a newcomer's file, so a member that isn't in the ledger has left.
 fn publish_all(ledger: Ledger) -> List<Text> {
   Fs.files["in/newcomer.intent"] = []
-  publish("reports", ledger, tree.scan("in"))
+  publish("reports", ledger, tree.scan("in")).notices
 }
 
 fn report_of(member: Str) -> Text { io.read_text("reports/{member}.txt") }
@@ -91,6 +91,12 @@ test "a report that can't be written doesn't hold up the others" {
   ledger.settle([("acme", "port 1"), ("bolt", "port 2")])
   expect publish_all(ledger) is [notice] and notice.starts_with("acme: the report can't be written")
   expect report_of("bolt") == "ok\nholds port 2\n"
+}
+
+test "publishing says whether a report couldn't be written or removed" {
+  (obstacle, has_failed) = each(("notes/a", false), ("m000.txt/a", true), ("gone.txt/a", true))
+  for path in ["in/m000.intent", "reports/{obstacle}"] { Fs.files[path] = [] }
+  expect publish("reports", crowd(2, "port 1"), tree.scan("in")).has_failed == has_failed
 }
 
 test "what isn't allowed comes between the problem and the conflicts, ports first and rising" {
