@@ -8,6 +8,7 @@ import tasks
 import unix
 import ./items { Item, Member }
 import ./ledger { Ledger, is_allowed }
+import ./outcome { Outcome }
 import ./reports
 import ./roster { Roster, is_within }
 import ./roster_file { Place, RosterFile, Standing }
@@ -23,6 +24,7 @@ pub data Options {
   roster: Place? = none,
   settle: Duration,
   rescan: Duration,
+  is_once: Bool = false,
 }
 
 // How long a push may go on after the program has been asked to stop.
@@ -43,11 +45,12 @@ type Daemon {
   notices: Set<Text> = Set(),
   recent_loss: MonotonicTime? = none,  // When events were last lost, until a period has passed.
   has_warned_of_lease: Bool = false,
+  awaited: Set<Member> = Set(),  // The members whose files a single run is waiting for.
 }
 
-// Runs until the task is canceled. Fails only if it can't read the roster, or learn who holds what,
-// at the start.
-pub fn run(options: Options) {
+// Runs until the task is canceled, and fails only if it can't read the roster, or learn who holds
+// what, at the start. But a single run ends once all has settled, or at its first failure.
+pub fn run(options: Options) -> Outcome {
   // There's one ledger, and it starts from what the switch holds.
   claim before Ledger.new(holders) {
     Ledger.new never called and last switch.read_holders returned held and identical(held, holders)
@@ -58,9 +61,13 @@ pub fn run(options: Options) {
 
   roster_file = options.roster.map(place => RosterFile.open(place, options.settle))
   var daemon = Daemon { options, ledger: Ledger.new(switch.read_holders()), roster_file }
+  if options.is_once { return daemon.follow() }
+
   while not tasks.is_canceled() {
-    daemon.follow() catch e { daemon.pause_after_failure("{e}") }
+    _ = daemon.follow() catch e { daemon.pause_after_failure("{e}") }
   }
+
+  :stopped
 }
 
 fn Daemon.roster(self) -> read Roster? { @roster_file?.roster }
@@ -76,7 +83,7 @@ fn Daemon.pause_after_failure(edit self, message: Str) {
 }
 
 // Every settle period starts afresh with the watch, since nobody saw what happened before it.
-fn Daemon.follow(edit self) {
+fn Daemon.follow(edit self) -> Outcome {
   // The ledger is only ever given readings that have settled.
   claim before Ledger.apply(_, applied) {
     last Settler.settled returned settled and identical(settled, applied)
@@ -114,7 +121,7 @@ fn Daemon.follow(edit self) {
     roster_due = if edit @roster_file is some(file) { file.update() } else { none }
     began = Clock.monotonic()
     (scan, is_stale) = @update_ledger(edit watcher, began)
-    if tasks.is_canceled() { return }
+    if tasks.is_canceled() { break }
     if @standing() is not :unsettled and not watcher.settler.is_all_pending(began) {
       has_settled = true
     }
@@ -124,12 +131,14 @@ fn Daemon.follow(edit self) {
 
     // The watch stays on while the switch is down, so that no save's close is missed.
     tasks.uncanceled(forever, () => switch.push(@ledger.holders)) catch e {
+      if @options.is_once { fail e }
       @pause_after_failure("{e}")
       continue
     }
 
     if @last_failure.take() is not none { Log.line("working again") }
     if has_settled { @report(scan) }
+    if @options.is_once and not @is_waiting(roster_due) { return @conclude(scan) }
 
     if not is_stale {
       var deadline = began + @options.rescan
@@ -139,6 +148,21 @@ fn Daemon.follow(edit self) {
       @wait_for_change(edit watcher, deadline)
     }
   }
+
+  :stopped
+}
+
+// Returns whether a later round could apply more, even if nothing changes meanwhile.
+fn Daemon.is_waiting(self, roster_due: MonotonicTime?) -> Bool {
+  not @awaited.is_empty()
+    or @standing() is :unsettled
+    or roster_due is not none
+    or (@recent_loss is not none and @ledger.has_overdue())
+}
+
+fn Daemon.conclude(self, scan: Scan) -> Outcome {
+  if tasks.is_canceled() { return :stopped }
+  outcome.judge(scan, @ledger)
 }
 
 // A task can only wait on one watch at a time, so the tree's and the roster's take turns.
@@ -293,6 +317,7 @@ fn Daemon.update_ledger(edit self, edit watcher: Watcher, began: MonotonicTime) 
 
   if not tasks.is_canceled() {
     watcher.saves.remember(readings)
+    if @options.is_once { @awaited = watcher.settler.pending(began) }
     if @standing() is not :unsettled {
       may_take_back = @standing() is :confirmed and watcher.settler.has_waited_out_loss(began)
       settled = watcher.settler.settled(began)
@@ -328,7 +353,8 @@ fn Daemon.members_that_may_leave(self) -> Set<Member> {
 }
 
 fn Daemon.report(edit self, scan: Scan) {
-  var notices = scan.notices() + reports.publish(@options.reports, @ledger, scan).notices
+  published = reports.publish(@options.reports, @ledger, scan)
+  var notices = scan.notices() + published.notices
   if @standing() is :unconfirmed and @ledger.has_overdue() { notices.push(roster_warning) }
   if tasks.is_canceled() { return }
 
@@ -337,6 +363,7 @@ fn Daemon.report(edit self, scan: Scan) {
   }
 
   @notices = Set.of(notices)
+  if @options.is_once and published.has_failed { fail error.other("the reports can't be updated") }
 }
 
 type Watcher {

@@ -28,7 +28,7 @@ fn beside_daemon_from(start: Duration, scene: concurrent fn() fails io.Error) {
   // A test gives the daemon a roster by saving one first.
   roster = if Fs.files.has("etc/roster") { Place { folder: "etc", name: "roster" } } else { none }
   options = Options { intents: "in", reports: "reports", roster, settle: 5s, rescan: 1m }
-  tasks.cancel_when(
+  _ = tasks.cancel_when(
     () => run(options),
     () => {
       pause(start)

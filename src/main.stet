@@ -1,4 +1,4 @@
-// port-intent INTENTS OUT [--roster FILE] [--settle DURATION] [--rescan DURATION]
+// port-intent INTENTS OUT [--roster FILE] [--settle DURATION] [--rescan DURATION] [--once]
 //
 // Follows the members' files below INTENTS, and keeps the switch's settings in OUT/switch.conf
 // and each member's report in OUT/reports.
@@ -27,6 +27,7 @@ data Arguments {
   roster: cli.File?,    // the list of the members, and of what each may have
   settle: Period = 5s,  // how long a file has to stay the same, or stay away, to count
   rescan: Period = 1m,  // how often to read the tree even if no change is reported
+  once: Bool,           // apply the tree and exit, with 3 if a member needs attention
 }
 
 Arguments is cli.Cli {
@@ -35,6 +36,7 @@ Arguments is cli.Cli {
   roster as "--roster FILE"
   settle as "--settle DURATION"
   rescan as "--rescan DURATION"
+  once as "--once"
 }
 
 type Period = Duration where it > 0s, "has to be longer than 0s"
@@ -64,10 +66,9 @@ fn serve(arguments: Arguments) -> u8 {
       roster: settings.load(() => roster_place()),
       settle: arguments.settle,
       rescan: arguments.rescan,
-    })
+      is_once: arguments.once,
+    }).exit_code
   }
-
-  0
 }
 
 fn main() -> u8 {

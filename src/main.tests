@@ -1045,3 +1045,143 @@ test "whatever state a file is in, what's withdrawn goes as the model says" with
   withdrawal = each(Deed.allow(name, 1, 3), :strike_off(name))
   check_deeds([upset, withdrawal, :restart, :spoil_roster, :ask(name, 1, 2), upset])
 }
+
+const once_command = "in out --once --settle 1s --rescan 1h"
+const acme_once = "in/f1/acme.intent"
+const bolt_once = "in/f2/bolt.intent"
+const acme_has_own = "port 1 acme\nvlan 100 acme\nport 1 vlan 100 acme\n"
+const both_have_own = "{acme_has_own}port 5 bolt\nvlan 200 bolt\nport 5 vlan 200 bolt\n"
+const bolt_holds = "holds port 5\nholds vlan 200\nholds port 5 vlan 200\n"
+
+fn with_two_members(scene: fn()) {
+  files = [(acme_once, "port 1 vlan 100\nend\n".bytes), (bolt_once, "port 5 vlan 200\nend\n".bytes)]
+  scenarios.run(main, autostart: false, files: files, scene)
+}
+
+// Returns the log of a run, which has to end soon after one period.
+fn run_once(exit_code: Int, options: Str = "") -> Text {
+  program = start_command("{once_command} {options}".trim())
+  expect program.wait_for_exit(1.5s) == exit_code
+  program.stderr()
+}
+
+fn after_first_run(scene: fn()) {
+  with_two_members(() => {
+    _ = run_once(0)
+    scene()
+  })
+}
+
+test "a single run applies the tree, and a second has nothing to do" with scenarios {
+  with_two_members(() => {
+    expect run_once(0).lines().map(line => copy line).sorted()
+      == both_have_own.lines().map(setting => "add {setting}").sorted()
+    expect settings() == both_have_own
+    expect report_of("acme").starts_with("ok\n") and report_of("bolt") == "ok\n{bolt_holds}"
+    expect run_once(0) == "" and settings() == both_have_own
+  })
+}
+
+test "a single run exits with 3 for a conflict, even an old one" with scenarios {
+  after_first_run(() => {
+    save(bolt_once, "port 5 vlan 100 200 201\nend\n")
+    conflicts = "acme: {conflict_100}bolt: {conflict_100}"
+    expect run_once(3) == "add vlan 201 bolt\nadd port 5 vlan 201 bolt\n{conflicts}"
+    expect run_once(3) == conflicts
+    expect report_of(each("acme", "bolt")).starts_with(conflict_100)
+  })
+}
+
+test "a single run exits with 3 for a problem, and applies the other files" with scenarios {
+  after_first_run(() => {
+    save(bolt_once, "port 5 vlan 200 5000\nend\n")
+    save(acme_once, "port 1 vlan 100 101\nend\n")
+    _ = run_once(3)
+    expect settings().lines().has("port 1 vlan 101 acme")
+    expect report_of("bolt").starts_with("problem: ")
+      and report_of("bolt").cut('\n').1 == bolt_holds
+  })
+}
+
+const once_roster =
+  "member acme in f1 ports 1 vlans 100\nmember bolt in f2 ports 5 vlans 200\nend\n"
+
+test "a single run exits with 3 for a refusal, and not for an ignored file" with scenarios {
+  with_two_members(() => {
+    save("in/f2/zed.intent", "port 6\nend\n")
+    write_file("etc/roster", once_roster.replace(" vlans 200", ""))
+    _ = run_once(3, "--roster etc/roster")
+    expect report_of("bolt") == "refused: vlan 200 isn't allowed\nholds port 5\n"
+
+    save("etc/roster", once_roster)
+    expect run_once(0, "--roster etc/roster").contains("ignored f2/zed.intent")
+    expect settings() == both_have_own
+  })
+}
+
+test "a single run on an empty tree makes no setting and no report" with scenarios {
+  scenarios.run(main, autostart: false, () => {
+    as_member(() => for folder in ["in", "out"] { io.make_folders(inside(folder)) })
+    expect run_once(0) == "" and settings() == ""
+    as_member(() => expect io.list_names("out/reports").is_empty())
+  })
+}
+
+test "a single run that can't start says why" with scenarios {
+  with_two_members(() => {
+    expect run_command("typo out --once")
+      == CommandResult { exit_code: 1, stderr: "port-intent: \"typo\": no such file or folder\n" }
+    expect run_command("in out --once --settle 0s").exit_code == 2
+    expect run_once(1, "--roster typo").starts_with("port-intent: roster: ")
+
+    _ = start_command("in out")
+    wait(1s)
+    expect run_once(1) == "port-intent: another copy is using out\n"
+  })
+}
+
+test "a single run that can't update a report exits with 1, even if there's a conflict"
+    with scenarios {
+  with_two_members(() => {
+    write_file(each("out/reports", "out/reports/acme.txt/notes"), "")
+    if each(false, true) { save(bolt_once, "port 5 vlan 100\nend\n") }
+    log = run_once(1)
+    expect log.count("acme: the report can't be written: ") == 1
+    expect log.ends_with("port-intent: the reports can't be updated\n")
+  })
+}
+
+test "a single run doesn't try again if the switch fails or the tree goes away" with scenarios {
+  with_two_members(() => {
+    program = start_command(once_command)
+    wait(500ms)
+    reason = each("line 1 isn't a setting", "was moved or removed")
+    if reason.starts_with("line") { save("out/switch.conf", "junk") } else { rename("in", "away") }
+    expect program.wait_for_exit(1s) == 1 and report_of("acme") == ""
+    expect program.stderr().lines() is [line] and line.ends_with(reason)
+  })
+}
+
+test "a single run frees a tag only after a period, and removes before it adds" with scenarios {
+  after_first_run(() => {
+    if each(true, false) { remove(acme_once) } else { save(acme_once, "end") }
+    save(bolt_once, "port 5 vlan 100 200\nend\n")
+    wait(1h)
+    program = start_command(once_command)
+    wait(990ms)
+    expect settings() == both_have_own
+    expect program.wait_for_exit(300ms) == 0
+    expect program.stderr()
+      == "remove port 1 vlan 100 acme\nremove vlan 100 acme\nremove port 1 acme\n"
+        + "add vlan 100 bolt\nadd port 5 vlan 100 bolt\n"
+  })
+}
+
+test "a single run that's stopped ends by its signal" with scenarios {
+  with_two_members(() => {
+    program = start_command(once_command)
+    wait(500ms)
+    program.signal(:term)
+    expect program.wait_for_exit(1s) == 143 and settings() == ""
+  })
+}

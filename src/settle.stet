@@ -186,6 +186,15 @@ pub fn Settler.is_all_pending(self, scan_began: MonotonicTime) -> Bool {
     and @sightings.all((_, sighting) => scan_began - sighting.since < @period)
 }
 
+// Returns the members whose readings hadn't lasted a full period when the latest scan began.
+pub fn Settler.pending(self, scan_began: MonotonicTime) -> Set<Member> {
+  Set.of(@sightings.filter_map((member, sighting) => if scan_began - sighting.since < @period {
+    copy member
+  } else {
+    none
+  }))
+}
+
 // Returns the earliest time at which another scan could settle something more.
 pub fn Settler.next_due(self, scan_began: MonotonicTime) -> MonotonicTime? {
   @sightings.map((_, sighting) => sighting.since + @period).filter(due => due > scan_began).min()

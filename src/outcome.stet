@@ -1,0 +1,28 @@
+// How things stand at the end of a run.
+import ./allocation { Holders }
+import ./items { Member }
+import ./ledger { Ledger }
+import ./tree { Reading, Scan }
+
+// A run that's stopped ends by its signal, so that code is only a fallback.
+pub table Outcome | exit_code: u8 {
+  all_well        | 0
+  needs_attention | 3
+  stopped         | 1
+}
+
+// Compares the files themselves with the holders. A refusal or a conflict leaves someone short.
+pub fn judge(scan: Scan, ledger: Ledger) -> Outcome {
+  is_all_well = ledger.problems.is_empty()
+    and not ledger.has_overdue()
+    and scan.found.all((member, reading) => is_granted(reading, member, ledger.holders))
+  if is_all_well { :all_well } else { :needs_attention }
+}
+
+fn is_granted(reading: Reading, member: Member, holders: Holders) -> Bool {
+  match reading {
+    :complete(wished) => wished.all(item => holders.get(item) == member)
+    :unconfirmed(version) => version.contents.all(item => holders.get(item) == member)
+    :absent | :unusable(_) => false
+  }
+}
