@@ -30,6 +30,10 @@ pub data Options {
 // How long a push may go on after the program has been asked to stop.
 pub const grace = 30s
 
+// How many settle periods a single run waits for files that keep changing. A roster that's saved
+// during the first one may need two more.
+const patience = 3
+
 const lease_warning = "Linux won't say whether a member's file is open for writing, as when "
   + "CAP_LEASE is missing, so a tag could be freed early if two programs write one file"
 
@@ -45,11 +49,13 @@ type Daemon {
   notices: Set<Text> = Set(),
   recent_loss: MonotonicTime? = none,  // When events were last lost, until a period has passed.
   has_warned_of_lease: Bool = false,
-  awaited: Set<Member> = Set(),  // The members whose files a single run is waiting for.
+  awaited: Set<Member> = Set(),   // The members whose files a single run is waiting for.
+  cutoff: MonotonicTime? = none,  // When it stops waiting.
 }
 
 // Runs until the task is canceled, and fails only if it can't read the roster, or learn who holds
-// what, at the start. But a single run ends once all has settled, or at its first failure.
+// what, at the start. But a single run ends once all has settled, at its cutoff, or at its first
+// failure.
 pub fn run(options: Options) -> Outcome {
   // There's one ledger, and it starts from what the switch holds.
   claim before Ledger.new(holders) {
@@ -122,7 +128,8 @@ fn Daemon.follow(edit self) -> Outcome {
     began = Clock.monotonic()
     (scan, is_stale) = @update_ledger(edit watcher, began)
     if tasks.is_canceled() { break }
-    if @standing() is not :unsettled and not watcher.settler.is_all_pending(began) {
+    is_last = @is_cut_off(began)
+    if @standing() is not :unsettled and (is_last or not watcher.settler.is_all_pending(began)) {
       has_settled = true
     }
 
@@ -138,18 +145,29 @@ fn Daemon.follow(edit self) -> Outcome {
 
     if @last_failure.take() is not none { Log.line("working again") }
     if has_settled { @report(scan) }
-    if @options.is_once and not @is_waiting(roster_due) { return @conclude(scan) }
+
+    if @options.is_once {
+      if is_last or not @is_waiting(roster_due) { return @conclude(scan, roster_due) }
+
+      // This counts from after the first round, so that a slow scan can't use the time up.
+      if @cutoff is none { @cutoff = Clock.monotonic() + @options.settle * patience }
+    }
 
     if not is_stale {
       var deadline = began + @options.rescan
       if watcher.settler.next_due(began) is some(due) { deadline = min(deadline, due) }
       if @recent_loss is some(loss) { deadline = min(deadline, loss + @options.settle) }
       if roster_due is some(due) { deadline = min(deadline, due) }
+      if @cutoff is some(cutoff) { deadline = min(deadline, cutoff) }
       @wait_for_change(edit watcher, deadline)
     }
   }
 
   :stopped
+}
+
+fn Daemon.is_cut_off(self, began: MonotonicTime) -> Bool {
+  @cutoff is some(cutoff) and began >= cutoff
 }
 
 // Returns whether a later round could apply more, even if nothing changes meanwhile.
@@ -160,8 +178,16 @@ fn Daemon.is_waiting(self, roster_due: MonotonicTime?) -> Bool {
     or (@recent_loss is not none and @ledger.has_overdue())
 }
 
-fn Daemon.conclude(self, scan: Scan) -> Outcome {
+fn Daemon.conclude(self, scan: Scan, roster_due: MonotonicTime?) -> Outcome {
   if tasks.is_canceled() { return :stopped }
+  if @standing() is :unsettled {
+    fail error.other("roster: it didn't settle, so nothing was applied")
+  }
+
+  if roster_due is not none {
+    Log.line("roster: it hasn't settled; the last good one stands")
+  }
+
   outcome.judge(scan, @ledger)
 }
 
@@ -333,6 +359,7 @@ fn Daemon.update_ledger(edit self, edit watcher: Watcher, began: MonotonicTime) 
       }
 
       @ledger.apply(settled, @roster(), may_take_back)
+      if @is_cut_off(began) { @ledger.note_unsettled(@awaited) }
     }
   }
 

@@ -24,10 +24,14 @@ with Fs, Disk, Disks, FileInfo, FileControl = contested_disk(),
 // Runs the daemon for as long as the scene lasts, which begins once the files have settled.
 fn beside_daemon(scene: concurrent fn() fails io.Error) { beside_daemon_from(10s, scene) }
 
-fn beside_daemon_from(start: Duration, scene: concurrent fn() fails io.Error) {
+fn usual_options() -> Options {
   // A test gives the daemon a roster by saving one first.
   roster = if Fs.files.has("etc/roster") { Place { folder: "etc", name: "roster" } } else { none }
-  options = Options { intents: "in", reports: "reports", roster, settle: 5s, rescan: 1m }
+  Options { intents: "in", reports: "reports", roster, settle: 5s, rescan: 1m }
+}
+
+fn beside_daemon_from(start: Duration, scene: concurrent fn() fails io.Error) {
+  options = usual_options()
   _ = tasks.cancel_when(
     () => run(options),
     () => {
@@ -397,4 +401,32 @@ test "a roster that's saved while the tree is away takes effect once it's back" 
     pause(2s)
     expect has_tag("bolt")
   })
+}
+
+// Returns how a single run ends, and after how many whole seconds.
+fn run_once_in_flood(seconds: Int) -> (Outcome, Int) {
+  options = Options { ..usual_options(), is_once: true }
+  began = Clock.monotonic()
+  (ended, _) = tasks.all(
+    () => (run(options), (Clock.monotonic() - began).seconds()),
+    () => lose_events_each_second(seconds),
+  )
+
+  ended
+}
+
+test "a flood doesn't delay a single run in which nothing is given up" {
+  io.save("in/b/bolt.intent", "port 2 vlan 11\nend")
+  expect run_once_in_flood(60) == (:all_well, 5) and has_setting("vlan 11 bolt")
+}
+
+test "a single run waits for a short flood to free a tag, and ends during a long one" {
+  match each("dropped", "deleted", "withdrawn") {
+    "dropped" => io.save("in/a/acme.intent", "port 1\nend")
+    "deleted" => io.remove("in/a/acme.intent")
+    else => save_roster("11")
+  }
+
+  expect run_once_in_flood(60) == (:needs_attention, 15) and has_tag("acme")
+  expect run_once_in_flood(3).1 == 8 and has_tag("bolt")
 }

@@ -32,6 +32,13 @@ pub fn Ledger.new(holders: Holders) -> Ledger {
 // Returns each member that has asked for something, or has a problem.
 pub fn Ledger.members(self) -> Set<Member> { Set.of(@wishes.keys() + @problems.keys()) }
 
+// Call this if there's no more time to wait for these members' files.
+pub fn Ledger.note_unsettled(edit self, members: Set<Member>) {
+  claim identical(@holders, old @holders) and identical(@wishes, old @wishes)
+
+  for member in members { @problems[member] = :unsettled }
+}
+
 // Without a roster, anyone may have anything.
 pub fn is_allowed(roster: Roster?, member: Member, item: Item) -> Bool {
   if roster is some(listed) { listed.allows(member, item) } else { true }

@@ -1185,3 +1185,136 @@ test "a single run that's stopped ends by its signal" with scenarios {
     expect program.wait_for_exit(1s) == 143 and settings() == ""
   })
 }
+
+// Returns a run that has ended by itself within four periods, while `stir` was done over and over.
+fn run_once_beside(options: Str, stir: fn()) -> HostProcess {
+  program = start_command("{once_command} {options}".trim())
+  for _ in 0..20 {
+    if program.wait_for_exit(200ms) is not none { return program }
+    stir()
+  }
+
+  panic("the run didn't end")
+}
+
+const unsettled =
+  "problem: the file hadn't settled when the run ended; the previous assignments stay\n"
+
+test "a single run waits for a file that's saved meanwhile" with scenarios {
+  after_first_run(() => {
+    program = start_command(once_command)
+    wait(800ms)
+    save(bolt_once, "port 5\nend\n")
+    wait(990ms)
+    expect settings() == both_have_own
+    expect program.wait_for_exit(300ms) == 0 and settings() == "{acme_has_own}port 5 bolt\n"
+  })
+}
+
+test "a member that never stops saving has a problem, and the other files apply" with scenarios {
+  after_first_run(() => {
+    save(acme_once, "port 1 vlan 100 101\nend\n")
+    program = run_once_beside("", () => {
+      _ = tasks.map([bolt_once, "in/cole.intent"], path => save(path, "port 6\nend\n"))
+    })
+
+    expect program.exit_code() == 3
+    expect program.stderr()
+      == "add vlan 101 acme\nadd port 1 vlan 101 acme\nbolt: {unsettled}cole: {unsettled}"
+    expect report_of("bolt") == "{unsettled}{bolt_holds}" and report_of("cole") == unsettled
+    expect report_of("acme").starts_with("ok\n")
+  })
+}
+
+test "the reports are written even if no file settles" with scenarios {
+  with_two_members(() => {
+    program = run_once_beside("", () => for path in [acme_once, bolt_once] { save(path, "end") })
+    expect program.exit_code() == 3 and report_of(each("acme", "bolt")) == unsettled
+  })
+}
+
+test "a single run ends though folders keep a deletion from settling" with scenarios {
+  after_first_run(() => {
+    remove(bolt_once)
+    program = run_once_beside("", () => {
+      as_member(() => io.make_folders("in/tmp"))
+      remove("in/tmp")
+    })
+
+    expect program.exit_code() == 3 and settings() == both_have_own
+    expect report_of("bolt") == "{unsettled}{bolt_holds}"
+  })
+}
+
+test "a single run doesn't wait for an ignored file" with scenarios {
+  with_two_members(() => {
+    write_file("etc/roster", once_roster)
+    (options, path) = each(("", "in/Zed.intent"), ("--roster etc/roster", "in/f2/acme.intent"))
+    program = start_command("{once_command} {options}".trim())
+    for _ in 0..75 {
+      wait(20ms)
+      save(path, "end")
+    }
+
+    expect program.exit_code() == 0 and settings() == both_have_own
+  })
+}
+
+test "a single run doesn't wait for a file that stays open" with scenarios {
+  after_first_run(() => {
+    _ = tasks.all(
+      () => as_member(() => {
+        file = io.open_to_write(inside(bolt_once))
+        file.write_at(0, "port 5         ")
+        _ = tasks.sleep(5s)
+      }),
+      () => run_once(3),
+    )
+
+    expect settings() == both_have_own and report_of("bolt").contains("is still open for writing")
+  })
+}
+
+test "a single run applies nothing if the roster never settles" with scenarios {
+  after_first_run(() => {
+    write_file("etc/roster", once_roster)
+    remove(bolt_once)
+    is_removed = each(false, true)
+    program = run_once_beside("--roster etc/roster", () => if is_removed {
+      remove("etc/roster")
+    } else {
+      save("etc/roster", once_roster)
+    })
+
+    expect program.exit_code() == 1 and settings() == both_have_own
+    expect program.stderr().ends_with("roster: it didn't settle, so nothing was applied\n")
+    expect report_of("bolt") == "ok\n{bolt_holds}"
+  })
+}
+
+test "a single run follows a roster that's saved meanwhile and strikes a member off"
+    with scenarios {
+  after_first_run(() => {
+    write_file("etc/roster", once_roster)
+    program = start_command("{once_command} --roster etc/roster")
+    wait(900ms)
+    save("etc/roster", once_roster.replace("member bolt", "# member bolt"))
+    expect program.wait_for_exit(2.5s) == 0 and settings() == acme_has_own
+    expect read_file("out/reports/bolt.txt") is none
+  })
+}
+
+test "a roster that has settled stands if a later save doesn't" with scenarios {
+  after_first_run(() => {
+    write_file("etc/roster", once_roster)
+    var turn = 0
+    program = run_once_beside("--roster etc/roster", () => {
+      turn += 1
+      if turn == 4 { save(bolt_once, "port 5\nend\n") }
+      if turn > 6 { save("etc/roster", once_roster.replace(" vlans 100", "")) }
+    })
+
+    expect program.exit_code() == 0 and settings() == "{acme_has_own}port 5 bolt\n"
+    expect program.stderr().ends_with("roster: it hasn't settled; the last good one stands\n")
+  })
+}

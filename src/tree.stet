@@ -42,6 +42,7 @@ pub type Problem =
   | empty_tree
   | no_folder(folder: Text)
   | misplaced(path: Text)
+  | unsettled
 
 pub Problem is Shown {
   fn text(self) -> Text {
@@ -56,6 +57,7 @@ pub Problem is Shown {
       :empty_tree => "the tree has no member's file at all"
       :no_folder(folder) => "the folder {folder} is missing, can't be read or is behind a link"
       :misplaced(path) => "{path} isn't in the folder that the roster lists"
+      :unsettled => "the file hadn't settled when the run ended"
     }
   }
 }
