@@ -188,6 +188,14 @@ fn Daemon.conclude(self, scan: Scan, roster_due: MonotonicTime?) -> Outcome {
     Log.line("roster: it hasn't settled; the last good one stands")
   }
 
+  // The ledger doesn't know of a member that holds nothing and has no file.
+  if scan.found.is_empty()
+      and @ledger.members().is_empty()
+      and reports.has_any_news(@options.reports) {
+    Log.line("the tree has no member's file at all, so the old reports stand")
+    return :needs_attention
+  }
+
   outcome.judge(scan, @ledger)
 }
 
@@ -343,7 +351,7 @@ fn Daemon.update_ledger(edit self, edit watcher: Watcher, began: MonotonicTime) 
 
   if not tasks.is_canceled() {
     watcher.saves.remember(readings)
-    if @options.is_once { @awaited = watcher.settler.pending(began) }
+    if @options.is_once { @awaited = @members_to_await(watcher, began) }
     if @standing() is not :unsettled {
       may_take_back = @standing() is :confirmed and watcher.settler.has_waited_out_loss(began)
       settled = watcher.settler.settled(began)
@@ -366,16 +374,26 @@ fn Daemon.update_ledger(edit self, edit watcher: Watcher, began: MonotonicTime) 
   (scan, is_stale)
 }
 
-// A roster that may be half overwritten strikes nobody off.
+// Returns the members whose files, as they are now, this round can't give to the ledger.
+fn Daemon.members_to_await(self, watcher: Watcher, began: MonotonicTime) -> Set<Member> {
+  var members = watcher.settler.pending(began).union(watcher.saves.disturbed)
+  if @standing() is :unsettled { members.add_all(watcher.found) }
+  members
+}
+
+// A roster that may be half overwritten strikes nobody off. A single run also waits out the absence
+// of a newcomer, which may be in the middle of a save.
 fn Daemon.members_that_may_leave(self) -> Set<Member> {
   claim if @standing() is :unconfirmed and @roster() is some(listed) {
     every member in result { listed.listings.has(member) }
   }
 
+  var known = @ledger.members()
+  known.add_all(@awaited)
   if @standing() is :unconfirmed and @roster() is some(listed) {
-    @ledger.members().filter(member => listed.listings.has(member))
+    known.filter(member => listed.listings.has(member))
   } else {
-    @ledger.members()
+    known
   }
 }
 

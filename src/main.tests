@@ -1318,3 +1318,79 @@ test "a roster that has settled stands if a later save doesn't" with scenarios {
     expect program.stderr().ends_with("roster: it hasn't settled; the last good one stands\n")
   })
 }
+
+test "a single run waits for a newcomer whose file is away in the middle of a save" with scenarios {
+  with_two_members(() => {
+    (name, away) = each((bolt_once, "in/f2/bolt.intent~"), ("in/f2", "away"))
+    program = start_command(once_command)
+    wait(600ms)
+    rename(name, away)
+    wait(900ms)
+    rename(away, name)
+    expect program.wait_for_exit(1.5s) == 0 and settings() == both_have_own
+  })
+}
+
+test "a newcomer is waited for even if its file settled before the roster" with scenarios {
+  with_two_members(() => {
+    write_file("etc/roster", once_roster)
+    program = start_command("{once_command} --roster etc/roster")
+    wait(700ms)
+    save("etc/roster", once_roster)
+    wait(700ms)
+    rename(bolt_once, "away")
+    wait(600ms)
+    rename("away", bolt_once)
+    expect program.wait_for_exit(1.5s) == 0 and settings() == both_have_own
+  })
+}
+
+test "a newcomer whose file stays away is forgotten" with scenarios {
+  with_two_members(() => {
+    program = start_command(once_command)
+    wait(600ms)
+    remove(bolt_once)
+    expect program.wait_for_exit(1.3s) == 0 and settings() == acme_has_own
+    expect read_file("out/reports/bolt.txt") is none
+  })
+}
+
+test "a single run waits for a file that comes just after its last scan" with scenarios {
+  with_two_members(() => {
+    program = start_command(once_command)
+    wait(1.02s)
+    save("in/cole.intent", "port 6\nend\n")
+    expect program.wait_for_exit(1.3s) == 0 and report_of("cole") == "ok\nholds port 6\n"
+  })
+}
+
+test "a single run exits with 3 if a member's file may be in a folder that it can't read"
+    with scenarios {
+  with_two_members(() => {
+    write_file("etc/roster", once_roster)
+    (folder, options, exit_code) =
+      each(("f3", "", 3), ("lost+found", "", 0), ("f3", "--roster etc/roster", 0))
+    write_file("in/{folder}/cole.intent", "port 6\nend\n")
+    as_member(() => file_details.chmod(inside("in/{folder}"), 0))
+    expect run_once(exit_code, options).contains("the folder f3 can't be read") == (folder == "f3")
+    expect settings() == both_have_own
+  })
+}
+
+test "a single run on an emptied tree exits with 3, unless nobody held or wanted anything"
+    with scenarios {
+  with_two_members(() => {
+    (acme, bolt, first, second) = each(
+      ("port 1\nend", "port 2\nend", 0, 3),
+      ("port 1\nend", "port 1\nend", 3, 3),
+      ("end", "end", 0, 0),
+    )
+
+    for (path, text) in [(acme_once, acme), (bolt_once, bolt)] { save(path, text) }
+    _ = run_once(first)
+    before = settings()
+    for path in [acme_once, bolt_once] { remove(path) }
+    expect run_once(second).contains("the tree has no member's file at all") == (second == 3)
+    expect settings() == before
+  })
+}

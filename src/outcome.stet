@@ -11,9 +11,11 @@ pub table Outcome | exit_code: u8 {
   stopped         | 1
 }
 
-// Compares the files themselves with the holders. A refusal or a conflict leaves someone short.
+// Compares the files themselves with the holders. A refusal or a conflict leaves someone short,
+// and so may a folder that wasn't read.
 pub fn judge(scan: Scan, ledger: Ledger) -> Outcome {
-  is_all_well = ledger.problems.is_empty()
+  is_all_well = scan.blind_spot() is none
+    and ledger.problems.is_empty()
     and not ledger.has_overdue()
     and scan.found.all((member, reading) => is_granted(reading, member, ledger.holders))
   if is_all_well { :all_well } else { :needs_attention }

@@ -158,12 +158,21 @@ pub fn publish(folder: Path, ledger: Ledger, scan: Scan) -> Published {
 // doesn't know of a member that holds nothing until its file has settled, so the scan has to agree.
 fn tidy(folder: Path, reports: Map<Member, Report>, scan: Scan) {
   io.make_folders(folder, durable: false)
-  for name in io.list_names(folder) {
-    member = Member.of(name.strip_suffix(suffix) else continue) else continue
+  for member in members_reported(folder) {
     if not reports.has(member) and scan.shows_absent(member) {
-      io.remove("{folder}/{name}", durable: false)
+      io.remove(report_path(folder, member), durable: false)
     }
   }
+}
+
+fn members_reported(folder: Path) -> List<Member> {
+  io.list_names(folder).filter_map(name => Member.of(try name.strip_suffix(suffix)))
+}
+
+// Returns whether any report says more than `ok`.
+pub fn has_any_news(folder: Path) -> Bool {
+  blank = Report {}.contents()
+  members_reported(folder).any(member => io.read(report_path(folder, member)) != blank.bytes)
 }
 
 fn report_path(folder: Path, member: Member) -> Path { "{folder}/{member}{suffix}" }

@@ -100,7 +100,7 @@ pub fn Trail.judge<T: Equal + Copy + Owned>(self, reading: FileReading<T>) -> Fi
 pub type Saves {
   trails: Map<Member, Trail<Set<Item>>> = Map(),
   // The members whose files have changed since the latest scan began.
-  disturbed: Set<Member> = Set(),
+  pub readonly disturbed: Set<Member> = Set(),
 }
 
 // The watch has shown no close or rename of the file since it began, or since the last write.
