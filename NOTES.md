@@ -6,6 +6,8 @@
   even if no known member has a problem, since a member's file may be in there (rule 14).
 - **Without CAP_LEASE, should `--once` free what another user's file gave up?** It doesn't, since
   that save came before the start (rules 2 and 11). Saving again only helps during a run.
+- **Should `--once` give up on a mount that has hung?** It doesn't, which is a gap in rule 13. A
+  call on a file waits for as long as Linux does, and no limit tells a dead disk from a slow one.
 
 ## Rules that always hold
 1. No port or VLAN tag belongs to two members, and my ports carry only my tags.
@@ -130,4 +132,5 @@
 - In a tree with no member's file, an old report that isn't `ok` makes the exit code 3, even if its
   member holds nothing.
 - If a report can't be written, the switch has already changed, and the other reports are tried.
+- Reports aren't synced, so a power cut just after a run can spoil them until the next one.
 - A signal ends the run as it does the running program, and never with 0.

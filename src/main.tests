@@ -937,7 +937,8 @@ fn Building.write(edit self, name: Name, file: Asking) {
   }
 }
 
-fn Building.act(edit self, deed: Deed, edit program: HostProcess) {
+// A restart is the caller's to make.
+fn Building.act(edit self, deed: Deed) {
   match deed {
     :ask(name, first, second) => @write(name, :tags([first, second]))
     :spoil_file(name) => @write(name, :spoiled)
@@ -967,12 +968,12 @@ fn Building.act(edit self, deed: Deed, edit program: HostProcess) {
       save("etc/roster", "member idle in .\n")
       @is_roster_whole = false
     }
-    :restart => if @is_roster_whole {
-      stop(program)
-      program = start_command(quick_command)
-      for name, edit tenant in @tenants { tenant.wished.retain(tag => @holders.get(tag) == name) }
-    }
+    :restart => {}
   }
+}
+
+fn Building.forget_waiting(edit self) {
+  for name, edit tenant in @tenants { tenant.wished.retain(tag => @holders.get(tag) == name) }
 }
 
 fn Building.askers(self, tag: Int) -> List<Name> {
@@ -1016,15 +1017,25 @@ fn Building.check(self) {
   }
 }
 
+fn with_building_files(scene: fn()) {
+  files = ["in/idle.intent", "in/acme/notes", "in/bolt/notes", "in/cole/notes", "etc/roster"]
+  scenarios.run(main, autostart: false, files: files.map(path => (path, "end".bytes)), scene)
+}
+
 // Acme starts with tags 1 and 2, and Bolt is waiting for tag 2.
 fn check_deeds(deeds: [Deed]) {
-  files = ["in/idle.intent", "in/acme/notes", "in/bolt/notes", "in/cole/notes", "etc/roster"]
-  scenarios.run(main, autostart: false, files: files.map(path => (path, "end".bytes)), () => {
+  with_building_files(() => {
     var building = Building { tenants: Map.of(Name.all, name => (name, Tenant {})) }
     building.save_roster()
     var program = start_command(quick_command)
     for deed in [Deed.ask(:acme, 1, 2), :ask(:bolt, 2, 3)] + deeds {
-      building.act(deed, edit program)
+      building.act(deed)
+      if deed is :restart and building.is_roster_whole {
+        stop(program)
+        program = start_command(quick_command)
+        building.forget_waiting()
+      }
+
       wait(2s)
       building.settle()
       building.check()
@@ -1392,5 +1403,101 @@ test "a single run on an emptied tree exits with 3, unless nobody held or wanted
     for path in [acme_once, bolt_once] { remove(path) }
     expect run_once(second).contains("the tree has no member's file at all") == (second == 3)
     expect settings() == before
+  })
+}
+
+// The ticket's rule, in the model's terms.
+fn Building.needs_attention(self) -> Bool {
+  @tenants.any(
+    (_, tenant) => tenant.has_problem()
+      or tenant.wished.any(tag => not tenant.may_have(tag) or @askers(tag).size > 1)
+  )
+}
+
+test "after each deed, a single run matches the model, and so does its exit code" (deeds: Deeds)
+    with scenarios {
+  set_time_limit(120s)
+  with_building_files(() => {
+    var building = Building { tenants: Map.of(Name.all, name => (name, Tenant {})) }
+    building.save_roster()
+    for deed in [Deed.ask(:acme, 1, 2)] + deeds {
+      building.act(deed)
+      if building.is_roster_whole {
+        building.forget_waiting()
+        building.settle()
+        _ = run_once(if building.needs_attention() { 3 } else { 0 }, "--roster etc/roster")
+      } else {
+        _ = run_once(1, "--roster etc/roster")
+      }
+
+      if building.is_roster_whole { building.check() }
+    }
+  })
+}
+
+// The edits that the members make together, every 400 ms of a run.
+type Bursts = List<(Edit?, Edit?, Edit?)> where it.size <= 10
+
+test "whenever members edit, a single run ends, and 0 means that each has what it asked for" (
+  bursts: Bursts,
+) with scenarios {
+  scenarios.run(main, autostart: false, files: [("in/idle.intent", "end")], () => {
+    program = start_command(once_command)
+    var latest = Map.of(Name.all, name => (name, Edit.delete))
+    for (acme, bolt, cole) in bursts {
+      turn = Turn { acme, bolt, cole, pause: :instant }
+      _ = tasks.map(Name.all, name => if turn.edit_of(name) is some(change) { change.make(name) })
+      for name, edit file in latest { file = turn.edit_of(name) else continue }
+      if program.wait_for_exit(400ms) is not none { break }
+    }
+
+    exit_code = program.wait_for_exit(3.5s)
+    has_news = Name.all.any(name => report_of(name.name).lines().first() is not none | some("ok"))
+    expect exit_code == if has_news { 3 } else { 0 }
+    if has_news { return }
+
+    for name, file in latest {
+      expect file is not :write_half
+      expect report_of(name.name).starts_with("ok\n") == (file is :write(_, _))
+      for tag in 1..=3 {
+        expect (holder_of(tag) == name) == not file.gives_up(tag)
+        expect report_of(name.name).contains("holds vlan {tag}\n") == not file.gives_up(tag)
+      }
+    }
+  })
+}
+
+fn expect_bolt_has_acmes_tag() {
+  expect settings() == "port 1 acme\n{bolt_has_100}" and report_of("acme") == "ok\nholds port 1\n"
+  expect report_of("bolt") == "ok\nholds port 5\nholds vlan 100\nholds port 5 vlan 100\n"
+}
+
+test "whatever fails, a single run ends, 0 means that all was applied, and the next run mends it"
+    with scenarios {
+  after_first_run(() => {
+    save(acme_once, "port 1\nend\n")
+    save(bolt_once, "port 5 vlan 100\nend\n")
+    program = start_command(once_command)
+    simulate(() => {
+      exit_code = program.wait_for_exit(2m)
+      expect exit_code is not none
+      if exit_code == 0 { expect_bolt_has_acmes_tag() }
+    })
+
+    _ = run_once(0)
+    expect_bolt_has_acmes_tag()
+  })
+}
+
+test "a slow first round doesn't use up a single run's time" with scenarios {
+  after_first_run(() => {
+    save(acme_once, "port 1\nend\n")
+    save(bolt_once, "port 5 vlan 100\nend\n")
+    expect main_host().edit_disk(disk => disk.stall(each("out/switch.conf", acme_once)))
+    program = start_command(once_command)
+    wait(20s)
+    resume_switch()
+    expect program.wait_for_exit(3s) == 0
+    expect_bolt_has_acmes_tag()
   })
 }
