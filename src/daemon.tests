@@ -430,3 +430,10 @@ test "a single run waits for a short flood to free a tag, and ends during a long
   expect run_once_in_flood(60) == (:needs_attention, 15) and has_tag("acme")
   expect run_once_in_flood(3).1 == 8 and has_tag("bolt")
 }
+
+test "a single run fails if the switch doesn't answer, and doesn't ask again" {
+  io.save("in/b/bolt.intent", "port 2 vlan 11\nend")
+  Switch.add.answer_next(:timed_out)
+  expect run(Options { ..usual_options(), is_once: true }) fails switch.SwitchError.no_answer
+  expect Switch.add.calls.size == 1
+}

@@ -18,6 +18,16 @@ def program(*options, **how):
         daemon.wait()
 
 
+def run_once(*options, out="out", **how):
+    """Returns the exit code of a run with --once."""
+    command = [os.environ["PROGRAM"], "in", out, "--once", "--settle", "1s", *options]
+    began = time.monotonic()
+    with open("log", "a") as log:
+        exit_code = subprocess.run(command, stderr=log, timeout=30, **how).returncode
+    print(f"a single run exited with {exit_code} after {time.monotonic() - began:.1f} s")
+    return exit_code
+
+
 def text_of(name):
     return Path(name).read_text() if Path(name).exists() else ""
 

@@ -10,7 +10,7 @@ import sys
 import time
 from pathlib import Path
 
-from running import has_setting, program, report_of, text_of, wait_for, wait_until
+from running import has_setting, program, report_of, run_once, text_of, wait_for, wait_until
 
 MEMBER_ID = 12345
 PR_CAPBSET_DROP = 24
@@ -102,5 +102,13 @@ with open(ROSTER, "r+b", buffering=0) as file:
         assert has_setting("port 2 bolt") and "saved again" in text_of("log")
         file.close()
         wait_until(lambda: not holds(300) and not has_setting("port 2 bolt"))
+
+# A single run never sees the save, so it takes CAP_LEASE to give anything up.
+os.remove("in/bolt.intent")
+save_by_rename(ACME, "port 1 vlan 500\nend\n")
+assert run_once(preexec_fn=lambda: drop_capabilities(None)) == 0 and holds(500)
+save_by_rename(ACME, "port 1\nend\n")
+assert run_once(preexec_fn=lambda: drop_capabilities(None)) == 3 and holds(500)
+assert run_once(preexec_fn=lambda: drop_capabilities(CAP_LEASE)) == 0 and not holds(500)
 
 assert "lost+found" not in text_of("log")
