@@ -65,6 +65,10 @@ pub fn run(options: Options) -> Outcome {
   claim never uses switch.push except [Daemon.follow]
   claim never uses Ledger.apply except [Daemon.follow]
 
+  // A single run tries nothing again, and only the loop can say that all is well.
+  claim if options.is_once { Daemon.pause_after_failure never called }
+  claim if succeeds and result is :all_well { last Daemon.follow returned :all_well }
+
   roster_file = options.roster.map(place => RosterFile.open(place, options.settle))
   var daemon = Daemon { options, ledger: Ledger.new(switch.read_holders()), roster_file }
   if options.is_once { return daemon.follow() }
@@ -117,6 +121,23 @@ fn Daemon.follow(edit self) -> Outcome {
   // No change is taken from the tree's watch without being noted. The roster has its own.
   claim never uses TreeWatch.next_skipping except [Watcher.take_changes, RosterFile.catch_up]
 
+  // All is only well if the last push gave each file in the last scan all that it asks for, and
+  // the reports were then updated.
+  claim if succeeds and result is :all_well {
+    last tree.scan returned scan
+      and last switch.push(pushed) returned _
+      and outcome.has_everything(scan, pushed)
+      and last reports.publish(_, reported, _) returned published
+      and identical(reported.holders, pushed)
+      and not published.has_failed
+  }
+
+  // From its second round, a single run has a cutoff, which never moves. No round follows one that
+  // began at the cutoff or later.
+  claim before Daemon.update_ledger(daemon, _, _) {
+    if old @options.is_once { has_time_left(daemon.cutoff) }
+  }
+
   var watcher = Watcher.start(@options.intents, @options.settle)
 
   // A new ledger knows of no conflicts until the files have settled, so the last run's reports
@@ -124,17 +145,20 @@ fn Daemon.follow(edit self) -> Outcome {
   var has_settled = false
 
   while not tasks.is_canceled() {
+    invariant @options.is_once == old @options.is_once
+    invariant if @options.is_once { has_time_left(@cutoff) }
+
     roster_due = if edit @roster_file is some(file) { file.update() } else { none }
     began = Clock.monotonic()
     (scan, is_stale) = @update_ledger(edit watcher, began)
     if tasks.is_canceled() { break }
-    is_last = @is_cut_off(began)
+    @log_loss(watcher.settler.last_loss, began)
+    if scan.has_unknown_writers or @roster_file?.has_unknown_writer == true { @warn_of_lease() }
+
+    is_last = @options.is_once and (@is_cut_off(began) or not @is_waiting(roster_due))
     if @standing() is not :unsettled and (is_last or not watcher.settler.is_all_pending(began)) {
       has_settled = true
     }
-
-    @log_loss(watcher.settler.last_loss, began)
-    if scan.has_unknown_writers or @roster_file?.has_unknown_writer == true { @warn_of_lease() }
 
     // The watch stays on while the switch is down, so that no save's close is missed.
     tasks.uncanceled(forever, () => switch.push(@ledger.holders)) catch e {
@@ -145,12 +169,11 @@ fn Daemon.follow(edit self) -> Outcome {
 
     if @last_failure.take() is not none { Log.line("working again") }
     if has_settled { @report(scan) }
+    if is_last { return @conclude(scan, roster_due) }
 
-    if @options.is_once {
-      if is_last or not @is_waiting(roster_due) { return @conclude(scan, roster_due) }
-
-      // This counts from after the first round, so that a slow scan can't use the time up.
-      if @cutoff is none { @cutoff = Clock.monotonic() + @options.settle * patience }
+    // This counts from after the first round, so that a slow scan can't use the time up.
+    if @options.is_once and @cutoff is none {
+      @cutoff = Clock.monotonic() + @options.settle * patience
     }
 
     if not is_stale {
@@ -168,6 +191,13 @@ fn Daemon.follow(edit self) -> Outcome {
 
 fn Daemon.is_cut_off(self, began: MonotonicTime) -> Bool {
   @cutoff is some(cutoff) and began >= cutoff
+}
+
+// Each round so far began before this cutoff, unless none had been set yet.
+spec fn has_time_left(cutoff: MonotonicTime?) -> Bool {
+  every Daemon.update_ledger(earlier, _, began) returned _ {
+    cutoff is some(end) and (earlier.cutoff is none or (earlier.cutoff == end and began < end))
+  }
 }
 
 // Returns whether a later round could apply more, even if nothing changes meanwhile.
@@ -401,13 +431,14 @@ fn Daemon.report(edit self, scan: Scan) {
   published = reports.publish(@options.reports, @ledger, scan)
   var notices = scan.notices() + published.notices
   if @standing() is :unconfirmed and @ledger.has_overdue() { notices.push(roster_warning) }
-  if tasks.is_canceled() { return }
+  if not tasks.is_canceled() {
+    for notice in notices {
+      if not @notices.has(notice) { Log.line(system.unquoted_line(notice)) }
+    }
 
-  for notice in notices {
-    if not @notices.has(notice) { Log.line(system.unquoted_line(notice)) }
+    @notices = Set.of(notices)
   }
 
-  @notices = Set.of(notices)
   if @options.is_once and published.has_failed { fail error.other("the reports can't be updated") }
 }
 

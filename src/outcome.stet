@@ -11,9 +11,25 @@ pub table Outcome | exit_code: u8 {
   stopped         | 1
 }
 
+// Wherever a file could be was read, and each member whose file was found has all that it asks for.
+pub spec fn has_everything(scan: Scan, holders: Holders) -> Bool {
+  scan.blind_spot() is none and every member, reading in scan.found {
+    match reading {
+      :complete(wished) => every item in wished { holders.get(item) == member }
+      :unconfirmed(version) => every item in version.contents { holders.get(item) == member }
+      :absent | :unusable(_) => false
+    }
+  }
+}
+
 // Compares the files themselves with the holders. A refusal or a conflict leaves someone short,
 // and so may a folder that wasn't read.
 pub fn judge(scan: Scan, ledger: Ledger) -> Outcome {
+  claim (result is :all_well)
+    == (has_everything(scan, ledger.holders)
+      and ledger.problems.is_empty()
+      and not ledger.has_overdue())
+
   is_all_well = scan.blind_spot() is none
     and ledger.problems.is_empty()
     and not ledger.has_overdue()

@@ -140,6 +140,9 @@ pub fn publish(folder: Path, ledger: Ledger, scan: Scan) -> Published {
 
   claim every member, _ in reports_for(ledger) { save_report(member: member) called }
 
+  // No failure is kept quiet.
+  claim result.has_failed or (save_report never failed and tidy never failed)
+
   reports = reports_for(ledger)
   var published = Published {}
   tidy(folder, reports, scan) catch e { published.note_failure("the reports can't be tidied: {e}") }
