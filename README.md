@@ -22,9 +22,10 @@ It runs until it's stopped, and only reads `intents`. After five seconds:
 | `--roster` | none | the file that lists the members, and what each may have |
 | `--settle` | `5s` | how long a file has to stay the same, or stay away, before that counts |
 | `--rescan` | `1m` | how often the tree and the switch are read even if no change is reported |
+| `--once` | off | whether to [apply the tree once](#applying-the-tree-once), and exit |
 
 It exits with 1 if it can't start, and with 2 for a wrong command line. Once it's running, it logs a
-failure and tries again.
+failure and tries again, unless it has `--once`.
 
 It needn't run as root, but **give it CAP_LEASE,** as with `AmbientCapabilities=CAP_LEASE` in a
 systemd unit. Only then does Linux tell it whether another user's file is still open for writing.
@@ -86,6 +87,36 @@ can't be read or doesn't parse at the start, the program exits with 1.
   everything two periods after the save, so long as some listed member has a file.
 
 NOTES.md has the finer rules.
+
+## Applying the tree once
+To change the switch only after a review, or from a nightly job:
+
+    out/port-intent intents state --once
+
+This makes and logs the changes that the running program would, writes the reports, and exits. It
+works with all the other options. It takes one settle period, and waits up to three for a file that
+keeps changing. That member then keeps what it has, with a problem.
+
+| Exit code | How things stand |
+|-|-|
+| 0 | Every member has all that its file asks for, and its report begins with `ok`. Ignored files don't matter. |
+| 3 | Some member has a problem, a conflict, or something refused or overdue, even if that's old news. Or there's no roster, and a folder can't be read. The log says which. All that could be applied has been. |
+| 1 | It couldn't start, read the top folder, or update the switch or a report, or the roster never settled. It says why, and doesn't try again. This comes before 3. |
+| 2 | The command line is wrong. |
+
+**Run it as root, or with CAP_LEASE.** It never sees the saves that came before it, so otherwise
+another user's file can give nothing up, and another user's roster takes nothing back.
+
+### Previewing a roster
+Run once on a copy of the output folder. That changes nothing in `state`, and the program may be
+running there meanwhile.
+
+    rm -rf preview && cp -r state preview
+    out/port-intent intents preview --once --roster new-roster
+    diff -r state preview
+
+The log has each removal and addition that the new roster would bring, and `preview/reports` has
+what each member would be told. Any edits to members' files that are yet to be applied show up too.
 
 ## What large files cost
 A file may be up to 1 MiB, and there's no limit on how many there are. Each scan reads them all, so
@@ -158,6 +189,15 @@ free tag during a flood is only tested. So is that one member's moves only delay
 if they may have left the tree empty. With a roster, taking in a change to a folder or a namesake
 only starts the period again of an absent member that belongs in or under it, or has that name.
 
+**A single run (13, 14).**
+- It only finds all to be well if its last scan read wherever a member's file could be, and its last
+  push succeeded and gave each file that was found all that it asks for. Every report was then
+  updated from those same holders, with no failure. The files are compared with the holders on every
+  run. Turning that finding into the exit code, and that the reports then say `ok`, are only tested.
+- After its first round it has a cutoff, which never moves, and no round follows one that began at
+  the cutoff or later. It never pauses to try again. That the cutoff is three periods away, and that
+  each round ends, are only tested. A mount that has hung holds it up for as long as that lasts.
+
 ## What's only tested
 - Parsing, and so that a half-written file never parses.
 - That a leased file or a named pipe keeps nobody waiting.
@@ -166,10 +206,13 @@ only starts the period again of an absent member that belongs in or under it, or
 - That the loop wakes when it should, so that a change reaches the switch and the reports in the
   end.
 - The roster's rules as a whole, against a model of them.
+- That a single run ends as soon as all has settled, and whether it exits with 1 or 3. Its switch,
+  reports and exit code are compared with that model too.
 - The switch's file, and what's logged.
 - Restarts, kills, power cuts and a failing disk, on a simulated machine.
 
 The scripts in test/ run the built program against real saves of five kinds, against leases, a flood
 of writes and a changing roster, and with 4,094 members, a file of the largest size and a roster of
-that size. One runs it with no capabilities on another user's files, which stands in for an ordinary
-user. That one is skipped unless the tests run as root.
+that size. One tries `--once` and the preview above. One runs it with no capabilities on another
+user's files, which stands in for an ordinary user. That one is skipped unless the tests run as
+root.
