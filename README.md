@@ -129,7 +129,19 @@ ask for as much as fits.
 | 20 | 1.9 GB | 4 to 6 s |
 
 ## What's proved
-The numbers are those of the rules in NOTES.md.
+The numbers are those of the rules in NOTES.md. The program works in rounds. Each one scans the
+tree, decides who holds what, and pushes that to the switch. Linux also reports changes to it
+through a watch.
+
+Three gaps run through these proofs:
+- **They start from what the scan, the watch and the parser return.** Which file name is whose, and
+  which folders are skipped, are only tested.
+- **Nothing proves that the watch is read in time, or that a round is quick.** A member that keeps
+  renaming a large folder can hold up everyone for minutes. Changes go unread meanwhile, so a tag
+  can be freed early. REVIEWS.md has both bugs.
+- **What a member "asks for" is its last usable file to have settled in this run.** Until there is
+  one, it asks for just what it holds. So after a start, and with `--once`, a tie can go to the
+  member whose file is first to be usable and settled.
 
 **One holder (1).**
 - Each port and tag is assigned to at most one member, which asked for it. A port only carries tags
@@ -137,10 +149,10 @@ The numbers are those of the rules in NOTES.md.
 - A free port or tag goes to a member exactly when no other asks for it. Refused requests don't
   count.
 
-**Nothing is freed early (2, 3, 8, 9).**
-- In a round of the loop, a member only loses a port or a tag if that round's scan shows it given
-  up, or the roster takes it back, and its settle period had run before the scan began. What's
-  pushed is the ledger's holders as that round left them, and nothing else changes the switch.
+**When something is freed (2, 3, 8, 9).**
+- A member only loses a port or a tag if that round's scan shows it given up, or the roster takes it
+  back. Either way, its settle period had run before the scan began. What's pushed is what that
+  round decided, and nothing else changes the switch.
 - "Given up" means that the member's file either wasn't found, or parsed and leaves the item out.
   Without a roster, every folder was read too, apart from the top's `lost+found`. A member whose
   file is unsettled or unusable keeps everything.
@@ -148,15 +160,12 @@ The numbers are those of the rules in NOTES.md.
 - Nobody loses anything in a round whose scan found no member's file. That absence starts again
   after the tree was empty between two scans is only tested.
 - A file only gives something up if Linux said that it isn't open for writing, or else the watch has
-  reported a close or a rename into place since it last reported a write. That the close or rename
-  was of this very file, and not of one with the same name in another folder, is only tested.
-- Once a file has settled as absent, or as complete and without an item, the ledger does free it.
-- A period only runs on while the scans agree. Each change that's read from the watch starts the
-  periods again that it puts in doubt, and nothing ever shortens one. The watch is read between each
-  scan and its decision.
-
-These proofs start from what the walk, the watch and the parser return. Which file name is whose,
-which folders are skipped, and that the watch's changes get read in time, are only tested.
+  reported a close or a rename into place since it last reported a write. Any program's close
+  counts. That it was of this very file, and not of a namesake in another folder, is only tested.
+- Once a file has settled as absent, or as complete and without an item, that item is freed.
+- A period only runs on while the scans agree. A change that may affect a file starts its period
+  again, once it's read from the watch, and nothing ever shortens a period. The watch is read
+  between each scan and its decision, but not always to its end.
 
 **The roster (10, 11, 12).**
 - Nobody is given a port or a tag that the roster in effect doesn't allow, and no holder changes
@@ -171,10 +180,10 @@ which folders are skipped, and that the watch's changes get read in time, are on
 - A scan opens no file but those at listed places, and takes wishes from no other. That a listed
   member isn't absent while its folder or file is out of place is only tested.
 
-**Both are told (4).** If two members' settled files ask for the same port or tag, and neither is
-refused, each one's own report has that conflict. Whenever the reports are written, every member's
-is tried, and unless that fails, its file holds the report. The wording of a conflict, the `refused`
-and `overdue` lines, the file's name, and when reports are written or removed are only tested.
+**Both are told (4).** If two members ask for the same port or tag, and neither is refused, each
+one's own report has that conflict. Whenever the reports are written, every member's is tried, and
+unless that fails, its file holds the report. The wording of a conflict, the `refused` and `overdue`
+lines, the file's name, and when reports are written or removed are only tested.
 
 **Pushes and starts (5, 6).**
 - In a push, removals come before additions, and nothing is added until the switch has confirmed the
@@ -183,20 +192,24 @@ and `overdue` lines, the file's name, and when reports are written or removed ar
 - At the start, every setting that the switch has stays with its member, down to which port carries
   which tag.
 
-**No delay to others (7).** Taking in a change to one member's file starts nobody else's period
-again, and lost events don't start that of a file that gives nothing up. That such a file gets its
-free tag during a flood is only tested. So is that one member's moves only delay another's deletion
-if they may have left the tree empty. With a roster, taking in a change to a folder or a namesake
-only starts the period again of an absent member that belongs in or under it, or has that name.
+**Whose period starts again (part of 7).**
+- A change to one member's file starts nobody else's period again. The exception is a move that may
+  have left the tree empty, which delays others' deletions. That it's the only one is only tested.
+- Lost events don't start the period again for a file that gives nothing up. That such a file gets
+  its free tag during a flood of writes is only tested.
+- With a roster, a change to a folder or a namesake only starts the period again for a member whose
+  file is absent, and belongs in or under that folder or has that name.
 
 **A single run (13, 14).**
-- It only finds all to be well if its last scan read wherever a member's file could be, and its last
-  push succeeded and gave each file that was found all that it asks for. Every report was then
-  updated from those same holders, with no failure. The files are compared with the holders on every
-  run. Turning that finding into the exit code, and that the reports then say `ok`, are only tested.
+- It only finds all to be well if its last push succeeded, and gave each file that its last scan
+  found all that it asks for. That's checked on every run. Every report was then updated to match,
+  and without a roster, every folder was read.
+- That this finding becomes exit code 0, and that the reports then say `ok`, are only tested. So is
+  that it exits with 3 if a listed member's folder is missing.
 - After its first round it has a cutoff, which never moves, and no round follows one that began at
   the cutoff or later. It never pauses to try again. That the cutoff is three periods away, and that
-  each round ends, are only tested. A mount that has hung holds it up for as long as that lasts.
+  each round ends, are only tested. A round has no time limit, so a mount that has hung holds the
+  run up for as long as that lasts.
 
 ## What's only tested
 - Parsing, and so that a half-written file never parses.
