@@ -77,3 +77,70 @@ do that in its own folder, and it took under 0.05 s each time. No events were re
 - The same 1 MiB file twice (0.7 s), the largest port, and 15,000 members with a roster (2.3 s).
 
 A hung mount, a network disk and a real power cut weren't tried.
+
+## 2027-01-07, second review, of 02e8a5b
+The code hasn't changed since the review above, so its findings stand, and weren't tried again. This
+one ran the built program in the same way, with the same roster. Unless a case says otherwise, Acme
+holds `port 1 vlan 100`, and Bolt holds `port 5 vlan 200` and waits for VLAN 100.
+
+### Bugs, worst first
+**5. One member can stop everyone's changes, with just a folder and a link in its own folder.**
+- Input: the roster, and the default periods. In `f2`, Bolt has an empty folder `.d`, and a link
+  `.l` to a folder outside the tree. In a tight loop it renames `.d` to `d` and back, and then `.l`
+  to `d` and back. Acme then adds the free VLAN 101 to its file.
+- Right: Acme has it after a period. Rule 7 says that another member's flood can't keep me from a
+  free tag, and README.md that a folder that's unreadable or behind a link "holds back nobody else".
+- Seen: Acme still didn't have it after 120 s, and its report gave no reason. It got it 6 s after
+  Bolt stopped. The log had `will try again: "in": access is denied` and `working again` 40 times
+  each. `in` is the top folder, which was readable throughout, and no line named Bolt or `f2`.
+- If Bolt instead keeps exchanging a folder `d` and a link `l`, by `renameat2` with RENAME_EXCHANGE,
+  Acme is shut out even with `--settle 1s`. Ten of ten runs with `--once` then exited with 1 and
+  that message. With a second folder in place of the link, Acme waited 1.6 s, and all ten gave 3.
+- It takes a tight loop, so it's unlikely by accident: at 100 exchanges a second, Acme waited 1.8 s.
+  Unlike bug 3, it needs no large folder, and a round fails instead of being slow.
+
+**6. A disk error in one member's folder stops everyone's changes.**
+- Input: the roster, and `--settle 1s`. Acme's file asks for the free VLAN 101 too. Every listing of
+  `f2` fails with EIO from the start. The error was injected, and no real disk failed:
+  `strace -f -P "$PWD/in/f2" -e inject=getdents64:error=EIO`.
+- Right: Acme gets the tag, and Bolt keeps what it has, with a problem. README.md says that an
+  unreadable folder "holds back nobody else". `--once` exits with 3, as the top folder can be read.
+- Seen: nothing was applied in the 10 s that this ran. The log's only line was `will try again:
+  "in": the system reported an error`, which names the wrong folder. `--once` exited with 1, and did
+  so for ESTALE too, and without the roster. Nobody lost anything.
+
+### For the owner to decide
+- **Should there be a limit on what a member keeps in its folder?** The roster sets none. Bolt made
+  100,000 empty files, such as `7.intent`, under 30 nested folders with names of 255 bytes. That's
+  3 MB of disk. The program took 3.6 GB and logged 774 MB, and Acme's changes took 8 s with
+  `--settle 1s`. Without the suffix, it was 0.9 GB and 6 s.
+- **How close is "together" for a tie?** One script wrote two files in a row, each asking for the
+  free VLAN 300. On a busy machine, the first got it in 6 runs of 10, and neither in the other 4.
+  A `git merge`, or a folder moved in with both files, made a tie every time.
+- **Should README.md warn against a single run as root, if the program usually runs as a user?** A
+  report that another user owns can't be replaced, even in the program's own folder. Acme's stayed
+  `ok` during a conflict, and only the log said so (rule 4). This was tried by `chown` of the
+  report, and a run with CAP_LEASE alone.
+- **Should `state/reports` be allowed to be a link,** say to a share that members can read? Writes
+  through a link that leaves `state` are denied, with advice to edit package.stet. So are those to a
+  linked `switch.conf`. README.md says neither.
+- **More of the documented gaps can hurt.** Each was tried with `--once`.
+  - Without a roster, `f1` was moved out of the tree and a link left in its place. Bolt got Acme's
+    tag, and the run exited with 0 and never mentioned the link.
+  - With the roster, `acme.intent` was renamed to `Acme.intent`. Bolt got the tag, and the run
+    exited with 0. The file was logged as ignored.
+  - Without a roster, `acme.intent` was renamed to `acme-ltd.intent`. VLAN 100 went off the switch,
+    in a tie with Bolt. It did so too when `switch.conf` was deleted between two runs.
+
+### Tried, and found right
+- About 1,300 random bursts of folders made, moved, exchanged, hidden and removed, some while the
+  program was suspended. After each, just the tree's folders were watched, and a new file was seen.
+- EIO, ESTALE and ENOMEM injected into the calls that read Acme's file and folder: nothing is freed.
+- Floods of hidden files, of opens and truncations, and of a member's file exchanged with a pipe or
+  a folder. Another member's change took under 2 s, and `--once` ended within 4 s.
+- `cp -a`, `chmod -R`, `mv` and `rm -r` of 40,000 folders: another member's change took up to 3.2 s.
+- Without CAP_LEASE, saves by `cp -p`, `install`, `tar`, `perl -i` and `mv` from another disk.
+- A reader's locks on the switch, a report, a member's file and the roster. An empty `--roster`. A
+  top folder that can't be searched. Members named `end`, `vlan` and `-`. CRLF. `nohup`.
+
+Still not tried: a mount, a network disk, a real power cut, and the machine's real limit on watches.
