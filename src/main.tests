@@ -1501,3 +1501,44 @@ test "a slow first round doesn't use up a single run's time" with scenarios {
     expect_bolt_has_acmes_tag()
   })
 }
+
+const neighbors_roster = """
+  member acme in f1 ports 1-4 vlans 100-109
+  member bolt in f2 ports 5-8 vlans 100 200-209
+  end
+  """
+
+const acme_moved = neighbors_roster.replace("f1", "f3").replace("100-109", "100-109 300")
+const acme_holds = "holds port 1\nholds vlan 100\nholds port 1 vlan 100\n"
+
+// Each member holds its own tag, and the period is 1 s.
+fn with_neighbors(scene: fn(HostProcess)) {
+  with_two_members(() => {
+    write_file("etc/roster", neighbors_roster)
+    write_file("in/f3/notes", "")
+    write_file("out/switch.conf", both_have_own)
+    program = start_command("{roster_command} --settle 1s")
+    wait(2s)
+    scene(program)
+  })
+}
+
+test "a member that's moved doesn't get a tag that only its old file asked for" with scenarios {
+  with_neighbors(program => {
+    has_new_file = each(true, false)
+    save(acme_once, "port 1 vlan 100 300\nend\n")
+    if has_new_file { save("in/f3/acme.intent", "port 1 vlan 100\nend\n") }
+    wait(2s)
+    expect report_of("acme").starts_with("refused: vlan 300 ")
+
+    save("etc/roster", acme_moved)
+    wait(4s)
+    expect lines_of(program, "add").is_empty() and lines_of(program, "remove").is_empty()
+    expect report_of("acme").starts_with(if has_new_file { "ok\n" } else { "problem: " })
+    expect report_of("acme").cut('\n').1 == acme_holds
+
+    save("in/f3/acme.intent", "port 1 vlan 100 300\nend\n")
+    wait(1.5s)
+    expect settings().lines().has("port 1 vlan 300 acme")
+  })
+}
