@@ -99,6 +99,22 @@ pub spec fn gives_up(reading: Reading?, item: Item) -> Bool {
   }
 }
 
+spec fn asks_for(reading: Reading?, item: Item) -> Bool {
+  match reading {
+    some(:complete(wished)) => wished.has(item)
+    some(:unconfirmed(version)) => version.contents.has(item)
+    some(:absent) | some(:unusable(_)) | none => false
+  }
+}
+
+// The later roster lists the member in a folder where the earlier one didn't.
+spec fn is_moved(before: Roster?, after: Roster?, member: Member) -> Bool {
+  before is some(earlier)
+    and after is some(later)
+    and later.listings.get(member) is some(listing)
+    and earlier.listings.get(member)?.folder != listing.folder
+}
+
 // Takes in the readings that have settled, and the roster in effect. The other members' wishes stay
 // as they were.
 pub fn Ledger.apply(
@@ -130,6 +146,13 @@ pub fn Ledger.apply(
   // Nobody is given what the roster doesn't allow.
   claim every item, member in @holders {
     is_allowed(roster, member, item) or (old @holders).get(item) == member
+  }
+
+  // A member that's moved only gains what the file at its new place asks for.
+  claim every item, member in @holders {
+    if is_moved(old @roster, roster, member) and (old @holders).get(item) != member {
+      asks_for(settled.get(member), item)
+    }
   }
 
   // A refused request keeps nobody else from a port or a tag.

@@ -884,6 +884,7 @@ type Deed =
   | plant_namesake(Name)  // Or remove the one that's there.
   | allow(Name, SmallTag, SmallTag)
   | strike_off(Name)
+  | relocate(Name, Edit)  // The roster lists a new folder, where this edit has been made.
   | spoil_roster
   | restart
 
@@ -894,17 +895,20 @@ type Asking = tags(List<Int>) | spoiled | deleted
 
 // A member as the ticket describes it.
 data Tenant {
+  moves: Int = 0,
   allowed: List<Int>? = [1, 2, 3],
   file: Asking = :deleted,
   is_away: Bool = false,
   has_namesake: Bool = false,
+  has_old_file: Bool = false,
   wished: List<Int> = [],
 }
 
 fn Tenant.may_have(self, tag: Int) -> Bool { @allowed?.has(tag) == true }
 
 fn Tenant.has_problem(self) -> Bool {
-  @allowed is not none and (@is_away or @file is :spoiled or (@file is :deleted and @has_namesake))
+  is_misplaced = @file is :deleted and (@has_namesake or @has_old_file)
+  @allowed is not none and (@is_away or @file is :spoiled or is_misplaced)
 }
 
 data Building {
@@ -913,11 +917,13 @@ data Building {
   is_roster_whole: Bool = true,
 }
 
+fn Building.folder(self, name: Name) -> Text { name.name + "+".repeat(@tenants[name].moves) }
+
 fn Building.save_roster(edit self) {
   var text = "member idle in .\n"
   for name, tenant in @tenants {
     tags = (tenant.allowed else continue).map(tag => "{tag}").join(" ")
-    text.add("member {name.name} in {name.name} ports {name.port} vlans {tags}\n")
+    text.add("member {name.name} in {@folder(name)} ports {name.port} vlans {tags}\n")
   }
 
   save("etc/roster", "{text}end\n")
@@ -926,15 +932,29 @@ fn Building.save_roster(edit self) {
 
 fn Building.write(edit self, name: Name, file: Asking) {
   @tenants[name].file = file
-  path =
-    "{if @tenants[name].is_away { "." } else { "in" }}/{name.name}/{name.name}.intent".trim_prefix(
-      "./"
-    )
+  path = "{if @tenants[name].is_away { "" } else { "in/" }}{@folder(name)}/{name.name}.intent"
   match file {
     :tags(tags) => save(path, "port {name.port} vlan {tags[0]} {tags[1]}\nend\n")
     :spoiled => save(path, "port {name.port}\n")
     :deleted => remove(path)
   }
+}
+
+// What the old file asked for counts no more, apart from what the member holds.
+fn Building.relocate(edit self, name: Name, change: Edit) {
+  edit tenant = @tenants[name]
+  if tenant.file is not :deleted and not tenant.is_away { tenant.has_old_file = true }
+  (tenant.moves, tenant.is_away) = (tenant.moves + 1, false)
+  tenant.wished.retain(tag => @holders.get(tag) == name)
+
+  as_member(() => io.make_folders(inside("in/{@folder(name)}")))
+  @write(name, match change {
+    :write(first, second) => :tags([first, second])
+    :write_half => :spoiled
+    :delete => :deleted
+  })
+
+  @save_roster()
 }
 
 // A restart is the caller's to make.
@@ -946,9 +966,9 @@ fn Building.act(edit self, deed: Deed) {
     :move_folder(name) => {
       was_away = replace(edit @tenants[name].is_away, not @tenants[name].is_away)
       if was_away {
-        rename(name.name, "in/{name.name}")
+        rename(@folder(name), "in/{@folder(name)}")
       } else {
-        rename("in/{name.name}", name.name)
+        rename("in/{@folder(name)}", @folder(name))
       }
     }
     :plant_namesake(name) => {
@@ -964,6 +984,7 @@ fn Building.act(edit self, deed: Deed) {
       @tenants[name].allowed = none
       @save_roster()
     }
+    :relocate(name, change) => @relocate(name, change)
     :spoil_roster => {
       save("etc/roster", "member idle in .\n")
       @is_roster_whole = false
@@ -1055,6 +1076,21 @@ test "whatever state a file is in, what's withdrawn goes as the model says" with
   upset = each(Deed.spoil_file(name), :move_folder(name), :plant_namesake(name), :delete_file(name))
   withdrawal = each(Deed.allow(name, 1, 3), :strike_off(name))
   check_deeds([upset, withdrawal, :restart, :spoil_roster, :ask(name, 1, 2), upset])
+}
+
+test "whatever a moved member was waiting for goes as the model says" with scenarios {
+  set_time_limit(120s)
+  move = Deed.relocate(:bolt, each(Edit.write(2, 3), :write(3, 3), :write_half, :delete))
+  (hindrance, relief) = each(
+    (Deed.ask(:cole, 2, 2), Deed.delete_file(:acme)),
+    (Deed.ask(:acme, 1, 2), Deed.ask(:acme, 1, 1)),
+    (Deed.allow(:bolt, 3, 3), Deed.allow(:bolt, 2, 3)),
+  )
+
+  // The tag comes free either before the move or after it.
+  check_deeds(
+    each([hindrance, move, relief], [hindrance, relief, move]) + [Deed.delete_file(:acme)]
+  )
 }
 
 const once_command = "in out --once --settle 1s --rescan 1h"
