@@ -29,6 +29,7 @@
 12. With a roster, a file that isn't at a listed place never gets or frees anything.
 13. A run with `--once` always ends by itself.
 14. If it exits with 0, I have all that my file asked for, and my report says so.
+15. Once the roster moves me, I gain nothing that only my old file asked for.
 
 ## Other rules
 - A member can give a port or a tag up by editing its file. A file gives something up if it asks for
@@ -106,6 +107,9 @@
   strikes nobody off until it's saved again. Its folders are believed meanwhile.
 - When a roster that lists, moves or strikes off a member takes effect, that member's own period
   starts. So such a change takes two periods in all. The watch hasn't seen any earlier save there.
+- A member that's moved, or struck off and listed again, gains nothing during that period, but its
+  old file's conflicts and ties stand. After that, it asks for just what it holds until it has a
+  usable file at the new place.
 - Only a file at a listed place is a member's file, so any other leaves the tree empty. So striking
   off the last member that has a file frees nothing, until a listed member has one.
 - A listed member whose folder is missing, unreadable, more than 32 deep or behind a link has a

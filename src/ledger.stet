@@ -10,6 +10,9 @@ pub type Ledger {
   // The members whose files can't be used. Their last good wishes stand meanwhile.
   pub readonly problems: Map<Member, Problem> = Map(),
   pub readonly roster: Roster? = none,
+  // The members that have a new place, where nothing has settled yet. Their old files' wishes win
+  // nothing, but stand until then, so that a move alone doesn't concede a tie.
+  pub readonly moved: Set<Member> = Set(),
 }
   claim has_sound_links(@holders)
   claim every item, member in @holders { asks(@wishes, member, item) }
@@ -107,12 +110,55 @@ spec fn asks_for(reading: Reading?, item: Item) -> Bool {
   }
 }
 
-// The later roster lists the member in a folder where the earlier one didn't.
-spec fn is_moved(before: Roster?, after: Roster?, member: Member) -> Bool {
-  before is some(earlier)
-    and after is some(later)
-    and later.listings.get(member) is some(listing)
-    and earlier.listings.get(member)?.folder != listing.folder
+// Returns whether the member's wishes date from before it was listed where this roster has it.
+fn Ledger.is_moved(self, roster: Roster?, member: Member) -> Bool {
+  (some(earlier), some(later)) = (@roster, roster) else return false
+  @moved.has(member)
+    or (later.listings.get(member) is some(listing)
+      and earlier.listings.get(member)?.folder != listing.folder)
+}
+
+// Returns the wishes that the member's next reading is compared with. At a new place it starts from
+// what it holds, as it does after a restart.
+fn Ledger.baseline(self, roster: Roster?, member: Member) -> Set<Item>? {
+  wished = try @wishes.get(member)
+  if not @is_moved(roster, member) { return wished }
+  wished.filter(item => @holders.get(item) == member)
+}
+
+// Notes who has been moved, and forgets the old file of each whose new place has settled.
+fn Ledger.follow_moves(edit self, settled: Map<Member, Reading>, roster: Roster?) {
+  claim identical(@holders, old @holders) and identical(@roster, old @roster)
+  claim every member: Member {
+    @moved.has(member)
+      == ((old @wishes).has(member)
+        and (old self).is_moved(roster, member)
+        and not settled.has(member))
+  }
+
+  claim every member: Member {
+    identical(
+      @wishes.get(member),
+      if settled.has(member) {
+        (old self).baseline(roster, member)
+      } else {
+        (old @wishes).get(member)
+      },
+    )
+  }
+
+  var moved = Set<Member>(), baselines = Wishes()
+  for member, _ in @wishes {
+    if not @is_moved(roster, member) { continue }
+    if not settled.has(member) {
+      moved.add(member)
+    } else if @baseline(roster, member) is some(held) {
+      baselines[member] = held
+    }
+  }
+
+  for member, held in baselines { @wishes[member] = held }
+  @moved = moved
 }
 
 // Takes in the readings that have settled, and the roster in effect. The other members' wishes stay
@@ -128,7 +174,7 @@ pub fn Ledger.apply(
   claim every item, member in old @holders {
     is_taken_back = may_take_back
       and not is_allowed(roster, member, item)
-      and is_usable(settled.get(member), (old @wishes).get(member))
+      and is_usable(settled.get(member), (old self).baseline(roster, member))
     if item is not :link(_, _) {
       (@holders.get(item) != member) == (gives_up(settled.get(member), item) or is_taken_back)
     }
@@ -150,14 +196,24 @@ pub fn Ledger.apply(
 
   // A member that's moved only gains what the file at its new place asks for.
   claim every item, member in @holders {
-    if is_moved(old @roster, roster, member) and (old @holders).get(item) != member {
+    if (old self).is_moved(roster, member) and (old @holders).get(item) != member {
       asks_for(settled.get(member), item)
     }
   }
 
+  // That goes on until the new place has settled, and no longer.
+  claim every member: Member {
+    @moved.has(member)
+      == ((old @wishes).has(member)
+        and (old self).is_moved(roster, member)
+        and not settled.has(member))
+  }
+
   // A refused request keeps nobody else from a port or a tag.
   claim every member: Member, item: Item {
-    if item is not :link(_, _) and @counts_alone(member, item) { @holders.get(item) == member }
+    if item is not :link(_, _) and @counts_alone(member, item) and not @moved.has(member) {
+      @holders.get(item) == member
+    }
   }
 
   // A member asks for just what its complete file does, so no conflict is missed.
@@ -165,6 +221,7 @@ pub fn Ledger.apply(
     if reading is :complete(wished) { identical(@wishes.get(member), wished) }
   }
 
+  @follow_moves(settled, roster)
   for member, reading in settled {
     if problem_with(reading, @wishes.get(member)) is some(problem) {
       @problems[member] = problem
@@ -191,7 +248,7 @@ pub fn Ledger.apply(
     }
   }
 
-  @holders = allocation.allocate(kept, requests)
+  @holders = without_gains(allocation.allocate(kept, requests), kept, @moved)
   prove every item, member in kept {
     if settled.get(member) is none | some(:unusable(_)) | some(:unconfirmed(_)) {
       @holders.get(item) == member
@@ -209,6 +266,19 @@ fn after_taking_back(holders: Holders, roster: Roster?, members: Set<Member>) ->
   }
 
   holders.filter((item, member) => is_allowed(roster, member, item) or not members.has(member))
+}
+
+// Returns the next holders, without what these members didn't hold before.
+fn without_gains(take next: Holders, before: Holders, members: Set<Member>) -> Holders {
+  proved require has_sound_links(next) and has_sound_links(before)
+  claim has_sound_links(result)
+  claim every item, member in result { (old next).get(item) == member }
+  claim every item, member in old next {
+    (result.get(item) == member) == (not members.has(member) or before.get(item) == member)
+  }
+
+  if members.is_empty() { return next }
+  next.filter((item, member) => not members.has(member) or before.get(item) == member)
 }
 
 pub spec fn is_usable(reading: Reading?, wished: Set<Item>?) -> Bool {

@@ -124,3 +124,51 @@ test "while taking back waits, the rest of a file applies, and what's overdue ga
     == Set.of<Item>([:port(3), :tag(11), :link(3, 11)])
   expect ledger.holders[:link(1, 10)] == "acme"
 }
+
+// As in `roster_with`, but Acme's file is in another folder.
+fn moved_with(tags: Str) -> Roster {
+  roster.parse("member acme in c ports 1 vlans {tags}\nmember bolt in b ports 2 vlans 10\nend")
+}
+
+// Acme and Bolt both ask for tag 10, and then Acme is moved.
+fn tied_and_moved() -> Ledger {
+  var ledger = Ledger.new(Map())
+  files = Map.of_pairs<Member, Reading>([
+    ("acme", file("port 1 vlan 10")),
+    ("bolt", file("port 2 vlan 10")),
+  ])
+  ledger.apply(files, roster_with("10"))
+  ledger.apply(Map(), moved_with("10"))
+  ledger
+}
+
+test "a move only concedes a tie if the new place doesn't ask for the tag" {
+  var ledger = tied_and_moved()
+  expect not ledger.holders.has(:tag(10))
+  (reading, holder): (Reading, Member?) = each(
+    (file("port 1 vlan 10"), none),
+    (file("port 1"), "bolt"),
+    (unconfirmed("port 1"), "bolt"),
+    (broken, "bolt"),
+  )
+
+  ledger.apply(only_acme(reading), moved_with("10"))
+  expect ledger.holders.get(:tag(10)) == holder and ledger.holders[:port(1)] == "acme"
+  expect ledger.problems.is_empty() == (reading != broken)
+}
+
+test "a moved member doesn't win a tie until its new file has asked" {
+  var ledger = tied_and_moved()
+  ledger.apply(Map.of_pairs([("bolt", file("port 2"))]), moved_with("10"))
+  expect not ledger.holders.has(:tag(10))
+  ledger.apply(only_acme(file("port 1 vlan 10")), moved_with("10"))
+  expect ledger.holders[:link(1, 10)] == "acme"
+}
+
+test "a member that's struck off and then listed elsewhere has been moved" {
+  var ledger = Ledger.new(Map())
+  ledger.apply(only_acme(file("port 1 vlan 11")), roster_with("10"))
+  ledger.apply(Map(), roster.parse("end"))
+  ledger.apply(Map(), moved_with("11"))
+  expect ledger.holders.keys() == [:port(1)]
+}
