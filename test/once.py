@@ -7,15 +7,10 @@ import subprocess
 import threading
 from pathlib import Path
 
-from running import has_setting, program, report_of, run_once, text_of
+from running import has_setting, program, report_of, run_once, save, text_of
 
 TAGS = range(1, 4095)
 MAX_FILE_BYTES = 1 << 20
-
-
-def save(name, text):
-    Path(name).parent.mkdir(parents=True, exist_ok=True)
-    Path(name).write_text(text)
 
 
 @contextlib.contextmanager

@@ -5,6 +5,12 @@ import subprocess
 import time
 from pathlib import Path
 
+ROSTER = """\
+member acme in f1 ports 1-4 vlans 100-109
+member bolt in f2 ports 5-8 vlans 100 200-209
+end
+"""
+
 
 @contextlib.contextmanager
 def program(*options, **how):
@@ -26,6 +32,11 @@ def run_once(*options, out="out", **how):
         exit_code = subprocess.run(command, stderr=log, timeout=30, **how).returncode
     print(f"a single run exited with {exit_code} after {time.monotonic() - began:.1f} s")
     return exit_code
+
+
+def save(name, text):
+    Path(name).parent.mkdir(parents=True, exist_ok=True)
+    Path(name).write_text(text)
 
 
 def text_of(name):
