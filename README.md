@@ -109,9 +109,9 @@ another user's file can give nothing up, and another user's roster takes nothing
 
 ### Previewing a roster
 Run once on a copy of the output folder. That changes nothing in `state`, and the program may be
-running there meanwhile.
+running there meanwhile. The `-L` makes it a real copy even if `state` is a link.
 
-    rm -rf preview && cp -r state preview
+    rm -rf preview && cp -RL state preview
     out/port-intent intents preview --once --roster new-roster
     diff -r state preview
 

@@ -37,7 +37,7 @@ assert run_once() == 0 and has_setting("port 5 vlan 200 bolt")
 # README.md's preview of a roster, beside the running program.
 save("roster", "member acme in f1 ports 1 vlans 100\nmember bolt in f2 ports 5\nend\n")
 with program():
-    subprocess.run(["cp", "-r", "out", "preview"], check=True)
+    subprocess.run(["cp", "-RL", "out", "preview"], check=True)
     assert run_once("--roster", "roster", out="preview") == 3
 assert text_of("preview/reports/bolt.txt") == "refused: vlan 200 isn't allowed\nholds port 5\n"
 assert has_setting("vlan 200 bolt") and report_of("bolt").startswith("ok\n")
