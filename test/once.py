@@ -1,34 +1,14 @@
 #!/usr/bin/env python3
 """Single runs end by themselves, whatever the members do meanwhile, and at the largest size."""
-import contextlib
 import os
 import shutil
 import subprocess
-import threading
 from pathlib import Path
 
-from running import has_setting, program, report_of, run_once, save, text_of
+from running import has_setting, program, repeating, report_of, run_once, save, text_of
 
 TAGS = range(1, 4095)
 MAX_FILE_BYTES = 1 << 20
-
-
-@contextlib.contextmanager
-def repeating(action):
-    is_over = threading.Event()
-
-    def repeat():
-        while not is_over.is_set():
-            action()
-
-    thread = threading.Thread(target=repeat)
-    thread.start()
-    try:
-        yield
-    finally:
-        is_over.set()
-        thread.join()
-
 
 save("in/f1/acme.intent", "port 1 vlan 100\nend\n")
 save("in/f2/bolt.intent", "port 5 vlan 200\nend\n")

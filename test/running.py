@@ -1,7 +1,9 @@
 """Runs the built program for a script, on the folders `in` and `out`."""
 import contextlib
 import os
+import shutil
 import subprocess
+import threading
 import time
 from pathlib import Path
 
@@ -37,6 +39,42 @@ def run_once(*options, out="out", **how):
 def save(name, text):
     Path(name).parent.mkdir(parents=True, exist_ok=True)
     Path(name).write_text(text)
+
+
+def set_up_neighbors(subfolders=0):
+    """Starts afresh, with a tag each for Acme and Bolt, and this many folders in Bolt's `f2/a`."""
+    for folder in ["in", "out"]:
+        shutil.rmtree(folder, ignore_errors=True)
+    save("log", "")
+    save("roster", ROSTER)
+    save("in/f1/acme.intent", "port 1 vlan 100\nend\n")
+    save("in/f2/bolt.intent", "port 5 vlan 200\nend\n")
+    save("out/switch.conf", "port 1 vlan 100 acme\nport 5 vlan 200 bolt\n")
+    for number in range(subfolders):
+        os.makedirs(f"in/f2/a/{number}")
+
+
+def swap(times=1):
+    for _ in range(times):
+        os.rename("in/f2/a", "in/f2/b")
+        os.rename("in/f2/b", "in/f2/a")
+
+
+@contextlib.contextmanager
+def repeating(action):
+    is_over = threading.Event()
+
+    def repeat():
+        while not is_over.is_set():
+            action()
+
+    thread = threading.Thread(target=repeat)
+    thread.start()
+    try:
+        yield
+    finally:
+        is_over.set()
+        thread.join()
 
 
 def text_of(name):
