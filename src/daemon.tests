@@ -1,7 +1,7 @@
 // These tests have a watch that loses events. A change to `Fs.files` isn't reported at all.
 import file_details
 import system { Disks, FakeDisk, FakeLog }
-import unix { FakeWatch }
+import unix { FakeWatch, Watch }
 import ./switch { Switch }
 import ./switch_file { SwitchFile }
 
@@ -436,4 +436,124 @@ test "a single run fails if the switch doesn't answer, and doesn't ask again" {
   Switch.add.answer_next(:timed_out)
   expect run(Options { ..usual_options(), is_once: true }) fails switch.SwitchError.no_answer
   expect Switch.add.calls.size == 1
+}
+
+// A watch for a program that's so busy that each change takes it 20 ms.
+data SlowWatch { backlogs: Map<unix.WatcherId, List<unix.Change>> = Map() }
+
+SlowWatch is Watch {
+  fn read(edit self, watcher: unix.Watcher) -> Watch.read {
+    edit backlog = @backlogs.get_or_insert(watcher.id(), [])
+    if backlog.is_empty() {
+      answer = Watch.read(watcher)
+      :ok(changes) = answer else return answer
+      backlog = changes
+    }
+
+    tasks.uncanceled(forever, () => pause(20ms))
+    :ok([backlog.remove(0)])
+  }
+
+  forward open, add, add_tree, remove, close
+}
+
+// What costs Acme its tag, if it lasts for a period.
+type Threat = deleted | dropped | withdrawn
+
+fn Threat.make(self) {
+  match self {
+    :deleted => io.remove("in/a/acme.intent")
+    :dropped => io.save("in/a/acme.intent", "port 1\nend")
+    :withdrawn => save_roster("11")
+  }
+}
+
+fn Threat.lift(self) {
+  if self is :withdrawn { save_roster("10") } else { io.save("in/a/acme.intent", acme_file) }
+}
+
+// Each of these is hundreds of changes that are no concern of Acme's.
+type Noise = notes | renames | beside_roster
+
+fn Noise.make(self) {
+  for _ in 0..100 {
+    match self {
+      :notes => io.save("in/b/notes", "", durable: false)
+      :renames => for (from, to) in [("x", "y"), ("y", "x")] {
+        io.rename("in/b/{from}", "in/b/{to}", durable: false)
+      }
+      :beside_roster => io.save("etc/notes", "", durable: false)
+    }
+  }
+}
+
+type Noises = List<Noise?> where it.size <= 5
+
+test "however far behind the program is, only an unbroken period costs a member its tag" (
+  threat: Threat,
+  has_roster: Bool,
+  noises: Noises,
+) {
+  set_time_limit(120s)
+  io.make_folders("etc")
+  io.make_folders("in/b/x")
+  if has_roster or threat is :withdrawn { save_roster("10") }
+  options = usual_options()
+  _ = tasks.cancel_when(
+    () => with Watch = SlowWatch {} { run(options) },
+    () => {
+      pause(10s)
+      for noise in noises {
+        end = Clock.monotonic() + 4s
+        threat.make()
+        pause(1s)
+        if noise is some(made) { made.make() }
+        pause(end - Clock.monotonic())
+        threat.lift()
+      }
+
+      expect Switch.remove never called
+      threat.make()
+      pause(4.9s)
+      expect Switch.remove never called
+      pause(2m)
+      expect has_tag("bolt")
+    },
+  )
+}
+
+// What Bolt does to a folder of its own, and then undoes.
+type Shuffle = renamed | nested | moved_out | hidden | parent_renamed
+
+fn Shuffle.make(self) {
+  (from, to): (Path, Path) = match self {
+    :renamed => ("in/b/x/large", "in/b/x/other")
+    :nested => ("in/b/x/large", "in/b/y/large")
+    :moved_out => ("in/b/x/large", "away")
+    :hidden => ("in/b/x/large", "in/b/x/.large")
+    :parent_renamed => ("in/b/x", "in/b/z")
+  }
+
+  io.rename(from, to, durable: false)
+  io.rename(to, from, durable: false)
+}
+
+type Shuffles = List<Shuffle> where it.size <= 30
+
+test "a burst of renames costs one look at each folder, however many there are" (
+  shuffles: Shuffles,
+) {
+  io.make_folders("in/b/y")
+  for number in 0..10 { io.make_folders("in/b/x/large/{number}") }
+  beside_daemon(() => {
+    folder_count = Watch.add.calls.size
+
+    // The burst is over before the watch is next read, which is after the pause for this failure.
+    Switch.settings.answer_next(:timed_out)
+    io.save("in/Stir.intent", "")
+    pause(200ms)
+    for shuffle in shuffles { shuffle.make() }
+    pause(2s)
+    expect Watch.add.calls.size - folder_count <= folder_count
+  })
 }
