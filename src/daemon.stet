@@ -1,7 +1,6 @@
 // The loop that follows the tree. Each round scans all of it, and pushes what has settled. The
 // watch only says when to scan, and whose files didn't stay still between two scans.
 import error
-import file_watch { TreeWatch }
 import io
 import system
 import tasks
@@ -17,6 +16,7 @@ import ./settle { Settler }
 import ./switch
 import ./timing { longest_catch_up, quiet_time, retry_delay }
 import ./tree { Scan }
+import ./tree_watch { TreeWatch }
 
 pub data Options {
   intents: Path,
@@ -119,7 +119,7 @@ fn Daemon.follow(edit self) -> Outcome {
   }
 
   // No change is taken from the tree's watch without being noted. The roster has its own.
-  claim never uses TreeWatch.next_skipping except [Watcher.take_changes, RosterFile.catch_up]
+  claim never uses TreeWatch.next except [Watcher.take_changes, RosterFile.catch_up]
 
   // All is only well if the last push gave each file in the last scan all that it asks for, and
   // the reports were then updated.
@@ -149,6 +149,7 @@ fn Daemon.follow(edit self) -> Outcome {
     invariant if @options.is_once { has_time_left(@cutoff) }
 
     roster_due = if edit @roster_file is some(file) { file.update() } else { none }
+    if watcher.watch.retry() { _ = watcher.take_changes(0s) }
     began = Clock.monotonic()
     (scan, is_stale) = @update_ledger(edit watcher, began)
     if tasks.is_canceled() { break }
@@ -456,7 +457,7 @@ type Watcher {
 
 fn Watcher.start(top: Path, period: Duration) -> Watcher {
   watched = io.stat(top) else fail io.error(top, :missing)
-  watch = file_watch.watch_tree_filtered(top, [], tree.is_skipped)
+  watch = TreeWatch.start(top, tree.is_skipped)
   Watcher { top, watched, watch, settler: Settler.new(period), saves: Saves.new() }
 }
 
@@ -520,18 +521,18 @@ fn Watcher.take_changes(edit self, limit: Duration) -> Bool? {
 
   // Each change starts its periods again, from a time that's read after the change was reported.
   claim before Watcher.note(_, _, _) {
-    after Watcher.next returned _ { Clock.monotonic called }
+    after TreeWatch.next returned _ { Clock.monotonic called }
   }
 
   claim if succeeds {
-    last Watcher.next returned reported
+    last TreeWatch.next returned reported
       and if reported is some(changes) {
         last Clock.monotonic returned now
           and every change in changes { has_restarted(@settler, @roster, change, now) }
       }
   }
 
-  changes = try @next(limit)
+  changes = try @watch.next(limit)
   now = Clock.monotonic()
   var matters = false
   for at, change in changes {
@@ -541,10 +542,6 @@ fn Watcher.take_changes(edit self, limit: Duration) -> Bool? {
   }
 
   matters
-}
-
-fn Watcher.next(edit self, limit: Duration) -> List<unix.Change>? {
-  tasks.limit_waits(limit, () => @watch.next_skipping(tree.is_skipped))
 }
 
 fn member_changed(roster: Roster?, change: unix.Change) -> Member? {

@@ -214,7 +214,7 @@ pub fn owner_at(roster: Roster?, path: Str) -> Member? {
   if roster is some(listed) and listed.folder_of(member) != folder_of(path) { none } else { member }
 }
 
-fn folder_of(path: Str) -> Str {
+pub fn folder_of(path: Str) -> Str {
   if path.cut_last('/') is (folder, some(_)) { folder } else { "" }
 }
 

@@ -1,0 +1,177 @@
+// Watches a tree of folders that other people change. Unlike file_watch, it looks through a folder
+// once for each batch of changes, and not once for each rename.
+import io
+import system
+import tasks
+import unix { Change, Watch }
+import ./tree
+
+pub unique type TreeWatch {
+  top: Path,
+  is_skipped: fn([u8], Bool) -> Bool,
+  watcher: unix.Watcher,
+  top_id: Int,
+  // The paths below the top that each watch stands for. A link that's swapped in just as a folder
+  // is being watched leads to another's watch, which then has both paths until the swap is read.
+  paths: Map<Int, List<Text>> = Map(),
+  stale: Set<Text> = Set(),  // What's at these paths, and below them, has to be watched afresh.
+  pub readonly unwatched: Set<Text> = Set(),
+}
+
+// `is_skipped` gets a path below the top, and whether it's a folder.
+pub fn TreeWatch.start(top: Path, take is_skipped: fn([u8], Bool) -> Bool) -> TreeWatch {
+  watcher = match Watch.open() {
+    :ok(opened) => opened
+    :failed(reason) => fail io.error(top, reason)
+  }
+
+  top_id = add(watcher, top)
+  var watch = TreeWatch { top, is_skipped, watcher, top_id, stale: Set.of<Text>([""]) }
+  _ = watch.refresh()
+  watch
+}
+
+// Returns the same id as before if the folder is already watched.
+fn add(watcher: unix.Watcher, path: Path) -> Int {
+  match Watch.add(watcher, path) {
+    :ok(id) => id
+    :failed(reason) => fail io.error(path, reason)
+  }
+}
+
+// Has `next` try again to watch the folders that it couldn't. Returns whether there are any.
+pub fn TreeWatch.retry(edit self) -> Bool {
+  @stale.add_all(@unwatched)
+  not @unwatched.is_empty()
+}
+
+// Waits for changes, and returns them by their paths below the top, or none if none came in time.
+// One change stands for all the folders below a folder. If that has arrived, each file in it is
+// also reported, as `was_listed`. It's only the top whose watch ends.
+pub fn TreeWatch.next(edit self, limit: Duration) -> List<Change>? {
+  events = @read(limit) else []
+  if events.is_empty() and @stale.is_empty() { return none }
+  if events.any(event => event.id == @top_id and event.kind is :watch_ended) { return [ended()] }
+
+  var changes = events.flat_map(event => @changes_for(event))
+  for change in changes {
+    if change.is_folder and change.kind is not :metadata_changed {
+      @stale.add(system.decode_file_name(change.name))
+    }
+  }
+
+  has_lost = events.any(event => event.kind is :events_lost)
+  if has_lost { @stale.add("") }
+  listed = @refresh() else return [ended()]
+
+  // A lost move may have given any of these changes the wrong path, so the loss comes last.
+  changes.append(if has_lost { [lost()] } else { listed })
+  changes
+}
+
+fn ended() -> Change { Change { id: 0, kind: :watch_ended } }
+fn lost() -> Change { Change { id: -1, kind: :events_lost } }
+
+fn TreeWatch.read(self, limit: Duration) -> List<Change>? {
+  match tasks.limit_waits(limit, () => Watch.read(@watcher)) {
+    :ok(events) => events
+    :timed_out | :canceled => none
+    :failed(reason) => fail io.error(@top, reason)
+    :malformed => fail io.error(@top, :other)
+  }
+}
+
+fn TreeWatch.changes_for(self, event: Change) -> List<Change> {
+  folders = @paths.get(event.id) else return []
+  folders.filter_map(folder => {
+    path = bytes_of(folder)
+    if not event.name.is_empty() {
+      name = if path.is_empty() { copy event.name } else { concat([path, "/", event.name]) }
+      if @is_skipped(name, event.is_folder) { none } else { Change { ..event, name } }
+    } else if event.kind is :watch_ended {
+      // Its parent reports everything else that happens to a folder, but not an unmount.
+      Change { id: event.id, kind: :removed, is_folder: true, name: path }
+    } else if path.is_empty() {
+      copy event
+    } else {
+      none
+    }
+  })
+}
+
+// Watches what's now at the stale paths. Returns what has arrived there, or none if the top's path
+// has come to lead somewhere else.
+fn TreeWatch.refresh(edit self) -> List<Change>? {
+  if @stale.is_empty() { return [] }
+  top = io.Folder.open_to_read(@top) catch io.Error { reason: :missing, .. } { return none }
+  if add(@watcher, @top) != @top_id { return none }
+
+  stale = replace(edit @stale, Set())
+  for _, edit folders in @paths { folders.retain(folder => not is_in_any(folder, stale)) }
+  @unwatched.retain(folder => not is_in_any(folder, stale))
+
+  var listed = List<Change>()
+  for path in stale {
+    if path.is_empty() or not is_in_any(tree.folder_of(path), stale) {
+      listed.append(@watch_from(top, path))
+    }
+  }
+
+  // A folder that only moved has kept its watch. Linux has already ended a removed one's.
+  for id, folders in @paths {
+    if folders.is_empty() { _ = Watch.remove(@watcher, id) }
+  }
+
+  @paths.retain((_, folders) => not folders.is_empty())
+  listed
+}
+
+// Returns whether the path is one of these folders, or is below one.
+fn is_in_any(path: Str, folders: Set<Text>) -> Bool {
+  folders.has(path) or (not path.is_empty() and is_in_any(tree.folder_of(path), folders))
+}
+
+// Watches the folder, if it's there, and those below it. Returns a change for it and for each file.
+fn TreeWatch.watch_from(edit self, top: io.Folder, start: Str) -> List<Change> {
+  var folders: List<Text> = [start], listed: List<Change> = []
+  while folders.pop() is some(folder) {
+    entries = @watch_and_list(top, folder) catch e {
+      match e.reason {
+        _ if folder.is_empty() => fail e
+        :denied | :invalid => @unwatched.add(folder)
+        :missing | :not_folder | :link => {}
+        else => fail e
+      }
+
+      continue
+    }
+
+    if folder == start { listed.push(arrival(start, is_folder: true)) }
+    for entry in entries {
+      path = if folder.is_empty() { copy entry.name } else { "{folder}/{entry.name}" }
+      is_folder = entry.stat.kind is :folder
+      if @is_skipped(path, is_folder) { continue }
+      if is_folder { folders.push(path) } else { listed.push(arrival(path, is_folder: false)) }
+    }
+  }
+
+  listed
+}
+
+// The watch comes first, so that whatever the listing misses is reported. But it may have followed
+// a link, which the listing won't, so it has no path until then.
+fn TreeWatch.watch_and_list(edit self, top: io.Folder, folder: Str) -> List<io.Entry> {
+  id = if @top.inside(folder) is some(path) { add(@watcher, path) } else { @top_id }
+  edit folders = @paths.get_or_insert(id, [])
+  entries = top.list(folder)
+  folders.push(folder)
+  entries
+}
+
+fn arrival(path: Str, is_folder: Bool) -> Change {
+  Change { id: 0, kind: :created, is_folder, name: bytes_of(path), was_listed: true }
+}
+
+fn bytes_of(path: Str) -> List<u8> {
+  system.encode_file_name(path) else panic("each path was made of names that Linux gave")
+}
