@@ -62,6 +62,9 @@
   removed. An unusable file counts as a member's file, and an ignored one doesn't.
 - Once a member's file appears in such a tree, the others' absence counts from then. It also starts
   again if all the files that one scan found are moved or removed before the next.
+- Before each decision, every change that Linux has queued is read. In a flood that never pauses,
+  the program finds the end of the queue by opening and closing its lock. If that fails, as when
+  the lock has been deleted, the flood counts as lost events.
 - Any change to a file starts its settle period again. A failure to read or watch the top folder, or
   a restart, does so for all.
 - Lost events start the period again for a deleted file, and one that gives anything up. Any other

@@ -21,6 +21,7 @@ import ./tree_watch { TreeWatch }
 pub data Options {
   intents: Path,
   reports: Path,
+  marker: Path,  // A file of the program's own, which a watch needs in a flood.
   roster: Place? = none,
   settle: Duration,
   rescan: Duration,
@@ -69,7 +70,7 @@ pub fn run(options: Options) -> Outcome {
   claim if options.is_once { Daemon.pause_after_failure never called }
   claim if succeeds and result is :all_well { last Daemon.follow returned :all_well }
 
-  roster_file = options.roster.map(place => RosterFile.open(place, options.settle))
+  roster_file = options.roster.map(place => RosterFile.open(place, options.marker, options.settle))
   var daemon = Daemon { options, ledger: Ledger.new(switch.read_holders()), roster_file }
   if options.is_once { return daemon.follow() }
 
@@ -138,7 +139,7 @@ fn Daemon.follow(edit self) -> Outcome {
     if old @options.is_once { has_time_left(daemon.cutoff) }
   }
 
-  var watcher = Watcher.start(@options.intents, @options.settle)
+  var watcher = Watcher.start(@options.intents, @options.marker, @options.settle)
 
   // A new ledger knows of no conflicts until the files have settled, so the last run's reports
   // stand until then.
@@ -455,9 +456,9 @@ type Watcher {
   departed: Set<Member> = Set(),
 }
 
-fn Watcher.start(top: Path, period: Duration) -> Watcher {
+fn Watcher.start(top: Path, marker: Path, period: Duration) -> Watcher {
   watched = io.stat(top) else fail io.error(top, :missing)
-  watch = TreeWatch.start(top, tree.is_skipped)
+  watch = TreeWatch.start(top, marker, tree.is_skipped)
   Watcher { top, watched, watch, settler: Settler.new(period), saves: Saves.new() }
 }
 

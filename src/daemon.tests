@@ -12,6 +12,7 @@ fn contested_disk() -> FakeDisk {
   var disk = FakeDisk.new()
   disk.files["in/a/acme.intent"] = copy acme_file.bytes
   disk.files["in/b/bolt.intent"] = copy "port 2 vlan 10\nend\n".bytes
+  disk.files["lock"] = []
   disk.files["switch"] = copy "port 1 acme\nvlan 10 acme\nport 1 vlan 10 acme\nport 2 bolt\n".bytes
   disk
 }
@@ -27,7 +28,7 @@ fn beside_daemon(scene: concurrent fn() fails io.Error) { beside_daemon_from(10s
 fn usual_options() -> Options {
   // A test gives the daemon a roster by saving one first.
   roster = if Fs.files.has("etc/roster") { Place { folder: "etc", name: "roster" } } else { none }
-  Options { intents: "in", reports: "reports", roster, settle: 5s, rescan: 1m }
+  Options { intents: "in", reports: "reports", marker: "lock", roster, settle: 5s, rescan: 1m }
 }
 
 fn beside_daemon_from(start: Duration, scene: concurrent fn() fails io.Error) {
@@ -518,6 +519,33 @@ test "however far behind the program is, only an unbroken period costs a member 
       expect Switch.remove never called
       pause(2m)
       expect has_tag("bolt")
+    },
+  )
+}
+
+// A watch on a tree in which something is written every 2 ms.
+data FloodedWatch {}
+
+FloodedWatch is Watch {
+  fn read(self, watcher: unix.Watcher) -> Watch.read {
+    Watch.emit(1, :written, false, 0, "notes")
+    Watch.read(watcher)
+  }
+
+  forward open, add, add_tree, remove, close
+}
+
+test "a flood that never pauses delays nothing, but counts as lost events if it can't be marked" {
+  has_marker = each(true, false)
+  if not has_marker { io.remove("lock") }
+  options = usual_options()
+  _ = tasks.cancel_when(
+    () => with Watch = FloodedWatch {} { run(options) },
+    () => {
+      pause(1s)
+      io.remove("in/a/acme.intent")
+      pause(6s)
+      expect has_tag("bolt") == has_marker and Log.lines.has(loss_notice) != has_marker
     },
   )
 }

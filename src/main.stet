@@ -55,7 +55,8 @@ fn serve(arguments: Arguments) -> u8 {
   out = arguments.out.path()
   _ = io.Folder.open_to_read(intents)  // At the start, a missing tree is probably a typing mistake.
   io.make_folders(out)
-  _lock = io.lock("{out}/lock", 0s) catch io.Error { reason: :busy, .. } {
+  lock: Path = "{out}/lock"
+  _lock = io.lock(lock, 0s) catch io.Error { reason: :busy, .. } {
     return io.report(1, "port-intent: another copy is using {out.display()}")
   }
 
@@ -63,6 +64,7 @@ fn serve(arguments: Arguments) -> u8 {
     daemon.run(daemon.Options {
       intents,
       reports: "{out}/reports",
+      marker: lock,
       roster: settings.load(() => roster_place()),
       settle: arguments.settle,
       rescan: arguments.rescan,

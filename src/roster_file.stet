@@ -1,7 +1,6 @@
 // Follows the roster's file as carefully as a member's, and keeps the last good roster. It has a
 // watch of its own on the file's folder, which may be outside the tree.
 import error
-import file_watch { TreeWatch }
 import io
 import system
 import tasks
@@ -11,6 +10,7 @@ import ./saves { Trail }
 import ./syntax
 import ./timing { longest_catch_up, quiet_time, retry_delay }
 import ./tree { FileReading, Problem, Version }
+import ./tree_watch { TreeWatch }
 
 pub data Place { folder: Path, name: Text }
 
@@ -19,6 +19,7 @@ pub type Standing = unsettled | unconfirmed | confirmed
 
 pub type RosterFile {
   place: Place,
+  marker: Path,
   pub readonly period: Duration,
   // Until one has settled, this is the roster that was read at the start. It says where to look for
   // the members' files, so that they can settle meanwhile.
@@ -36,11 +37,12 @@ pub type RosterFile {
 type FolderWatch { folder: io.Stat, changes: TreeWatch }
 
 // Fails if the file can't be read or doesn't parse.
-pub fn RosterFile.open(place: Place, period: Duration) -> RosterFile {
+pub fn RosterFile.open(place: Place, marker: Path, period: Duration) -> RosterFile {
   claim if succeeds { result.standing is :unsettled and result.period == period }
 
   var file = RosterFile {
     place,
+    marker,
     period,
     roster: Roster { listings: Map() },
     since: Clock.monotonic(),
@@ -80,7 +82,7 @@ fn RosterFile.open_folder(edit self) -> io.Folder {
   if watch is some(held) and held.folder.is_same_file(stat) {
     @watch = watch
   } else {
-    changes = file_watch.watch_tree_filtered(@place.folder, [], is_skipped)
+    changes = TreeWatch.start(@place.folder, @marker, is_skipped)
     @watch = FolderWatch { folder: stat, changes }
     (@trail, @since) = (Trail.new(), Clock.monotonic())
   }
@@ -207,9 +209,7 @@ pub fn RosterFile.catch_up(edit self) -> Bool {
 // A watch that fails has ended.
 fn RosterFile.next(edit self) -> List<unix.Change>? {
   edit watch = @watch else return none
-  tasks.limit_waits(quiet_time, () => watch.changes.next_skipping(is_skipped)) catch _ {
-    [unix.Change { id: 0, kind: :watch_ended }]
-  }
+  watch.changes.next(quiet_time) catch _ { [tree_watch.ended()] }
 }
 
 fn RosterFile.note(edit self, change: unix.Change, now: MonotonicTime) -> Bool {

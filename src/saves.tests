@@ -30,7 +30,15 @@ with Fs, Disk, Disks, FileInfo, FileControl = contested_disk(),
 fn beside_daemon(scene: concurrent fn() fails io.Error) {
   // A test gives the daemon a roster by saving one first.
   roster = if Fs.files.has("etc/roster") { Place { folder: "etc", name: "roster" } } else { none }
-  options = daemon.Options { intents: "in", reports: "reports", roster, settle: 5s, rescan: 1m }
+  options = daemon.Options {
+    intents: "in",
+    reports: "reports",
+    marker: "lock",
+    roster,
+    settle: 5s,
+    rescan: 1m,
+  }
+
   _ = tasks.cancel_when(
     () => with FileInfo = OtherUser {} { daemon.run(options) },
     () => {

@@ -1,13 +1,18 @@
 // Watches a tree of folders that other people change. Unlike file_watch, it looks through a folder
-// once for each batch of changes, and not once for each rename.
+// once for each batch of changes, and not once for each rename, and it leaves no change unread.
 import io
 import system
 import tasks
 import unix { Change, Watch }
 import ./tree
 
+// Linux's queue is read until there's a lull this long. After `longest_read`, it's a flood.
+const lull = 5ms
+const longest_read = 20ms
+
 pub unique type TreeWatch {
   top: Path,
+  marker: Path,
   is_skipped: fn([u8], Bool) -> Bool,
   watcher: unix.Watcher,
   top_id: Int,
@@ -18,15 +23,20 @@ pub unique type TreeWatch {
   pub readonly unwatched: Set<Text> = Set(),
 }
 
+// The marker is any file of the program's own, which is opened and closed but never changed.
 // `is_skipped` gets a path below the top, and whether it's a folder.
-pub fn TreeWatch.start(top: Path, take is_skipped: fn([u8], Bool) -> Bool) -> TreeWatch {
+pub fn TreeWatch.start(
+  top: Path,
+  marker: Path,
+  take is_skipped: fn([u8], Bool) -> Bool,
+) -> TreeWatch {
   watcher = match Watch.open() {
     :ok(opened) => opened
     :failed(reason) => fail io.error(top, reason)
   }
 
   top_id = add(watcher, top)
-  var watch = TreeWatch { top, is_skipped, watcher, top_id, stale: Set.of<Text>([""]) }
+  var watch = TreeWatch { top, marker, is_skipped, watcher, top_id, stale: Set.of<Text>([""]) }
   _ = watch.refresh()
   watch
 }
@@ -46,10 +56,12 @@ pub fn TreeWatch.retry(edit self) -> Bool {
 }
 
 // Waits for changes, and returns them by their paths below the top, or none if none came in time.
+// Each change from before the call is among them, unless they end with `events_lost`.
+//
 // One change stands for all the folders below a folder. If that has arrived, each file in it is
 // also reported, as `was_listed`. It's only the top whose watch ends.
 pub fn TreeWatch.next(edit self, limit: Duration) -> List<Change>? {
-  events = @read(limit) else []
+  events = @read_queue(limit)
   if events.is_empty() and @stale.is_empty() { return none }
   if events.any(event => event.id == @top_id and event.kind is :watch_ended) { return [ended()] }
 
@@ -69,13 +81,44 @@ pub fn TreeWatch.next(edit self, limit: Duration) -> List<Change>? {
   changes
 }
 
-fn ended() -> Change { Change { id: 0, kind: :watch_ended } }
+pub fn ended() -> Change { Change { id: 0, kind: :watch_ended } }
 fn lost() -> Change { Change { id: -1, kind: :events_lost } }
 
+// Waits for events, and returns at least all that were queued before the call.
+fn TreeWatch.read_queue(self, limit: Duration) -> List<Change> {
+  var events = @read(limit) else return []
+  deadline = Clock.monotonic() + longest_read
+  while Clock.monotonic() < deadline { events.append(@read(lull) else return events) }
+
+  mark = add(@watcher, @marker) catch _ { return events + [lost()] }
+  events.append(@read_to_mark(mark) catch _ { [lost()] })
+  _ = Watch.remove(@watcher, mark)
+  events
+}
+
+// A flood never lets the queue be seen empty. But the queue is in order, so this puts an event of
+// its own at the end, and reads as far as that. If there's no room for it, Linux reports a loss.
+// `mark` is a new watch on the marker, so no earlier event has that id.
+fn TreeWatch.read_to_mark(self, mark: Int) -> List<Change> {
+  io.open_to_write(@marker, durable: false).close()
+
+  var events = List<Change>()
+  while @read(lull) is some(more) {
+    is_done = more.any(event => event.id == mark or event.kind is :events_lost)
+    events.append(more)
+    if is_done { break }
+  }
+
+  events
+}
+
+// Returns none if the queue stayed empty, or the task is canceled.
 fn TreeWatch.read(self, limit: Duration) -> List<Change>? {
   match tasks.limit_waits(limit, () => Watch.read(@watcher)) {
     :ok(events) => events
-    :timed_out | :canceled => none
+    :timed_out => none
+    // If the limit passes before the read begins, the queue isn't even looked at.
+    :canceled => if tasks.is_canceled() { none } else { [] }
     :failed(reason) => fail io.error(@top, reason)
     :malformed => fail io.error(@top, :other)
   }

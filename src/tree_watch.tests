@@ -4,13 +4,13 @@ import unix { FakeWatch }
 
 fn disk_with_folders() -> FakeDisk {
   var disk = FakeDisk.new()
-  for path in ["in/a/a/file", "in/b/file", "out/a/file"] { disk.files[path] = [] }
+  for path in ["in/a/a/file", "in/b/file", "out/a/file", "lock"] { disk.files[path] = [] }
   disk
 }
 
 with Fs, Disk, Disks, FileInfo, FileControl = disk_with_folders(), Watch = FakeWatch.new()
 
-fn start() -> TreeWatch { TreeWatch.start("in", tree.is_skipped) }
+fn start() -> TreeWatch { TreeWatch.start("in", "lock", tree.is_skipped) }
 
 fn TreeWatch.news(edit self) -> List<Text> {
   var news = List<Text>()
