@@ -585,3 +585,84 @@ test "a burst of renames costs one look at each folder, however many there are" 
     expect Watch.add.calls.size - folder_count <= folder_count
   })
 }
+
+// The calls on Bolt's folder that fail. If it can't be looked up, its parent can't be listed with
+// each entry's details either.
+type Weak = listing | lookup | watching
+
+data Failing { weak: Weak, reason: system.FsError, from: MonotonicTime, until: MonotonicTime }
+
+fn Failing.is_on(self) -> Bool { @from <= Clock.monotonic() < @until }
+
+fn Failing.stops(self, at: system.At, path: Str) -> Bool {
+  @is_on() and at is :below(_, names) and names == path.bytes
+}
+
+Failing is Fs {
+  fn list(self, at: system.At) -> Fs.list {
+    if @weak is not :watching and @stops(at, "b") { :failed(@reason) } else { Fs.list(at) }
+  }
+
+  fn list_with_stat(self, at: system.At) -> Fs.list_with_stat {
+    if @weak is not :watching and @stops(at, "b") { return :failed(@reason) }
+    answer = Fs.list_with_stat(at)
+    has_b = answer is :ok(entries) and entries.any(entry => entry.name == "b")
+    if @weak is :lookup and @is_on() and has_b { :failed(@reason) } else { answer }
+  }
+
+  fn stat_path(self, at: system.At) -> Fs.stat_path {
+    if @weak is :lookup and @stops(at, "b") { :failed(@reason) } else { Fs.stat_path(at) }
+  }
+
+  forward begin, read, write, prefetch, mkdir, mkdir_above, rename, remove
+}
+
+data FailingWatch { fault: Failing }
+
+FailingWatch is Watch {
+  fn add(self, watcher: unix.Watcher, path: Path) -> Watch.add {
+    is_stopped = @fault.weak is not :listing and @fault.is_on() and path.display() == "in/b"
+    if is_stopped { :failed(@fault.reason) } else { Watch.add(watcher, path) }
+  }
+
+  forward open, add_tree, remove, read, close
+}
+
+test "whatever the error, a folder counts as unreadable, and keeps nobody else from a free tag" (
+  weak: Weak,
+  reason: system.FsError,
+  has_roster: Bool,
+  is_from_start: Bool,
+) {
+  // No port gives the first three. Linux's word that a name isn't there is no error, and running
+  // out of watches does stop all changes.
+  if reason is :canceled | :link | :not_utf8 { return }
+  if weak is :lookup and reason is :missing | :not_folder { return }
+  if weak is not :listing and reason is :too_many { return }
+
+  if has_roster { save_roster("10 11") }
+  options = usual_options()
+  now = Clock.monotonic()
+  failing = Failing {
+    weak,
+    reason,
+    from: now + if is_from_start { 0s } else { 9s },
+    until: now + 30s,
+  }
+
+  _ = tasks.cancel_when(
+    () => with Fs = failing, Watch = FailingWatch { fault: failing } { run(options) },
+    () => {
+      pause(10s)
+      lose_events()  // This has every folder watched afresh.
+      io.save("in/a/acme.intent", "port 1 vlan 10 11\nend")
+      pause(5.5s)
+      expect has_setting("vlan 11 acme") and Log.lines.has("the folder b can't be read")
+      expect io.read_text("reports/bolt.txt").starts_with("problem: ")
+      pause(2m)
+      expect io.read_text("reports/bolt.txt").starts_with("conflict: ")
+    },
+  )
+
+  expect Switch.remove never called
+}
