@@ -12,16 +12,17 @@
 ## Rules that always hold
 1. No port or VLAN tag belongs to two members, and my ports carry only my tags.
 2. Nobody gets my port or tag while I'm saving my file, however my editor does it. I lose one only
-   after my file has been gone, or complete and without it, for a full settle period, or when the
-   roster takes it back. It only does that while my file is usable and has settled.
+   after my file has been gone, or complete and without it, for a full, unbroken settle period,
+   however busy the program is, or when the roster takes it back. It only does that while my file
+   is usable and has settled.
 3. If my file doesn't parse or can't be read, I keep what I had.
 4. If another member and I ask for the same port or tag, we're both told. A request that the
    roster refuses doesn't count, and only its own member is told of it.
 5. In each push, the switch gets every removal before any addition.
 6. A restart, a crash or a power cut doesn't give away what I hold.
 7. Nobody's file can keep the program waiting, and another member's flood of writes can't keep me
-   from getting a free port or tag. Its folders or writes may delay what I give up, since keeping a
-   tag is the safe side.
+   from getting a free port or tag. With a roster, nor can renames or errors in its folder. Its
+   folders or writes may delay what I give up, since keeping a tag is the safe side.
 8. A tree with no member's file in it never costs me a port or a tag.
 9. Lost events never shorten the wait before something of mine is freed.
 10. I'm never given a port or a tag that the roster in effect doesn't allow me.
@@ -56,6 +57,9 @@
   If it asks for less it's unusable, and its member is told to save it again.
 - Nothing checks who wrote a file. The tree's permissions have to keep members out of each other's
   files, and out of the roster.
+- A folder below the top is unreadable if it can't be looked up, listed or watched, whatever the
+  error, unless Linux has run out of watches. One whose path is 4,096 bytes or more can't be watched.
+  The log names it, and each scan tries it again. A file that can't be looked up counts as one.
 - While the top folder is missing or can't be watched, no change settles.
 - While the tree has no member's file at all, nobody counts as absent. Each member keeps what it
   holds and what it was waiting for, and has a problem in its report and the log. No report is

@@ -328,7 +328,7 @@ fn Daemon.update_ledger(edit self, edit watcher: Watcher, began: MonotonicTime) 
   }
 
   // The scan goes by that same roster.
-  claim before tree.scan(_, followed) { identical(followed, (old self).roster()) }
+  claim before tree.scan(_, followed, _) { identical(followed, (old self).roster()) }
 
   // A period counts from after the scan, and the watch is read between the scan and the decision.
   claim before Settler.observe(_, _, now) {
@@ -342,7 +342,7 @@ fn Daemon.update_ledger(edit self, edit watcher: Watcher, began: MonotonicTime) 
   }
 
   watcher.use_roster(@roster(), began)
-  scan = tree.scan(@options.intents, @roster())
+  scan = tree.scan(@options.intents, @roster(), watcher.watch.unwatched)
   readings = scan.readings(@members_that_may_leave())
   judged = scan.hold_back(watcher.saves.judge(readings), @ledger.wishes)
 

@@ -638,7 +638,7 @@ test "whatever the error, a folder counts as unreadable, and keeps nobody else f
   // out of watches does stop all changes.
   if reason is :canceled | :link | :not_utf8 { return }
   if weak is :lookup and reason is :missing | :not_folder { return }
-  if weak is not :listing and reason is :too_many { return }
+  if weak is not :listing and reason is :full | :too_many { return }
 
   if has_roster { save_roster("10 11") }
   options = usual_options()

@@ -4,6 +4,7 @@ import io
 import system
 import tasks
 import ./allocation { Wishes, asks }
+import ./folders { Entry, folder_of }
 import ./intent
 import ./items { Item, Member }
 import ./roster { Roster }
@@ -214,16 +215,13 @@ pub fn owner_at(roster: Roster?, path: Str) -> Member? {
   if roster is some(listed) and listed.folder_of(member) != folder_of(path) { none } else { member }
 }
 
-pub fn folder_of(path: Str) -> Str {
-  if path.cut_last('/') is (folder, some(_)) { folder } else { "" }
-}
-
 spec fn owner_of(roster: Roster?, path: Str) -> Member? {
   if is_intent_file(path) { owner_at(roster, path) } else { none }
 }
 
+// A file could come and go unseen in a folder that isn't watched, so that counts as unreadable.
 // Fails only if the top can't be read, or the task is canceled.
-pub fn scan(top: Path, roster: Roster? = none) -> Scan {
+pub fn scan(top: Path, roster: Roster? = none, unwatched: Set<Text> = Set()) -> Scan {
   claim if succeeds { result.has_roster == (roster is not none) }
 
   // Nothing is opened but a member's own file.
@@ -248,7 +246,7 @@ pub fn scan(top: Path, roster: Roster? = none) -> Scan {
     last walk returned (entries, unreadable)
       and (every path in unreadable { path == "lost+found" })
       and every entry in entries {
-        if entry.stat.kind is :folder { is_hidden(entry.name) or not is_skipped(entry.name, true) }
+        if entry.is_folder { is_hidden(entry.name) or not is_skipped(entry.name, true) }
       }
   }
 
@@ -262,7 +260,7 @@ pub fn scan(top: Path, roster: Roster? = none) -> Scan {
   }
 
   folder = io.Folder.open_to_read(top)
-  (entries, unreadable) = walk(folder)
+  (entries, unreadable) = walk(folder, unwatched)
   too_deep = entries.filter(hides_files).map(entry => copy entry.name)
   (paths, ignored_files) = intent_files(entries, roster)
 
@@ -292,13 +290,13 @@ pub fn scan(top: Path, roster: Roster? = none) -> Scan {
 }
 
 // The walk follows no link, so a folder that's behind one isn't among these.
-fn folders_read(entries: [io.Entry], unread: [Text]) -> Set<Text> {
-  var folders = Set.of<Text>([""])
+fn folders_read(entries: [Entry], unread: [Text]) -> Set<Text> {
+  var listed = Set.of<Text>([""])
   for entry in entries {
-    if entry.stat.kind is :folder { folders.add(entry.name) }
+    if entry.is_folder { listed.add(entry.name) }
   }
 
-  folders.difference(Set.of(unread))
+  listed.difference(Set.of(unread))
 }
 
 fn find_unlocated(
@@ -344,29 +342,27 @@ fn find_unlocated(
 }
 
 // Returns all that's in the tree, and the folders that couldn't be read.
-fn walk(folder: io.Folder) -> (List<io.Entry>, List<Text>) {
-  var unreadable = List<Text>()
-  entries = folder.walk(
-    enter: below => not is_skipped(below, is_folder: true),
-    on_failure: (below, _) => {
-      claim unreadable.has(below)
-
-      unreadable.push(below)
+fn walk(top: io.Folder, unwatched: Set<Text>) -> (List<Entry>, List<Text>) {
+  (entries, unreadable) = folders.walk(
+    top,
+    "",
+    below => not is_skipped(below, is_folder: true),
+    below => {
+      if unwatched.has(below) { fail top.error(below, :other) }
+      folders.list(top, below)
     },
   )
 
-  (entries, unreadable)
+  (entries.sorted_by(entry => entry.name[..]), unreadable)
 }
 
 // Returns whether this is a folder that's part of the tree, but that the walk stays out of.
-fn hides_files(entry: io.Entry) -> Bool {
-  entry.stat.kind is :folder
-    and is_skipped(entry.name, is_folder: true)
-    and not is_hidden(entry.name)
+fn hides_files(entry: Entry) -> Bool {
+  entry.is_folder and is_skipped(entry.name, is_folder: true) and not is_hidden(entry.name)
 }
 
 // Returns the paths of each member's files, and of the intent files that are no member's.
-fn intent_files(entries: [io.Entry], roster: Roster?) -> (Map<Member, List<Text>>, List<Text>) {
+fn intent_files(entries: [Entry], roster: Roster?) -> (Map<Member, List<Text>>, List<Text>) {
   claim every entry in entries {
     if owner_of(roster, entry.name) is some(member) { result.0.has(member) }
   }

@@ -4,7 +4,7 @@ import io
 import system
 import tasks
 import unix { Change, Watch }
-import ./tree
+import ./folders { Entry, folder_of }
 
 // Linux's queue is read until there's a lull this long. After `longest_read`, it's a flood.
 const lull = 5ms
@@ -45,6 +45,7 @@ pub fn TreeWatch.start(
 fn add(watcher: unix.Watcher, path: Path) -> Int {
   match Watch.add(watcher, path) {
     :ok(id) => id
+    :failed(:full) => fail io.error(path, :too_many)  // Linux has run out of watches, not of disk.
     :failed(reason) => fail io.error(path, reason)
   }
 }
@@ -125,8 +126,8 @@ fn TreeWatch.read(self, limit: Duration) -> List<Change>? {
 }
 
 fn TreeWatch.changes_for(self, event: Change) -> List<Change> {
-  folders = @paths.get(event.id) else return []
-  folders.filter_map(folder => {
+  paths = @paths.get(event.id) else return []
+  paths.filter_map(folder => {
     path = bytes_of(folder)
     if not event.name.is_empty() {
       name = if path.is_empty() { copy event.name } else { concat([path, "/", event.name]) }
@@ -150,64 +151,68 @@ fn TreeWatch.refresh(edit self) -> List<Change>? {
   if add(@watcher, @top) != @top_id { return none }
 
   stale = replace(edit @stale, Set())
-  for _, edit folders in @paths { folders.retain(folder => not is_in_any(folder, stale)) }
+  for _, edit paths in @paths { paths.retain(folder => not is_in_any(folder, stale)) }
   @unwatched.retain(folder => not is_in_any(folder, stale))
 
   var listed = List<Change>()
   for path in stale {
-    if path.is_empty() or not is_in_any(tree.folder_of(path), stale) {
+    if path.is_empty() or not is_in_any(folder_of(path), stale) {
       listed.append(@watch_from(top, path))
     }
   }
 
   // A folder that only moved has kept its watch. Linux has already ended a removed one's.
-  for id, folders in @paths {
-    if folders.is_empty() { _ = Watch.remove(@watcher, id) }
+  for id, paths in @paths {
+    if paths.is_empty() { _ = Watch.remove(@watcher, id) }
   }
 
-  @paths.retain((_, folders) => not folders.is_empty())
+  @paths.retain((_, paths) => not paths.is_empty())
   listed
 }
 
 // Returns whether the path is one of these folders, or is below one.
-fn is_in_any(path: Str, folders: Set<Text>) -> Bool {
-  folders.has(path) or (not path.is_empty() and is_in_any(tree.folder_of(path), folders))
+fn is_in_any(path: Str, outer: Set<Text>) -> Bool {
+  outer.has(path) or (not path.is_empty() and is_in_any(folder_of(path), outer))
 }
 
 // Watches the folder, if it's there, and those below it. Returns a change for it and for each file.
 fn TreeWatch.watch_from(edit self, top: io.Folder, start: Str) -> List<Change> {
-  var folders: List<Text> = [start], listed: List<Change> = []
-  while folders.pop() is some(folder) {
-    entries = @watch_and_list(top, folder) catch e {
-      match e.reason {
-        _ if folder.is_empty() => fail e
-        :denied | :invalid => @unwatched.add(folder)
-        :missing | :not_folder | :link => {}
-        else => fail e
-      }
+  if not folders.may_be_folder(top, start) { return [] }
 
-      continue
-    }
+  is_skipped = @is_skipped
+  var shortage: io.Error? = none
+  (entries, unreadable) = folders.walk(
+    top,
+    start,
+    below => not is_skipped(below, true),
+    below => { @watch_and_list(top, below, edit shortage) },
+  )
 
-    if folder == start { listed.push(arrival(start, is_folder: true)) }
-    for entry in entries {
-      path = if folder.is_empty() { copy entry.name } else { "{folder}/{entry.name}" }
-      is_folder = entry.stat.kind is :folder
-      if @is_skipped(path, is_folder) { continue }
-      if is_folder { folders.push(path) } else { listed.push(arrival(path, is_folder: false)) }
-    }
-  }
+  // Running out of watches is no one folder's fault.
+  if shortage is some(error) { fail error }
 
-  listed
+  @unwatched.extend(unreadable)
+  if unreadable.has(start) { return [] }
+  files = entries.filter(entry => not entry.is_folder and not is_skipped(entry.name, false))
+  [arrival(start, is_folder: true)] + files.map(file => arrival(file.name, is_folder: false))
 }
 
 // The watch comes first, so that whatever the listing misses is reported. But it may have followed
 // a link, which the listing won't, so it has no path until then.
-fn TreeWatch.watch_and_list(edit self, top: io.Folder, folder: Str) -> List<io.Entry> {
-  id = if @top.inside(folder) is some(path) { add(@watcher, path) } else { @top_id }
-  edit folders = @paths.get_or_insert(id, [])
-  entries = top.list(folder)
-  folders.push(folder)
+fn TreeWatch.watch_and_list(
+  edit self,
+  top: io.Folder,
+  folder: Str,
+  edit shortage: io.Error?,
+) -> List<Entry> {
+  id = add(@watcher, @top.inside(folder) else @top) catch e {
+    if e.reason is :too_many { shortage = e }
+    fail e
+  }
+
+  edit paths = @paths.get_or_insert(id, [])
+  entries = folders.list(top, folder)
+  paths.push(folder)
   entries
 }
 

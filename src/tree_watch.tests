@@ -1,6 +1,7 @@
 import file_details
 import system { Disks, FakeDisk }
 import unix { FakeWatch }
+import ./tree
 
 fn disk_with_folders() -> FakeDisk {
   var disk = FakeDisk.new()
@@ -134,4 +135,11 @@ test "a link that takes a folder's place isn't watched" {
   _ = watch.news()
   io.remove_tree("in/a/a")
   expect not watch.news().has("removed b/a")
+}
+
+test "running out of watches is a failure, and not an unreadable folder" {
+  var watch = start()
+  Fs.max_watches = Fs.watch_count_()
+  io.make_folders("in/c")
+  expect watch.next(50ms) fails io.Error { reason: :too_many, .. }
 }
