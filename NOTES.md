@@ -139,6 +139,8 @@
   absence hasn't settled by then keeps what it has, with a problem.
 - If no roster has settled by then, the old reports stand. If one has, a later save that's unusable
   or hasn't settled is only logged, and the exit code goes by the roster in effect.
+- Where the running program would ask for a file or the roster to be saved again, a single run says
+  that a run with CAP_LEASE is needed. Without it, another user's earlier save frees nothing.
 - The exit code is about the tree as the last scan found it.
 - In a tree with no member's file, an old report that isn't `ok` makes the exit code 3, even if its
   member holds nothing.

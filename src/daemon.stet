@@ -38,8 +38,8 @@ const patience = 3
 const lease_warning = "Linux won't say whether a member's file is open for writing, as when "
   + "CAP_LEASE is missing, so a tag could be freed early if two programs write one file"
 
-const roster_warning = "roster: it may have been open for writing since before the start, so "
-  + "nothing is taken back until it's saved again"
+const roster_warning =
+  "roster: it may have been open for writing since before the start, so " + "nothing is taken back"
 
 type Daemon {
   options: Options,
@@ -70,7 +70,9 @@ pub fn run(options: Options) -> Outcome {
   claim if options.is_once { Daemon.pause_after_failure never called }
   claim if succeeds and result is :all_well { last Daemon.follow returned :all_well }
 
-  roster_file = options.roster.map(place => RosterFile.open(place, options.marker, options.settle))
+  roster_file = options.roster.map(
+    place => RosterFile.open(place, options.marker, options.settle, options.is_once)
+  )
   var daemon = Daemon { options, ledger: Ledger.new(switch.read_holders()), roster_file }
   if options.is_once { return daemon.follow() }
 
@@ -399,6 +401,7 @@ fn Daemon.update_ledger(edit self, edit watcher: Watcher, began: MonotonicTime) 
       }
 
       @ledger.apply(settled, @roster(), may_take_back)
+      if @options.is_once { @ledger.reword_for_single_run() }
       if @is_cut_off(began) { @ledger.note_unsettled(@awaited) }
     }
   }
@@ -432,7 +435,16 @@ fn Daemon.members_that_may_leave(self) -> Set<Member> {
 fn Daemon.report(edit self, scan: Scan) {
   published = reports.publish(@options.reports, @ledger, scan)
   var notices = scan.notices() + published.notices
-  if @standing() is :unconfirmed and @ledger.has_overdue() { notices.push(roster_warning) }
+  if @standing() is :unconfirmed and @ledger.has_overdue() {
+    advice = if @options.is_once {
+      ", and a run with CAP_LEASE is needed"
+    } else {
+      " until it's saved again"
+    }
+
+    notices.push(roster_warning + advice)
+  }
+
   if not tasks.is_canceled() {
     for notice in notices {
       if not @notices.has(notice) { Log.line(system.unquoted_line(notice)) }

@@ -20,6 +20,7 @@ pub type Standing = unsettled | unconfirmed | confirmed
 pub type RosterFile {
   place: Place,
   marker: Path,
+  is_once: Bool,
   pub readonly period: Duration,
   // Until one has settled, this is the roster that was read at the start. It says where to look for
   // the members' files, so that they can settle meanwhile.
@@ -37,12 +38,18 @@ pub type RosterFile {
 type FolderWatch { folder: io.Stat, changes: TreeWatch }
 
 // Fails if the file can't be read or doesn't parse.
-pub fn RosterFile.open(place: Place, marker: Path, period: Duration) -> RosterFile {
+pub fn RosterFile.open(
+  place: Place,
+  marker: Path,
+  period: Duration,
+  is_once: Bool = false,
+) -> RosterFile {
   claim if succeeds { result.standing is :unsettled and result.period == period }
 
   var file = RosterFile {
     place,
     marker,
+    is_once,
     period,
     roster: Roster { listings: Map() },
     since: Clock.monotonic(),
@@ -187,7 +194,8 @@ fn RosterFile.accept_unconfirmed(edit self, latest: Roster) -> Bool {
 fn RosterFile.complain(edit self, problem: Problem) {
   if replace(edit @complaint, problem) == problem { return }
   outcome = if @standing is :unsettled { "nothing changes yet" } else { "the last good one stands" }
-  Log.line(system.unquoted_line("roster: {problem}; {outcome}"))
+  reason = if @is_once { problem.in_single_run() } else { problem }
+  Log.line(system.unquoted_line("roster: {reason}; {outcome}"))
 }
 
 // Reads the changes that are waiting, and returns whether the file has to be read again.

@@ -26,11 +26,10 @@ with Fs, Disk, Disks, FileInfo, FileControl = contested_disk(),
   Log = FakeLog.new(),
   Switch = SwitchFile { path: "switch" }
 
-// Runs the daemon for as long as the scene lasts, which begins once the files have settled.
-fn beside_daemon(scene: concurrent fn() fails io.Error) {
+fn usual_options() -> daemon.Options {
   // A test gives the daemon a roster by saving one first.
   roster = if Fs.files.has("etc/roster") { Place { folder: "etc", name: "roster" } } else { none }
-  options = daemon.Options {
+  daemon.Options {
     intents: "in",
     reports: "reports",
     marker: "lock",
@@ -38,7 +37,11 @@ fn beside_daemon(scene: concurrent fn() fails io.Error) {
     settle: 5s,
     rescan: 1m,
   }
+}
 
+// Runs the daemon for as long as the scene lasts, which begins once the files have settled.
+fn beside_daemon(scene: concurrent fn() fails io.Error) {
+  options = usual_options()
   _ = tasks.cancel_when(
     () => with FileInfo = OtherUser {} { daemon.run(options) },
     () => {
@@ -410,4 +413,38 @@ test "a save at a member's old place doesn't vouch for an open file at its new o
     file.close()
     expect_bolt_gets_tag()
   })
+}
+
+test "the running program's advice is to save again" {
+  io.save("in/a/acme.intent", without_tag)
+  save_roster(acme_listed.replace("100 200", "200"))
+  beside_daemon(() => {
+    expect io.read_text("reports/acme.txt").contains("so close it or save it again; ")
+    expect Log.lines.any(line => line.ends_with("so nothing is taken back until it's saved again"))
+  })
+}
+
+test "a single run's advice is to use CAP_LEASE, for a member's file and for the roster" {
+  doubted = each("file", "first roster", "later roster")
+  match doubted {
+    "file" => io.save("in/a/acme.intent", "port 1\nend\n")
+    "first roster" => save_roster(acme_listed.replace("100 200", "200"))
+    else => save_roster(acme_listed)
+  }
+
+  options = daemon.Options { ..usual_options(), is_once: true }
+  (outcome, _) = tasks.all(
+    () => with FileInfo = OtherUser {} { daemon.run(options) },
+    () => if doubted == "later roster" {
+      pause(4s)
+      io.save("in/a/acme.intent", with_tag)  // This keeps the run going.
+      pause(2s)
+      Fs.files["etc/roster"] = copy bolt_listed.bytes
+    },
+  )
+
+  expect outcome is :needs_attention and has_tag("acme")
+  expect Log.lines.count(line => line.contains("a run with CAP_LEASE is needed")) == 1
+  expect not Log.lines.any(line => line.contains("again"))
+  expect io.read_text("reports/acme.txt").contains("CAP_LEASE") == (doubted == "file")
 }

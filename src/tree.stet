@@ -37,6 +37,7 @@ pub type Problem =
   | unreadable(path: Text, system.FsError)
   | being_written(path: Text)
   | maybe_open(path: Text)
+  | needs_lease(path: Text)
   | several_files(paths: List<Text>)
   | out_of_sight(folder: Text)
   | maybe_namesake(unread_folder: Text)
@@ -52,6 +53,8 @@ pub Problem is Shown {
       :unreadable(path, reason) => "{path} can't be read: {reason}"
       :being_written(path) => "{path} is still open for writing"
       :maybe_open(path) => "{path} may still be open for writing, so close it or save it again"
+      :needs_lease(path) =>
+        "{path} may still be open for writing, so a run with CAP_LEASE is needed"
       :several_files(paths) => "there is more than one file: {paths.join(", ")}"
       :out_of_sight(folder) => "no file was found, but {describe_unread(folder)}"
       :maybe_namesake(folder) => "nothing can be given up while {describe_unread(folder)}"
@@ -61,6 +64,11 @@ pub Problem is Shown {
       :unsettled => "the file hadn't settled when the run ended"
     }
   }
+}
+
+// Saving a file again doesn't help a single run, since the next one won't see that save either.
+pub fn Problem.in_single_run(self) -> Problem {
+  if self is :maybe_open(path) { :needs_lease(path) } else { self }
 }
 
 pub type Scan {

@@ -109,6 +109,7 @@ save_by_rename(ACME, "port 1 vlan 500\nend\n")
 assert run_once(preexec_fn=lambda: drop_capabilities(None)) == 0 and holds(500)
 save_by_rename(ACME, "port 1\nend\n")
 assert run_once(preexec_fn=lambda: drop_capabilities(None)) == 3 and holds(500)
+assert "CAP_LEASE" in report_of("acme") and "again" not in report_of("acme")
 assert run_once(preexec_fn=lambda: drop_capabilities(CAP_LEASE)) == 0 and not holds(500)
 
 assert "lost+found" not in text_of("log")
