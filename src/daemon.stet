@@ -395,9 +395,7 @@ fn Daemon.update_ledger(edit self, edit watcher: Watcher, began: MonotonicTime) 
       }
 
       prove every member: Member {
-        if ledger.is_usable(settled.get(member), @ledger.wishes.get(member)) {
-          shows_usable(scan, member)
-        }
+        if @ledger.can_use(@roster(), member, settled.get(member)) { shows_usable(scan, member) }
       }
 
       @ledger.apply(settled, @roster(), may_take_back)

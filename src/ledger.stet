@@ -124,17 +124,44 @@ fn Ledger.is_moved(self, roster: Roster?, member: Member) -> Bool {
       and earlier.listings.get(member)?.folder != listing.folder)
 }
 
-// Returns the wishes that the member's next reading is compared with. At a new place it starts from
-// what it holds, as it does after a restart.
-fn Ledger.baseline(self, roster: Roster?, member: Member) -> Set<Item>? {
-  wished = try @wishes.get(member)
-  if not @is_moved(roster, member) { return wished }
-  wished.filter(item => @holders.get(item) == member)
+// Returns the members that have wishes from an old file.
+fn Ledger.moved_by(self, roster: Roster?) -> Set<Member> {
+  claim every member: Member {
+    result.has(member) == (@wishes.has(member) and @is_moved(roster, member))
+  }
+
+  var moved = Set<Member>()
+  for member, _ in @wishes {
+    if @is_moved(roster, member) { moved.add(member) }
+  }
+
+  moved
+}
+
+// Has these members ask for just what they hold, as after a restart.
+fn forget_unheld(edit wishes: Wishes, holders: Holders, members: Set<Member>) {
+  claim every member: Member, item: Item {
+    asks(wishes, member, item)
+      == (asks(old wishes, member, item)
+        and (not members.has(member) or holders.get(item) == member))
+  }
+
+  for member in members {
+    invariant every other: Member, item: Item {
+      asks(wishes, other, item)
+        == (asks(old wishes, other, item)
+          and (not members.has(other) or _rest.has(other) or holders.get(item) == other))
+    }
+
+    if edit wishes.get(member) is some(wished) {
+      wished.retain(item => holders.get(item) == member)
+    }
+  }
 }
 
 // Notes who has been moved, and forgets the old file of each whose new place has settled.
 fn Ledger.follow_moves(edit self, settled: Map<Member, Reading>, roster: Roster?) {
-  claim identical(@holders, old @holders) and identical(@roster, old @roster)
+  claim identical(@holders, old @holders)
   claim every member: Member {
     @moved.has(member)
       == ((old @wishes).has(member)
@@ -142,29 +169,32 @@ fn Ledger.follow_moves(edit self, settled: Map<Member, Reading>, roster: Roster?
         and not settled.has(member))
   }
 
-  claim every member: Member {
-    identical(
-      @wishes.get(member),
-      if settled.has(member) {
-        (old self).baseline(roster, member)
-      } else {
-        (old @wishes).get(member)
-      },
-    )
-  }
-
-  var moved = Set<Member>(), baselines = Wishes()
-  for member, _ in @wishes {
-    if not @is_moved(roster, member) { continue }
-    if not settled.has(member) {
-      moved.add(member)
-    } else if @baseline(roster, member) is some(held) {
-      baselines[member] = held
+  claim every member: Member, item: Item {
+    if settled.has(member) {
+      asks(@wishes, member, item) == (old self).stands(roster, member, item)
+    } else {
+      asks(@wishes, member, item) == asks(old @wishes, member, item)
     }
   }
 
-  for member, held in baselines { @wishes[member] = held }
-  @moved = moved
+  moved = @moved_by(roster)
+  forget_unheld(edit @wishes, @holders, moved.filter(member => settled.has(member)))
+  @moved = moved.filter(member => not settled.has(member))
+}
+
+// The wish is among those that the member's next reading is compared with.
+spec fn Ledger.stands(self, roster: Roster?, member: Member, item: Item) -> Bool {
+  asks(@wishes, member, item) and (not @is_moved(roster, member) or @holders.get(item) == member)
+}
+
+pub spec fn Ledger.can_use(self, roster: Roster?, member: Member, reading: Reading?) -> Bool {
+  match reading {
+    some(:complete(_)) => true
+    some(:unconfirmed(version)) => every item: Item {
+      version.contents.has(item) or not @stands(roster, member, item)
+    }
+    some(:absent) | some(:unusable(_)) | none => false
+  }
 }
 
 // Takes in the readings that have settled, and the roster in effect. The other members' wishes stay
@@ -180,7 +210,7 @@ pub fn Ledger.apply(
   claim every item, member in old @holders {
     is_taken_back = may_take_back
       and not is_allowed(roster, member, item)
-      and is_usable(settled.get(member), (old self).baseline(roster, member))
+      and (old self).can_use(roster, member, settled.get(member))
     if item is not :link(_, _) {
       (@holders.get(item) != member) == (gives_up(settled.get(member), item) or is_taken_back)
     }
@@ -237,7 +267,21 @@ pub fn Ledger.apply(
   }
 
   usable = usable_members(settled, @wishes)
+  prove every member: Member {
+    usable.has(member) == (old self).can_use(roster, member, settled.get(member))
+  }
+
   @wishes = updated(@wishes, settled)
+  prove every member: Member, item: Item {
+    if (old self).is_moved(roster, member) and asks(@wishes, member, item) {
+      @moved.has(member) or @holders.get(item) == member or asks_for(settled.get(member), item)
+    }
+  }
+
+  prove every item, member in @holders {
+    asks(@wishes, member, item) == not gives_up(settled.get(member), item)
+  }
+
   @roster = roster
 
   // With no roster, there's no need for a filtered copy of what may be millions of wishes.
@@ -254,12 +298,14 @@ pub fn Ledger.apply(
     }
   }
 
-  @holders = without_gains(allocation.allocate(kept, requests), kept, @moved)
+  allocated = allocation.allocate(kept, requests)
   prove every item, member in kept {
     if settled.get(member) is none | some(:unusable(_)) | some(:unconfirmed(_)) {
-      @holders.get(item) == member
+      allocated.get(item) == member
     }
   }
+
+  @holders = without_gains(allocated, kept, @moved)
 }
 
 // Returns the holders, without what these members hold and aren't allowed.
@@ -287,7 +333,7 @@ fn without_gains(take next: Holders, before: Holders, members: Set<Member>) -> H
   next.filter((item, member) => not members.has(member) or before.get(item) == member)
 }
 
-pub spec fn is_usable(reading: Reading?, wished: Set<Item>?) -> Bool {
+spec fn is_usable(reading: Reading?, wished: Set<Item>?) -> Bool {
   match reading {
     some(:complete(_)) => true
     some(:unconfirmed(version)) => only_adds(version, wished)
