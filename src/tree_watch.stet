@@ -87,6 +87,13 @@ fn lost() -> Change { Change { id: -1, kind: :events_lost } }
 
 // Waits for events, and returns at least all that were queued before the call.
 fn TreeWatch.read_queue(self, limit: Duration) -> List<Change> {
+  // It only stops at an empty queue, at a loss, or at a mark that it made after the call.
+  claim if succeeds {
+    last TreeWatch.read returned none
+      or result.any(event => event.kind is :events_lost)
+      or (last add returned mark and result.any(event => event.id == mark))
+  }
+
   var events = @read(limit) else return []
   deadline = Clock.monotonic() + longest_read
   while Clock.monotonic() < deadline { events.append(@read(lull) else return events) }
@@ -101,6 +108,11 @@ fn TreeWatch.read_queue(self, limit: Duration) -> List<Change> {
 // its own at the end, and reads as far as that. If there's no room for it, Linux reports a loss.
 // `mark` is a new watch on the marker, so no earlier event has that id.
 fn TreeWatch.read_to_mark(self, mark: Int) -> List<Change> {
+  claim if succeeds {
+    last TreeWatch.read returned none
+      or result.any(event => event.id == mark or event.kind is :events_lost)
+  }
+
   io.open_to_write(@marker, durable: false).close()
 
   var events = List<Change>()
@@ -185,7 +197,7 @@ fn TreeWatch.watch_from(edit self, top: io.Folder, start: Str) -> List<Change> {
     top,
     start,
     below => not is_skipped(below, true),
-    below => { @watch_and_list(top, below, edit shortage) },
+    below => @watch_and_list(top, below, edit shortage),
   )
 
   // Running out of watches is no one folder's fault.
