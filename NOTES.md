@@ -1,13 +1,8 @@
 # Notes
 ## Open questions
-- **How long should `--once` wait for a file that keeps changing?** It waits three settle periods.
-  That member then has a problem, and the run exits with 3. If no roster has settled, it's 1.
-- **Should `--once` exit with 0 if a folder can't be read, and there's no roster?** It exits with 3,
-  even if no known member has a problem, since a member's file may be in there (rule 14).
-- **Without CAP_LEASE, should `--once` free what another user's file gave up?** It doesn't, since
-  that save came before the start (rules 2 and 11). Saving again only helps during a run.
-- **Should `--once` give up on a mount that has hung?** It doesn't, which is a gap in rule 13. A
-  call on a file waits for as long as Linux does, and no limit tells a dead disk from a slow one.
+- **Should a file that swaps one tag for another get the new one during a flood?** It doesn't while
+  events are being lost, as a tight loop of renames can bring about, since a file applies as a whole
+  and giving up has to wait (rule 9). That's a gap in rule 7. A file that only adds isn't held up.
 
 ## Rules that always hold
 1. No port or VLAN tag belongs to two members, and my ports carry only my tags.
@@ -28,7 +23,8 @@
 10. I'm never given a port or a tag that the roster in effect doesn't allow me.
 11. A roster that's half-written, broken or missing never takes anything from me.
 12. With a roster, a file that isn't at a listed place never gets or frees anything.
-13. A run with `--once` always ends by itself.
+13. A run with `--once` always ends by itself, unless a mount has hung. A call on a file there waits
+    for as long as Linux does.
 14. If it exits with 0, I have all that my file asked for, and my report says so.
 15. Once the roster moves me, I gain nothing that only my old file asked for.
 
@@ -37,7 +33,8 @@
   less than before, even if that's only a tag that its member was waiting for.
 - One rescan frees nothing. It only confirms what an earlier one saw, a full settle period before.
 - The technician's review holds nothing back. Changes apply by themselves.
-- If two members ask for a free port or tag together, neither gets it until one withdraws.
+- If two members' requests for a free port or tag settle in one round, neither gets it until one
+  withdraws. A restart forgets such a tie, so a file that then settles first wins it.
 - The name is the member, and isn't tied to a user. `acme.intent` renamed to `acme-ltd.intent` is
   one member leaving and another arriving.
 - There's no limit on the number of files, or on how often they're written.
@@ -58,8 +55,8 @@
 - Nothing checks who wrote a file. The tree's permissions have to keep members out of each other's
   files, and out of the roster.
 - A folder below the top is unreadable if it can't be looked up, listed or watched, whatever the
-  error, unless Linux has run out of watches. One whose path is 4,096 bytes or more can't be watched.
-  The log names it, and each scan tries it again. A file that can't be looked up counts as one.
+  error, unless Linux has run out of watches. The log names it, and each scan tries it again. A path
+  of about 4,096 bytes is too long to watch. A file that can't be looked up counts as such a folder.
 - While the top folder is missing or can't be watched, no change settles.
 - While the tree has no member's file at all, nobody counts as absent. Each member keeps what it
   holds and what it was waiting for, and has a problem in its report and the log. No report is

@@ -76,8 +76,8 @@ can't be read or doesn't parse at the start, the program exits with 1.
 
 - **Whose file is whose.** Only `NAME.intent` directly in the listed folder counts. Any other is
   logged as ignored, and never opened. A member keeps what it has, with a problem, if its folder is
-  missing, unreadable or behind a link, or its file is only found elsewhere. Such a folder holds
-  back nobody else.
+  missing, unreadable for any reason or behind a link, or its file is only found elsewhere. Such a
+  folder holds back nobody else.
 - **Refusing.** What's outside a member's allowance makes no conflict, and the rest of its file
   applies. Its report and the log say `refused: vlan 1 isn't allowed`, until the roster allows it.
 - **Taking back.** Narrow an allowance, and what the member held outside it is freed. If its file is
@@ -85,6 +85,8 @@ can't be read or doesn't parse at the start, the program exits with 1.
   `overdue: vlan 100 isn't allowed`.
 - **Striking off.** Delete a member's line, and it counts as absent whatever its file says. It loses
   everything two periods after the save, so long as some listed member has a file.
+- **Moving.** List a member in another folder, and it keeps what it holds. From then on it only
+  gains what the file in that folder asks for.
 
 NOTES.md has the finer rules.
 
@@ -118,7 +120,18 @@ running there meanwhile. The `-L` makes it a real copy even if `state` is a link
 The log has each removal and addition that the new roster would bring, and `preview/reports` has
 what each member would be told. Any edits to members' files that are yet to be applied show up too.
 
-## What large files cost
+## Limits
+- **A tie needs both files to settle in one round.** Otherwise the first to settle gets the port or
+  the tag. A restart or a single run can break a tie, if one of the files is being saved or is
+  unusable just then.
+- **The output folder is the program's alone.** It deletes stray reports, so any `NAME.txt` in
+  `state/reports` that's no member's. `state` may be a link, but what's in it mustn't be links or
+  another user's. Deleting `state/lock` lets a second copy in.
+- **Nothing limits a member's files or folders.** Each folder takes one of Linux's watches, and
+  running out of those stops all changes. The log then says `too many files are open`, and the limit
+  to raise is `fs.inotify.max_user_watches`.
+
+### What large files cost
 A file may be up to 1 MiB, and there's no limit on how many there are. Each scan reads them all, so
 large ones cost every member time. These figures are from a machine with four cores, and files that
 ask for as much as fits.
@@ -136,18 +149,17 @@ through a watch.
 Three gaps run through these proofs:
 - **They start from what the scan, the watch and the parser return.** Which file name is whose, and
   which folders are skipped, are only tested.
-- **Nothing proves that the watch is read in time, or that a round is quick.** A member that keeps
-  renaming a large folder can hold up everyone for minutes. Changes go unread meanwhile, so a tag
-  can be freed early. REVIEWS.md has both bugs.
+- **Nothing proves that a round is quick, or that every folder is watched.** That renames and errors
+  in one folder hold up nobody else is only tested.
 - **What a member "asks for" is its last usable file to have settled in this run.** Until there is
   one, it asks for just what it holds. So after a start, and with `--once`, a tie can go to the
-  member whose file is first to be usable and settled.
+  member whose file is first to be usable and settled. A move starts that afresh, a period later.
 
 **One holder (1).**
 - Each port and tag is assigned to at most one member, which asked for it. A port only carries tags
   of the member that holds it.
 - A free port or tag goes to a member exactly when no other asks for it. Refused requests don't
-  count.
+  count, and a member that has just been moved waits until its new place has settled.
 
 **When something is freed (2, 3, 8, 9).**
 - A member only loses a port or a tag if that round's scan shows it given up, or the roster takes it
@@ -164,10 +176,12 @@ Three gaps run through these proofs:
   counts. That it was of this very file, and not of a namesake in another folder, is only tested.
 - Once a file has settled as absent, or as complete and without an item, that item is freed.
 - A period only runs on while the scans agree. A change that may affect a file starts its period
-  again, once it's read from the watch, and nothing ever shortens a period. The watch is read
-  between each scan and its decision, but not always to its end.
+  again, once it's read from the watch, and nothing ever shortens a period.
+- The watch is read between each scan and its decision. A read only stops when no more comes, at a
+  mark that it put at the end of Linux's queue, or at a loss of events. That this brings every
+  earlier change, each under its right path, is only tested.
 
-**The roster (10, 11, 12).**
+**The roster (10, 11, 12, 15).**
 - Nobody is given a port or a tag that the roster in effect doesn't allow, and no holder changes
   until a roster has settled. What a line of the roster allows is only tested.
 - An item is only taken back if that roster doesn't allow it, and the member's file parsed and has
@@ -179,6 +193,9 @@ Three gaps run through these proofs:
   another, are only tested.
 - A scan opens no file but those at listed places, and takes wishes from no other. That a listed
   member isn't absent while its folder or file is out of place is only tested.
+- From a move until something has settled at the new place, a member gains nothing. In that round,
+  it only gains what the file there asks for. Telling that a roster moves a member, and that its old
+  file counts for nothing in later rounds, are only tested.
 
 **Both are told (4).** If two members ask for the same port or tag, and neither is refused, each
 one's own report has that conflict. Whenever the reports are written, every member's is tried, and
@@ -213,6 +230,7 @@ lines, the file's name, and when reports are written or removed are only tested.
 
 ## What's only tested
 - Parsing, and so that a half-written file never parses.
+- That an absence or an edit has to last an unbroken period even if the program is far behind.
 - That a leased file or a named pipe keeps nobody waiting.
 - Without CAP_LEASE: that a file that was only moved, or written unseen, doesn't pass for a finished
   save, and that a finished one is recognized.
@@ -226,6 +244,7 @@ lines, the file's name, and when reports are written or removed are only tested.
 
 The scripts in test/ run the built program against real saves of five kinds, against leases, a flood
 of writes and a changing roster, and with 4,094 members, a file of the largest size and a roster of
-that size. One tries `--once` and the preview above. One runs it with no capabilities on another
-user's files, which stands in for an ordinary user. That one is skipped unless the tests run as
-root.
+that size. Others try `--once`, the preview's commands as they're written above, and a member that
+keeps renaming a large folder or exchanging one with a link. One injects errors into the calls on a
+member's folder, and is skipped without strace. One runs it with no capabilities on another user's
+files, which stands in for an ordinary user. That one is skipped unless the tests run as root.
