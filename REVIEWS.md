@@ -1,6 +1,6 @@
 # Reviews
 Bugs 1, 2, 3, 5 and 6 below have since been fixed. The owner left bug 4 and the other points as
-built, and README.md gives them under "Limits".
+built. README.md gives the main ones under "Limits".
 
 ## 2027-01-07, of bc5dd1d
 All of this was run on the built program, on ext4, as root unless it says otherwise. Where a case

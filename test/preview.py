@@ -1,5 +1,5 @@
 #!/usr/bin/env python3
-"""README.md's commands for a preview show the difference, and leave the real output folder alone."""
+"""README.md's commands for a preview show the difference, and leave the real folder alone."""
 import contextlib
 import os
 import re
