@@ -91,7 +91,8 @@ can't be read or doesn't parse at the start, the program exits with 1.
 NOTES.md has the finer rules.
 
 ## Applying the tree once
-To change the switch only after a review, or from a nightly job:
+The running program applies changes by itself. To change the switch only after a review, or from a
+nightly job:
 
     out/port-intent intents state --once
 
@@ -124,12 +125,14 @@ what each member would be told. Any edits to members' files that are yet to be a
 - **A tie needs both files to settle in one round.** Otherwise the first to settle gets the port or
   the tag. A restart or a single run can break a tie, if one of the files is being saved or is
   unusable just then.
+- **Nothing checks who wrote a file.** The tree's permissions have to keep members out of each
+  other's files, and out of the roster.
 - **The output folder is the program's alone.** It deletes stray reports, so any `NAME.txt` in
   `state/reports` that's no member's. `state` may be a link, but what's in it mustn't be links or
   another user's. Deleting `state/lock` lets a second copy in.
-- **Nothing limits a member's files or folders.** Each folder takes one of Linux's watches, and
-  running out of those stops all changes. The log then says `too many files are open`, and the limit
-  to raise is `fs.inotify.max_user_watches`.
+- **Nothing limits a member's files or folders, or how often it writes.** Each folder takes one of
+  Linux's watches, and running out of those stops all changes. The log then says
+  `too many files are open`, and the limit to raise is `fs.inotify.max_user_watches`.
 
 ### What large files cost
 A file may be up to 1 MiB, and there's no limit on how many there are. Each scan reads them all, so
