@@ -7,11 +7,6 @@ import server/scenarios {
   write_file,
 }
 
-const acme_file = "port 1 vlan 10\nend\n"
-const bolt_file = "port 2 vlan 10\nend\n"
-const acme_has_tag = "port 1 acme\nvlan 10 acme\nport 1 vlan 10 acme\nport 2 bolt\n"
-const bolt_has_tag = "port 2 bolt\nvlan 10 bolt\nport 2 vlan 10 bolt\n"
-
 fn settings() -> Text { read_file("out/switch.conf") else "" }
 fn report_of(member: Str) -> Text { read_file("out/reports/{member}.txt") else "" }
 
@@ -29,15 +24,55 @@ fn inside(path: Str) -> Path {
   here.inside(path) else panic("a test's paths are relative")
 }
 
-// Acme holds tag 10, and Bolt would get it the moment that it was free.
-fn with_contest(scene: fn(HostProcess)) {
-  files = [("in/a/acme.intent", acme_file.bytes), ("in/b/notes", "".bytes)]
-  scenarios.run(main, autostart: false, files: files, () => {
-    program = start_command("in out")
+const acme_path = "in/f1/acme.intent"
+const bolt_path = "in/f2/bolt.intent"
+const acme_file = "port 1 vlan 100\nend\n"
+const bolt_file = "port 5 vlan 200\nend\n"
+const rival_file = "port 5 vlan 100\nend\n"  // This is Bolt's file when it wants Acme's tag.
+
+const roster_head =
+  "# Nobody may have port 48 or VLAN 1.\nmember acme in f1 ports 1-4 vlans 100-109\n"
+
+const whole_roster = "{roster_head}member bolt in f2 ports 5-8 vlans 100 200-209\nend\n"
+
+// The rescan is so rare that only the watches can bring a change about.
+const roster_command = "in out --roster etc/roster --rescan 1h"
+
+const acme_has_own = "port 1 acme\nvlan 100 acme\nport 1 vlan 100 acme\n"
+const both_have_own = "{acme_has_own}port 5 bolt\nvlan 200 bolt\nport 5 vlan 200 bolt\n"
+const acme_has_tag = "{acme_has_own}port 5 bolt\n"
+const bolt_has_tag = "port 5 bolt\nvlan 100 bolt\nport 5 vlan 100 bolt\n"
+const acme_holds = "holds port 1\nholds vlan 100\nholds port 1 vlan 100\n"
+const bolt_holds = "holds port 5\nholds vlan 200\nholds port 5 vlan 200\n"
+const conflict = "conflict: vlan 100 is wanted by acme and bolt; acme keeps it\n"
+
+// The folders that the members' files are in.
+data Layout { acme: Text = "f1", bolt: Text = "f2" }
+
+fn Layout.acme_path(self) -> Text { "in/{@acme}/acme.intent" }
+fn Layout.bolt_path(self) -> Text { "in/{@bolt}/bolt.intent" }
+
+fn Layout.roster(self) -> Text {
+  whole_roster.replace("in f1", "in {@acme}").replace("in f2", "in {@bolt}")
+}
+
+// Acme and Bolt each ask for a tag of their own, and the program has never run. The roster lists
+// both, for a command that names it.
+fn with_two_members(layout: Layout = Layout {}, scene: fn()) {
+  (acme, bolt, roster) = (layout.acme_path(), layout.bolt_path(), layout.roster())
+  files = [(acme[..], acme_file.bytes), (bolt[..], bolt_file.bytes), ("etc/roster", roster.bytes)]
+  scenarios.run(main, autostart: false, files: files, scene)
+}
+
+// The program is running. Acme holds tag 100, and Bolt would get it the moment that it was free.
+fn with_contest(command: Str = "in out", layout: Layout = Layout {}, scene: fn(HostProcess)) {
+  with_two_members(layout, () => {
+    remove(layout.bolt_path())
+    program = start_command(command)
     wait(6s)
-    save("in/b/bolt.intent", bolt_file)
+    save(layout.bolt_path(), rival_file)
     wait(6s)
-    expect settings() == acme_has_tag
+    expect settings() == acme_has_tag and report_of("bolt") == "{conflict}holds port 5\n"
     scene(program)
   })
 }
@@ -51,7 +86,7 @@ fn expect_acme_kept_tag(program: HostProcess) {
 
 test "an edit reaches the switch after a settle period" with scenarios {
   with_contest(_ => {
-    save("in/a/acme.intent", "port 3\nend")
+    save(acme_path, "port 3\nend")
     wait(4.9s)
     expect settings() == acme_has_tag
     wait(400ms)
@@ -61,7 +96,7 @@ test "an edit reaches the switch after a settle period" with scenarios {
 
 test "a tag is freed when its file has been absent for a settle period" with scenarios {
   with_contest(_ => {
-    remove(each("in/a/acme.intent", "in/a"))
+    remove(each(acme_path, "in/f1"))
     wait(4.9s)
     expect settings() == acme_has_tag
     wait(400ms)
@@ -71,17 +106,17 @@ test "a tag is freed when its file has been absent for a settle period" with sce
 
 test "a slow save through a temporary file frees nothing" with scenarios {
   with_contest(program => {
-    save("in/a/acme.intent.tmp", acme_file)
-    rename("in/a/acme.intent", "in/a/acme.intent~")
+    save("in/f1/acme.intent.tmp", acme_file)
+    rename(acme_path, "in/f1/acme.intent~")
     wait(4.9s)
-    rename("in/a/acme.intent.tmp", "in/a/acme.intent")
+    rename("in/f1/acme.intent.tmp", acme_path)
     expect_acme_kept_tag(program)
   })
 }
 
 test "a half-written file frees nothing, however long it stays so" with scenarios {
   with_contest(program => {
-    save("in/a/acme.intent", acme_file.first_bytes(each(0, 6, 13, 15)))
+    save(acme_path, acme_file.first_bytes(each(0, 6, 13, 14, 16)))
     expect_acme_kept_tag(program)
   })
 }
@@ -93,16 +128,16 @@ test "it doesn't start without its tree, or with a switch that it can't make sen
       == CommandResult { exit_code: 1, stderr: "port-intent: \"typo\": no such file or folder\n" }
     expect run_command("in out --settle 0s").exit_code == 2
 
-    write_file("out/switch.conf", "vlan 10 acme\nvlan 10 bolt\n")
-    expect run_command("in out").stderr == "port-intent: the switch gives vlan 10 to two members\n"
+    write_file("out/switch.conf", "vlan 100 acme\nvlan 100 bolt\n")
+    expect run_command("in out").stderr == "port-intent: the switch gives vlan 100 to two members\n"
   })
 }
 
 test "a port that carries a member's tag at the start is enough to hold both" with scenarios {
   files = [
     ("in/acme.intent", acme_file.bytes),
-    ("in/bolt.intent", bolt_file.bytes),
-    ("out/switch.conf", "port 1 vlan 10 acme\n".bytes),
+    ("in/bolt.intent", rival_file.bytes),
+    ("out/switch.conf", "port 1 vlan 100 acme\n".bytes),
   ]
 
   scenarios.run(main, autostart: false, files: files, () => {
@@ -119,7 +154,6 @@ test "a second copy refuses to start" with scenarios {
 
 test "a conflict is reported to both members, and logged once for each" with scenarios {
   with_contest(program => {
-    conflict = "conflict: vlan 10 is wanted by acme and bolt; acme keeps it\n"
     expect report_of("acme").starts_with(conflict) and report_of("bolt").starts_with(conflict)
     wait(5m)
     expect program.stderr().count(conflict) == 2
@@ -128,10 +162,10 @@ test "a conflict is reported to both members, and logged once for each" with sce
 
 test "a file that doesn't parse is reported until it's mended" with scenarios {
   with_contest(program => {
-    save("in/a/acme.intent", "port 1 vlan ten\nend")
+    save(acme_path, "port 1 vlan ten\nend")
     wait(6s)
-    expect report_of("acme").starts_with("problem: a/acme.intent: line 1: a VLAN tag is")
-    save("in/a/acme.intent", acme_file)
+    expect report_of("acme").starts_with("problem: f1/acme.intent: line 1: a VLAN tag is")
+    save(acme_path, acme_file)
     wait(6s)
     expect not report_of("acme").contains("problem")
     expect_acme_kept_tag(program)
@@ -149,7 +183,7 @@ test "a misnamed file is logged" with scenarios {
 
 test "a file that's only back for an instant between scans isn't absent" with scenarios {
   with_contest(program => {
-    (name, away) = each(("in/a/acme.intent", "in/a/acme.tmp"), ("in/a", "elsewhere"))
+    (name, away) = each((acme_path, "in/f1/acme.tmp"), ("in/f1", "elsewhere"))
     for _ in 0..10 {
       rename(name, away)
       wait(3s)
@@ -162,25 +196,26 @@ test "a file that's only back for an instant between scans isn't absent" with sc
 
 test "a file that moves to another folder is still its member's" with scenarios {
   with_contest(program => {
-    rename("in/a/acme.intent", "in/b/acme.intent")
+    rename(acme_path, "in/f2/acme.intent")
     wait(1m)
-    rename("in/b", "in/c")
+    rename("in/f2", "in/f3")
     expect_acme_kept_tag(program)
   })
 }
 
 test "a file that takes a new member's name doesn't hand its tag to a rival" with scenarios {
   with_contest(_ => {
-    rename("in/a/acme.intent", "in/a/acme-ltd.intent")
+    rename(acme_path, "in/f1/acme-ltd.intent")
     wait(6s)
-    expect settings() == "port 1 acme-ltd\nport 2 bolt\n"
-    expect report_of("bolt").starts_with("conflict: vlan 10 is wanted by acme-ltd and bolt; nobody")
+    expect settings() == "port 1 acme-ltd\nport 5 bolt\n"
+    expect report_of("bolt")
+      .starts_with("conflict: vlan 100 is wanted by acme-ltd and bolt; nobody")
   })
 }
 
 test "another file of the same name can't give a member's tag away" with scenarios {
   with_contest(program => {
-    save("in/b/acme.intent", "end")
+    save("in/f2/acme.intent", "end")
     expect_acme_kept_tag(program)
     expect report_of("acme").starts_with("problem: there is more than one file")
   })
@@ -189,8 +224,8 @@ test "another file of the same name can't give a member's tag away" with scenari
 test "a file that's overwritten in place frees nothing while it's open" with scenarios {
   with_contest(program => {
     as_member(() => {
-      file = io.open_to_write("in/a/acme.intent")
-      file.write_at(0, "port 1        ")
+      file = io.open_to_write(inside(acme_path))
+      file.write_at(0, "port 1         ")
       _ = tasks.sleep(2m)
       file.write_at(0, acme_file)
     })
@@ -201,9 +236,9 @@ test "a file that's overwritten in place frees nothing while it's open" with sce
 
 test "a member that never stops saving doesn't hold up the others" with scenarios {
   with_contest(_ => {
-    remove("in/a/acme.intent")
+    remove(acme_path)
     for _ in 0..300 {
-      save("in/b/cole.intent", "port 3\nend")
+      save("in/f2/cole.intent", "port 3\nend")
       wait(20ms)
     }
 
@@ -217,7 +252,7 @@ test "nothing is freed while the whole tree is away, and a new tree is followed"
     expect_acme_kept_tag(program)
     expect program.stderr().count("will try again") == 2  // It was moved, and then it's missing.
 
-    remove("old/a")
+    remove("old/f1")
     rename("old", "in")
     wait(7s)
     expect settings() == bolt_has_tag and program.stderr().contains("working again")
@@ -228,30 +263,27 @@ test "a start on an empty tree frees nothing, and tells each member why" with sc
   with_contest(first => {
     first.signal(:term)
     _ = first.wait_for_exit(1s)
-    for folder in ["a", "b"] { rename("in/{folder}", folder) }
+    for folder in ["f1", "f2"] { rename("in/{folder}", folder) }
 
     second = start_command("in out")
     wait(15s)
     expect settings() == acme_has_tag
     problem = "problem: the tree has no member's file at all; the previous assignments stay\n"
-    expect report_of("acme") == "{problem}holds port 1\nholds vlan 10\nholds port 1 vlan 10\n"
-    expect report_of("bolt") == "{problem}holds port 2\n"
+    expect report_of("acme") == "{problem}{acme_holds}"
+    expect report_of("bolt") == "{problem}holds port 5\n"
     expect second.stderr() == "acme: {problem}bolt: {problem}"
 
-    for folder in ["a", "b"] { rename(folder, "in/{folder}") }
+    for folder in ["f1", "f2"] { rename(folder, "in/{folder}") }
     expect_acme_kept_tag(second)
-    for member in ["acme", "bolt"] {
-      expect report_of(member)
-        .starts_with("conflict: vlan 10 is wanted by acme and bolt; acme keeps")
-    }
+    for member in ["acme", "bolt"] { expect report_of(member).starts_with(conflict) }
   })
 }
 
 // Leaves the folders and a file that's ignored, for three settle periods.
 fn empty_the_tree() {
-  save("in/a/Old Copy.intent", acme_file)
-  remove("in/a/acme.intent")
-  remove("in/b/bolt.intent")
+  save("in/f1/Old Copy.intent", acme_file)
+  remove(acme_path)
+  remove(bolt_path)
   wait(15s)
   expect settings() == acme_has_tag
 }
@@ -259,9 +291,9 @@ fn empty_the_tree() {
 test "files that come back to an empty tree one by one lose nothing" with scenarios {
   with_contest(program => {
     empty_the_tree()
-    save("in/b/bolt.intent", bolt_file)
+    save(bolt_path, rival_file)
     wait(2.5s)
-    save("in/a/acme.intent", acme_file)
+    save(acme_path, acme_file)
     expect_acme_kept_tag(program)
   })
 }
@@ -269,13 +301,13 @@ test "files that come back to an empty tree one by one lose nothing" with scenar
 test "absence counts from when an empty tree gets a member's file, usable or not" with scenarios {
   with_contest(program => {
     empty_the_tree()
-    save("in/b/bolt.intent", each(bolt_file, "port"))
+    save(bolt_path, each(rival_file, "port"))
     wait(4.9s)
     expect settings() == acme_has_tag
     wait(400ms)
     expect settings() == bolt_has_tag
     expect program.stderr().contains(
-      "remove port 1 vlan 10 acme\nremove vlan 10 acme\nremove port 1 acme\nadd vlan 10 bolt\n"
+      "remove port 1 vlan 100 acme\nremove vlan 100 acme\nremove port 1 acme\nadd vlan 100 bolt\n"
     )
   })
 }
@@ -286,7 +318,7 @@ test "the last member leaves by saving a file that asks for nothing" with scenar
     wait(6s)
     remove("in/acme.intent")
     wait(2m)
-    expect settings() == "port 1 acme\nvlan 10 acme\nport 1 vlan 10 acme\n"
+    expect settings() == acme_has_own
     save("in/acme.intent", "end")
     wait(5.3s)
     expect settings() == "" and report_of("acme") == "ok\n"
@@ -303,20 +335,20 @@ fn resume_switch() { _ = main_host().edit_disk(disk => disk.stall(none)) }
 test "a file that came and went during a slow push isn't absent" with scenarios {
   with_contest(program => {
     stall_switch()
-    remove("in/a/acme.intent")
+    remove(acme_path)
     wait(10s)
-    save("in/a/acme.intent", acme_file)
-    remove("in/a/acme.intent")
+    save(acme_path, acme_file)
+    remove(acme_path)
     resume_switch()
     wait(4s)
-    save("in/a/acme.intent", acme_file)
+    save(acme_path, acme_file)
     expect_acme_kept_tag(program)
   })
 }
 
 test "SIGTERM lets a push finish" with scenarios {
   with_contest(program => {
-    remove("in/a/acme.intent")
+    remove(acme_path)
     wait(4s)
     stall_switch()
     wait(2s)
@@ -332,29 +364,29 @@ test "a restart frees nothing, even if the holder's file is broken or away" with
     report = report_of("bolt")
     first.signal(each(:term, :kill))
     _ = first.wait_for_exit(1s)
-    if each(true, false) { save("in/a/acme.intent", "port 1") } else { remove("in/a/acme.intent") }
+    if each(true, false) { save(acme_path, "port 1") } else { remove(acme_path) }
     wait(1h)
 
     second = start_command("in out")
     wait(4.9s)
     expect report_of("bolt") == report
-    save("in/a/acme.intent", "port 1")
+    save(acme_path, "port 1")
     expect_acme_kept_tag(second)
   })
 }
 
 test "whatever fails during a push, only what was given up changes hands" with scenarios {
   with_contest(program => {
-    save("in/a/acme.intent", "port 1 vlan 11\nend")
-    save("in/b/bolt.intent", "port 1 vlan 10\nport 2 vlan 10\nend")
+    save(acme_path, "port 1 vlan 101\nend")
+    save(bolt_path, "port 1 vlan 100\nport 5 vlan 100\nend")
     simulate(() => wait(6s))
-    expect settings().contains("port 1 acme\n") and settings().count("\nvlan 10 ") <= 1
+    expect settings().contains("port 1 acme\n") and settings().count("\nvlan 100 ") <= 1
 
     program.signal(:kill)
     power_loss()
     _ = start_command("in out")
     wait(6s)
-    expect settings() == "port 1 acme\nvlan 11 acme\nport 1 vlan 11 acme\n{bolt_has_tag}"
+    expect settings() == "port 1 acme\nvlan 101 acme\nport 1 vlan 101 acme\n{bolt_has_tag}"
     expect report_of("bolt").starts_with("conflict: port 1 is wanted by acme and bolt; acme keeps")
   })
 }
@@ -536,43 +568,7 @@ test "a tree that's only empty for an instant between scans starts each absence 
   check_moves([:toggle(:acme), :wait_stalled(:bolt), :wait, :toggle(:acme)])
 }
 
-const roster_head = """
-  # Nobody may have port 48 or VLAN 1.
-  member acme in f1/acme ports 1-4 9 vlans 100-109
-
-  """
-
-const whole_roster = "{roster_head}member bolt in f2/bolt ports 5-8 vlans 100 200-209\nend\n"
 const narrowed_roster = whole_roster.replace("100-109", "101-109")
-const acme_path = "in/f1/acme/acme.intent"
-const bolt_path = "in/f2/bolt/bolt.intent"
-const acme_has_100 = "port 1 acme\nvlan 100 acme\nport 1 vlan 100 acme\nport 5 bolt\n"
-const bolt_has_100 = "port 5 bolt\nvlan 100 bolt\nport 5 vlan 100 bolt\n"
-const conflict_100 = "conflict: vlan 100 is wanted by acme and bolt; acme keeps it\n"
-
-// The rescan is so rare that only the watches can bring a change about.
-const roster_command = "in out --roster etc/roster --rescan 1h"
-
-fn with_roster_files(switch: Str, scene: fn()) {
-  files = [
-    ("etc/roster", whole_roster.bytes),
-    (acme_path, "port 1 vlan 100\nend\n".bytes),
-    (bolt_path, "port 5 vlan 100\nend\n".bytes),
-    ("out/switch.conf", switch.bytes),
-  ]
-
-  scenarios.run(main, autostart: false, files: files, scene)
-}
-
-// Acme holds tag 100, and Bolt is waiting for it.
-fn with_roster(scene: fn(HostProcess)) {
-  with_roster_files(acme_has_100, () => {
-    program = start_command(roster_command)
-    wait(6s)
-    expect report_of("bolt") == "{conflict_100}holds port 5\n"
-    scene(program)
-  })
-}
 
 fn lines_of(program: HostProcess, prefix: Str) -> List<Text> {
   program.stderr().lines().filter(line => line.starts_with(prefix)).map(line => copy line)
@@ -593,29 +589,41 @@ fn expect_after_period(expected: Str) {
 }
 
 fn expect_acme_is_refused_100() {
-  expect settings() == "port 1 acme\n{bolt_has_100}"
+  expect settings() == "port 1 acme\n{bolt_has_tag}"
   expect report_of("bolt") == "ok\nholds port 5\nholds vlan 100\nholds port 5 vlan 100\n"
   expect report_of("acme") == "refused: vlan 100 isn't allowed\nholds port 1\n"
 }
 
 test "what the roster doesn't allow is refused, and counts once it does" with scenarios {
-  with_roster(program => {
+  with_contest(roster_command, program => {
     save(acme_path, "port 1 vlan 1 100\nport 48 vlan 101\nend\n")
     wait(5.4s)
     expect report_of("acme")
-      == "refused: port 48 isn't allowed\nrefused: vlan 1 isn't allowed\n{conflict_100}"
+      == "refused: port 48 isn't allowed\nrefused: vlan 1 isn't allowed\n{conflict}"
         + "holds port 1\nholds vlan 100\nholds vlan 101\nholds port 1 vlan 100\n"
     expect lines_of(program, "acme: refused: vlan 1 isn't allowed").size == 1
 
-    save("etc/roster", whole_roster.replace("1-4 9", "1-4 9-1000000000"))
+    save("etc/roster", whole_roster.replace("1-4", "1-4 9-1000000000"))
     wait(5.4s)
     expect settings().lines().has(each("port 48 acme", "port 48 vlan 101 acme"))
     expect report_of("acme").starts_with("refused: vlan 1 isn't allowed\nconflict")
   })
 }
 
+test "at a start with a roster, the holder keeps its tag, and its rival is told" with scenarios {
+  with_two_members(() => {
+    write_file("out/switch.conf", acme_has_tag)
+    save(bolt_path, rival_file)
+    program = start_command(roster_command)
+    wait(6s)
+    expect report_of("bolt") == "{conflict}holds port 5\n"
+    expect_acme_kept_tag(program)
+  })
+}
+
 test "the roster breaks a tie" with scenarios {
-  with_roster_files("", () => {
+  with_two_members(() => {
+    save(bolt_path, rival_file)
     _ = start_command(roster_command)
     expect_after_period("port 1 acme\nport 5 bolt\n")
     save("etc/roster", narrowed_roster)
@@ -625,7 +633,7 @@ test "the roster breaks a tie" with scenarios {
 }
 
 fn expect_taken_back_after_period(program: HostProcess) {
-  expect_after_period("port 1 acme\n{bolt_has_100}")
+  expect_after_period("port 1 acme\n{bolt_has_tag}")
   expect program.stderr().contains(
     "remove port 1 vlan 100 acme\nremove vlan 100 acme\n"
       + "add vlan 100 bolt\nadd port 5 vlan 100 bolt\n"
@@ -635,7 +643,7 @@ fn expect_taken_back_after_period(program: HostProcess) {
 }
 
 test "a tag is taken back after a period, even if it was withdrawn during a stop" with scenarios {
-  with_roster(program => {
+  with_contest(roster_command, program => {
     is_stopped = each(false, true)
     if is_stopped { stop(program) }
     save("etc/roster", narrowed_roster)
@@ -647,16 +655,14 @@ fn make_acme_overdue(program: HostProcess) {
   save(acme_path, "port 1 vlan 100\n")
   save("etc/roster", narrowed_roster)
   wait(15s)
-  expect settings() == acme_has_100
-  expect report_of("acme").starts_with("problem: f1/acme/acme.intent: it doesn't finish")
-  expect report_of("acme").cut('\n').1
-    == "overdue: vlan 100 isn't allowed\n{conflict_100}"
-      + "holds port 1\nholds vlan 100\nholds port 1 vlan 100\n"
+  expect settings() == acme_has_tag
+  expect report_of("acme").starts_with("problem: f1/acme.intent: it doesn't finish")
+  expect report_of("acme").cut('\n').1 == "overdue: vlan 100 isn't allowed\n{conflict}{acme_holds}"
   expect lines_of(program, "acme: overdue: vlan 100 isn't allowed").size == 1
 }
 
 test "a tag is overdue while its member's file is unusable" with scenarios {
-  with_roster(program => {
+  with_contest(roster_command, program => {
     make_acme_overdue(program)
     save(acme_path, "port 1 vlan 100\nend\n")
     expect_taken_back_after_period(program)
@@ -664,22 +670,22 @@ test "a tag is overdue while its member's file is unusable" with scenarios {
 }
 
 test "a member that's struck off loses everything, however often it saves" with scenarios {
-  with_roster(program => {
+  with_contest(roster_command, program => {
     make_acme_overdue(program)
     save("etc/roster", whole_roster.replace("member acme", "# member acme"))
     for second in 0..11 {
-      expect second > 9 or settings() == acme_has_100
+      expect second > 9 or settings() == acme_has_tag
       save(acme_path, "port 1 vlan 100\n")
       wait(1s)
     }
 
-    expect settings() == bolt_has_100 and read_file("out/reports/acme.txt") is none
-    expect lines_of(program, "ignored f1/acme/acme.intent").size == 1
+    expect settings() == bolt_has_tag and read_file("out/reports/acme.txt") is none
+    expect lines_of(program, "ignored f1/acme.intent").size == 1
   })
 }
 
 test "a roster that's missing, cut off, mistaken or open takes nothing away" with scenarios {
-  with_roster(program => {
+  with_contest(roster_command, program => {
     remove("etc/roster")
     save(bolt_path, "port 5 vlan 100 200\nend\n")
     wait(15s)
@@ -702,11 +708,11 @@ test "a roster that's missing, cut off, mistaken or open takes nothing away" wit
 }
 
 test "it doesn't start with a roster that it can't read or parse" with scenarios {
-  with_roster(program => {
+  with_contest(roster_command, program => {
     stop(program)
     reports = (report_of("acme"), report_of("bolt"))
     for line in [
-      "member bolt in f2/bolt ports 8-5",
+      "member bolt in f2 ports 8-5",
       "member acme in f3",
       "member bolt in ../f2",
       "member bolt in /f2",
@@ -722,12 +728,14 @@ test "it doesn't start with a roster that it can't read or parse" with scenarios
       expect run_command("in out --roster {path}").exit_code == 1
     }
 
-    expect settings() == acme_has_100 and (report_of("acme"), report_of("bolt")) == reports
+    expect settings() == acme_has_tag and (report_of("acme"), report_of("bolt")) == reports
   })
 }
 
 test "no assignment changes until the roster has first settled" with scenarios {
-  with_roster_files(acme_has_100, () => {
+  with_two_members(() => {
+    write_file("out/switch.conf", acme_has_tag)
+    save(bolt_path, rival_file)
     remove(acme_path)
     _ = start_command(roster_command)
     for _ in 0..10 {
@@ -735,33 +743,33 @@ test "no assignment changes until the roster has first settled" with scenarios {
       save("etc/roster", whole_roster)
     }
 
-    expect settings() == acme_has_100 and report_of("bolt") == ""
-    expect_after_period(bolt_has_100)
+    expect settings() == acme_has_tag and report_of("bolt") == ""
+    expect_after_period(bolt_has_tag)
   })
 }
 
 test "files that aren't listed are logged once, and change nothing" with scenarios {
-  with_roster(program => {
+  with_contest(roster_command, program => {
     reports = (report_of("acme"), report_of("bolt"))
-    save("in/f2/bolt/acme.intent", "end")
-    save("in/f2/bolt/zed.intent", "port 6 vlan 201\nend\n")
-    for at in 0..20 {
-      save("in/f2/bolt/big{at}.intent", "port 7\nend".pad_end(1 << 20))
-    }
+    save("in/f2/acme.intent", "end")
+    save("in/f2/zed.intent", "port 6 vlan 201\nend\n")
+    for at in 0..20 { save("in/f2/big{at}.intent", "port 7\nend".pad_end(1 << 20)) }
 
     wait(15s)
-    expect settings() == acme_has_100 and (report_of("acme"), report_of("bolt")) == reports
+    expect settings() == acme_has_tag and (report_of("acme"), report_of("bolt")) == reports
 
     save(acme_path, "port 1 vlan 100 102\nend\n")
     for _ in 0..11 {
-      save("in/f2/bolt/acme.intent", "end")
+      save("in/f2/acme.intent", "end")
       wait(500ms)
     }
 
     expect settings().contains("vlan 102 acme")
-    expect lines_of(program, "ignored f2/bolt/").size == 22
+    expect lines_of(program, "ignored f2/").size == 22
   })
 }
+
+const nested = Layout { acme: "f1/acme", bolt: "f2/bolt" }
 
 // Makes and removes a folder every half second.
 fn churn(folder: Str, time: Duration) {
@@ -774,24 +782,24 @@ fn churn(folder: Str, time: Duration) {
 }
 
 test "a folder that's unreadable or keeps changing holds back no outsider" with scenarios {
-  with_roster(_ => {
+  with_contest(roster_command, nested, _ => {
     as_member(() => {
       io.make_folders("in/f3/private")
       file_details.chmod("in/f3/private", 0)
     })
 
-    remove(acme_path)
+    remove(nested.acme_path())
     folder = each("in/f3/tmp", "in/f1/ac", "in/f1/acme/tmp")
     churn(folder, 4.5s)
-    expect settings() == acme_has_100
+    expect settings() == acme_has_tag
     churn(folder, 1s)
-    expect settings() == bolt_has_100
+    expect settings() == bolt_has_tag
   })
 }
 
 test "an absence starts again if the file may have been back between two scans" with scenarios {
-  with_roster(_ => {
-    remove(acme_path)
+  with_contest(roster_command, nested, _ => {
+    remove(nested.acme_path())
     wait(1s)
     stall_switch()
     save("in/Stir.intent", "")  // This starts a round, whose push stalls.
@@ -809,17 +817,17 @@ test "an absence starts again if the file may have been back between two scans" 
 
     resume_switch()
     wait(4.9s)
-    expect settings() == acme_has_100
+    expect settings() == acme_has_tag
     wait(2s)
-    expect settings() == bolt_has_100
+    expect settings() == bolt_has_tag
   })
 }
 
 test "a member whose folder or file is out of place keeps everything" with scenarios {
-  with_roster(program => {
+  with_contest(roster_command, nested, program => {
     upset = each("folder moved", "folder linked", "file moved")
     if upset == "file moved" {
-      rename(acme_path, "in/f1/acme.intent")
+      rename(nested.acme_path(), "in/f1/acme.intent")
     } else {
       rename("in/f1/acme", "outside")
     }
@@ -829,11 +837,11 @@ test "a member whose folder or file is out of place keeps everything" with scena
     }
 
     wait(15s)
-    expect settings() == acme_has_100 and report_of("acme").starts_with("problem: ")
+    expect settings() == acme_has_tag and report_of("acme").starts_with("problem: ")
     if upset == "file moved" {
-      save("etc/roster", whole_roster.replace("f1/acme", "f1"))
+      save("etc/roster", nested.roster().replace("f1/acme", "f1"))
       wait(10.5s)
-      expect report_of("acme").starts_with(conflict_100)
+      expect report_of("acme").starts_with(conflict)
     }
 
     expect lines_of(program, "remove").is_empty()
@@ -841,37 +849,39 @@ test "a member whose folder or file is out of place keeps everything" with scena
 }
 
 test "a file at a newly listed place has to last a period of its own" with scenarios {
-  with_roster(_ => {
-    save(acme_path, "port 1 vlan 100\n")
+  with_contest(roster_command, nested, _ => {
+    save(nested.acme_path(), "port 1 vlan 100\n")
     save("in/f1/acme.intent", "port 1 vlan 100\nend\n")
-    save("etc/roster", narrowed_roster.replace("f1/acme", "f1"))
+    save("etc/roster", nested.roster().replace("100-109", "101-109").replace("f1/acme", "f1"))
     wait(5.2s)
-    expect_after_period("port 1 acme\n{bolt_has_100}")
+    expect_after_period("port 1 acme\n{bolt_has_tag}")
   })
 }
 
 test "a roster that lists nobody who has a file frees nothing" with scenarios {
-  with_roster(_ => {
+  with_contest(roster_command, _ => {
     save("etc/roster", "end")
     wait(20s)
-    expect settings() == acme_has_100
+    expect settings() == acme_has_tag
     expect report_of("acme").starts_with("problem: the tree has no member's file at all")
   })
 }
 
 test "members and the technician who save at once hand over just what was withdrawn"
     with scenarios {
-  with_roster(program => {
+  with_contest(roster_command, program => {
     saves = [
       ("etc/roster", narrowed_roster[..]),
       (acme_path, "port 1 vlan 100 101 200\nend"),
       (bolt_path, "port 5 vlan 100 101 200\nend"),
     ]
 
+    added_before = lines_of(program, "add").size
     _ = tasks.map(saves, ((path, text)) => save(path, text))
     wait(6s)
     expect [100, 101, 200].map(tag => holder_of(tag)) == [:bolt, :acme, :bolt]
-    expect lines_of(program, "remove").size == 2 and lines_of(program, "add").size == 6
+    expect lines_of(program, "remove").size == 2
+      and lines_of(program, "add").size == added_before + 6
   })
 }
 
@@ -893,7 +903,7 @@ const quick_command = "{roster_command} --settle 500ms"
 type Deeds = List<Deed> where it.size <= 10
 type Asking = tags(List<Int>) | spoiled | deleted
 
-// A member as the ticket describes it.
+// A member, as README.md and NOTES.md describe it.
 data Tenant {
   moves: Int = 0,
   allowed: List<Int>? = [1, 2, 3],
@@ -1094,16 +1104,6 @@ test "whatever a moved member was waiting for goes as the model says" with scena
 }
 
 const once_command = "in out --once --settle 1s --rescan 1h"
-const acme_once = "in/f1/acme.intent"
-const bolt_once = "in/f2/bolt.intent"
-const acme_has_own = "port 1 acme\nvlan 100 acme\nport 1 vlan 100 acme\n"
-const both_have_own = "{acme_has_own}port 5 bolt\nvlan 200 bolt\nport 5 vlan 200 bolt\n"
-const bolt_holds = "holds port 5\nholds vlan 200\nholds port 5 vlan 200\n"
-
-fn with_two_members(scene: fn()) {
-  files = [(acme_once, "port 1 vlan 100\nend\n".bytes), (bolt_once, "port 5 vlan 200\nend\n".bytes)]
-  scenarios.run(main, autostart: false, files: files, scene)
-}
 
 // Returns the log of a run, which has to end soon after one period.
 fn run_once(exit_code: Int, options: Str = "") -> Text {
@@ -1131,18 +1131,18 @@ test "a single run applies the tree, and a second has nothing to do" with scenar
 
 test "a single run exits with 3 for a conflict, even an old one" with scenarios {
   after_first_run(() => {
-    save(bolt_once, "port 5 vlan 100 200 201\nend\n")
-    conflicts = "acme: {conflict_100}bolt: {conflict_100}"
+    save(bolt_path, "port 5 vlan 100 200 201\nend\n")
+    conflicts = "acme: {conflict}bolt: {conflict}"
     expect run_once(3) == "add vlan 201 bolt\nadd port 5 vlan 201 bolt\n{conflicts}"
     expect run_once(3) == conflicts
-    expect report_of(each("acme", "bolt")).starts_with(conflict_100)
+    expect report_of(each("acme", "bolt")).starts_with(conflict)
   })
 }
 
 test "a single run exits with 3 for a problem, and applies the other files" with scenarios {
   after_first_run(() => {
-    save(bolt_once, "port 5 vlan 200 5000\nend\n")
-    save(acme_once, "port 1 vlan 100 101\nend\n")
+    save(bolt_path, "port 5 vlan 200 5000\nend\n")
+    save(acme_path, "port 1 vlan 100 101\nend\n")
     _ = run_once(3)
     expect settings().lines().has("port 1 vlan 101 acme")
     expect report_of("bolt").starts_with("problem: ")
@@ -1150,17 +1150,14 @@ test "a single run exits with 3 for a problem, and applies the other files" with
   })
 }
 
-const once_roster =
-  "member acme in f1 ports 1 vlans 100\nmember bolt in f2 ports 5 vlans 200\nend\n"
-
 test "a single run exits with 3 for a refusal, and not for an ignored file" with scenarios {
   with_two_members(() => {
     save("in/f2/zed.intent", "port 6\nend\n")
-    write_file("etc/roster", once_roster.replace(" vlans 200", ""))
+    save("etc/roster", whole_roster.replace(" vlans 100 200-209", ""))
     _ = run_once(3, "--roster etc/roster")
     expect report_of("bolt") == "refused: vlan 200 isn't allowed\nholds port 5\n"
 
-    save("etc/roster", once_roster)
+    save("etc/roster", whole_roster)
     expect run_once(0, "--roster etc/roster").contains("ignored f2/zed.intent")
     expect settings() == both_have_own
   })
@@ -1191,7 +1188,7 @@ test "a single run that can't update a report exits with 1, even if there's a co
     with scenarios {
   with_two_members(() => {
     write_file(each("out/reports", "out/reports/acme.txt/notes"), "")
-    if each(false, true) { save(bolt_once, "port 5 vlan 100\nend\n") }
+    if each(false, true) { save(bolt_path, rival_file) }
     log = run_once(1)
     expect log.count("acme: the report can't be written: ") == 1
     expect log.ends_with("port-intent: the reports can't be updated\n")
@@ -1211,8 +1208,8 @@ test "a single run doesn't try again if the switch fails or the tree goes away" 
 
 test "a single run frees a tag only after a period, and removes before it adds" with scenarios {
   after_first_run(() => {
-    if each(true, false) { remove(acme_once) } else { save(acme_once, "end") }
-    save(bolt_once, "port 5 vlan 100 200\nend\n")
+    if each(true, false) { remove(acme_path) } else { save(acme_path, "end") }
+    save(bolt_path, "port 5 vlan 100 200\nend\n")
     wait(1h)
     program = start_command(once_command)
     wait(990ms)
@@ -1251,18 +1248,18 @@ test "a single run waits for a file that's saved meanwhile" with scenarios {
   after_first_run(() => {
     program = start_command(once_command)
     wait(800ms)
-    save(bolt_once, "port 5\nend\n")
+    save(bolt_path, "port 5\nend\n")
     wait(990ms)
     expect settings() == both_have_own
-    expect program.wait_for_exit(300ms) == 0 and settings() == "{acme_has_own}port 5 bolt\n"
+    expect program.wait_for_exit(300ms) == 0 and settings() == acme_has_tag
   })
 }
 
 test "a member that never stops saving has a problem, and the other files apply" with scenarios {
   after_first_run(() => {
-    save(acme_once, "port 1 vlan 100 101\nend\n")
+    save(acme_path, "port 1 vlan 100 101\nend\n")
     program = run_once_beside("", () => {
-      _ = tasks.map([bolt_once, "in/cole.intent"], path => save(path, "port 6\nend\n"))
+      _ = tasks.map([bolt_path, "in/cole.intent"], path => save(path, "port 6\nend\n"))
     })
 
     expect program.exit_code() == 3
@@ -1275,14 +1272,14 @@ test "a member that never stops saving has a problem, and the other files apply"
 
 test "the reports are written even if no file settles" with scenarios {
   with_two_members(() => {
-    program = run_once_beside("", () => for path in [acme_once, bolt_once] { save(path, "end") })
+    program = run_once_beside("", () => for path in [acme_path, bolt_path] { save(path, "end") })
     expect program.exit_code() == 3 and report_of(each("acme", "bolt")) == unsettled
   })
 }
 
 test "a single run ends though folders keep a deletion from settling" with scenarios {
   after_first_run(() => {
-    remove(bolt_once)
+    remove(bolt_path)
     program = run_once_beside("", () => {
       as_member(() => io.make_folders("in/tmp"))
       remove("in/tmp")
@@ -1295,7 +1292,6 @@ test "a single run ends though folders keep a deletion from settling" with scena
 
 test "a single run doesn't wait for an ignored file" with scenarios {
   with_two_members(() => {
-    write_file("etc/roster", once_roster)
     (options, path) = each(("", "in/Zed.intent"), ("--roster etc/roster", "in/f2/acme.intent"))
     program = start_command("{once_command} {options}".trim())
     for _ in 0..75 {
@@ -1311,7 +1307,7 @@ test "a single run doesn't wait for a file that stays open" with scenarios {
   after_first_run(() => {
     _ = tasks.all(
       () => as_member(() => {
-        file = io.open_to_write(inside(bolt_once))
+        file = io.open_to_write(inside(bolt_path))
         file.write_at(0, "port 5         ")
         _ = tasks.sleep(5s)
       }),
@@ -1324,13 +1320,12 @@ test "a single run doesn't wait for a file that stays open" with scenarios {
 
 test "a single run applies nothing if the roster never settles" with scenarios {
   after_first_run(() => {
-    write_file("etc/roster", once_roster)
-    remove(bolt_once)
+    remove(bolt_path)
     is_removed = each(false, true)
     program = run_once_beside("--roster etc/roster", () => if is_removed {
       remove("etc/roster")
     } else {
-      save("etc/roster", once_roster)
+      save("etc/roster", whole_roster)
     })
 
     expect program.exit_code() == 1 and settings() == both_have_own
@@ -1342,10 +1337,9 @@ test "a single run applies nothing if the roster never settles" with scenarios {
 test "a single run follows a roster that's saved meanwhile and strikes a member off"
     with scenarios {
   after_first_run(() => {
-    write_file("etc/roster", once_roster)
     program = start_command("{once_command} --roster etc/roster")
     wait(900ms)
-    save("etc/roster", once_roster.replace("member bolt", "# member bolt"))
+    save("etc/roster", whole_roster.replace("member bolt", "# member bolt"))
     expect program.wait_for_exit(2.5s) == 0 and settings() == acme_has_own
     expect read_file("out/reports/bolt.txt") is none
   })
@@ -1353,22 +1347,23 @@ test "a single run follows a roster that's saved meanwhile and strikes a member 
 
 test "a roster that has settled stands if a later save doesn't" with scenarios {
   after_first_run(() => {
-    write_file("etc/roster", once_roster)
     var turn = 0
     program = run_once_beside("--roster etc/roster", () => {
       turn += 1
-      if turn == 4 { save(bolt_once, "port 5\nend\n") }
-      if turn > 6 { save("etc/roster", once_roster.replace(" vlans 100", "")) }
+      if turn == 4 { save(bolt_path, "port 5\nend\n") }
+      if turn > 6 {
+        save("etc/roster", whole_roster.replace(" vlans 100-109", ""))
+      }
     })
 
-    expect program.exit_code() == 0 and settings() == "{acme_has_own}port 5 bolt\n"
+    expect program.exit_code() == 0 and settings() == acme_has_tag
     expect program.stderr().ends_with("roster: it hasn't settled; the last good one stands\n")
   })
 }
 
 test "a single run waits for a newcomer whose file is away in the middle of a save" with scenarios {
   with_two_members(() => {
-    (name, away) = each((bolt_once, "in/f2/bolt.intent~"), ("in/f2", "away"))
+    (name, away) = each((bolt_path, "in/f2/bolt.intent~"), ("in/f2", "away"))
     program = start_command(once_command)
     wait(600ms)
     rename(name, away)
@@ -1380,14 +1375,13 @@ test "a single run waits for a newcomer whose file is away in the middle of a sa
 
 test "a newcomer is waited for even if its file settled before the roster" with scenarios {
   with_two_members(() => {
-    write_file("etc/roster", once_roster)
     program = start_command("{once_command} --roster etc/roster")
     wait(700ms)
-    save("etc/roster", once_roster)
+    save("etc/roster", whole_roster)
     wait(700ms)
-    rename(bolt_once, "away")
+    rename(bolt_path, "away")
     wait(600ms)
-    rename("away", bolt_once)
+    rename("away", bolt_path)
     expect program.wait_for_exit(1.5s) == 0 and settings() == both_have_own
   })
 }
@@ -1396,7 +1390,7 @@ test "a newcomer whose file stays away is forgotten" with scenarios {
   with_two_members(() => {
     program = start_command(once_command)
     wait(600ms)
-    remove(bolt_once)
+    remove(bolt_path)
     expect program.wait_for_exit(1.3s) == 0 and settings() == acme_has_own
     expect read_file("out/reports/bolt.txt") is none
   })
@@ -1414,7 +1408,6 @@ test "a single run waits for a file that comes just after its last scan" with sc
 test "a single run exits with 3 if a member's file may be in a folder that it can't read"
     with scenarios {
   with_two_members(() => {
-    write_file("etc/roster", once_roster)
     (folder, options, exit_code) =
       each(("f3", "", 3), ("lost+found", "", 0), ("f3", "--roster etc/roster", 0))
     write_file("in/{folder}/cole.intent", "port 6\nend\n")
@@ -1433,16 +1426,16 @@ test "a single run on an emptied tree exits with 3, unless nobody held or wanted
       ("end", "end", 0, 0),
     )
 
-    for (path, text) in [(acme_once, acme), (bolt_once, bolt)] { save(path, text) }
+    for (path, text) in [(acme_path, acme), (bolt_path, bolt)] { save(path, text) }
     _ = run_once(first)
     before = settings()
-    for path in [acme_once, bolt_once] { remove(path) }
+    for path in [acme_path, bolt_path] { remove(path) }
     expect run_once(second).contains("the tree has no member's file at all") == (second == 3)
     expect settings() == before
   })
 }
 
-// The ticket's rule, in the model's terms.
+// When README.md says that a single run exits with 3, in the model's terms.
 fn Building.needs_attention(self) -> Bool {
   @tenants.any(
     (_, tenant) => tenant.has_problem()
@@ -1504,15 +1497,15 @@ test "whenever members edit, a single run ends, and 0 means that each has what i
 }
 
 fn expect_bolt_has_acmes_tag() {
-  expect settings() == "port 1 acme\n{bolt_has_100}" and report_of("acme") == "ok\nholds port 1\n"
+  expect settings() == "port 1 acme\n{bolt_has_tag}" and report_of("acme") == "ok\nholds port 1\n"
   expect report_of("bolt") == "ok\nholds port 5\nholds vlan 100\nholds port 5 vlan 100\n"
 }
 
 test "whatever fails, a single run ends, 0 means that all was applied, and the next run mends it"
     with scenarios {
   after_first_run(() => {
-    save(acme_once, "port 1\nend\n")
-    save(bolt_once, "port 5 vlan 100\nend\n")
+    save(acme_path, "port 1\nend\n")
+    save(bolt_path, rival_file)
     program = start_command(once_command)
     simulate(() => {
       exit_code = program.wait_for_exit(2m)
@@ -1527,9 +1520,9 @@ test "whatever fails, a single run ends, 0 means that all was applied, and the n
 
 test "a slow first round doesn't use up a single run's time" with scenarios {
   after_first_run(() => {
-    save(acme_once, "port 1\nend\n")
-    save(bolt_once, "port 5 vlan 100\nend\n")
-    expect main_host().edit_disk(disk => disk.stall(each("out/switch.conf", acme_once)))
+    save(acme_path, "port 1\nend\n")
+    save(bolt_path, rival_file)
+    expect main_host().edit_disk(disk => disk.stall(each("out/switch.conf", acme_path)))
     program = start_command(once_command)
     wait(20s)
     resume_switch()
@@ -1538,36 +1531,20 @@ test "a slow first round doesn't use up a single run's time" with scenarios {
   })
 }
 
-const neighbors_roster = """
-  member acme in f1 ports 1-4 vlans 100-109
-  member bolt in f2 ports 5-8 vlans 100 200-209
-  end
-  """
-
-const acme_moved = neighbors_roster.replace("f1", "f3").replace("100-109", "100-109 300")
-const acme_holds = "holds port 1\nholds vlan 100\nholds port 1 vlan 100\n"
-
-// Each member holds its own tag, and the period is 1 s.
-fn with_neighbors(scene: fn(HostProcess)) {
+test "a member that's moved doesn't get a tag that only its old file asked for" with scenarios {
   with_two_members(() => {
-    write_file("etc/roster", neighbors_roster)
     write_file("in/f3/notes", "")
     write_file("out/switch.conf", both_have_own)
     program = start_command("{roster_command} --settle 1s")
     wait(2s)
-    scene(program)
-  })
-}
 
-test "a member that's moved doesn't get a tag that only its old file asked for" with scenarios {
-  with_neighbors(program => {
     has_new_file = each(true, false)
-    save(acme_once, "port 1 vlan 100 300\nend\n")
+    save(acme_path, "port 1 vlan 100 300\nend\n")
     if has_new_file { save("in/f3/acme.intent", "port 1 vlan 100\nend\n") }
     wait(2s)
     expect report_of("acme").starts_with("refused: vlan 300 ")
 
-    save("etc/roster", acme_moved)
+    save("etc/roster", whole_roster.replace("f1", "f3").replace("100-109", "100-109 300"))
     wait(4s)
     expect lines_of(program, "add").is_empty() and lines_of(program, "remove").is_empty()
     expect report_of("acme").starts_with(if has_new_file { "ok\n" } else { "problem: " })
