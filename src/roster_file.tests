@@ -99,6 +99,13 @@ test "a roster that's open for writing is waited for, even if it's a new file" {
   follower.expect_after_period(narrow)
 }
 
+test "a roster that's open for writing and doesn't parse is logged with its mistake" {
+  var follower = settled(true)
+  _file = overwrite("member Acme")
+  follower.wait(1m)
+  expect Log.lines is [line] and line.starts_with("roster: roster: line 1: a member's name")
+}
+
 test "an unusable roster is logged once each time, and the last good one stands" {
   var follower = settled(true)
   fault = each("missing", "unreadable", "link", "large", "no folder")

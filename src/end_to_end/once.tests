@@ -22,10 +22,14 @@ fn after_first_run(scene: fn()) {
   })
 }
 
+fn expect_just_six_additions(log: Str) {
+  expect log.lines().map(line => copy line).sorted()
+    == both_have_own.lines().map(setting => "add {setting}").sorted()
+}
+
 test "a single run applies the tree, and a second has nothing to do" with scenarios {
   with_two_members(() => {
-    expect run_once(0).lines().map(line => copy line).sorted()
-      == both_have_own.lines().map(setting => "add {setting}").sorted()
+    expect_just_six_additions(run_once(0))
     expect settings() == both_have_own
     expect report_of("acme").starts_with("ok\n") and report_of("bolt") == "ok\n{bolt_holds}"
     expect run_once(0) == "" and settings() == both_have_own
@@ -370,5 +374,27 @@ test "a slow first round doesn't use up a single run's time" with scenarios {
     resume_switch()
     expect program.wait_for_exit(3s) == 0
     expect_bolt_has_acmes_tag()
+  })
+}
+
+test "a single run deletes a stray report, and nothing else in that folder" with scenarios {
+  with_two_members(() => {
+    for name in ["readme.txt", "Notes.txt", "a.md"] { write_file("out/reports/{name}", "") }
+    expect_just_six_additions(run_once(0))
+    as_member(() => {
+      expect io.list_names("out/reports") == ["Notes.txt", "a.md", "acme.txt", "bolt.txt"]
+    })
+  })
+}
+
+test "a first single run gives a port that two members want to neither" with scenarios {
+  with_two_members(() => {
+    save(bolt_path, "port 1 vlan 200\nend\n")
+    _ = run_once(3)
+    expect settings() == "vlan 100 acme\nvlan 200 bolt\n"
+    expect report_of("acme").lines() == [
+      "conflict: port 1 is wanted by acme and bolt; nobody gets it until only one asks",
+      "holds vlan 100",
+    ]
   })
 }

@@ -1,11 +1,17 @@
 // Starts, stops, crashes and a switch that fails.
-import server/scenarios { CommandResult, power_loss, run_command, start_command, wait, write_file }
-import /src/main { with_files }
-import ./machine { remove, rename, report_of, resume_switch, save, settings, stall_switch }
-import ./scene {
-  acme_file, acme_has_tag, acme_holds, acme_path, bolt_has_tag, bolt_path, conflict,
-  expect_acme_kept_tag, rival_file, with_contest,
+import server/scenarios {
+  CommandResult, HostProcess, power_loss, run_command, start_command, wait, write_file,
 }
+import /src/main { with_files }
+import ./machine {
+  remove, rename, report_of, resume_switch, run_once, save, settings, stall_switch,
+}
+import ./scene {
+  acme_file, acme_has_tag, acme_holds, acme_path, bolt_has_tag, bolt_path, both_have_own, conflict,
+  expect_acme_kept_tag, rival_file, with_contest, with_two_members,
+}
+
+const brisk_command = "in out --settle 1s --rescan 1h"
 
 test "it doesn't start without its tree, or with a switch that it can't make sense of"
     with scenarios {
@@ -98,5 +104,42 @@ test "whatever fails during a push, only what was given up changes hands" with s
     wait(6s)
     expect settings() == "port 1 acme\nvlan 101 acme\nport 1 vlan 101 acme\n{bolt_has_tag}"
     expect report_of("bolt").starts_with("conflict: port 1 is wanted by acme and bolt; acme keeps")
+  })
+}
+
+test "SIGINT and SIGHUP end the program, and leave a single run nothing to do" with scenarios {
+  with_two_members(() => {
+    program = start_command(brisk_command)
+    wait(2s)
+    is_interrupted = each(true, false)
+    program.signal(if is_interrupted { :int } else { :hup })
+    expect program.wait_for_exit(1s) == if is_interrupted { 130 } else { 129 }
+    expect settings() == both_have_own and run_once(0) == ""
+  })
+}
+
+fn logged_since(program: HostProcess, earlier: Str) -> Text {
+  program.stderr().trim_prefix(earlier)
+}
+
+test "a line in the switch that isn't a setting stops all pushes until it's deleted"
+    with scenarios {
+  with_two_members(() => {
+    program = start_command(brisk_command)
+    wait(2s)
+    (report, log) = (report_of("acme"), program.stderr())
+    save("out/switch.conf", "{both_have_own}junk\n")
+    save(acme_path, "port 1 vlan 100 101\nend\n")
+    wait(4s)
+    expect settings() == "{both_have_own}junk\n" and report_of("acme") == report
+    expect logged_since(program, log).lines() is [line]
+      and line.starts_with("will try again: ")
+      and line.ends_with("line 7 isn't a setting")
+
+    log_with_failure = program.stderr()
+    save("out/switch.conf", both_have_own)
+    wait(2s)
+    expect logged_since(program, log_with_failure)
+      == "add vlan 101 acme\nadd port 1 vlan 101 acme\nworking again\n"
   })
 }

@@ -9,9 +9,9 @@ import ./machine {
 }
 import ./members_model { holder_of }
 import ./scene {
-  Layout, acme_has_tag, acme_holds, acme_path, bolt_has_tag, bolt_path, both_have_own, conflict,
-  expect_acme_kept_tag, rival_file, roster_command, roster_head, whole_roster, with_contest,
-  with_two_members,
+  Layout, acme_has_tag, acme_holds, acme_path, bolt_file, bolt_has_tag, bolt_path, both_have_own,
+  conflict, expect_acme_kept_tag, rival_file, roster_command, roster_head, whole_roster,
+  with_contest, with_two_members,
 }
 
 const narrowed_roster = whole_roster.replace("100-109", "101-109")
@@ -335,5 +335,25 @@ test "a member that's moved doesn't get a tag that only its old file asked for" 
     save("in/f3/acme.intent", "port 1 vlan 100 300\nend\n")
     wait(1.5s)
     expect settings().lines().has("port 1 vlan 300 acme")
+  })
+}
+
+test "two members that swap folders only gain what their new files ask for" with scenarios {
+  with_two_members(() => {
+    program = start_command("{roster_command} --settle 1s")
+    wait(2s)
+    save("in/f2/acme.intent", "port 1 vlan 100 101\nend\n")
+    save("in/f1/bolt.intent", bolt_file)
+    save("etc/roster", Layout { acme: "f2", bolt: "f1" }.roster())
+    wait(1.5s)
+    expect lines_of(program, "add").size == 6
+    wait(2.5s)
+    expect lines_of(program, "add")[6..] == ["add vlan 101 acme", "add port 1 vlan 101 acme"]
+    expect lines_of(program, "remove").is_empty()
+    for path in ["f1/acme", "f2/bolt"] {
+      expect lines_of(program, "ignored {path}.intent").size == 1
+    }
+
+    expect report_of(each("acme", "bolt")).starts_with("ok\n")
   })
 }

@@ -1,14 +1,14 @@
 // The running program, without a roster.
 import io
 import tasks
-import server/scenarios { start_command, wait }
+import server/scenarios { CommandResult, read_file, run_command, start_command, wait }
 import /src/main { with_files }
 import ./machine {
   as_member, inside, remove, rename, report_of, resume_switch, save, settings, stall_switch,
 }
 import ./scene {
-  acme_file, acme_has_own, acme_has_tag, acme_path, bolt_has_tag, bolt_path, conflict,
-  expect_acme_kept_tag, rival_file, with_contest,
+  acme_file, acme_has_own, acme_has_tag, acme_path, bolt_has_tag, bolt_path, both_have_own,
+  conflict, expect_acme_kept_tag, rival_file, with_contest, with_two_members,
 }
 
 test "an edit reaches the switch after a settle period" with scenarios {
@@ -212,5 +212,20 @@ test "a file that came and went during a slow push isn't absent" with scenarios 
     wait(4s)
     save(acme_path, acme_file)
     expect_acme_kept_tag(program)
+  })
+}
+
+test "the output folder may be inside the tree" with scenarios {
+  with_two_members(() => {
+    command = "in in/state --settle 1s --rescan 1h"
+    expect run_command("{command} --once").exit_code == 0
+    expect read_file("in/state/switch.conf") == both_have_own
+    expect run_command("{command} --once") == CommandResult {}
+
+    program = start_command(command)
+    wait(2s)
+    save(acme_path, "port 1\nend\n")
+    wait(4s)
+    expect program.stderr() == "remove port 1 vlan 100 acme\nremove vlan 100 acme\n"
   })
 }

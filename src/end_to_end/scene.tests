@@ -7,7 +7,7 @@ import ./machine { remove, report_of, save, settings }
 pub const acme_path = "in/f1/acme.intent"
 pub const bolt_path = "in/f2/bolt.intent"
 pub const acme_file = "port 1 vlan 100\nend\n"
-const bolt_file = "port 5 vlan 200\nend\n"
+pub const bolt_file = "port 5 vlan 200\nend\n"
 pub const rival_file = "port 5 vlan 100\nend\n"  // This is Bolt's file when it wants Acme's tag.
 
 pub const roster_head =
@@ -33,7 +33,7 @@ pub fn Layout.acme_path(self) -> Text { "in/{@acme}/acme.intent" }
 fn Layout.bolt_path(self) -> Text { "in/{@bolt}/bolt.intent" }
 
 pub fn Layout.roster(self) -> Text {
-  whole_roster.replace("in f1", "in {@acme}").replace("in f2", "in {@bolt}")
+  whole_roster.replace("acme in f1", "acme in {@acme}").replace("bolt in f2", "bolt in {@bolt}")
 }
 
 // Acme and Bolt each ask for a tag of their own, and the program has never run. The roster lists
