@@ -1,51 +1,23 @@
-// These tests have a watch that loses events. A change to `Fs.files` isn't reported at all.
+// These tests run the loop through lost events, unreadable folders and a switch that fails.
 import file_details
-import system { Disks, FakeDisk, FakeLog }
+import system { Disks, FakeLog }
 import unix { FakeWatch, Watch }
+import ./contest {
+  acme_file, beside, contested_disk, has_setting, has_tag, lose_events_each_second, pause,
+  save_roster, usual_options,
+}
+import ./fake_linux { lose_events }
 import ./switch { Switch }
 import ./switch_file { SwitchFile }
-
-const acme_file = "port 1 vlan 10\nend\n"
-
-// Acme holds tag 10, and Bolt would get it the moment that it was free.
-fn contested_disk() -> FakeDisk {
-  var disk = FakeDisk.new()
-  disk.files["in/a/acme.intent"] = copy acme_file.bytes
-  disk.files["in/b/bolt.intent"] = copy "port 2 vlan 10\nend\n".bytes
-  disk.files["lock"] = []
-  disk.files["switch"] = copy "port 1 acme\nvlan 10 acme\nport 1 vlan 10 acme\nport 2 bolt\n".bytes
-  disk
-}
 
 with Fs, Disk, Disks, FileInfo, FileControl = contested_disk(),
   Watch = FakeWatch.new(),
   Log = FakeLog.new(),
   Switch = SwitchFile { path: "switch" }
 
-// Runs the daemon for as long as the scene lasts, which begins once the files have settled.
-fn beside_daemon(scene: concurrent fn() fails io.Error) { beside_daemon_from(10s, scene) }
-
-fn usual_options() -> Options {
-  // A test gives the daemon a roster by saving one first.
-  roster = if Fs.files.has("etc/roster") { Place { folder: "etc", name: "roster" } } else { none }
-  Options { intents: "in", reports: "reports", marker: "lock", roster, settle: 5s, rescan: 1m }
+fn beside_daemon(start: Duration = 10s, scene: concurrent fn() fails io.Error) {
+  beside(options => _ = run(options), start, scene)
 }
-
-fn beside_daemon_from(start: Duration, scene: concurrent fn() fails io.Error) {
-  options = usual_options()
-  _ = tasks.cancel_when(
-    () => run(options),
-    () => {
-      pause(start)
-      scene() catch e { panic("the scene failed: {e}") }
-    },
-  )
-}
-
-fn pause(time: Duration) { _ = tasks.sleep(time) }
-fn lose_events() { Watch.emit(-1, :events_lost, false, 0, []) }
-fn has_setting(line: Str) -> Bool { io.read_text("switch").lines().has(line) }
-fn has_tag(member: Str) -> Bool { has_setting("vlan 10 {member}") }
 
 test "after lost events, a second scan confirms that a file is gone, and removals go first" {
   beside_daemon(() => {
@@ -74,13 +46,6 @@ test "rescans that each land in the middle of a save free nothing" {
   })
 
   expect Switch.remove never called
-}
-
-fn lose_events_each_second(seconds: Int) {
-  for _ in 0..seconds {
-    pause(1s)
-    lose_events()
-  }
 }
 
 const loss_notice = "events were lost, so nothing can be given up until that stops for 5s"
@@ -295,7 +260,7 @@ const cole_file = "port 1\nend\n"
 fn after_restart(scene: concurrent fn() fails io.Error) {
   Fs.files["in/c/cole.intent"] = copy cole_file.bytes
   beside_daemon(() => {})
-  beside_daemon_from(100ms, scene)
+  beside_daemon(100ms, scene)
 }
 
 fn has_conflict(member: Str, item: Str) -> Bool {
@@ -353,14 +318,6 @@ test "a restart takes no conflict from the report of a member that's still there
       expect has_conflict("cole", "port 1")
     }
   })
-}
-
-fn save_roster(acme_tags: Str) {
-  io.make_folders("etc")
-  io.save(
-    "etc/roster",
-    "member acme in a ports 1 vlans {acme_tags}\nmember bolt in b ports 2 vlans 10\nend",
-  )
 }
 
 test "while events are being lost, nothing is taken back, and a free tag is still given" {
@@ -499,11 +456,9 @@ test "however far behind the program is, only an unbroken period costs a member 
   io.make_folders("etc")
   io.make_folders("in/b/x")
   if has_roster or threat is :withdrawn { save_roster("10") }
-  options = usual_options()
-  _ = tasks.cancel_when(
-    () => with Watch = SlowWatch {} { run(options) },
+  beside(
+    options => with Watch = SlowWatch {} { _ = run(options) },
     () => {
-      pause(10s)
       for noise in noises {
         end = Clock.monotonic() + 4s
         threat.make()
@@ -538,16 +493,11 @@ FloodedWatch is Watch {
 test "a flood that never pauses delays nothing, but counts as lost events if it can't be marked" {
   has_marker = each(true, false)
   if not has_marker { io.remove("lock") }
-  options = usual_options()
-  _ = tasks.cancel_when(
-    () => with Watch = FloodedWatch {} { run(options) },
-    () => {
-      pause(1s)
-      io.remove("in/a/acme.intent")
-      pause(6s)
-      expect has_tag("bolt") == has_marker and Log.lines.has(loss_notice) != has_marker
-    },
-  )
+  beside(options => with Watch = FloodedWatch {} { _ = run(options) }, 1s, () => {
+    io.remove("in/a/acme.intent")
+    pause(6s)
+    expect has_tag("bolt") == has_marker and Log.lines.has(loss_notice) != has_marker
+  })
 }
 
 // What Bolt does to a folder of its own, and then undoes.
@@ -641,7 +591,6 @@ test "whatever the error, a folder counts as unreadable, and keeps nobody else f
   if weak is not :listing and reason is :full | :too_many { return }
 
   if has_roster { save_roster("10 11") }
-  options = usual_options()
   now = Clock.monotonic()
   failing = Failing {
     weak,
@@ -650,10 +599,9 @@ test "whatever the error, a folder counts as unreadable, and keeps nobody else f
     until: now + 30s,
   }
 
-  _ = tasks.cancel_when(
-    () => with Fs = failing, Watch = FailingWatch { fault: failing } { run(options) },
+  beside(
+    options => with Fs = failing, Watch = FailingWatch { fault: failing } { _ = run(options) },
     () => {
-      pause(10s)
       lose_events()  // This has every folder watched afresh.
       io.save("in/a/acme.intent", "port 1 vlan 10 11\nend")
       pause(5.5s)

@@ -1,7 +1,7 @@
 import file_details
 import system { Disks, FakeDisk, FakeLog }
 import unix { FakeWatch, FileInfo }
-import ./other_user { OtherUser }
+import ./fake_linux { OtherUser, lose_events }
 
 const wide = "member acme in a vlans 100-109\nend\n"
 const narrow = "member acme in a vlans 101-109\nend\n"
@@ -61,8 +61,6 @@ fn overwrite(text: Str) -> io.File {
   file.write_at(0, text)
   file
 }
-
-fn lose_events() { Watch.emit(-1, :events_lost, false, 0, []) }
 
 test "the first roster settles after a period, and is only confirmed if Linux says it's closed" {
   (has_lease, standing) = each((true, Standing.confirmed), (false, Standing.unconfirmed))

@@ -1,63 +1,30 @@
 // These tests run the daemon as a building would, so Linux never says whether a file is open.
 import file_details
-import system { Disks, FakeDisk, FakeLog }
+import system { Disks, FakeLog }
 import tasks
 import unix { FakeWatch, FileInfo }
+import ./contest { beside, contested_disk, has_setting, has_tag, pause, save_roster, usual_options }
 import ./daemon
-import ./other_user { OtherUser }
-import ./roster_file { Place }
+import ./fake_linux { OtherUser, lose_events }
 import ./switch { Switch }
 import ./switch_file { SwitchFile }
 
-const with_tag = "port 1 vlan 100\nend\n"
-const without_tag = "port 1 vlan 200\nend\n"
-
-// Acme holds tag 100, and Bolt would get it the moment that it was free.
-fn contested_disk() -> FakeDisk {
-  var disk = FakeDisk.new()
-  disk.files["in/a/acme.intent"] = copy with_tag.bytes
-  disk.files["in/b/bolt.intent"] = copy "port 2 vlan 100\nend\n".bytes
-  disk.files["switch"] = copy "port 1 acme\nvlan 100 acme\nport 1 vlan 100 acme\n".bytes
-  disk
-}
+const with_tag = contest.acme_file
+const without_tag = "port 1 vlan 20\nend\n"
 
 with Fs, Disk, Disks, FileInfo, FileControl = contested_disk(),
   Watch = FakeWatch.new(),
   Log = FakeLog.new(),
   Switch = SwitchFile { path: "switch" }
 
-fn usual_options() -> daemon.Options {
-  // A test gives the daemon a roster by saving one first.
-  roster = if Fs.files.has("etc/roster") { Place { folder: "etc", name: "roster" } } else { none }
-  daemon.Options {
-    intents: "in",
-    reports: "reports",
-    marker: "lock",
-    roster,
-    settle: 5s,
-    rescan: 1m,
-  }
+fn beside_unprivileged(scene: concurrent fn() fails io.Error) {
+  beside(options => with FileInfo = OtherUser {} { _ = daemon.run(options) }, scene)
 }
-
-// Runs the daemon for as long as the scene lasts, which begins once the files have settled.
-fn beside_daemon(scene: concurrent fn() fails io.Error) {
-  options = usual_options()
-  _ = tasks.cancel_when(
-    () => with FileInfo = OtherUser {} { daemon.run(options) },
-    () => {
-      pause(10s)
-      scene() catch e { panic("the scene failed: {e}") }
-    },
-  )
-}
-
-fn pause(time: Duration) { _ = tasks.sleep(time) }
-fn has_tag(member: Str) -> Bool { io.read_text("switch").lines().has("vlan 100 {member}") }
 
 // Returns Acme's file, still open, with a new first line and the old `end`.
 fn overwrite_first_line() -> io.File {
   file = io.open_to_write("in/a/acme.intent")
-  file.write_at(0, "port 1 vlan 200")
+  file.write_at(0, "port 1 vlan 20")
   file
 }
 
@@ -74,10 +41,10 @@ fn expect_bolt_gets_tag() {
 }
 
 test "a file that's overwritten in place changes nothing until it's closed" {
-  beside_daemon(() => {
+  beside_unprivileged(() => {
     file = overwrite_first_line()
     expect_acme_is_waited_for()
-    expect not io.read_text("switch").contains("vlan 200")
+    expect not io.read_text("switch").contains("vlan 20")
     file.close()
     expect_bolt_gets_tag()
   })
@@ -87,11 +54,11 @@ type Upset = lost_events | file_moved | file_away_and_back | folder_moved | fold
 
 test "a file that's still open frees nothing, wherever it goes and whatever the watch misses" {
   (upset, delay) = (each(Upset.all), each(0s, 10s))
-  beside_daemon(() => {
+  beside_unprivileged(() => {
     _file = overwrite_first_line()
     if delay > 0s { pause(delay) }
     match upset {
-      :lost_events => Watch.emit(-1, :events_lost, false, 0, [])
+      :lost_events => lose_events()
       :file_moved => io.rename("in/a/acme.intent", "in/b/acme.intent")
       :file_away_and_back => {
         io.rename("in/a/acme.intent", "away")
@@ -110,7 +77,7 @@ test "a file that's still open frees nothing, wherever it goes and whatever the 
 }
 
 test "a file that's still open frees nothing when a namesake is saved in another folder" {
-  beside_daemon(() => {
+  beside_unprivileged(() => {
     _file = overwrite_first_line()
     pause(10s)
     io.save("in/b/acme.intent", "", durable: false)
@@ -121,7 +88,7 @@ test "a file that's still open frees nothing when a namesake is saved in another
 
 test "a file that was overwritten before the start frees nothing, even if it moves" {
   file = overwrite_first_line()
-  beside_daemon(() => {
+  beside_unprivileged(() => {
     io.rename("in/a/acme.intent", "in/b/acme.intent")
     expect_acme_is_waited_for()
   })
@@ -130,7 +97,7 @@ test "a file that was overwritten before the start frees nothing, even if it mov
 }
 
 test "a write that isn't reported frees nothing, even after a save that finished" {
-  beside_daemon(() => {
+  beside_unprivileged(() => {
     io.save("in/a/acme.intent", with_tag)
     pause(10s)
     Fs.files["in/a/acme.intent"] = copy without_tag.bytes
@@ -142,7 +109,7 @@ type Editor = in_place | by_rename | with_backup | twice
 
 test "a finished save frees a tag after a settle period, whichever editor made it" {
   editor = each(Editor.all)
-  beside_daemon(() => {
+  beside_unprivileged(() => {
     match editor {
       :in_place => overwrite_first_line().close()
       :by_rename => io.save("in/a/acme.intent", without_tag)
@@ -160,7 +127,7 @@ test "a finished save frees a tag after a settle period, whichever editor made i
 }
 
 test "a new file takes the place of one that was left open" {
-  beside_daemon(() => {
+  beside_unprivileged(() => {
     _file = overwrite_first_line()
     pause(10s)
     io.save("in/a/acme.intent", without_tag)
@@ -172,12 +139,12 @@ type Aftermath = lost_events | folder_moved | times_set
 
 test "a finished save still counts after what leaves the file's contents alone" {
   aftermath = each(Aftermath.all)
-  beside_daemon(() => {
+  beside_unprivileged(() => {
     io.save("in/a/acme.intent", without_tag)
     pause(1s)
     long_ago = system.FileTime.from_seconds(0)
     match aftermath {
-      :lost_events => Watch.emit(-1, :events_lost, false, 0, [])
+      :lost_events => lose_events()
       :folder_moved => io.rename("in/a", "in/c")
       :times_set => file_details.set_times("in/a/acme.intent", long_ago, long_ago)
     }
@@ -187,13 +154,13 @@ test "a finished save still counts after what leaves the file's contents alone" 
 }
 
 test "a file whose close was lost can still ask for more" {
-  beside_daemon(() => {
+  beside_unprivileged(() => {
     file = io.open_to_write("in/a/acme.intent")  // To the watch, this is a close that never comes.
-    file.write_at(0, "port 1 vlan 100 300\nend\n")
+    file.write_at(0, "port 1 vlan 10 30\nend\n")
     pause(1s)
-    Watch.emit(-1, :events_lost, false, 0, [])
+    lose_events()
     pause(5.3s)
-    expect io.read_text("switch").lines().has("vlan 300 acme")
+    expect has_setting("vlan 30 acme")
   })
 }
 
@@ -214,7 +181,7 @@ fn unconfirmed() -> Reading {
 }
 
 test "a save is seen to finish while the switch is down" {
-  beside_daemon(() => {
+  beside_unprivileged(() => {
     for _ in 0..10 { Switch.settings.answer_next(:timed_out) }
     io.save("in/b/cole.intent", "end")
     pause(500ms)
@@ -229,7 +196,7 @@ test "the log names CAP_LEASE once in a run, even if no file parses" {
     for path in ["in/a/acme.intent", "in/b/bolt.intent"] { Fs.files[path] = [] }
   }
 
-  beside_daemon(() => {
+  beside_unprivileged(() => {
     expect Log.lines.count(line => line.contains("CAP_LEASE")) == 1
     for text in [without_tag, with_tag] {
       io.save("in/a/acme.intent", text)
@@ -314,7 +281,7 @@ fn Truth.take_step(edit self, step: Step, edit file: io.File?) {
       io.rename("in/{@folder}", "in/{@folder}a")
       @folder += "a"
     }
-    :lose_events => Watch.emit(-1, :events_lost, false, 0, [])
+    :lose_events => lose_events()
     :namesake(visit) => visit.make()
     :wait_briefly => @wait(2s)
     :wait_long => @wait(7s)
@@ -323,7 +290,7 @@ fn Truth.take_step(edit self, step: Step, edit file: io.File?) {
 
 fn check_steps(steps: [Step]) {
   io.make_folders("in/a/nested")
-  beside_daemon(() => {
+  beside_unprivileged(() => {
     var truth = Truth {}, file: io.File? = none
     for step in steps {
       truth.take_step(step, edit file)
@@ -358,23 +325,17 @@ test "a file that was written while events were lost isn't a new one when it mov
   check_steps([:move_file, :lose_events, :overwrite(false), :lose_events, :move_file, :wait_long])
 }
 
-const acme_listed = "member acme in a ports 1 vlans 100 200\n"
-const bolt_listed = "member bolt in b ports 2 vlans 100\nend\n"
-
-fn save_roster(acme_line: Str) {
-  io.make_folders("etc")
-  io.save("etc/roster", "{acme_line}{bolt_listed}")
-}
-
 test "a roster from before the start gives, but takes nothing until it's saved again" {
-  acme_line = each("member acme in a ports 1 vlans 200\n", "")
-  save_roster(acme_line)
-  beside_daemon(() => {
+  // Bolt has yet to get its port.
+  io.save("switch", "port 1 acme\nvlan 10 acme\nport 1 vlan 10 acme\n")
+  acme_tags: Str? = each("20", none)
+  save_roster(acme_tags)
+  beside_unprivileged(() => {
     pause(20s)
     expect has_tag("acme") and io.read_text("switch").contains("port 2 bolt")
-    expect io.read_text("reports/acme.txt").contains("overdue: vlan 100 isn't allowed")
-    save_roster(acme_line)
-    if acme_line.is_empty() { pause(5s) }
+    expect io.read_text("reports/acme.txt").contains("overdue: vlan 10 isn't allowed")
+    save_roster(acme_tags)
+    if acme_tags is none { pause(5s) }
     pause(4.9s)
     expect has_tag("acme")
     pause(600ms)
@@ -385,11 +346,11 @@ test "a roster from before the start gives, but takes nothing until it's saved a
 }
 
 test "with a roster, a finished save counts whatever happens to a namesake or another folder" {
-  save_roster(acme_listed)
-  beside_daemon(() => {
+  save_roster("10 20")
+  beside_unprivileged(() => {
     file = overwrite_first_line()
     pause(1s)
-    Watch.emit(-1, :events_lost, false, 0, [])
+    lose_events()
     pause(1s)
     io.rename("in/b", "away")
     io.rename("away", "in/b")
@@ -403,12 +364,12 @@ test "with a roster, a finished save counts whatever happens to a namesake or an
 }
 
 test "a save at a member's old place doesn't vouch for an open file at its new one" {
-  save_roster(acme_listed)
-  beside_daemon(() => {
+  save_roster("10 20")
+  beside_unprivileged(() => {
     io.save("in/a/acme.intent", with_tag)
     file = io.open_to_write("in/b/acme.intent")
     file.write_at(0, without_tag)
-    save_roster(acme_listed.replace("in a", "in b"))
+    save_roster("10 20", acme_folder: "b")
     expect_acme_is_waited_for()
     file.close()
     expect_bolt_gets_tag()
@@ -417,8 +378,8 @@ test "a save at a member's old place doesn't vouch for an open file at its new o
 
 test "the running program's advice is to save again" {
   io.save("in/a/acme.intent", without_tag)
-  save_roster(acme_listed.replace("100 200", "200"))
-  beside_daemon(() => {
+  save_roster("20")
+  beside_unprivileged(() => {
     expect io.read_text("reports/acme.txt").contains("so close it or save it again; ")
     expect Log.lines.any(line => line.ends_with("so nothing is taken back until it's saved again"))
   })
@@ -428,8 +389,8 @@ test "a single run's advice is to use CAP_LEASE, for a member's file and for the
   doubted = each("file", "first roster", "later roster")
   match doubted {
     "file" => io.save("in/a/acme.intent", "port 1\nend\n")
-    "first roster" => save_roster(acme_listed.replace("100 200", "200"))
-    else => save_roster(acme_listed)
+    "first roster" => save_roster("20")
+    else => save_roster("10 20")
   }
 
   options = daemon.Options { ..usual_options(), is_once: true }
@@ -439,7 +400,7 @@ test "a single run's advice is to use CAP_LEASE, for a member's file and for the
       pause(4s)
       io.save("in/a/acme.intent", with_tag)  // This keeps the run going.
       pause(2s)
-      Fs.files["etc/roster"] = copy bolt_listed.bytes
+      Fs.files["etc/roster"] = copy "member bolt in b ports 2 vlans 10\nend\n".bytes
     },
   )
 

@@ -1,6 +1,7 @@
 import file_details
 import system { Disks, FakeDisk }
 import unix { FakeWatch }
+import ./fake_linux { lose_events }
 import ./tree
 
 fn disk_with_folders() -> FakeDisk {
@@ -98,7 +99,7 @@ fn Step.make_in(self, here: io.Folder, edit watch: TreeWatch) {
     :exchange(first, second) => _ = here.swap(first.path, second.path)
     :lose => {
       _ = tasks.limit_waits(50ms, () => Watch.read(watch.watcher))
-      Watch.emit(-1, :events_lost, false, 0, [])
+      lose_events()
     }
     :read => _ = watch.news()
   }

@@ -1,5 +1,11 @@
+// What Linux does to the program, beyond what std's fakes do by themselves.
 import system
-import unix { FileInfo }
+import unix { FakeWatch, FileInfo, Watch }
+
+with Watch = FakeWatch.new()
+
+// Has every watch report that its queue overflowed.
+pub fn lose_events() { Watch.emit(-1, :events_lost, false, 0, []) }
 
 // To a program that has no CAP_LEASE, Linux won't say whether another user's file is open.
 pub data OtherUser {}
