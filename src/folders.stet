@@ -7,6 +7,9 @@ import tasks
 // The name is a path below the top. What can't be looked up may be a folder, so it counts as one.
 pub data Entry { name: Text, is_folder: Bool }
 
+// One member mustn't stall the others. Following a chain of 1,000 folders takes over 10 seconds.
+const max_folder_depth = 32
+
 // A folder that's being renamed back and forth is very unlikely to be missed this often in a row.
 const max_misses = 10
 
@@ -90,4 +93,16 @@ fn join(folder: Str, name: Str) -> Text {
 // The top's own path is "".
 pub fn folder_of(path: Str) -> Str {
   if path.cut_last('/') is (folder, some(_)) { folder } else { "" }
+}
+
+pub fn is_too_deep(folder: [u8]) -> Bool { folder.count(byte => byte == '/') >= max_folder_depth }
+
+pub fn describe_unread(folder: Str) -> Text {
+  reason = if is_too_deep(folder) {
+    "is more than {max_folder_depth} deep"
+  } else {
+    "can't be read"
+  }
+
+  "the folder {folder} {reason}"
 }

@@ -1,8 +1,10 @@
 // Remembers what each member last asked for, and what it holds.
 import ./allocation { Askers, Holders, Wishes, asks, has_sound_links }
+import ./file_reading { Version }
 import ./items { Item, Member }
+import ./problem { Problem }
 import ./roster { Roster }
-import ./tree { Problem, Reading, Version }
+import ./tree { Reading }
 
 pub type Ledger {
   pub readonly holders: Holders,

@@ -5,11 +5,11 @@ import io
 import system
 import tasks
 import unix
+import ./file_reading { FileReading, OpenedFile }
+import ./problem { Problem }
 import ./roster { Roster }
 import ./saves { Trail }
-import ./syntax
 import ./timing { longest_catch_up, quiet_time, retry_delay }
-import ./tree { FileReading, Problem, Version }
 import ./tree_watch { TreeWatch }
 
 pub data Place { folder: Path, name: Text }
@@ -55,29 +55,16 @@ pub fn RosterFile.open(
     since: Clock.monotonic(),
   }
 
-  (version, _) = file.load() catch problem {
+  file.roster = file.open_file().parse(contents => roster.parse(contents)) catch problem {
     fail error.other("roster: {system.unquoted_line("{problem}")}")
   }
 
-  file.roster = version.contents
   file
 }
 
-// Returns the file, and whether it's open for writing, if Linux will say.
-fn RosterFile.load(edit self) -> (Version<Roster>, Bool?) {
-  path = @place.name
-  {
-    folder = @open_folder()
-    (file, has_writer) = tree.open_at_once(folder, path)
-    if has_writer is none { @has_unknown_writer = true }
-    contents = roster.parse(file.read_all(tree.max_file_bytes))
-    (Version { path, stat: file.stat(), contents }, has_writer)
-  } catch e {
-    match e {
-      syntax.ParseError(error) => fail Problem.malformed(path, error)
-      io.Error(error) => fail Problem.unreadable(path, error.reason)
-    }
-  }
+fn RosterFile.open_file(edit self) -> OpenedFile {
+  folder = @open_folder() catch e { fail Problem.unreadable(@place.name, e.reason) }
+  OpenedFile(folder, @place.name, edit @has_unknown_writer)
 }
 
 // Opens the file's folder, and makes sure that it's the one that's watched. Linux doesn't report
@@ -106,11 +93,12 @@ fn RosterFile.read(edit self) -> FileReading<Roster> {
       and any io.Folder.is_open_for_writing(_, _) returned answer { answer == false }
   }
 
-  (version, has_writer) = @load() catch problem { return :unusable(problem) }
-  match has_writer {
-    some(true) => :unusable(:being_written(version.path))
-    some(false) => :complete(version.contents)
-    none => :unconfirmed(version)
+  // Unlike a member's file, it's parsed even while it's open for writing, so a mistake comes first.
+  {
+    file = @open_file()
+    file.reading(file.parse(contents => roster.parse(contents)))
+  } catch problem {
+    :unusable(problem)
   }
 }
 

@@ -2,8 +2,9 @@
 import io
 import system
 import unix
+import ./file_reading { FileReading, Version }
 import ./items { Item, Member }
-import ./tree { FileReading, Reading, Version }
+import ./tree { Reading }
 
 // What the watch has shown of a file that parses as a T.
 type Sign<T> =

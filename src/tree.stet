@@ -1,75 +1,21 @@
 // Reads the tree of intent files. NAME.intent is the file of the member NAME, in whichever folder
 // it is, or with a roster, in the one that's listed.
 import io
-import system
-import tasks
 import ./allocation { Wishes, asks }
-import ./folders { Entry, folder_of }
+import ./file_reading { FileReading, OpenedFile }
+import ./folders { Entry, describe_unread, folder_of, is_too_deep }
 import ./intent
 import ./items { Item, Member }
+import ./problem { Problem }
 import ./roster { Roster }
-import ./syntax
 
 const suffix = ".intent"
-
-// Members write these files, so one of them mustn't be able to use up the memory. This has room for
-// every tag on each of 48 ports.
-pub const max_file_bytes = 1 << 20
-
-// Nor may one stall the others. Following a chain of 1,000 folders takes over 10 seconds.
-const max_folder_depth = 32
 
 // A disk has this folder at its top, and only root may read it.
 const lost_and_found = "lost+found"
 
-// What one look says about a file that parses as a T.
-pub type FileReading<T> = complete(T) | unconfirmed(Version<T>) | absent | unusable(Problem)
-
 // What one scan says about a member.
 pub type Reading = FileReading<Set<Item>>
-
-// A file that parses, though someone may be halfway through overwriting it. Linux only tells the
-// file's owner, or a process with CAP_LEASE, whether it's open for writing.
-pub data Version<T> { path: Text, stat: io.Stat, contents: T }
-
-pub type Problem =
-  | malformed(path: Text, syntax.ParseError)
-  | unreadable(path: Text, system.FsError)
-  | being_written(path: Text)
-  | maybe_open(path: Text)
-  | needs_lease(path: Text)
-  | several_files(paths: List<Text>)
-  | out_of_sight(folder: Text)
-  | maybe_namesake(unread_folder: Text)
-  | empty_tree
-  | no_folder(folder: Text)
-  | misplaced(path: Text)
-  | unsettled
-
-pub Problem is Shown {
-  fn text(self) -> Text {
-    match self {
-      :malformed(path, error) => "{path}: {error}"
-      :unreadable(path, reason) => "{path} can't be read: {reason}"
-      :being_written(path) => "{path} is still open for writing"
-      :maybe_open(path) => "{path} may still be open for writing, so close it or save it again"
-      :needs_lease(path) =>
-        "{path} may still be open for writing, so a run with CAP_LEASE is needed"
-      :several_files(paths) => "there is more than one file: {paths.join(", ")}"
-      :out_of_sight(folder) => "no file was found, but {describe_unread(folder)}"
-      :maybe_namesake(folder) => "nothing can be given up while {describe_unread(folder)}"
-      :empty_tree => "the tree has no member's file at all"
-      :no_folder(folder) => "the folder {folder} is missing, can't be read or is behind a link"
-      :misplaced(path) => "{path} isn't in the folder that the roster lists"
-      :unsettled => "the file hadn't settled when the run ended"
-    }
-  }
-}
-
-// Saving a file again doesn't help a single run, since the next one won't see that save either.
-pub fn Problem.in_single_run(self) -> Problem {
-  if self is :maybe_open(path) { :needs_lease(path) } else { self }
-}
 
 pub type Scan {
   pub readonly found: Map<Member, Reading> = Map(),
@@ -188,21 +134,9 @@ pub fn is_intent_file(path: Str) -> Bool { path.ends_with(suffix) and not is_hid
 // Hidden files and folders, such as .git and editors' locks, aren't part of the tree.
 fn is_hidden(path: [u8]) -> Bool { path.split('/').any(name => name.starts_with(".")) }
 
-fn is_too_deep(folder: [u8]) -> Bool { folder.count(byte => byte == '/') >= max_folder_depth }
-
 // Returns whether a scan stays out of this folder, or passes over this file.
 pub fn is_skipped(path: [u8], is_folder: Bool) -> Bool {
   is_hidden(path) or (is_folder and is_too_deep(path))
-}
-
-fn describe_unread(folder: Str) -> Text {
-  reason = if is_too_deep(folder) {
-    "is more than {max_folder_depth} deep"
-  } else {
-    "can't be read"
-  }
-
-  "the folder {folder} {reason}"
 }
 
 // Returns the member that a file is named for.
@@ -415,25 +349,13 @@ fn read_intent(folder: io.Folder, path: Str, edit has_unknown_writers: Bool) -> 
   }
 
   {
-    (file, has_writer) = open_at_once(folder, path)
-    if has_writer is none { has_unknown_writers = true }
+    file = OpenedFile(folder, path, edit has_unknown_writers)
 
     // A file that's overwritten in place can be half new and still have its old `end`.
-    if has_writer == true { return :unusable(:being_written(path)) }
-    wished = intent.parse(file.read_all(max_file_bytes))
-    if has_writer == false { return :complete(wished) }
-    :unconfirmed(Version { path, stat: file.stat(), contents: wished })
-  } catch e {
-    match e {
-      syntax.ParseError(error) => :unusable(:malformed(path, error))
-      io.Error(error) if error.reason is :canceled => fail error
-      io.Error(error) => :unusable(:unreadable(path, error.reason))
-    }
+    if file.has_writer == true { return :unusable(:being_written(path)) }
+    file.reading(file.parse(contents => intent.parse(contents)))
+  } catch problem {
+    if problem is :unreadable(_, :canceled) { fail folder.error(path, :canceled) }
+    :unusable(problem)
   }
-}
-
-// Returns the file, and whether it's open for writing, if Linux will say. A lease on it would hold
-// up each open for 45 s. With no time to wait, the open is tried once, and fails with :busy.
-pub fn open_at_once(folder: io.Folder, path: Str) -> (io.File, Bool?) {
-  tasks.limit_waits(0s, () => (folder.open(path), folder.is_open_for_writing(path)))
 }
