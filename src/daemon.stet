@@ -14,7 +14,7 @@ import ./roster_file { Place, RosterFile, Standing }
 import ./saves { Saves }
 import ./settle { Settler }
 import ./switch
-import ./timing { longest_catch_up, quiet_time, retry_delay }
+import ./timing { has_waited_out, quiet_time, retry_delay }
 import ./tree { Scan }
 import ./tree_watch { TreeWatch }
 
@@ -122,7 +122,7 @@ fn Daemon.follow(edit self) -> Outcome {
   }
 
   // No change is taken from the tree's watch without being noted. The roster has its own.
-  claim never uses TreeWatch.next except [Watcher.take_changes, RosterFile.catch_up]
+  claim never uses TreeWatch.next except [Watcher.take_changes, RosterFile.take_changes]
 
   // All is only well if the last push gave each file in the last scan all that it asks for, and
   // the reports were then updated.
@@ -249,8 +249,8 @@ fn Daemon.wait_for_change(edit self, edit watcher: Watcher, deadline: MonotonicT
 // Logs the first of a run of losses. It takes a round to end the run, since the watch isn't read
 // during a slow one, and a gap between two reports of a loss may not have been a quiet one.
 fn Daemon.log_loss(edit self, last_loss: MonotonicTime?, began: MonotonicTime) {
-  loss = last_loss else @recent_loss else return
-  if began - loss >= @options.settle {
+  loss = last_loss else @recent_loss
+  if has_waited_out(loss, @options.settle, began) {
     @recent_loss = none
     return
   }
@@ -387,7 +387,8 @@ fn Daemon.update_ledger(edit self, edit watcher: Watcher, began: MonotonicTime) 
     watcher.saves.remember(readings)
     if @options.is_once { @awaited = @members_to_await(watcher, began) }
     if @standing() is not :unsettled {
-      may_take_back = @standing() is :confirmed and watcher.settler.has_waited_out_loss(began)
+      may_take_back = @standing() is :confirmed
+        and has_waited_out(watcher.settler.last_loss, watcher.settler.period, began)
       settled = watcher.settler.settled(began)
       prove every member, reading in settled { judged.get(member) == reading }
       prove every item, member in @ledger.holders {
@@ -504,14 +505,7 @@ fn Watcher.catch_up(edit self) -> Bool {
   // Linux doesn't report that the top's path has come to lead somewhere else.
   if io.stat(@top)?.is_same_file(@watched) != true { fail tree_moved() }
 
-  deadline = Clock.monotonic() + longest_catch_up
-  var matters = false
-  while @take_changes(quiet_time) is some(these_matter) {
-    if these_matter { matters = true }
-    if Clock.monotonic() >= deadline { break }
-  }
-
-  matters
+  timing.catch_up(limit => @take_changes(limit))
 }
 
 // Returns whether a change that calls for a scan came in time.

@@ -9,7 +9,7 @@ import ./file_reading { FileReading, OpenedFile }
 import ./problem { Problem }
 import ./roster { Roster }
 import ./saves { Trail }
-import ./timing { longest_catch_up, quiet_time, retry_delay }
+import ./timing { has_waited_out, retry_delay }
 import ./tree_watch { TreeWatch }
 
 pub data Place { folder: Path, name: Text }
@@ -131,7 +131,8 @@ pub fn RosterFile.update(edit self) -> MonotonicTime? {
 }
 
 fn RosterFile.settle(edit self, began: MonotonicTime) {
-  spec is_sure = (old @latest) is :complete(_) and (old self).has_lost_nothing(began)
+  spec is_sure =
+    (old @latest) is :complete(_) and has_waited_out(old @last_loss, old @period, began)
 
   // A roster that's missing, broken or open for writing changes nothing.
   claim if old @latest is :absent | :unusable(_) {
@@ -150,7 +151,7 @@ fn RosterFile.settle(edit self, began: MonotonicTime) {
   }
 
   match copy @latest {
-    :complete(latest) if @has_lost_nothing(began) => {
+    :complete(latest) if has_waited_out(@last_loss, @period, began) => {
       (@roster, @standing, @complaint) = (latest, :confirmed, none)
     }
     :complete(latest) => _ = @accept_unconfirmed(latest)
@@ -160,11 +161,6 @@ fn RosterFile.settle(edit self, began: MonotonicTime) {
     :unusable(problem) => @complain(problem)
     :absent => {}
   }
-}
-
-// Lost events may have hidden a save.
-fn RosterFile.has_lost_nothing(self, began: MonotonicTime) -> Bool {
-  if @last_loss is some(loss) { began - loss >= @period } else { true }
 }
 
 // Returns false if the roster would take something away from the one in effect.
@@ -187,25 +183,21 @@ fn RosterFile.complain(edit self, problem: Problem) {
 }
 
 // Reads the changes that are waiting, and returns whether the file has to be read again.
-pub fn RosterFile.catch_up(edit self) -> Bool {
-  deadline = Clock.monotonic() + longest_catch_up
-  var matters = false
-  while @next() is some(changes) {
-    now = Clock.monotonic()
-    for change in changes {
-      if @note(change, now) { matters = true }
-    }
+pub fn RosterFile.catch_up(edit self) -> Bool { timing.catch_up(limit => @take_changes(limit)) }
 
-    if now >= deadline { break }
+// Waits for some changes, and returns whether any is to the file, or none if none came in time.
+fn RosterFile.take_changes(edit self, limit: Duration) -> Bool? {
+  edit watch = @watch else return none
+
+  // A watch that fails has ended.
+  changes = try (watch.changes.next(limit) catch _ { [tree_watch.ended()] })
+  now = Clock.monotonic()
+  var matters = false
+  for change in changes {
+    if @note(change, now) { matters = true }
   }
 
   matters
-}
-
-// A watch that fails has ended.
-fn RosterFile.next(edit self) -> List<unix.Change>? {
-  edit watch = @watch else return none
-  watch.changes.next(quiet_time) catch _ { [tree_watch.ended()] }
 }
 
 fn RosterFile.note(edit self, change: unix.Change, now: MonotonicTime) -> Bool {

@@ -154,11 +154,6 @@ pub fn Settler.wait_out_loss(edit self, wishes: Wishes) {
   }
 }
 
-// Returns whether a full period had passed since the last loss when the latest scan began.
-pub fn Settler.has_waited_out_loss(self, scan_began: MonotonicTime) -> Bool {
-  if @last_loss is some(loss) { scan_began - loss >= @period } else { true }
-}
-
 // Returns the readings that had lasted a full period when the latest scan began.
 pub fn Settler.settled(self, scan_began: MonotonicTime) -> Map<Member, Reading> {
   claim every member, reading in result {
