@@ -1,15 +1,14 @@
 // The loop that follows the tree. Each round scans all of it, and pushes what has settled. The
 // watch only says when to scan, and whose files didn't stay still between two scans.
 import error
-import io
 import system
 import tasks
-import unix
 import ./items { Item, Member }
 import ./ledger { Ledger, is_allowed }
+import ./member_files { MemberFiles }
 import ./outcome { Outcome }
 import ./reports
-import ./roster { Roster, is_within }
+import ./roster { Roster }
 import ./roster_file { Place, RosterFile, Standing }
 import ./saves { Saves }
 import ./settle { Settler }
@@ -95,7 +94,6 @@ fn Daemon.pause_after_failure(edit self, message: Str) {
   _ = tasks.sleep(retry_delay)
 }
 
-// Every settle period starts afresh with the watch, since nobody saw what happened before it.
 fn Daemon.follow(edit self) -> Outcome {
   // The ledger is only ever given readings that have settled.
   claim before Ledger.apply(_, applied) {
@@ -106,8 +104,8 @@ fn Daemon.follow(edit self) -> Outcome {
   claim never uses Ledger.new
   claim never uses Settler.observe except [Daemon.update_ledger]
   claim never uses Ledger.apply except [Daemon.update_ledger]
-  claim before Daemon.update_ledger(_, watcher, began) {
-    watcher.settler.period == old @options.settle
+  claim before Daemon.update_ledger(_, files, began) {
+    files.settler.period == old @options.settle
       and last Clock.monotonic returned now
       and now == began
   }
@@ -122,7 +120,7 @@ fn Daemon.follow(edit self) -> Outcome {
   }
 
   // No change is taken from the tree's watch without being noted. The roster has its own.
-  claim never uses TreeWatch.next except [Watcher.take_changes, RosterFile.take_changes]
+  claim never uses TreeWatch.next except [MemberFiles.take_changes, RosterFile.take_changes]
 
   // All is only well if the last push gave each file in the last scan all that it asks for, and
   // the reports were then updated.
@@ -141,7 +139,7 @@ fn Daemon.follow(edit self) -> Outcome {
     if old @options.is_once { has_time_left(daemon.cutoff) }
   }
 
-  var watcher = Watcher.start(@options.intents, @options.marker, @options.settle)
+  var files = MemberFiles.start(@options.intents, @options.marker, @options.settle)
 
   // A new ledger knows of no conflicts until the files have settled, so the last run's reports
   // stand until then.
@@ -152,15 +150,15 @@ fn Daemon.follow(edit self) -> Outcome {
     invariant if @options.is_once { has_time_left(@cutoff) }
 
     roster_due = if edit @roster_file is some(file) { file.update() } else { none }
-    if watcher.watch.retry() { _ = watcher.take_changes(0s) }
+    files.retry_unwatched()
     began = Clock.monotonic()
-    (scan, is_stale) = @update_ledger(edit watcher, began)
+    (scan, is_stale) = @update_ledger(edit files, began)
     if tasks.is_canceled() { break }
-    @log_loss(watcher.settler.last_loss, began)
+    @log_loss(files.settler.last_loss, began)
     if scan.has_unknown_writers or @roster_file?.has_unknown_writer == true { @warn_of_lease() }
 
     is_last = @options.is_once and (@is_cut_off(began) or not @is_waiting(roster_due))
-    if @standing() is not :unsettled and (is_last or not watcher.settler.is_all_pending(began)) {
+    if @standing() is not :unsettled and (is_last or not files.settler.is_all_pending(began)) {
       has_settled = true
     }
 
@@ -182,11 +180,11 @@ fn Daemon.follow(edit self) -> Outcome {
 
     if not is_stale {
       var deadline = began + @options.rescan
-      if watcher.settler.next_due(began) is some(due) { deadline = min(deadline, due) }
+      if files.settler.next_due(began) is some(due) { deadline = min(deadline, due) }
       if @recent_loss is some(loss) { deadline = min(deadline, loss + @options.settle) }
       if roster_due is some(due) { deadline = min(deadline, due) }
       if @cutoff is some(cutoff) { deadline = min(deadline, cutoff) }
-      @wait_for_change(edit watcher, deadline)
+      @wait_for_change(edit files, deadline)
     }
   }
 
@@ -234,14 +232,14 @@ fn Daemon.conclude(self, scan: Scan, roster_due: MonotonicTime?) -> Outcome {
 }
 
 // A task can only wait on one watch at a time, so the tree's and the roster's take turns.
-fn Daemon.wait_for_change(edit self, edit watcher: Watcher, deadline: MonotonicTime) {
+fn Daemon.wait_for_change(edit self, edit files: MemberFiles, deadline: MonotonicTime) {
   edit file = @roster_file else {
-    _ = watcher.wait_for_change(deadline)
+    _ = files.wait_for_change(deadline)
     return
   }
 
   while Clock.monotonic() < deadline and not tasks.is_canceled() {
-    if watcher.wait_for_change(min(deadline, Clock.monotonic() + quiet_time)) { return }
+    if files.wait_for_change(min(deadline, Clock.monotonic() + quiet_time)) { return }
     if Clock.monotonic() < deadline and file.catch_up() { return }
   }
 }
@@ -285,17 +283,17 @@ spec fn shows_usable(scan: Scan, member: Member) -> Bool {
 
 // Scans the tree, and gives the ledger what had settled by `began`. Returns the scan, and whether
 // the tree has changed since.
-fn Daemon.update_ledger(edit self, edit watcher: Watcher, began: MonotonicTime) -> (Scan, Bool) {
+fn Daemon.update_ledger(edit self, edit files: MemberFiles, began: MonotonicTime) -> (Scan, Bool) {
   // A member only loses a port or a tag if this scan shows that it's been given up, or that its
   // file is usable and a confirmed roster doesn't allow it. The file has been so for a full period.
   claim every item, member in old @ledger.holders {
     is_withdrawn = @standing() is :confirmed and not is_allowed(@roster(), member, item)
     if item is not :link(_, _) and @ledger.holders.get(item) != member {
       last tree.scan returned scan
-        and (shows_given_up(scan, old watcher.saves, member, item)
+        and (shows_given_up(scan, old files.saves, member, item)
           or (is_withdrawn and shows_usable(scan, member)))
-        and watcher.settler.sightings.get(member) is some(sighting)
-        and began - sighting.since >= watcher.settler.period
+        and files.settler.sightings.get(member) is some(sighting)
+        and began - sighting.since >= files.settler.period
     }
   }
 
@@ -303,8 +301,8 @@ fn Daemon.update_ledger(edit self, edit watcher: Watcher, began: MonotonicTime) 
   claim every item, member in old @ledger.holders {
     if item is not :link(_, _)
         and @ledger.holders.get(item) != member
-        and watcher.settler.last_loss is some(loss) {
-      began - loss >= watcher.settler.period
+        and files.settler.last_loss is some(loss) {
+      began - loss >= files.settler.period
     }
   }
 
@@ -340,18 +338,18 @@ fn Daemon.update_ledger(edit self, edit watcher: Watcher, began: MonotonicTime) 
   }
 
   claim before Settler.settled(_, _) {
-    after Settler.observe returned _ { Watcher.catch_up returned _ }
+    after Settler.observe returned _ { MemberFiles.catch_up returned _ }
   }
 
-  watcher.use_roster(@roster(), began)
-  scan = tree.scan(@options.intents, @roster(), watcher.watch.unwatched)
+  files.use_roster(@roster(), began)
+  scan = tree.scan(@options.intents, @roster(), files.watch.unwatched)
   readings = scan.readings(@members_that_may_leave())
-  judged = scan.hold_back(watcher.saves.judge(readings), @ledger.wishes)
+  judged = scan.hold_back(files.judge(readings), @ledger.wishes)
 
   // The proof's main step: all that can free an item comes from a scan that shows it given up.
   prove every item, member in @ledger.holders {
     if ledger.gives_up(judged.get(member), item) {
-      shows_given_up(scan, old watcher.saves, member, item)
+      shows_given_up(scan, old files.saves, member, item)
     }
   }
 
@@ -367,29 +365,18 @@ fn Daemon.update_ledger(edit self, edit watcher: Watcher, began: MonotonicTime) 
     }
   }
 
-  scanned = Clock.monotonic()
-  watcher.settler.observe(judged, scanned)
-  there_before = watcher.note_found(scan)
-
-  // The scan may have landed in the middle of a save whose changes haven't been read yet.
-  is_stale = watcher.catch_up()
-
-  // Unless one file has stayed since the scan before, the tree may have been empty in between.
-  if watcher.departed.has_all(there_before) { watcher.settler.restart_absent(scanned) }
-  watcher.settler.wait_out_loss(@ledger.wishes)
+  is_stale = files.observe(scan, judged, @ledger.wishes)
 
   // So each reading that's waiting is still this scan's.
-  prove every member, sighting in watcher.settler.sightings {
-    judged.get(member) == sighting.reading
-  }
+  prove every member, sighting in files.settler.sightings { judged.get(member) == sighting.reading }
 
   if not tasks.is_canceled() {
-    watcher.saves.remember(readings)
-    if @options.is_once { @awaited = @members_to_await(watcher, began) }
+    files.remember(readings)
+    if @options.is_once { @awaited = @members_to_await(files, began) }
     if @standing() is not :unsettled {
       may_take_back = @standing() is :confirmed
-        and has_waited_out(watcher.settler.last_loss, watcher.settler.period, began)
-      settled = watcher.settler.settled(began)
+        and has_waited_out(files.settler.last_loss, files.settler.period, began)
+      settled = files.settler.settled(began)
       prove every member, reading in settled { judged.get(member) == reading }
       prove every item, member in @ledger.holders {
         if ledger.gives_up(settled.get(member), item) { ledger.gives_up(judged.get(member), item) }
@@ -409,9 +396,9 @@ fn Daemon.update_ledger(edit self, edit watcher: Watcher, began: MonotonicTime) 
 }
 
 // Returns the members whose files, as they are now, this round can't give to the ledger.
-fn Daemon.members_to_await(self, watcher: Watcher, began: MonotonicTime) -> Set<Member> {
-  var members = watcher.settler.pending(began).union(watcher.saves.disturbed)
-  if @standing() is :unsettled { members.add_all(watcher.found) }
+fn Daemon.members_to_await(self, files: MemberFiles, began: MonotonicTime) -> Set<Member> {
+  var members = files.settler.pending(began).union(files.saves.disturbed)
+  if @standing() is :unsettled { members.add_all(files.found) }
   members
 }
 
@@ -453,222 +440,4 @@ fn Daemon.report(edit self, scan: Scan) {
   }
 
   if @options.is_once and published.has_failed { fail error.other("the reports can't be updated") }
-}
-
-type Watcher {
-  top: Path,
-  watched: io.Stat,
-  watch: TreeWatch,
-  settler: Settler,
-  saves: Saves,
-  roster: Roster? = none,  // This says whose file a change is to.
-  // The members whose files the latest scan found, and those reported removed or moved since.
-  found: Set<Member> = Set(),
-  departed: Set<Member> = Set(),
-}
-
-fn Watcher.start(top: Path, marker: Path, period: Duration) -> Watcher {
-  watched = io.stat(top) else fail io.error(top, :missing)
-  watch = TreeWatch.start(top, marker, tree.is_skipped)
-  Watcher { top, watched, watch, settler: Settler.new(period), saves: Saves.new() }
-}
-
-// Nothing is known of the file of a member that the roster has just listed, moved or struck off.
-fn Watcher.use_roster(edit self, latest: Roster?, now: MonotonicTime) {
-  claim @settler.only_delays(old @settler) and @saves.keeps_doubts(old @saves)
-
-  if @roster is some(before) and latest is some(after) {
-    for member in before.listings.keys() + after.listings.keys() {
-      if before.folder_of(member) != after.folder_of(member) {
-        @settler.restart(member, now)
-        @saves.forget(member)
-        @departed.add(member)
-      }
-    }
-  }
-
-  @roster = latest
-}
-
-// Returns the members whose files the scan before this one found, and that hadn't departed yet.
-fn Watcher.note_found(edit self, scan: Scan) -> Set<Member> {
-  stayed = @found.difference(@departed)
-  (@found, @departed) = (Set.of(scan.found.keys()), Set())
-  stayed
-}
-
-// Reads the changes that are waiting, and returns whether any of them calls for another scan.
-fn Watcher.catch_up(edit self) -> Bool {
-  claim @settler.only_delays(old @settler)
-  claim if succeeds { Watcher.take_changes called }
-
-  // Linux doesn't report that the top's path has come to lead somewhere else.
-  if io.stat(@top)?.is_same_file(@watched) != true { fail tree_moved() }
-
-  timing.catch_up(limit => @take_changes(limit))
-}
-
-// Returns whether a change that calls for a scan came in time.
-fn Watcher.wait_for_change(edit self, deadline: MonotonicTime) -> Bool {
-  claim @settler.only_delays(old @settler)
-
-  while Clock.monotonic() < deadline {
-    matters = @take_changes(deadline - Clock.monotonic()) else break
-    if matters { return true }
-  }
-
-  false
-}
-
-// Waits for some changes, and returns whether any calls for a scan, or none if none came in time.
-fn Watcher.take_changes(edit self, limit: Duration) -> Bool? {
-  claim @settler.only_delays(old @settler)
-
-  // Each change starts its periods again, from a time that's read after the change was reported.
-  claim before Watcher.note(_, _, _) {
-    after TreeWatch.next returned _ { Clock.monotonic called }
-  }
-
-  claim if succeeds {
-    last TreeWatch.next returned reported
-      and if reported is some(changes) {
-        last Clock.monotonic returned now
-          and every change in changes { has_restarted(@settler, @roster, change, now) }
-      }
-  }
-
-  changes = try @watch.next(limit)
-  now = Clock.monotonic()
-  var matters = false
-  for at, change in changes {
-    invariant every done in changes[..at] { has_restarted(@settler, @roster, done, now) }
-
-    if @note(change, now) { matters = true }
-  }
-
-  matters
-}
-
-fn member_changed(roster: Roster?, change: unix.Change) -> Member? {
-  tree.owner_at(roster, system.decode_file_name(change.name))
-}
-
-// The change may have had the member's file in it, so an absence isn't certain. With a roster, that
-// takes a folder that the file belongs in or under, or a namesake.
-spec fn may_hide(roster: Roster?, change: unix.Change, member: Member) -> Bool {
-  listed = roster else return change.is_folder
-  path = system.decode_file_name(change.name)
-  listed.listings.get(member) is some(listing)
-    and ((change.is_folder and is_within(listing.folder, path)) or tree.member_at(path) == member)
-}
-
-// Each period that the change puts in doubt counts from `now` or later. A loss is only recorded,
-// since which periods it puts in doubt depends on the ledger.
-spec fn has_restarted(
-  settler: Settler,
-  roster: Roster?,
-  change: unix.Change,
-  now: MonotonicTime,
-) -> Bool {
-  if change.kind is :events_lost { return settler.has_loss_since(now) }
-
-  every member, sighting in settler.sightings {
-    is_in_doubt = member_changed(roster, change) == member
-      or (may_hide(roster, change, member) and sighting.reading is :absent)
-    if is_in_doubt { sighting.since >= now }
-  }
-}
-
-// Starts the periods again that the change puts in doubt. Returns whether it calls for a scan.
-fn Watcher.note(edit self, change: unix.Change, now: MonotonicTime) -> Bool {
-  claim @settler.only_delays(old @settler)
-  claim if succeeds { has_restarted(@settler, @roster, change, now) }
-
-  // A write puts its file in doubt, and no change is made up or put down to the wrong member.
-  claim before Saves.note(_, member, noted) {
-    noted == change and member_changed(old @roster, change) == member
-  }
-
-  claim if change.kind is :written
-      and not change.was_listed
-      and member_changed(@roster, change) is some(writer) {
-    @saves.doubts(writer)
-  }
-
-  // A change to one member's file delays nobody else, and a loss starts no period again by itself.
-  // With a roster, a folder or a namesake only delays the absence of a member that it concerns.
-  claim every other: Member {
-    is_absent = (old @settler).sightings.get(other)?.reading is some(:absent)
-    if member_changed(@roster, change) != other
-        and not (may_hide(@roster, change, other) and (is_absent or @roster is none)) {
-      identical(@settler.sightings.get(other), (old @settler).sightings.get(other))
-    }
-  }
-
-  if change.kind is :watch_ended { fail tree_moved() }
-
-  if change.kind is :events_lost {
-    @settler.note_lost_events(now)
-    @saves.note_lost_events()
-    return true
-  }
-
-  // A folder can bring a file in and take it away again before the watch has looked inside.
-  @note_by_roster(change, now)
-  if change.is_folder and @roster is none {
-    @settler.restart_absent(now)
-    if change.kind is :moved_away { @saves.note_folder_moved_away() }
-  }
-
-  if member_changed(@roster, change) is some(member) {
-    @settler.restart(member, now)
-    @saves.note(member, change)
-    if change.kind is :removed | :moved_away { @departed.add(member) }
-  }
-
-  // Even a misnamed file calls for a scan, which will point it out.
-  change.is_folder or tree.is_intent_file(system.decode_file_name(change.name))
-}
-
-// Notes what a change to a folder or a namesake means for the listed members that it concerns.
-fn Watcher.note_by_roster(edit self, change: unix.Change, now: MonotonicTime) {
-  claim @settler.only_delays(old @settler) and identical(@roster, old @roster)
-  claim every member, sighting in @settler.sightings {
-    if @roster is not none and may_hide(@roster, change, member) and sighting.reading is :absent {
-      sighting.since >= now
-    }
-  }
-
-  claim every other: Member {
-    is_absent = (old @settler).sightings.get(other)?.reading is some(:absent)
-    if not (may_hide(@roster, change, other) and is_absent) {
-      identical(@settler.sightings.get(other), (old @settler).sightings.get(other))
-    }
-  }
-
-  listed = @roster else return
-  path = system.decode_file_name(change.name)
-  if tree.member_at(path) is some(member) and listed.listings.has(member) {
-    @settler.restart_if_absent(member, now)
-  }
-
-  if not change.is_folder { return }
-  for member, listing in listed.listings {
-    invariant every other, sighting in @settler.sightings {
-      if may_hide(@roster, change, other)
-          and sighting.reading is :absent
-          and (not _rest.has(other) or tree.member_at(path) == other) {
-        sighting.since >= now
-      }
-    }
-
-    if not is_within(listing.folder, path) { continue }
-    @settler.restart_if_absent(member, now)
-    if change.kind is :moved_away { @saves.note_moved_with_folder(member) }
-    if change.kind is :removed | :moved_away { @departed.add(member) }
-  }
-}
-
-fn tree_moved() -> error.Error {
-  error.other("the folder of intent files was moved or removed")
 }

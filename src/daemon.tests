@@ -1,5 +1,6 @@
 // These tests run the loop through lost events, unreadable folders and a switch that fails.
 import file_details
+import io
 import system { Disks, FakeLog }
 import unix { FakeWatch, Watch }
 import ./contest {

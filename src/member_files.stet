@@ -1,0 +1,261 @@
+// Follows the members' files from one scan to the next. The watch only says when to scan, and whose
+// files didn't stay still in between.
+import error
+import io
+import system
+import unix
+import ./allocation { Wishes }
+import ./items { Member }
+import ./roster { Roster, is_within }
+import ./saves { Saves }
+import ./settle { Settler }
+import ./timing
+import ./tree { Reading, Scan }
+import ./tree_watch { TreeWatch }
+
+pub type MemberFiles {
+  top: Path,
+  watched: io.Stat,
+  pub readonly watch: TreeWatch,
+  pub readonly settler: Settler,
+  pub readonly saves: Saves,
+  roster: Roster? = none,  // This says whose file a change is to.
+  // The members whose files the latest scan found, and those reported removed or moved since.
+  pub readonly found: Set<Member> = Set(),
+  departed: Set<Member> = Set(),
+}
+
+// Every settle period starts afresh with the watch, since nobody saw what happened before it.
+pub fn MemberFiles.start(top: Path, marker: Path, period: Duration) -> MemberFiles {
+  watched = io.stat(top) else fail io.error(top, :missing)
+  watch = TreeWatch.start(top, marker, tree.is_skipped)
+  MemberFiles { top, watched, watch, settler: Settler.new(period), saves: Saves.new() }
+}
+
+// Tries again to watch the folders that couldn't be.
+pub fn MemberFiles.retry_unwatched(edit self) {
+  if @watch.retry() { _ = @take_changes(0s) }
+}
+
+// Nothing is known of the file of a member that the roster has just listed, moved or struck off.
+pub fn MemberFiles.use_roster(edit self, latest: Roster?, now: MonotonicTime) {
+  claim @settler.only_delays(old @settler) and @saves.keeps_doubts(old @saves)
+
+  if @roster is some(before) and latest is some(after) {
+    for member in before.listings.keys() + after.listings.keys() {
+      if before.folder_of(member) != after.folder_of(member) {
+        @settler.restart(member, now)
+        @saves.forget(member)
+        @departed.add(member)
+      }
+    }
+  }
+
+  @roster = latest
+}
+
+// Returns a scan's readings, with what the watch has shown of each save worked in.
+pub fn MemberFiles.judge(edit self, readings: Map<Member, Reading>) -> Map<Member, Reading> {
+  @saves.judge(readings)
+}
+
+// Starts the periods of the readings that are new in this scan, and of those that the watch puts in
+// doubt. Returns whether the tree has changed since the scan began.
+pub fn MemberFiles.observe(
+  edit self,
+  scan: Scan,
+  judged: Map<Member, Reading>,
+  wishes: Wishes,
+) -> Bool {
+  scanned = Clock.monotonic()
+  @settler.observe(judged, scanned)
+  there_before = @found.difference(@departed)
+  (@found, @departed) = (Set.of(scan.found.keys()), Set())
+
+  // The scan may have landed in the middle of a save whose changes haven't been read yet.
+  is_stale = @catch_up()
+
+  // Unless one file has stayed since the scan before, the tree may have been empty in between.
+  if @departed.has_all(there_before) { @settler.restart_absent(scanned) }
+  @settler.wait_out_loss(wishes)
+  is_stale
+}
+
+// Call this after `observe`, with the readings as the scan gave them.
+pub fn MemberFiles.remember(edit self, readings: Map<Member, Reading>) { @saves.remember(readings) }
+
+// Reads the changes that are waiting, and returns whether any of them calls for another scan.
+fn MemberFiles.catch_up(edit self) -> Bool {
+  claim @settler.only_delays(old @settler)
+  claim if succeeds { MemberFiles.take_changes called }
+
+  // Linux doesn't report that the top's path has come to lead somewhere else.
+  if io.stat(@top)?.is_same_file(@watched) != true { fail tree_moved() }
+
+  timing.catch_up(limit => @take_changes(limit))
+}
+
+// Returns whether a change that calls for a scan came in time.
+pub fn MemberFiles.wait_for_change(edit self, deadline: MonotonicTime) -> Bool {
+  claim @settler.only_delays(old @settler)
+
+  while Clock.monotonic() < deadline {
+    matters = @take_changes(deadline - Clock.monotonic()) else break
+    if matters { return true }
+  }
+
+  false
+}
+
+// Waits for some changes, and returns whether any calls for a scan, or none if none came in time.
+fn MemberFiles.take_changes(edit self, limit: Duration) -> Bool? {
+  claim @settler.only_delays(old @settler)
+
+  // Each change starts its periods again, from a time that's read after the change was reported.
+  claim before MemberFiles.note(_, _, _) {
+    after TreeWatch.next returned _ { Clock.monotonic called }
+  }
+
+  claim if succeeds {
+    last TreeWatch.next returned reported
+      and if reported is some(changes) {
+        last Clock.monotonic returned now
+          and every change in changes { has_restarted(@settler, @roster, change, now) }
+      }
+  }
+
+  changes = try @watch.next(limit)
+  now = Clock.monotonic()
+  var matters = false
+  for at, change in changes {
+    invariant every done in changes[..at] { has_restarted(@settler, @roster, done, now) }
+
+    if @note(change, now) { matters = true }
+  }
+
+  matters
+}
+
+fn member_changed(roster: Roster?, change: unix.Change) -> Member? {
+  tree.owner_at(roster, system.decode_file_name(change.name))
+}
+
+// The change may have had the member's file in it, so an absence isn't certain. With a roster, that
+// takes a folder that the file belongs in or under, or a namesake.
+spec fn may_hide(roster: Roster?, change: unix.Change, member: Member) -> Bool {
+  listed = roster else return change.is_folder
+  path = system.decode_file_name(change.name)
+  listed.listings.get(member) is some(listing)
+    and ((change.is_folder and is_within(listing.folder, path)) or tree.member_at(path) == member)
+}
+
+// Each period that the change puts in doubt counts from `now` or later. A loss is only recorded,
+// since which periods it puts in doubt depends on the ledger.
+spec fn has_restarted(
+  settler: Settler,
+  roster: Roster?,
+  change: unix.Change,
+  now: MonotonicTime,
+) -> Bool {
+  if change.kind is :events_lost { return settler.has_loss_since(now) }
+
+  every member, sighting in settler.sightings {
+    is_in_doubt = member_changed(roster, change) == member
+      or (may_hide(roster, change, member) and sighting.reading is :absent)
+    if is_in_doubt { sighting.since >= now }
+  }
+}
+
+// Starts the periods again that the change puts in doubt. Returns whether it calls for a scan.
+fn MemberFiles.note(edit self, change: unix.Change, now: MonotonicTime) -> Bool {
+  claim @settler.only_delays(old @settler)
+  claim if succeeds { has_restarted(@settler, @roster, change, now) }
+
+  // A write puts its file in doubt, and no change is made up or put down to the wrong member.
+  claim before Saves.note(_, member, noted) {
+    noted == change and member_changed(old @roster, change) == member
+  }
+
+  claim if change.kind is :written
+      and not change.was_listed
+      and member_changed(@roster, change) is some(writer) {
+    @saves.doubts(writer)
+  }
+
+  // A change to one member's file delays nobody else, and a loss starts no period again by itself.
+  // With a roster, a folder or a namesake only delays the absence of a member that it concerns.
+  claim every other: Member {
+    is_absent = (old @settler).sightings.get(other)?.reading is some(:absent)
+    if member_changed(@roster, change) != other
+        and not (may_hide(@roster, change, other) and (is_absent or @roster is none)) {
+      identical(@settler.sightings.get(other), (old @settler).sightings.get(other))
+    }
+  }
+
+  if change.kind is :watch_ended { fail tree_moved() }
+
+  if change.kind is :events_lost {
+    @settler.note_lost_events(now)
+    @saves.note_lost_events()
+    return true
+  }
+
+  // A folder can bring a file in and take it away again before the watch has looked inside.
+  @note_by_roster(change, now)
+  if change.is_folder and @roster is none {
+    @settler.restart_absent(now)
+    if change.kind is :moved_away { @saves.note_folder_moved_away() }
+  }
+
+  if member_changed(@roster, change) is some(member) {
+    @settler.restart(member, now)
+    @saves.note(member, change)
+    if change.kind is :removed | :moved_away { @departed.add(member) }
+  }
+
+  // Even a misnamed file calls for a scan, which will point it out.
+  change.is_folder or tree.is_intent_file(system.decode_file_name(change.name))
+}
+
+// Notes what a change to a folder or a namesake means for the listed members that it concerns.
+fn MemberFiles.note_by_roster(edit self, change: unix.Change, now: MonotonicTime) {
+  claim @settler.only_delays(old @settler) and identical(@roster, old @roster)
+  claim every member, sighting in @settler.sightings {
+    if @roster is not none and may_hide(@roster, change, member) and sighting.reading is :absent {
+      sighting.since >= now
+    }
+  }
+
+  claim every other: Member {
+    is_absent = (old @settler).sightings.get(other)?.reading is some(:absent)
+    if not (may_hide(@roster, change, other) and is_absent) {
+      identical(@settler.sightings.get(other), (old @settler).sightings.get(other))
+    }
+  }
+
+  listed = @roster else return
+  path = system.decode_file_name(change.name)
+  if tree.member_at(path) is some(member) and listed.listings.has(member) {
+    @settler.restart_if_absent(member, now)
+  }
+
+  if not change.is_folder { return }
+  for member, listing in listed.listings {
+    invariant every other, sighting in @settler.sightings {
+      if may_hide(@roster, change, other)
+          and sighting.reading is :absent
+          and (not _rest.has(other) or tree.member_at(path) == other) {
+        sighting.since >= now
+      }
+    }
+
+    if not is_within(listing.folder, path) { continue }
+    @settler.restart_if_absent(member, now)
+    if change.kind is :moved_away { @saves.note_moved_with_folder(member) }
+    if change.kind is :removed | :moved_away { @departed.add(member) }
+  }
+}
+
+fn tree_moved() -> error.Error {
+  error.other("the folder of intent files was moved or removed")
+}
