@@ -3,6 +3,13 @@
 // A member's name is one lower-case word, so that two members can't differ only in case.
 pub type Member = Text where is_member_name(it)
 
+// Whom a change may concern.
+pub type Members = everyone | only(List<Member>)
+
+pub spec fn Members.has(self, member: Member) -> Bool {
+  if self is :only(members) { members.has(member) }
+}
+
 pub type Port = Int where it >= 1
 pub type Tag = Int where 1 <= it <= 4094  // IEEE 802.1Q reserves 0 and 4095.
 

@@ -5,7 +5,7 @@ import io
 import system
 import unix
 import ./allocation { Wishes }
-import ./items { Member }
+import ./items { Member, Members }
 import ./roster { Roster, is_within }
 import ./saves { Saves }
 import ./settle { Settler }
@@ -76,7 +76,7 @@ pub fn MemberFiles.observe(
   is_stale = @catch_up()
 
   // Unless one file has stayed since the scan before, the tree may have been empty in between.
-  if @departed.has_all(there_before) { @settler.restart_absent(scanned) }
+  if @departed.has_all(there_before) { @settler.restart_absent(:everyone, scanned) }
   @settler.wait_out_loss(wishes)
   is_stale
 }
@@ -140,13 +140,18 @@ fn member_changed(roster: Roster?, change: unix.Change) -> Member? {
   tree.owner_at(roster, system.decode_file_name(change.name))
 }
 
-// The change may have had the member's file in it, so an absence isn't certain. With a roster, that
-// takes a folder that the file belongs in or under, or a namesake.
+// With a roster, the member's file belongs in or under the folder. Without one, it may be anywhere.
+spec fn may_hold(roster: Roster?, folder: Str, member: Member) -> Bool {
+  listed = roster else return true
+  listed.listings.get(member) is some(listing) and is_within(listing.folder, folder)
+}
+
+// The change may have had the member's file in it, so an absence isn't certain. That takes a folder
+// that may hold the file, or a namesake of a listed member's.
 spec fn may_hide(roster: Roster?, change: unix.Change, member: Member) -> Bool {
-  listed = roster else return change.is_folder
   path = system.decode_file_name(change.name)
-  listed.listings.get(member) is some(listing)
-    and ((change.is_folder and is_within(listing.folder, path)) or tree.member_at(path) == member)
+  (change.is_folder and may_hold(roster, path, member))
+    or (roster is some(listed) and listed.listings.has(member) and tree.member_at(path) == member)
 }
 
 // Each period that the change puts in doubt counts from `now` or later. A loss is only recorded,
@@ -200,11 +205,14 @@ fn MemberFiles.note(edit self, change: unix.Change, now: MonotonicTime) -> Bool 
     return true
   }
 
-  // A folder can bring a file in and take it away again before the watch has looked inside.
-  @note_by_roster(change, now)
-  if change.is_folder and @roster is none {
-    @settler.restart_absent(now)
-    if change.kind is :moved_away { @saves.note_folder_moved_away() }
+  path = system.decode_file_name(change.name)
+  if change.is_folder { @note_folder(path, change.kind, now) }
+
+  // A listed member isn't absent while a file of its name is anywhere in the tree.
+  if @roster is some(listed)
+      and tree.member_at(path) is some(named)
+      and listed.listings.has(named) {
+    @settler.restart_absent(:only([named]), now)
   }
 
   if member_changed(@roster, change) is some(member) {
@@ -214,46 +222,42 @@ fn MemberFiles.note(edit self, change: unix.Change, now: MonotonicTime) -> Bool 
   }
 
   // Even a misnamed file calls for a scan, which will point it out.
-  change.is_folder or tree.is_intent_file(system.decode_file_name(change.name))
+  change.is_folder or tree.is_intent_file(path)
 }
 
-// Notes what a change to a folder or a namesake means for the listed members that it concerns.
-fn MemberFiles.note_by_roster(edit self, change: unix.Change, now: MonotonicTime) {
+// A folder can bring a file in and take it away again before the watch has looked inside.
+fn MemberFiles.note_folder(edit self, folder: Str, kind: unix.ChangeKind, now: MonotonicTime) {
   claim @settler.only_delays(old @settler) and identical(@roster, old @roster)
   claim every member, sighting in @settler.sightings {
-    if @roster is not none and may_hide(@roster, change, member) and sighting.reading is :absent {
-      sighting.since >= now
-    }
+    if may_hold(@roster, folder, member) and sighting.reading is :absent { sighting.since >= now }
   }
 
   claim every other: Member {
     is_absent = (old @settler).sightings.get(other)?.reading is some(:absent)
-    if not (may_hide(@roster, change, other) and is_absent) {
+    if not (may_hold(@roster, folder, other) and is_absent) {
       identical(@settler.sightings.get(other), (old @settler).sightings.get(other))
     }
   }
 
-  listed = @roster else return
-  path = system.decode_file_name(change.name)
-  if tree.member_at(path) is some(member) and listed.listings.has(member) {
-    @settler.restart_if_absent(member, now)
-  }
+  occupants = occupants_of(@roster, folder)
+  @settler.restart_absent(occupants, now)
+  if kind is :moved_away { @saves.note_folder_moved_away(occupants) }
 
-  if not change.is_folder { return }
+  // Without a roster nobody is known to have departed, but every absence has just started again.
+  if kind is :removed | :moved_away and occupants is :only(members) { @departed.extend(members) }
+}
+
+// Returns the members whose files may be in the folder or below it. Only a roster says whose.
+fn occupants_of(roster: Roster?, folder: Str) -> Members {
+  claim every member: Member { result.has(member) == may_hold(roster, folder, member) }
+
+  listed = roster else return :everyone
+  var members = List<Member>()
   for member, listing in listed.listings {
-    invariant every other, sighting in @settler.sightings {
-      if may_hide(@roster, change, other)
-          and sighting.reading is :absent
-          and (not _rest.has(other) or tree.member_at(path) == other) {
-        sighting.since >= now
-      }
-    }
-
-    if not is_within(listing.folder, path) { continue }
-    @settler.restart_if_absent(member, now)
-    if change.kind is :moved_away { @saves.note_moved_with_folder(member) }
-    if change.kind is :removed | :moved_away { @departed.add(member) }
+    if is_within(listing.folder, folder) { members.push(member) }
   }
+
+  :only(members)
 }
 
 fn tree_moved() -> error.Error {

@@ -3,7 +3,7 @@ import io
 import system
 import unix
 import ./file_reading { FileReading, Version }
-import ./items { Item, Member }
+import ./items { Item, Member, Members }
 import ./tree { Reading }
 
 // What the watch has shown of a file that parses as a T.
@@ -151,18 +151,16 @@ pub fn Saves.forget(edit self, member: Member) {
   @trails.swap_remove(member)
 }
 
-// The watch doesn't say whose files were in it.
-pub fn Saves.note_folder_moved_away(edit self) {
+// Call this when a folder has been moved away, with the members whose files may have been in it.
+pub fn Saves.note_folder_moved_away(edit self, occupants: Members) {
   claim @keeps_doubts(old self)
 
-  for _, edit trail in @trails { trail.may_be_away = true }
-}
-
-// With a roster, it's known whose were.
-pub fn Saves.note_moved_with_folder(edit self, member: Member) {
-  claim @keeps_doubts(old self)
-
-  if edit @trails.get(member) is some(trail) { trail.may_be_away = true }
+  match occupants {
+    :everyone => for _, edit trail in @trails { trail.may_be_away = true }
+    :only(named) => for member in named {
+      if edit @trails.get(member) is some(trail) { trail.may_be_away = true }
+    }
+  }
 }
 
 // Returns a scan's readings, with what the watch showed before it worked into the unconfirmed ones.

@@ -1,6 +1,6 @@
 // Holds back what a scan says about a member until it has been true for a full settle period.
 import ./allocation { Wishes, asks }
-import ./items { Item, Member }
+import ./items { Item, Member, Members }
 import ./tree { Reading }
 
 pub data Sighting { reading: Reading, since: MonotonicTime }
@@ -79,6 +79,10 @@ pub fn Settler.observe(edit self, readings: Map<Member, Reading>, now: Monotonic
 
 fn Sighting.restart(edit self, now: MonotonicTime) { @since = max(@since, now) }
 
+fn Sighting.restart_if_absent(edit self, now: MonotonicTime) {
+  if @reading is :absent { @restart(now) }
+}
+
 // Starts a member's period again. Its file may have changed and changed back between two scans.
 pub fn Settler.restart(edit self, member: Member, now: MonotonicTime) {
   claim @only_delays(old self) and @counts_from(member, now)
@@ -91,26 +95,24 @@ pub fn Settler.restart(edit self, member: Member, now: MonotonicTime) {
   if edit @sightings.get(member) is some(sighting) { sighting.restart(now) }
 }
 
-pub fn Settler.restart_if_absent(edit self, member: Member, now: MonotonicTime) {
+// Starts the period again for each of these members that's absent.
+pub fn Settler.restart_absent(edit self, members: Members, now: MonotonicTime) {
   claim @only_delays(old self)
-  claim if @sightings.get(member)?.reading is some(:absent) { @counts_from(member, now) }
+  claim every member, sighting in @sightings {
+    if members.has(member) and sighting.reading is :absent { @counts_from(member, now) }
+  }
+
   claim every other: Member {
-    if other != member or (old @sightings).get(other)?.reading is not some(:absent) {
+    if not members.has(other) or (old @sightings).get(other)?.reading is not some(:absent) {
       identical(@sightings.get(other), (old @sightings).get(other))
     }
   }
 
-  if @sightings.get(member)?.reading is some(:absent) { @restart(member, now) }
-}
-
-pub fn Settler.restart_absent(edit self, now: MonotonicTime) {
-  claim @only_delays(old self)
-  claim every member, sighting in @sightings {
-    if sighting.reading is :absent { @counts_from(member, now) }
-  }
-
-  for _, edit sighting in @sightings {
-    if sighting.reading is :absent { sighting.restart(now) }
+  match members {
+    :everyone => for _, edit sighting in @sightings { sighting.restart_if_absent(now) }
+    :only(named) => for member in named {
+      if edit @sightings.get(member) is some(sighting) { sighting.restart_if_absent(now) }
+    }
   }
 }
 

@@ -33,7 +33,7 @@ test "a period can be started again between scans" {
   var settler = two_members()
   settler.restart("bolt", at(2s))
   expect settler.settled(at(6s)).keys() == ["acme"]
-  settler.restart_absent(at(3s))
+  settler.restart_absent(:everyone, at(3s))
   expect settler.settled(at(7s)).keys() == ["bolt"]
 }
 
