@@ -7,6 +7,7 @@ import ./items { Item, Member }
 import ./ledger { Ledger, is_allowed }
 import ./member_files { MemberFiles }
 import ./outcome { Outcome }
+import ./problem { Advice, Problem }
 import ./reports
 import ./roster { Roster }
 import ./roster_file { Place, RosterFile, Standing }
@@ -37,11 +38,9 @@ const patience = 3
 const lease_warning = "Linux won't say whether a member's file is open for writing, as when "
   + "CAP_LEASE is missing, so a tag could be freed early if two programs write one file"
 
-const roster_warning =
-  "roster: it may have been open for writing since before the start, so " + "nothing is taken back"
-
 type Daemon {
   options: Options,
+  advice: Advice,
   ledger: Ledger,
   roster_file: RosterFile?,
   // What has been logged and is still so, to keep each round from logging it again.
@@ -69,10 +68,10 @@ pub fn run(options: Options) -> Outcome {
   claim if options.is_once { Daemon.pause_after_failure never called }
   claim if succeeds and result is :all_well { last Daemon.follow returned :all_well }
 
-  roster_file = options.roster.map(
-    place => RosterFile.open(place, options.marker, options.settle, options.is_once)
-  )
-  var daemon = Daemon { options, ledger: Ledger.new(switch.read_holders()), roster_file }
+  advice: Advice = if options.is_once { :use_lease } else { :save_again }
+  roster_file =
+    options.roster.map(place => RosterFile.open(place, options.marker, options.settle, advice))
+  var daemon = Daemon { options, advice, ledger: Ledger.new(switch.read_holders()), roster_file }
   if options.is_once { return daemon.follow() }
 
   while not tasks.is_canceled() {
@@ -115,7 +114,7 @@ fn Daemon.follow(edit self) -> Outcome {
     last Daemon.update_ledger(updated) returned _ and identical(pushed, updated.ledger.holders)
   }
 
-  claim before reports.publish(_, published, _) {
+  claim before reports.publish(_, published, _, _) {
     last Daemon.update_ledger(updated) returned _ and identical(published, updated.ledger)
   }
 
@@ -128,7 +127,7 @@ fn Daemon.follow(edit self) -> Outcome {
     last tree.scan returned scan
       and last switch.push(pushed) returned _
       and outcome.has_everything(scan, pushed)
-      and last reports.publish(_, reported, _) returned published
+      and last reports.publish(_, reported, _, _) returned published
       and identical(reported.holders, pushed)
       and not published.has_failed
   }
@@ -387,7 +386,6 @@ fn Daemon.update_ledger(edit self, edit files: MemberFiles, began: MonotonicTime
       }
 
       @ledger.apply(settled, @roster(), may_take_back)
-      if @options.is_once { @ledger.reword_for_single_run() }
       if @is_cut_off(began) { @ledger.note_unsettled(@awaited) }
     }
   }
@@ -419,16 +417,10 @@ fn Daemon.members_that_may_leave(self) -> Set<Member> {
 }
 
 fn Daemon.report(edit self, scan: Scan) {
-  published = reports.publish(@options.reports, @ledger, scan)
+  published = reports.publish(@options.reports, @ledger, scan, @advice)
   var notices = scan.notices() + published.notices
   if @standing() is :unconfirmed and @ledger.has_overdue() {
-    advice = if @options.is_once {
-      ", and a run with CAP_LEASE is needed"
-    } else {
-      " until it's saved again"
-    }
-
-    notices.push(roster_warning + advice)
+    notices.push("roster: {Problem.maybe_open_at_start.describe(@advice)}")
   }
 
   if not tasks.is_canceled() {

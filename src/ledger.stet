@@ -44,12 +44,6 @@ pub fn Ledger.note_unsettled(edit self, members: Set<Member>) {
   for member in members { @problems[member] = :unsettled }
 }
 
-pub fn Ledger.reword_for_single_run(edit self) {
-  claim identical(@holders, old @holders) and identical(@wishes, old @wishes)
-
-  for _, edit problem in @problems { problem = problem.in_single_run() }
-}
-
 // Without a roster, anyone may have anything.
 pub fn is_allowed(roster: Roster?, member: Member, item: Item) -> Bool {
   if roster is some(listed) { listed.allows(member, item) } else { true }

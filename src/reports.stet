@@ -5,6 +5,7 @@ import system
 import ./allocation { Askers, Holders, Wishes, asks }
 import ./items { Item, Member }
 import ./ledger { Ledger, is_allowed }
+import ./problem { Advice }
 import ./tree { Scan }
 
 const suffix = ".txt"
@@ -49,7 +50,7 @@ spec fn is_told(reports: Map<Member, Report>, member: Member, notice: Text) -> B
   reports.get(member) is some(report) and report.notices.has(notice)
 }
 
-fn reports_for(ledger: Ledger) -> Map<Member, Report> {
+fn reports_for(ledger: Ledger, advice: Advice) -> Map<Member, Report> {
   // If two members ask for the same port or tag, and neither is refused, the report of each has a
   // conflict between them.
   claim every first: Member, second: Member, item: Item {
@@ -63,7 +64,8 @@ fn reports_for(ledger: Ledger) -> Map<Member, Report> {
 
   var reports = Map.of(ledger.members().keys(), member => (member, Report {}))
   for member, problem in ledger.problems {
-    reason = printf.replace_control_chars("{problem}")  // Members choose their folders' names.
+    // Members choose their folders' names.
+    reason = printf.replace_control_chars(problem.describe(advice))
     reports[member].notices.push("problem: {reason}; the previous assignments stay")
   }
 
@@ -132,18 +134,18 @@ fn Published.note_failure(edit self, notice: Text) {
 }
 
 // Brings the folder of reports up to date.
-pub fn publish(folder: Path, ledger: Ledger, scan: Scan) -> Published {
+pub fn publish(folder: Path, ledger: Ledger, scan: Scan, advice: Advice) -> Published {
   // Each member's own report is saved under its own name, whatever becomes of the others.
   claim before save_report(to, member, report) {
-    to == folder and identical(reports_for(ledger).get(member), report)
+    to == folder and identical(reports_for(ledger, advice).get(member), report)
   }
 
-  claim every member, _ in reports_for(ledger) { save_report(member: member) called }
+  claim every member, _ in reports_for(ledger, advice) { save_report(member: member) called }
 
   // No failure is kept quiet.
   claim result.has_failed or (save_report never failed and tidy never failed)
 
-  reports = reports_for(ledger)
+  reports = reports_for(ledger, advice)
   var published = Published {}
   tidy(folder, reports, scan) catch e { published.note_failure("the reports can't be tidied: {e}") }
 

@@ -12,7 +12,7 @@ fn Ledger.settle(edit self, files: [(Member, Str)]) {
 // The tree only has a newcomer's file, so a member that isn't in the ledger has left.
 fn publish_all(ledger: Ledger) -> List<Text> {
   Fs.files["in/newcomer.intent"] = []
-  publish("reports", ledger, tree.scan("in")).notices
+  publish("reports", ledger, tree.scan("in"), :save_again).notices
 }
 
 fn report_of(member: Str) -> Text { io.read_text("reports/{member}.txt") }
@@ -96,7 +96,8 @@ test "a report that can't be written doesn't hold up the others" {
 test "publishing says whether a report couldn't be written or removed" {
   (obstacle, has_failed) = each(("notes/a", false), ("m000.txt/a", true), ("gone.txt/a", true))
   for path in ["in/m000.intent", "reports/{obstacle}"] { Fs.files[path] = [] }
-  expect publish("reports", crowd(2, "port 1"), tree.scan("in")).has_failed == has_failed
+  expect publish("reports", crowd(2, "port 1"), tree.scan("in"), :save_again).has_failed
+    == has_failed
 }
 
 test "what isn't allowed comes between the problem and the conflicts, ports first and rising" {

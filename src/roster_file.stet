@@ -6,7 +6,7 @@ import system
 import tasks
 import unix
 import ./file_reading { FileReading, OpenedFile }
-import ./problem { Problem }
+import ./problem { Advice, Problem }
 import ./roster { Roster }
 import ./saves { Trail }
 import ./timing { has_waited_out, retry_delay }
@@ -20,7 +20,7 @@ pub type Standing = unsettled | unconfirmed | confirmed
 pub type RosterFile {
   place: Place,
   marker: Path,
-  is_once: Bool,
+  advice: Advice,
   pub readonly period: Duration,
   // Until one has settled, this is the roster that was read at the start. It says where to look for
   // the members' files, so that they can settle meanwhile.
@@ -38,25 +38,20 @@ pub type RosterFile {
 type FolderWatch { folder: io.Stat, changes: TreeWatch }
 
 // Fails if the file can't be read or doesn't parse.
-pub fn RosterFile.open(
-  place: Place,
-  marker: Path,
-  period: Duration,
-  is_once: Bool = false,
-) -> RosterFile {
+pub fn RosterFile.open(place: Place, marker: Path, period: Duration, advice: Advice) -> RosterFile {
   claim if succeeds { result.standing is :unsettled and result.period == period }
 
   var file = RosterFile {
     place,
     marker,
-    is_once,
+    advice,
     period,
     roster: Roster { listings: Map() },
     since: Clock.monotonic(),
   }
 
   file.roster = file.open_file().parse(contents => roster.parse(contents)) catch problem {
-    fail error.other("roster: {system.unquoted_line("{problem}")}")
+    fail error.other("roster: {system.unquoted_line(problem.describe(advice))}")
   }
 
   file
@@ -178,8 +173,7 @@ fn RosterFile.accept_unconfirmed(edit self, latest: Roster) -> Bool {
 fn RosterFile.complain(edit self, problem: Problem) {
   if replace(edit @complaint, problem) == problem { return }
   outcome = if @standing is :unsettled { "nothing changes yet" } else { "the last good one stands" }
-  reason = if @is_once { problem.in_single_run() } else { problem }
-  Log.line(system.unquoted_line("roster: {reason}; {outcome}"))
+  Log.line(system.unquoted_line("roster: {problem.describe(@advice)}; {outcome}"))
 }
 
 // Reads the changes that are waiting, and returns whether the file has to be read again.

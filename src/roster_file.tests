@@ -21,7 +21,8 @@ with Fs, Disk, Disks, FileInfo, FileControl = disk_with_roster(),
 data Follower { file: RosterFile, has_lease: Bool }
 
 fn Follower.new(has_lease: Bool) -> Follower {
-  Follower { file: RosterFile.open(Place { folder: "etc", name: "roster" }, "lock", 5s), has_lease }
+  place = Place { folder: "etc", name: "roster" }
+  Follower { file: RosterFile.open(place, "lock", 5s, :save_again), has_lease }
 }
 
 // There's no rescan, so the file is only read when it asks to be.

@@ -7,7 +7,7 @@ fn put(path: Str, text: Str) { Fs.files["in/{path}"] = copy text.bytes }
 
 fn problem_of(member: Member) -> Text? {
   :unusable(problem) = scan("in").found[member] else return none
-  "{problem}"
+  problem.describe(:save_again)
 }
 
 test "a member's file is found in any folder" {
