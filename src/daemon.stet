@@ -1,10 +1,10 @@
 // The loop that follows the tree. Each round scans all of it, and pushes what has settled. The
 // watch only says when to scan, and whose files didn't stay still between two scans.
 import error
-import system
 import tasks
 import ./items { Item, Member }
 import ./ledger { Ledger, is_allowed }
+import ./logbook { Logbook }
 import ./member_files { MemberFiles }
 import ./outcome { Outcome }
 import ./problem { Advice, Problem }
@@ -35,19 +35,12 @@ pub const grace = 30s
 // during the first one may need two more.
 const patience = 3
 
-const lease_warning = "Linux won't say whether a member's file is open for writing, as when "
-  + "CAP_LEASE is missing, so a tag could be freed early if two programs write one file"
-
 type Daemon {
   options: Options,
   advice: Advice,
   ledger: Ledger,
   roster_file: RosterFile?,
-  // What has been logged and is still so, to keep each round from logging it again.
-  last_failure: Text? = none,
-  notices: Set<Text> = Set(),
-  recent_loss: MonotonicTime? = none,  // When events were last lost, until a period has passed.
-  has_warned_of_lease: Bool = false,
+  logbook: Logbook = Logbook.new(),
   awaited: Set<Member> = Set(),   // The members whose files a single run is waiting for.
   cutoff: MonotonicTime? = none,  // When it stops waiting.
 }
@@ -88,8 +81,7 @@ fn Daemon.standing(self) -> Standing { @roster_file?.standing else :confirmed }
 
 fn Daemon.pause_after_failure(edit self, message: Str) {
   if tasks.is_canceled() { return }
-  if @last_failure != message { Log.line("will try again: {system.unquoted_line(message)}") }
-  @last_failure = message
+  @logbook.note_failure(message)
   _ = tasks.sleep(retry_delay)
 }
 
@@ -153,8 +145,10 @@ fn Daemon.follow(edit self) -> Outcome {
     began = Clock.monotonic()
     (scan, is_stale) = @update_ledger(edit files, began)
     if tasks.is_canceled() { break }
-    @log_loss(files.settler.last_loss, began)
-    if scan.has_unknown_writers or @roster_file?.has_unknown_writer == true { @warn_of_lease() }
+    @logbook.note_loss(files.settler.last_loss, @options.settle, began)
+    if scan.has_unknown_writers or @roster_file?.has_unknown_writer == true {
+      @logbook.warn_of_lease()
+    }
 
     is_last = @options.is_once and (@is_cut_off(began) or not @is_waiting(roster_due))
     if @standing() is not :unsettled and (is_last or not files.settler.is_all_pending(began)) {
@@ -168,7 +162,7 @@ fn Daemon.follow(edit self) -> Outcome {
       continue
     }
 
-    if @last_failure.take() is not none { Log.line("working again") }
+    @logbook.note_success()
     if has_settled { @report(scan) }
     if is_last { return @conclude(scan, roster_due) }
 
@@ -180,7 +174,7 @@ fn Daemon.follow(edit self) -> Outcome {
     if not is_stale {
       var deadline = began + @options.rescan
       if files.settler.next_due(began) is some(due) { deadline = min(deadline, due) }
-      if @recent_loss is some(loss) { deadline = min(deadline, loss + @options.settle) }
+      if @logbook.recent_loss is some(loss) { deadline = min(deadline, loss + @options.settle) }
       if roster_due is some(due) { deadline = min(deadline, due) }
       if @cutoff is some(cutoff) { deadline = min(deadline, cutoff) }
       @wait_for_change(edit files, deadline)
@@ -206,7 +200,7 @@ fn Daemon.is_waiting(self, roster_due: MonotonicTime?) -> Bool {
   not @awaited.is_empty()
     or @standing() is :unsettled
     or roster_due is not none
-    or (@recent_loss is not none and @ledger.has_overdue())
+    or (@logbook.recent_loss is not none and @ledger.has_overdue())
 }
 
 fn Daemon.conclude(self, scan: Scan, roster_due: MonotonicTime?) -> Outcome {
@@ -241,27 +235,6 @@ fn Daemon.wait_for_change(edit self, edit files: MemberFiles, deadline: Monotoni
     if files.wait_for_change(min(deadline, Clock.monotonic() + quiet_time)) { return }
     if Clock.monotonic() < deadline and file.catch_up() { return }
   }
-}
-
-// Logs the first of a run of losses. It takes a round to end the run, since the watch isn't read
-// during a slow one, and a gap between two reports of a loss may not have been a quiet one.
-fn Daemon.log_loss(edit self, last_loss: MonotonicTime?, began: MonotonicTime) {
-  loss = last_loss else @recent_loss
-  if has_waited_out(loss, @options.settle, began) {
-    @recent_loss = none
-    return
-  }
-
-  if @recent_loss is none {
-    Log.line("events were lost, so nothing can be given up until that stops for {@options.settle}")
-  }
-
-  @recent_loss = loss
-}
-
-fn Daemon.warn_of_lease(edit self) {
-  if replace(edit @has_warned_of_lease, true) { return }
-  Log.line(system.unquoted_line(lease_warning))
 }
 
 // Wherever the member's file could be was read, and it's nowhere, or is whole and leaves the item
@@ -423,13 +396,6 @@ fn Daemon.report(edit self, scan: Scan) {
     notices.push("roster: {Problem.maybe_open_at_start.describe(@advice)}")
   }
 
-  if not tasks.is_canceled() {
-    for notice in notices {
-      if not @notices.has(notice) { Log.line(system.unquoted_line(notice)) }
-    }
-
-    @notices = Set.of(notices)
-  }
-
+  if not tasks.is_canceled() { @logbook.note_notices(notices) }
   if @options.is_once and published.has_failed { fail error.other("the reports can't be updated") }
 }
