@@ -2,16 +2,15 @@
 // watch only says when to scan, and whose files didn't stay still between two scans.
 import error
 import tasks
-import ./items { Item, Member }
+import ./items { Member }
 import ./ledger { Ledger, is_allowed }
 import ./logbook { Logbook }
-import ./member_files { MemberFiles }
+import ./member_files { MemberFiles, shows_given_up, shows_usable }
 import ./outcome { Outcome }
 import ./problem { Advice, Problem }
 import ./reports
 import ./roster { Roster }
 import ./roster_file { Place, RosterFile, Standing }
-import ./saves { Saves }
 import ./settle { Settler }
 import ./switch
 import ./timing { has_waited_out, quiet_time, retry_delay }
@@ -43,6 +42,18 @@ type Daemon {
   logbook: Logbook = Logbook.new(),
   awaited: Set<Member> = Set(),   // The members whose files a single run is waiting for.
   cutoff: MonotonicTime? = none,  // When it stops waiting.
+}
+
+// What a round found.
+data Round {
+  began: MonotonicTime,
+  scan: Scan,
+  is_stale: Bool,  // The tree has changed since the scan began.
+  // The roster has settled, and so has some file, if there is one. A new ledger knows of no
+  // conflicts before that, so the reports should wait for the first such round of a watch.
+  has_settled: Bool,
+  // When the roster has to be read again, even if no change is reported.
+  roster_due: MonotonicTime?,
 }
 
 // Runs until the task is canceled, and fails only if it can't read the roster, or learn who holds
@@ -131,57 +142,70 @@ fn Daemon.follow(edit self) -> Outcome {
   }
 
   var files = MemberFiles.start(@options.intents, @options.marker, @options.settle)
-
-  // A new ledger knows of no conflicts until the files have settled, so the last run's reports
-  // stand until then.
   var has_settled = false
-
   while not tasks.is_canceled() {
     invariant @options.is_once == old @options.is_once
     invariant if @options.is_once { has_time_left(@cutoff) }
 
-    roster_due = if edit @roster_file is some(file) { file.update() } else { none }
-    files.retry_unwatched()
-    began = Clock.monotonic()
-    (scan, is_stale) = @update_ledger(edit files, began)
-    if tasks.is_canceled() { break }
-    @logbook.note_loss(files.settler.last_loss, @options.settle, began)
-    if scan.has_unknown_writers or @roster_file?.has_unknown_writer == true {
-      @logbook.warn_of_lease()
-    }
-
-    is_last = @options.is_once and (@is_cut_off(began) or not @is_waiting(roster_due))
-    if @standing() is not :unsettled and (is_last or not files.settler.is_all_pending(began)) {
-      has_settled = true
-    }
+    round = @decide(edit files) else break
+    is_last = @options.is_once and (@is_cut_off(round.began) or not @is_waiting(round.roster_due))
+    if round.has_settled or (is_last and @standing() is not :unsettled) { has_settled = true }
 
     // The watch stays on while the switch is down, so that no save's close is missed.
-    tasks.uncanceled(forever, () => switch.push(@ledger.holders)) catch e {
+    @push() catch e {
       if @options.is_once { fail e }
       @pause_after_failure("{e}")
       continue
     }
 
-    @logbook.note_success()
-    if has_settled { @report(scan) }
-    if is_last { return @conclude(scan, roster_due) }
+    if has_settled { @report(round.scan) }
+    if is_last { return @conclude(round.scan, round.roster_due) }
 
     // This counts from after the first round, so that a slow scan can't use the time up.
     if @options.is_once and @cutoff is none {
       @cutoff = Clock.monotonic() + @options.settle * patience
     }
 
-    if not is_stale {
-      var deadline = began + @options.rescan
-      if files.settler.next_due(began) is some(due) { deadline = min(deadline, due) }
-      if @logbook.recent_loss is some(loss) { deadline = min(deadline, loss + @options.settle) }
-      if roster_due is some(due) { deadline = min(deadline, due) }
-      if @cutoff is some(cutoff) { deadline = min(deadline, cutoff) }
-      @wait_for_change(edit files, deadline)
-    }
+    @wait(edit files, round, @cutoff)
   }
 
   :stopped
+}
+
+// Reads the roster and the tree, and decides who holds what. Returns none if the task is canceled.
+fn Daemon.decide(edit self, edit files: MemberFiles) -> Round? {
+  roster_due = if edit @roster_file is some(file) { file.update() } else { none }
+  files.retry_unwatched()
+  began = Clock.monotonic()
+  (scan, is_stale) = @update_ledger(edit files, began)
+  if tasks.is_canceled() { return none }
+
+  @logbook.note_loss(files.settler.last_loss, @options.settle, began)
+  if scan.has_unknown_writers or @roster_file?.has_unknown_writer == true {
+    @logbook.warn_of_lease()
+  }
+
+  has_settled = @standing() is not :unsettled and not files.settler.is_all_pending(began)
+  Round { began, scan, is_stale, has_settled, roster_due }
+}
+
+// Brings the switch into line with the ledger, even if the task is canceled meanwhile.
+fn Daemon.push(edit self) {
+  tasks.uncanceled(forever, () => switch.push(@ledger.holders))
+  @logbook.note_success()
+}
+
+// Waits until another round could find something new, but no later than `latest`.
+fn Daemon.wait(edit self, edit files: MemberFiles, round: Round, latest: MonotonicTime? = none) {
+  if round.is_stale { return }
+
+  var deadline = round.began + @options.rescan
+  loss_due = @logbook.recent_loss.map(loss => loss + @options.settle)
+  for due in [files.settler.next_due(round.began), loss_due, round.roster_due, latest] {
+    if due is some(time) { deadline = min(deadline, time) }
+  }
+
+  @wait_for_change(edit files, deadline)
 }
 
 fn Daemon.is_cut_off(self, began: MonotonicTime) -> Bool {
@@ -235,22 +259,6 @@ fn Daemon.wait_for_change(edit self, edit files: MemberFiles, deadline: Monotoni
     if files.wait_for_change(min(deadline, Clock.monotonic() + quiet_time)) { return }
     if Clock.monotonic() < deadline and file.catch_up() { return }
   }
-}
-
-// Wherever the member's file could be was read, and it's nowhere, or is whole and leaves the item
-// out.
-spec fn shows_given_up(scan: Scan, saves: Saves, member: Member, item: Item) -> Bool {
-  scan.blind_spot() is none and match scan.found.get(member) {
-    some(:complete(wished)) => not wished.has(item)
-    some(:unconfirmed(version)) => not version.contents.has(item) and not saves.doubts(member)
-    some(_) => false
-    none => not scan.unlocated.has(member)
-  }
-}
-
-// The member's file was found, and is whole and closed as far as anyone can tell.
-spec fn shows_usable(scan: Scan, member: Member) -> Bool {
-  scan.found.get(member) is some(:complete(_)) | some(:unconfirmed(_))
 }
 
 // Scans the tree, and gives the ledger what had settled by `began`. Returns the scan, and whether
@@ -314,55 +322,15 @@ fn Daemon.update_ledger(edit self, edit files: MemberFiles, began: MonotonicTime
   }
 
   files.use_roster(@roster(), began)
-  scan = tree.scan(@options.intents, @roster(), files.watch.unwatched)
-  readings = scan.readings(@members_that_may_leave())
-  judged = scan.hold_back(files.judge(readings), @ledger.wishes)
-
-  // The proof's main step: all that can free an item comes from a scan that shows it given up.
-  prove every item, member in @ledger.holders {
-    if ledger.gives_up(judged.get(member), item) {
-      shows_given_up(scan, old files.saves, member, item)
-    }
+  (scan, is_stale) = files.scan(@members_that_may_leave(), @ledger.wishes)
+  if not tasks.is_canceled() and @standing() is not :unsettled {
+    may_take_back = @standing() is :confirmed
+      and has_waited_out(files.settler.last_loss, files.settler.period, began)
+    @ledger.apply(files.settler.settled(began), @roster(), may_take_back)
   }
 
-  prove every member, reading in judged {
-    if reading is :complete(_) | :unconfirmed(_) { shows_usable(scan, member) }
-  }
-
-  prove every _, member in @ledger.holders {
-    if @standing() is :unconfirmed
-        and @roster() is some(listed)
-        and not listed.listings.has(member) {
-      judged.get(member) is none | some(:unusable(_))
-    }
-  }
-
-  is_stale = files.observe(scan, judged, @ledger.wishes)
-
-  // So each reading that's waiting is still this scan's.
-  prove every member, sighting in files.settler.sightings { judged.get(member) == sighting.reading }
-
-  if not tasks.is_canceled() {
-    files.remember(readings)
-    if @options.is_once { @awaited = @members_to_await(files, began) }
-    if @standing() is not :unsettled {
-      may_take_back = @standing() is :confirmed
-        and has_waited_out(files.settler.last_loss, files.settler.period, began)
-      settled = files.settler.settled(began)
-      prove every member, reading in settled { judged.get(member) == reading }
-      prove every item, member in @ledger.holders {
-        if ledger.gives_up(settled.get(member), item) { ledger.gives_up(judged.get(member), item) }
-      }
-
-      prove every member: Member {
-        if @ledger.can_use(@roster(), member, settled.get(member)) { shows_usable(scan, member) }
-      }
-
-      @ledger.apply(settled, @roster(), may_take_back)
-      if @is_cut_off(began) { @ledger.note_unsettled(@awaited) }
-    }
-  }
-
+  if @options.is_once { @awaited = @members_to_await(files, began) }
+  if @standing() is not :unsettled and @is_cut_off(began) { @ledger.note_unsettled(@awaited) }
   (scan, is_stale)
 }
 

@@ -3,20 +3,21 @@
 import error
 import io
 import system
+import tasks
 import unix
 import ./allocation { Wishes }
-import ./items { Member, Members }
+import ./items { Item, Member, Members }
 import ./roster { Roster, is_within }
 import ./saves { Saves }
 import ./settle { Settler }
 import ./timing
-import ./tree { Reading, Scan }
+import ./tree { Scan }
 import ./tree_watch { TreeWatch }
 
 pub type MemberFiles {
   top: Path,
   watched: io.Stat,
-  pub readonly watch: TreeWatch,
+  watch: TreeWatch,
   pub readonly settler: Settler,
   pub readonly saves: Saves,
   roster: Roster? = none,  // This says whose file a change is to.
@@ -54,19 +55,29 @@ pub fn MemberFiles.use_roster(edit self, latest: Roster?, now: MonotonicTime) {
   @roster = latest
 }
 
-// Returns a scan's readings, with what the watch has shown of each save worked in.
-pub fn MemberFiles.judge(edit self, readings: Map<Member, Reading>) -> Map<Member, Reading> {
-  @saves.judge(readings)
+// Wherever the member's file could be was read, and it's nowhere, or is whole and leaves the item
+// out.
+pub spec fn shows_given_up(scan: Scan, saves: Saves, member: Member, item: Item) -> Bool {
+  scan.blind_spot() is none and match scan.found.get(member) {
+    some(:complete(wished)) => not wished.has(item)
+    some(:unconfirmed(version)) => not version.contents.has(item) and not saves.doubts(member)
+    some(_) => false
+    none => not scan.unlocated.has(member)
+  }
 }
 
-// Starts the periods of the readings that are new in this scan, and of those that the watch puts in
-// doubt. Returns whether the tree has changed since the scan began.
-pub fn MemberFiles.observe(
-  edit self,
-  scan: Scan,
-  judged: Map<Member, Reading>,
-  wishes: Wishes,
-) -> Bool {
+// The member's file was found, and is whole and closed as far as anyone can tell.
+pub spec fn shows_usable(scan: Scan, member: Member) -> Bool {
+  scan.found.get(member) is some(:complete(_)) | some(:unconfirmed(_))
+}
+
+// Scans the tree, and gives the settler what it says of each file that's found, and of the members
+// that are `known`. Returns the scan, and whether the tree has changed since it began.
+pub fn MemberFiles.scan(edit self, known: Set<Member>, wishes: Wishes) -> (Scan, Bool) {
+  scan = tree.scan(@top, @roster, @watch.unwatched)
+  readings = scan.readings(known)
+  judged = scan.hold_back(@saves.judge(readings), wishes)
+
   scanned = Clock.monotonic()
   @settler.observe(judged, scanned)
   there_before = @found.difference(@departed)
@@ -78,11 +89,9 @@ pub fn MemberFiles.observe(
   // Unless one file has stayed since the scan before, the tree may have been empty in between.
   if @departed.has_all(there_before) { @settler.restart_absent(:everyone, scanned) }
   @settler.wait_out_loss(wishes)
-  is_stale
+  if not tasks.is_canceled() { @saves.remember(readings) }
+  (scan, is_stale)
 }
-
-// Call this after `observe`, with the readings as the scan gave them.
-pub fn MemberFiles.remember(edit self, readings: Map<Member, Reading>) { @saves.remember(readings) }
 
 // Reads the changes that are waiting, and returns whether any of them calls for another scan.
 fn MemberFiles.catch_up(edit self) -> Bool {
