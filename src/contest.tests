@@ -4,7 +4,7 @@
 import io
 import system { FakeDisk }
 import tasks
-import ./daemon { Options }
+import ./controller { Options }
 import ./fake_linux { lose_events }
 import ./roster_file { Place }
 

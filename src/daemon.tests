@@ -5,7 +5,7 @@ import system { Disks, FakeLog }
 import unix { FakeWatch, Watch }
 import ./contest {
   acme_file, beside, contested_disk, has_setting, has_tag, lose_events_each_second, pause,
-  save_roster, usual_options,
+  save_roster,
 }
 import ./fake_linux { lose_events }
 import ./switch { Switch }
@@ -17,7 +17,7 @@ with Fs, Disk, Disks, FileInfo, FileControl = contested_disk(),
   Switch = SwitchFile { path: "switch" }
 
 fn beside_daemon(start: Duration = 10s, scene: concurrent fn() fails io.Error) {
-  beside(options => _ = run(options), start, scene)
+  beside(options => run(options), start, scene)
 }
 
 test "after lost events, a second scan confirms that a file is gone, and removals go first" {
@@ -362,41 +362,6 @@ test "a roster that's saved while the tree is away takes effect once it's back" 
   })
 }
 
-// Returns how a single run ends, and after how many whole seconds.
-fn run_once_in_flood(seconds: Int) -> (Outcome, Int) {
-  options = Options { ..usual_options(), is_once: true }
-  began = Clock.monotonic()
-  (ended, _) = tasks.all(
-    () => (run(options), (Clock.monotonic() - began).seconds()),
-    () => lose_events_each_second(seconds),
-  )
-
-  ended
-}
-
-test "a flood doesn't delay a single run in which nothing is given up" {
-  io.save("in/b/bolt.intent", "port 2 vlan 11\nend")
-  expect run_once_in_flood(60) == (:all_well, 5) and has_setting("vlan 11 bolt")
-}
-
-test "a single run waits for a short flood to free a tag, and ends during a long one" {
-  match each("dropped", "deleted", "withdrawn") {
-    "dropped" => io.save("in/a/acme.intent", "port 1\nend")
-    "deleted" => io.remove("in/a/acme.intent")
-    else => save_roster("11")
-  }
-
-  expect run_once_in_flood(60) == (:needs_attention, 15) and has_tag("acme")
-  expect run_once_in_flood(3).1 == 8 and has_tag("bolt")
-}
-
-test "a single run fails if the switch doesn't answer, and doesn't ask again" {
-  io.save("in/b/bolt.intent", "port 2 vlan 11\nend")
-  Switch.add.answer_next(:timed_out)
-  expect run(Options { ..usual_options(), is_once: true }) fails switch.SwitchError.no_answer
-  expect Switch.add.calls.size == 1
-}
-
 // A watch for a program that's so busy that each change takes it 20 ms.
 data SlowWatch { backlogs: Map<unix.WatcherId, List<unix.Change>> = Map() }
 
@@ -458,7 +423,7 @@ test "however far behind the program is, only an unbroken period costs a member 
   io.make_folders("in/b/x")
   if has_roster or threat is :withdrawn { save_roster("10") }
   beside(
-    options => with Watch = SlowWatch {} { _ = run(options) },
+    options => with Watch = SlowWatch {} { run(options) },
     () => {
       for noise in noises {
         end = Clock.monotonic() + 4s
@@ -494,7 +459,7 @@ FloodedWatch is Watch {
 test "a flood that never pauses delays nothing, but counts as lost events if it can't be marked" {
   has_marker = each(true, false)
   if not has_marker { io.remove("lock") }
-  beside(options => with Watch = FloodedWatch {} { _ = run(options) }, 1s, () => {
+  beside(options => with Watch = FloodedWatch {} { run(options) }, 1s, () => {
     io.remove("in/a/acme.intent")
     pause(6s)
     expect has_tag("bolt") == has_marker and Log.lines.has(loss_notice) != has_marker
@@ -601,7 +566,7 @@ test "whatever the error, a folder counts as unreadable, and keeps nobody else f
   }
 
   beside(
-    options => with Fs = failing, Watch = FailingWatch { fault: failing } { _ = run(options) },
+    options => with Fs = failing, Watch = FailingWatch { fault: failing } { run(options) },
     () => {
       lose_events()  // This has every folder watched afresh.
       io.save("in/a/acme.intent", "port 1 vlan 10 11\nend")

@@ -6,6 +6,7 @@ import unix { FakeWatch, FileInfo }
 import ./contest { beside, contested_disk, has_setting, has_tag, pause, save_roster, usual_options }
 import ./daemon
 import ./fake_linux { OtherUser, lose_events }
+import ./single_run
 import ./switch { Switch }
 import ./switch_file { SwitchFile }
 
@@ -18,7 +19,7 @@ with Fs, Disk, Disks, FileInfo, FileControl = contested_disk(),
   Switch = SwitchFile { path: "switch" }
 
 fn beside_unprivileged(scene: concurrent fn() fails io.Error) {
-  beside(options => with FileInfo = OtherUser {} { _ = daemon.run(options) }, scene)
+  beside(options => with FileInfo = OtherUser {} { daemon.run(options) }, scene)
 }
 
 // Returns Acme's file, still open, with a new first line and the old `end`.
@@ -393,9 +394,9 @@ test "a single run's advice is to use CAP_LEASE, for a member's file and for the
     else => save_roster("10 20")
   }
 
-  options = daemon.Options { ..usual_options(), is_once: true }
+  options = usual_options()
   (outcome, _) = tasks.all(
-    () => with FileInfo = OtherUser {} { daemon.run(options) },
+    () => with FileInfo = OtherUser {} { single_run.run(options) },
     () => if doubted == "later roster" {
       pause(4s)
       io.save("in/a/acme.intent", with_tag)  // This keeps the run going.
