@@ -74,15 +74,26 @@ fn winner(holders: Holders, askers: Askers, item: Item) -> Member? {
   if members.size == 1 { members.key_at(0) } else { none }
 }
 
-fn next_holder(holders: Holders, askers: Askers, item: Item) -> Member? {
-  :link(port, tag) = item else return winner(holders, askers, item)
+// A link goes to the member that wins both its port and its tag, if it asks for that too.
+fn link_winner(holders: Holders, askers: Askers, port: Port, tag: Tag) -> Member? {
   member = try winner(holders, askers, :port(port))
   has_both = winner(holders, askers, :tag(tag)) == member
-  if has_both and (try askers.get(item)).has(member) { member } else { none }
+  if has_both and (try askers.get(:link(port, tag))).has(member) { member } else { none }
 }
 
-// Returns the next holders, given the present ones.
-pub fn allocate(holders: Holders, wishes: Wishes) -> Holders {
+fn next_holder(holders: Holders, askers: Askers, barred: Set<Member>, item: Item) -> Member? {
+  member = match item {
+    :port(_) | :tag(_) => try winner(holders, askers, item)
+    :link(port, tag) => try link_winner(holders, askers, port, tag)
+  }
+
+  if barred.has(member) and holders.get(item) != member { none } else { member }
+}
+
+// Returns the next holders, given the present ones. The `barred` members gain nothing, though their
+// wishes still keep a free item from anyone else.
+pub fn allocate(holders: Holders, wishes: Wishes, barred: Set<Member> = Set()) -> Holders {
+  proved require barred.is_empty() or has_sound_links(holders)
   claim has_sound_links(result)
 
   // Nobody gets what they didn't ask for.
@@ -98,14 +109,20 @@ pub fn allocate(holders: Holders, wishes: Wishes) -> Holders {
     if item is not :link(_, _) and holders.get(item) != member { asks_alone(wishes, member, item) }
   }
 
+  // A barred member only has what it had.
+  claim every item, member in result { not barred.has(member) or holders.get(item) == member }
+
   // Nothing is refused without a reason.
   claim every member: Member, item: Item {
-    if item is not :link(_, _) and asks_alone(wishes, member, item) { result.get(item) == member }
+    if item is not :link(_, _) and asks_alone(wishes, member, item) and not barred.has(member) {
+      result.get(item) == member
+    }
   }
 
   claim every member: Member, port: Port, tag: Tag {
     has_both = result.get(:port(port)) == member and result.get(:tag(tag)) == member
-    if has_both and asks(wishes, member, :link(port, tag)) {
+    may_have = not barred.has(member) or holders.get(:link(port, tag)) == member
+    if has_both and may_have and asks(wishes, member, :link(port, tag)) {
       result.get(:link(port, tag)) == member
     }
   }
@@ -114,10 +131,11 @@ pub fn allocate(holders: Holders, wishes: Wishes) -> Holders {
   var next = Holders()
   for item, _ in askers {
     invariant every other: Item {
-      next.get(other) == if _rest.has(other) { none } else { next_holder(holders, askers, other) }
+      next.get(other)
+        == if _rest.has(other) { none } else { next_holder(holders, askers, barred, other) }
     }
 
-    if next_holder(holders, askers, item) is some(member) { next[item] = member }
+    if next_holder(holders, askers, barred, item) is some(member) { next[item] = member }
   }
 
   next

@@ -33,3 +33,8 @@ test "two members can swap their tags" {
   wishes = wishes_of([("acme", "port 1 vlan 20"), ("bolt", "port 2 vlan 10")])
   expect allocate(first_holders(), wishes) == allocate(Map(), wishes)
 }
+
+test "a barred member keeps what it has and gains nothing, but can still make a tie" {
+  wishes = wishes_of([("acme", "port 1 vlan 10 11 12"), ("bolt", "port 2 vlan 12 20")])
+  expect allocate(first_holders(), wishes, barred: Set.of<Member>(["acme"])) == first_holders()
+}

@@ -112,70 +112,12 @@ spec fn asks_for(reading: Reading?, item: Item) -> Bool {
   }
 }
 
-// Returns whether the member's wishes date from before it was listed where this roster has it.
-fn Ledger.is_moved(self, roster: Roster?, member: Member) -> Bool {
+// The member's wishes date from before it was listed where this roster has it.
+spec fn Ledger.is_moved(self, roster: Roster?, member: Member) -> Bool {
   (some(earlier), some(later)) = (@roster, roster) else return false
   @moved.has(member)
     or (later.listings.get(member) is some(listing)
       and earlier.listings.get(member)?.folder != listing.folder)
-}
-
-// Returns the members that have wishes from an old file.
-fn Ledger.moved_by(self, roster: Roster?) -> Set<Member> {
-  claim every member: Member {
-    result.has(member) == (@wishes.has(member) and @is_moved(roster, member))
-  }
-
-  var moved = Set<Member>()
-  for member, _ in @wishes {
-    if @is_moved(roster, member) { moved.add(member) }
-  }
-
-  moved
-}
-
-// Has these members ask for just what they hold, as after a restart.
-fn forget_unheld(edit wishes: Wishes, holders: Holders, members: Set<Member>) {
-  claim every member: Member, item: Item {
-    asks(wishes, member, item)
-      == (asks(old wishes, member, item)
-        and (not members.has(member) or holders.get(item) == member))
-  }
-
-  for member in members {
-    invariant every other: Member, item: Item {
-      asks(wishes, other, item)
-        == (asks(old wishes, other, item)
-          and (not members.has(other) or _rest.has(other) or holders.get(item) == other))
-    }
-
-    if edit wishes.get(member) is some(wished) {
-      wished.retain(item => holders.get(item) == member)
-    }
-  }
-}
-
-// Notes who has been moved, and forgets the old file of each whose new place has settled.
-fn Ledger.follow_moves(edit self, settled: Map<Member, Reading>, roster: Roster?) {
-  claim identical(@holders, old @holders)
-  claim every member: Member {
-    @moved.has(member)
-      == ((old @wishes).has(member)
-        and (old self).is_moved(roster, member)
-        and not settled.has(member))
-  }
-
-  claim every member: Member, item: Item {
-    if settled.has(member) {
-      asks(@wishes, member, item) == (old self).stands(roster, member, item)
-    } else {
-      asks(@wishes, member, item) == asks(old @wishes, member, item)
-    }
-  }
-
-  moved = @moved_by(roster)
-  forget_unheld(edit @wishes, @holders, moved.filter(member => settled.has(member)))
-  @moved = moved.filter(member => not settled.has(member))
 }
 
 // The wish is among those that the member's next reading is compared with.
@@ -183,6 +125,7 @@ spec fn Ledger.stands(self, roster: Roster?, member: Member, item: Item) -> Bool
   asks(@wishes, member, item) and (not @is_moved(roster, member) or @holders.get(item) == member)
 }
 
+// The member's file is whole. If it may be half overwritten, it asks for no less than before.
 pub spec fn Ledger.can_use(self, roster: Roster?, member: Member, reading: Reading?) -> Bool {
   match reading {
     some(:complete(_)) => true
@@ -253,7 +196,56 @@ pub fn Ledger.apply(
     if reading is :complete(wished) { identical(@wishes.get(member), wished) }
   }
 
-  @follow_moves(settled, roster)
+  @use_roster(roster, settled)
+  @note_problems(settled)
+  if may_take_back and roster is not none { @take_back(settled) }
+  @wishes = updated(@wishes, settled)
+
+  // With no roster, there's no need for a filtered copy of what may be millions of wishes.
+  @holders = if roster is none {
+    allocation.allocate(@holders, @wishes)
+  } else {
+    allocation.allocate(@holders, without_refused(@wishes, @holders, roster), barred: @moved)
+  }
+}
+
+// Puts the roster into effect, and follows each move from its start to its end. It starts when the
+// member is listed in a new place. It ends when that place has settled, and the member then asks
+// for just what it holds, as after a restart.
+fn Ledger.use_roster(edit self, roster: Roster?, settled: Map<Member, Reading>) {
+  claim identical(@holders, old @holders) and identical(@roster, roster)
+  claim every member: Member {
+    @moved.has(member)
+      == ((old @wishes).has(member)
+        and (old self).is_moved(roster, member)
+        and not settled.has(member))
+  }
+
+  claim every member: Member, item: Item {
+    if settled.has(member) {
+      asks(@wishes, member, item) == (old self).stands(roster, member, item)
+    } else {
+      asks(@wishes, member, item) == asks(old @wishes, member, item)
+    }
+  }
+
+  var moved = Set<Member>()
+  if @roster is some(earlier) and roster is some(later) {
+    for member, edit wished in @wishes {
+      has_new_place = later.listings.has(member) and later.changes_place_of(member, earlier)
+      if not has_new_place and not @moved.has(member) { continue }
+      if settled.has(member) {
+        wished.retain(item => @holders.get(item) == member)
+      } else {
+        moved.add(member)
+      }
+    }
+  }
+
+  (@roster, @moved) = (roster, moved)
+}
+
+fn Ledger.note_problems(edit self, settled: Map<Member, Reading>) {
   for member, reading in settled {
     if problem_with(reading, @wishes.get(member)) is some(problem) {
       @problems[member] = problem
@@ -261,90 +253,31 @@ pub fn Ledger.apply(
       @problems.swap_remove(member)
     }
   }
-
-  usable = usable_members(settled, @wishes)
-  prove every member: Member {
-    usable.has(member) == (old self).can_use(roster, member, settled.get(member))
-  }
-
-  @wishes = updated(@wishes, settled)
-  prove every member: Member, item: Item {
-    if (old self).is_moved(roster, member) and asks(@wishes, member, item) {
-      @moved.has(member) or @holders.get(item) == member or asks_for(settled.get(member), item)
-    }
-  }
-
-  prove every item, member in @holders {
-    asks(@wishes, member, item) == not gives_up(settled.get(member), item)
-  }
-
-  @roster = roster
-
-  // With no roster, there's no need for a filtered copy of what may be millions of wishes.
-  if roster is none {
-    @holders = allocation.allocate(@holders, @wishes)
-    return
-  }
-
-  kept = after_taking_back(@holders, roster, if may_take_back { usable } else { Set() })
-  requests = without_refused(@wishes, kept, roster)
-  prove every item, member in kept {
-    if settled.get(member) is none | some(:unusable(_)) | some(:unconfirmed(_)) {
-      asks(requests, member, item)
-    }
-  }
-
-  allocated = allocation.allocate(kept, requests)
-  prove every item, member in kept {
-    if settled.get(member) is none | some(:unusable(_)) | some(:unconfirmed(_)) {
-      allocated.get(item) == member
-    }
-  }
-
-  @holders = without_gains(allocated, kept, @moved)
 }
 
-// Returns the holders, without what these members hold and aren't allowed.
-fn after_taking_back(holders: Holders, roster: Roster?, members: Set<Member>) -> Holders {
-  proved require has_sound_links(holders)
-  claim has_sound_links(result)
-  claim every item, member in result { holders.get(item) == member }
-  claim every item, member in holders {
-    (result.get(item) == member) == (is_allowed(roster, member, item) or not members.has(member))
+// Frees what the roster doesn't allow, from each member whose file has settled and is usable.
+fn Ledger.take_back(edit self, settled: Map<Member, Reading>) {
+  proved require every member in @moved { not settled.has(member) }
+  claim identical(self, Ledger { ..old self, holders: @holders })
+  claim every item, member in @holders { (old @holders).get(item) == member }
+  claim every item, member in old @holders {
+    (@holders.get(item) == member)
+      == (is_allowed(@roster, member, item) or not @can_use(@roster, member, settled.get(member)))
   }
 
-  holders.filter((item, member) => is_allowed(roster, member, item) or not members.has(member))
+  usable = @usable_members(settled)
+  @holders.retain((item, member) => is_allowed(@roster, member, item) or not usable.has(member))
 }
 
-// Returns the next holders, without what these members didn't hold before.
-fn without_gains(take next: Holders, before: Holders, members: Set<Member>) -> Holders {
-  proved require has_sound_links(next) and has_sound_links(before)
-  claim has_sound_links(result)
-  claim every item, member in result { (old next).get(item) == member }
-  claim every item, member in old next {
-    (result.get(item) == member) == (not members.has(member) or before.get(item) == member)
-  }
-
-  if members.is_empty() { return next }
-  next.filter((item, member) => not members.has(member) or before.get(item) == member)
-}
-
-spec fn is_usable(reading: Reading?, wished: Set<Item>?) -> Bool {
-  match reading {
-    some(:complete(_)) => true
-    some(:unconfirmed(version)) => only_adds(version, wished)
-    some(:absent) | some(:unusable(_)) | none => false
-  }
-}
-
-fn usable_members(settled: Map<Member, Reading>, wishes: Wishes) -> Set<Member> {
+fn Ledger.usable_members(self, settled: Map<Member, Reading>) -> Set<Member> {
+  proved require every member in @moved { not settled.has(member) }
   claim every member: Member {
-    result.has(member) == is_usable(settled.get(member), wishes.get(member))
+    result.has(member) == @can_use(@roster, member, settled.get(member))
   }
 
   var usable = Set<Member>()
   for member, reading in settled {
-    if reading is not :absent and problem_with(reading, wishes.get(member)) is none {
+    if reading is not :absent and problem_with(reading, @wishes.get(member)) is none {
       usable.add(member)
     }
   }

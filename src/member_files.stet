@@ -44,7 +44,7 @@ pub fn MemberFiles.use_roster(edit self, latest: Roster?, now: MonotonicTime) {
 
   if @roster is some(before) and latest is some(after) {
     for member in before.listings.keys() + after.listings.keys() {
-      if before.folder_of(member) != after.folder_of(member) {
+      if after.changes_place_of(member, before) {
         @settler.restart(member, now)
         @saves.forget(member)
         @departed.add(member)

@@ -72,6 +72,11 @@ pub fn Roster.folder_of(self, member: Member) -> Str? {
   listing.folder[..]
 }
 
+// Returns whether this roster lists, moves or strikes off the member, compared with an earlier one.
+pub fn Roster.changes_place_of(self, member: Member, earlier: Roster) -> Bool {
+  @folder_of(member) != earlier.folder_of(member)
+}
+
 // Returns whether the folder is the outer one, or is below it.
 pub fn is_within(folder: Str, outer: Str) -> Bool {
   outer.is_empty() or (folder.strip_prefix(outer) is some(rest) and rest.get(0) is none | some('/'))
