@@ -10,7 +10,9 @@ pub data Entry { name: Text, is_folder: Bool }
 // One member mustn't stall the others. Following a chain of 1,000 folders takes over 10 seconds.
 const max_folder_depth = 32
 
-// A folder that's being renamed back and forth is very unlikely to be missed this often in a row.
+// A folder that's being renamed back and forth can be missing when it's read, and back when it's
+// looked up. A tight loop of renames does cause this many misses in a row. The folder then counts
+// as unreadable until it's next tried, which frees nothing, and keeps the walk from being held up.
 const max_misses = 10
 
 // Returns all that `read` finds in and below `start`, and the folders that couldn't be read. Fails
@@ -91,7 +93,7 @@ fn join(folder: Str, name: Str) -> Text {
 }
 
 // The top's own path is "".
-pub fn folder_of(path: Str) -> Str {
+pub fn parent_of(path: Str) -> Str {
   if path.cut_last('/') is (folder, some(_)) { folder } else { "" }
 }
 

@@ -16,8 +16,8 @@ import ./tree_watch { TreeWatch }
 
 pub type MemberFiles {
   top: Path,
-  watched: io.Stat,
   watch: TreeWatch,
+  watched: io.Stat,  // The folder that the watch was started on.
   pub readonly settler: Settler,
   pub readonly saves: Saves,
   roster: Roster? = none,  // This says whose file a change is to.
@@ -30,7 +30,7 @@ pub type MemberFiles {
 pub fn MemberFiles.start(top: Path, marker: Path, period: Duration) -> MemberFiles {
   watched = io.stat(top) else fail io.error(top, :missing)
   watch = TreeWatch.start(top, marker, tree.is_skipped)
-  MemberFiles { top, watched, watch, settler: Settler.new(period), saves: Saves.new() }
+  MemberFiles { top, watch, watched, settler: Settler.new(period), saves: Saves.new() }
 }
 
 // Tries again to watch the folders that couldn't be.

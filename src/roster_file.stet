@@ -27,15 +27,14 @@ pub type RosterFile {
   pub readonly roster: Roster,
   pub readonly standing: Standing = :unsettled,
   pub readonly has_unknown_writer: Bool = false,
-  watch: FolderWatch? = none,
+  watch: TreeWatch? = none,
+  watched: io.Stat? = none,  // The folder that the watch was started on.
   trail: Trail<Roster> = Trail.new(),
   latest: FileReading<Roster> = :absent,
   since: MonotonicTime,  // The file has read as `latest`, with no change reported, since then.
   last_loss: MonotonicTime? = none,
   complaint: Problem? = none,  // What was last logged, until a good roster settles.
 }
-
-type FolderWatch { folder: io.Stat, changes: TreeWatch }
 
 // Fails if the file can't be read or doesn't parse.
 pub fn RosterFile.open(place: Place, marker: Path, period: Duration, advice: Advice) -> RosterFile {
@@ -68,11 +67,10 @@ fn RosterFile.open_folder(edit self) -> io.Folder {
   watch = @watch.take()
   folder = io.Folder.open_to_read(@place.folder)
   stat = folder.stat() else fail folder.error("", :missing)
-  if watch is some(held) and held.folder.is_same_file(stat) {
+  if watch is not none and @watched?.is_same_file(stat) == true {
     @watch = watch
   } else {
-    changes = TreeWatch.start(@place.folder, @marker, is_skipped)
-    @watch = FolderWatch { folder: stat, changes }
+    (@watch, @watched) = (TreeWatch.start(@place.folder, @marker, is_skipped), stat)
     (@trail, @since) = (Trail.new(), Clock.monotonic())
   }
 
@@ -184,7 +182,7 @@ fn RosterFile.take_changes(edit self, limit: Duration) -> Bool? {
   edit watch = @watch else return none
 
   // A watch that fails has ended.
-  changes = try (watch.changes.next(limit) catch _ { [tree_watch.ended()] })
+  changes = try (watch.next(limit) catch _ { [tree_watch.ended()] })
   now = Clock.monotonic()
   var matters = false
   for change in changes {

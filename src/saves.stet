@@ -79,7 +79,7 @@ pub fn Trail.note_change<T: Equal + Copy + Owned>(edit self, change: unix.Change
   if path != @changed_path { @forget_news() }
 
   match change.kind {
-    // The watch makes up a write and a close for each file that it finds in a new folder.
+    // The watch found the file in a new folder, and reports a creation. It saw none of the save.
     _ if change.was_listed => @lose_track()
     :written => self = Trail { sign: :writing }
     :closed_after_write => self = Trail { sign: :closed }

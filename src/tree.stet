@@ -3,7 +3,7 @@
 import io
 import ./allocation { Wishes, asks }
 import ./file_reading { FileReading, OpenedFile }
-import ./folders { Entry, describe_unread, folder_of, is_too_deep }
+import ./folders { Entry, describe_unread, is_too_deep, parent_of }
 import ./intent
 import ./items { Item, Member }
 import ./problem { Problem }
@@ -148,13 +148,13 @@ pub fn member_at(path: Str) -> Member? {
 // Returns the member whose file has this path.
 pub fn owner_at(roster: Roster?, path: Str) -> Member? {
   claim if result is some(member) and roster is some(listed) {
-    member_at(path) == member and listed.folder_of(member) == folder_of(path)
+    member_at(path) == member and listed.folder_of(member) == parent_of(path)
   }
 
   claim if roster is none { result == member_at(path) }
 
   member = try member_at(path)
-  if roster is some(listed) and listed.folder_of(member) != folder_of(path) { none } else { member }
+  if roster is some(listed) and listed.folder_of(member) != parent_of(path) { none } else { member }
 }
 
 spec fn owner_of(roster: Roster?, path: Str) -> Member? {
@@ -168,7 +168,7 @@ pub fn scan(top: Path, roster: Roster? = none, unwatched: Set<Text> = Set()) -> 
 
   // Nothing is opened but a member's own file.
   claim before read_intent(_, path) { owner_of(roster, path) is not none }
-  claim never uses files except [io.Folder.open_to_read, walk, read_intent]
+  claim never uses files except [io.Folder.open_to_read, list_tree, read_intent]
 
   // With a roster, only a listed member has a file.
   claim if succeeds and roster is some(listed) {
@@ -177,7 +177,7 @@ pub fn scan(top: Path, roster: Roster? = none, unwatched: Set<Text> = Set()) -> 
 
   // A member whose file the walk lists is found.
   claim if succeeds {
-    last walk returned (entries, _) and every entry in entries {
+    last list_tree returned (entries, _) and every entry in entries {
       if owner_of(roster, entry.name) is some(member) { result.found.has(member) }
     }
   }
@@ -185,7 +185,7 @@ pub fn scan(top: Path, roster: Roster? = none, unwatched: Set<Text> = Set()) -> 
   // Only the top's lost+found is left out of the folders that weren't read, whether the walk failed
   // on them or stayed out.
   claim if succeeds and result.unread_folders.is_empty() {
-    last walk returned (entries, unreadable)
+    last list_tree returned (entries, unreadable)
       and (every path in unreadable { path == "lost+found" })
       and every entry in entries {
         if entry.is_folder { is_hidden(entry.name) or not is_skipped(entry.name, true) }
@@ -202,7 +202,7 @@ pub fn scan(top: Path, roster: Roster? = none, unwatched: Set<Text> = Set()) -> 
   }
 
   folder = io.Folder.open_to_read(top)
-  (entries, unreadable) = walk(folder, unwatched)
+  (entries, unreadable) = list_tree(folder, unwatched)
   too_deep = entries.filter(hides_files).map(entry => copy entry.name)
   (paths, ignored_files) = intent_files(entries, roster)
 
@@ -284,7 +284,7 @@ fn find_unlocated(
 }
 
 // Returns all that's in the tree, and the folders that couldn't be read.
-fn walk(top: io.Folder, unwatched: Set<Text>) -> (List<Entry>, List<Text>) {
+fn list_tree(top: io.Folder, unwatched: Set<Text>) -> (List<Entry>, List<Text>) {
   (entries, unreadable) = folders.walk(
     top,
     "",

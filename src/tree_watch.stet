@@ -4,17 +4,22 @@ import io
 import system
 import tasks
 import unix { Change, Watch }
-import ./folders { Entry, folder_of }
+import ./folders { Entry, parent_of }
 
 // Linux's queue is read until there's a lull this long. After `longest_read`, it's a flood.
 const lull = 5ms
 const longest_read = 20ms
 
+// The ids of the changes that this module makes up. Linux counts its watches from 1, so neither can
+// be taken for the top's or a mark's. It gives the second to a loss of its own.
+const no_watch_id = 0
+const loss_id = -1
+
 pub unique type TreeWatch {
   top: Path,
   marker: Path,
   is_skipped: fn([u8], Bool) -> Bool,
-  watcher: unix.Watcher,
+  queue: unix.Watcher,  // Linux's queue of events, from one watch on each folder.
   top_id: Int,
   // The paths below the top that each watch stands for. A link that's swapped in just as a folder
   // is being watched leads to another's watch, which then has both paths until the swap is read.
@@ -30,20 +35,21 @@ pub fn TreeWatch.start(
   marker: Path,
   take is_skipped: fn([u8], Bool) -> Bool,
 ) -> TreeWatch {
-  watcher = match Watch.open() {
+  queue = match Watch.open() {
     :ok(opened) => opened
     :failed(reason) => fail io.error(top, reason)
   }
 
-  top_id = add(watcher, top)
-  var watch = TreeWatch { top, marker, is_skipped, watcher, top_id, stale: Set.of<Text>([""]) }
+  top_id = add(queue, top)
+  var watch = TreeWatch { top, marker, is_skipped, queue, top_id, stale: Set.of<Text>([""]) }
+
   _ = watch.refresh()
   watch
 }
 
 // Returns the same id as before if the folder is already watched.
-fn add(watcher: unix.Watcher, path: Path) -> Int {
-  match Watch.add(watcher, path) {
+fn add(queue: unix.Watcher, path: Path) -> Int {
+  match Watch.add(queue, path) {
     :ok(id) => id
     :failed(:full) => fail io.error(path, :too_many)  // Linux has run out of watches, not of disk.
     :failed(reason) => fail io.error(path, reason)
@@ -82,8 +88,8 @@ pub fn TreeWatch.next(edit self, limit: Duration) -> List<Change>? {
   changes
 }
 
-pub fn ended() -> Change { Change { id: 0, kind: :watch_ended } }
-fn lost() -> Change { Change { id: -1, kind: :events_lost } }
+pub fn ended() -> Change { Change { id: no_watch_id, kind: :watch_ended } }
+fn lost() -> Change { Change { id: loss_id, kind: :events_lost } }
 
 // Waits for events, and returns at least all that were queued before the call.
 fn TreeWatch.read_queue(self, limit: Duration) -> List<Change> {
@@ -98,9 +104,9 @@ fn TreeWatch.read_queue(self, limit: Duration) -> List<Change> {
   deadline = Clock.monotonic() + longest_read
   while Clock.monotonic() < deadline { events.append(@read(lull) else return events) }
 
-  mark = add(@watcher, @marker) catch _ { return events + [lost()] }
+  mark = add(@queue, @marker) catch _ { return events + [lost()] }
   events.append(@read_to_mark(mark) catch _ { [lost()] })
-  _ = Watch.remove(@watcher, mark)
+  _ = Watch.remove(@queue, mark)
   events
 }
 
@@ -127,7 +133,7 @@ fn TreeWatch.read_to_mark(self, mark: Int) -> List<Change> {
 
 // Returns none if the queue stayed empty, or the task is canceled.
 fn TreeWatch.read(self, limit: Duration) -> List<Change>? {
-  match tasks.limit_waits(limit, () => Watch.read(@watcher)) {
+  match tasks.limit_waits(limit, () => Watch.read(@queue)) {
     :ok(events) => events
     :timed_out => none
     // If the limit passes before the read begins, the queue isn't even looked at.
@@ -160,7 +166,7 @@ fn TreeWatch.changes_for(self, event: Change) -> List<Change> {
 fn TreeWatch.refresh(edit self) -> List<Change>? {
   if @stale.is_empty() { return [] }
   top = io.Folder.open_to_read(@top) catch io.Error { reason: :missing, .. } { return none }
-  if add(@watcher, @top) != @top_id { return none }
+  if add(@queue, @top) != @top_id { return none }
 
   stale = replace(edit @stale, Set())
   for _, edit paths in @paths { paths.retain(folder => not is_in_any(folder, stale)) }
@@ -168,14 +174,14 @@ fn TreeWatch.refresh(edit self) -> List<Change>? {
 
   var listed = List<Change>()
   for path in stale {
-    if path.is_empty() or not is_in_any(folder_of(path), stale) {
+    if path.is_empty() or not is_in_any(parent_of(path), stale) {
       listed.append(@watch_from(top, path))
     }
   }
 
   // A folder that only moved has kept its watch. Linux has already ended a removed one's.
   for id, paths in @paths {
-    if paths.is_empty() { _ = Watch.remove(@watcher, id) }
+    if paths.is_empty() { _ = Watch.remove(@queue, id) }
   }
 
   @paths.retain((_, paths) => not paths.is_empty())
@@ -184,7 +190,7 @@ fn TreeWatch.refresh(edit self) -> List<Change>? {
 
 // Returns whether the path is one of these folders, or is below one.
 fn is_in_any(path: Str, outer: Set<Text>) -> Bool {
-  outer.has(path) or (not path.is_empty() and is_in_any(folder_of(path), outer))
+  outer.has(path) or (not path.is_empty() and is_in_any(parent_of(path), outer))
 }
 
 // Watches the folder, if it's there, and those below it. Returns a change for it and for each file.
@@ -217,7 +223,7 @@ fn TreeWatch.watch_and_list(
   folder: Str,
   edit shortage: io.Error?,
 ) -> List<Entry> {
-  id = add(@watcher, @top.inside(folder) else @top) catch e {
+  id = add(@queue, @top.inside(folder) else @top) catch e {
     if e.reason is :too_many { shortage = e }
     fail e
   }
@@ -229,7 +235,7 @@ fn TreeWatch.watch_and_list(
 }
 
 fn arrival(path: Str, is_folder: Bool) -> Change {
-  Change { id: 0, kind: :created, is_folder, name: bytes_of(path), was_listed: true }
+  Change { id: no_watch_id, kind: :created, is_folder, name: bytes_of(path), was_listed: true }
 }
 
 fn bytes_of(path: Str) -> List<u8> {

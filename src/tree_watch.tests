@@ -98,7 +98,7 @@ fn Step.make_in(self, here: io.Folder, edit watch: TreeWatch) {
     :move(from, to) => here.rename(from.path, to.path)
     :exchange(first, second) => _ = here.swap(first.path, second.path)
     :lose => {
-      _ = tasks.limit_waits(50ms, () => Watch.read(watch.watcher))
+      _ = tasks.limit_waits(50ms, () => Watch.read(watch.queue))
       lose_events()
     }
     :read => _ = watch.news()
