@@ -1,10 +1,11 @@
 #!/usr/bin/env python3
 """Members save without a break, each in its own way, while a rival waits for all of their tags."""
 import os
-import subprocess
 import threading
 import time
 from pathlib import Path
+
+from running import has_setting, program, text_of, wait_for
 
 
 def intent(number):
@@ -46,18 +47,6 @@ def with_folder_away(path, _text):
     os.rename("away", path.parent)
 
 
-def has_setting(line):
-    settings = Path("out/switch.conf")
-    return settings.exists() and line in settings.read_text().splitlines()
-
-
-def wait_for(line):
-    deadline = time.monotonic() + 30
-    while not has_setting(line):
-        assert time.monotonic() < deadline, f"no {line!r}: {Path('log').read_text()}"
-        time.sleep(0.05)
-
-
 def keep_saving(save, number, deadline):
     while time.monotonic() < deadline:
         save(paths[number], intent(number))
@@ -71,9 +60,7 @@ for number, path in paths.items():
     path.parent.mkdir(parents=True)
     path.write_text(intent(number))
 
-command = [os.environ["PROGRAM"], "in", "out", "--settle", "2s", "--rescan", "100ms"]
-daemon = subprocess.Popen(command, stderr=open("log", "w"))
-try:
+with program("--settle", "2s", "--rescan", "100ms"):
     wait_for("vlan 105 member5")
     Path("in/rival.intent").write_text("port 9 vlan 101 102 103 104 105\nend\n")
     wait_for("port 9 rival")
@@ -89,9 +76,6 @@ try:
     # Once this has been pushed, all of the saves have settled too.
     Path("in/last.intent").write_text("port 10\nend\n")
     wait_for("port 10 last")
-    log = Path("log").read_text()
+    log = text_of("log")
     assert not any(line.startswith("remove ") for line in log.splitlines()), log
     assert all(has_setting(f"vlan {100 + number} member{number}") for number in ways)
-finally:
-    daemon.kill()
-    daemon.wait()

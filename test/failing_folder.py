@@ -6,7 +6,7 @@ import subprocess
 import sys
 from pathlib import Path
 
-from running import has_setting, report_of, save, set_up_neighbors, text_of
+from running import has_setting, report_of, run_once, save, set_up_neighbors, text_of
 
 if not shutil.which("strace") or subprocess.run(["strace", "-o", "trace", "true"]).returncode:
     Path(os.environ["SKIP_FILE"]).write_text("strace is needed to inject the errors")
@@ -17,10 +17,7 @@ def check(calls, error, *options):
     set_up_neighbors()
     save("in/f1/acme.intent", "port 1 vlan 100 101\nend\n")
     strace = ["strace", "-f", "-o", "trace", "-P", os.path.abspath("in/f2"), "-P", "f2"]
-    program = [os.environ["PROGRAM"], "in", "out", "--once", "--settle", "1s", *options]
-    with open("log", "w") as log:
-        command = [*strace, "-e", f"inject={calls}:error={error}", *program]
-        exit_code = subprocess.run(command, stderr=log, timeout=30).returncode
+    exit_code = run_once(*options, under=[*strace, "-e", f"inject={calls}:error={error}"])
 
     log = f"{calls} {error} {options}: {text_of('log')}"
     assert exit_code == 3 and "the folder f2 can't be read" in log and "remove" not in log, log

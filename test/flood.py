@@ -5,7 +5,7 @@ import signal
 import time
 from pathlib import Path
 
-from running import has_setting, program, report_of, text_of, wait_for, wait_until
+from running import has_setting, program, report_of, set_up_crowd, text_of, wait_for, wait_until
 
 SETTLE = 2
 QUEUE_SIZE = int(Path("/proc/sys/fs/inotify/max_queued_events").read_text())
@@ -26,10 +26,7 @@ def flood(daemon):
     write_notes()
 
 
-for number in range(1, 4001):
-    path = Path(f"in/floor{number % 64}/member{number}.intent")
-    path.parent.mkdir(parents=True, exist_ok=True)
-    path.write_text(f"port {number} vlan {number}\nend\n")
+set_up_crowd(range(1, 4001))
 os.mkdir("in/n")
 
 with program("--settle", f"{SETTLE}s") as daemon:

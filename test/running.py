@@ -7,6 +7,10 @@ import threading
 import time
 from pathlib import Path
 
+TAGS = range(1, 4095)
+MAX_FILE_BYTES = 1 << 20
+GIANT_PORTS = range(5001, 5055)
+
 ROSTER = """\
 member acme in f1 ports 1-4 vlans 100-109
 member bolt in f2 ports 5-8 vlans 100 200-209
@@ -15,9 +19,9 @@ end
 
 
 @contextlib.contextmanager
-def program(*options, **how):
+def program(*options, folders=("in", "out"), **how):
     with open("log", "a") as log:
-        daemon = subprocess.Popen([os.environ["PROGRAM"], "in", "out", *options], stderr=log, **how)
+        daemon = subprocess.Popen([os.environ["PROGRAM"], *folders, *options], stderr=log, **how)
     try:
         yield daemon
         assert daemon.poll() is None, text_of("log")
@@ -26,9 +30,9 @@ def program(*options, **how):
         daemon.wait()
 
 
-def run_once(*options, out="out", **how):
-    """Returns the exit code of a run with --once."""
-    command = [os.environ["PROGRAM"], "in", out, "--once", "--settle", "1s", *options]
+def run_once(*options, folders=("in", "out"), under=(), **how):
+    """Returns the exit code of a run with --once. `under` is a command that starts the program."""
+    command = [*under, os.environ["PROGRAM"], *folders, "--once", "--settle", "1s", *options]
     began = time.monotonic()
     with open("log", "a") as log:
         exit_code = subprocess.run(command, stderr=log, timeout=30, **how).returncode
@@ -39,6 +43,29 @@ def run_once(*options, out="out", **how):
 def save(name, text):
     Path(name).parent.mkdir(parents=True, exist_ok=True)
     Path(name).write_text(text)
+
+
+def save_largest(name, text):
+    """Saves the text, padded to the largest size that a member's file or the roster may have."""
+    assert len(text) <= MAX_FILE_BYTES
+    save(name, text.ljust(MAX_FILE_BYTES))
+
+
+def save_giant():
+    """Adds a member that asks for every tag, on as many ports as fit in its file."""
+    every_tag = " ".join(map(str, TAGS))
+    lines = "".join(f"port {port} vlan {every_tag}\n" for port in GIANT_PORTS)
+    save_largest("in/giant.intent", f"{lines}end")
+
+
+def floor_of(tag):
+    return f"floor{tag % 64}"
+
+
+def set_up_crowd(tags=TAGS):
+    """Adds a member for each tag, which asks for it on the port of the same number."""
+    for tag in tags:
+        save(f"in/{floor_of(tag)}/member{tag}.intent", f"port {tag} vlan {tag}\nend\n")
 
 
 def set_up_neighbors(subfolders=0):
