@@ -159,7 +159,27 @@ fn Controller.update_ledger(
   if not tasks.is_canceled() and @standing() is not :unsettled {
     may_take_back = @standing() is :confirmed
       and has_waited_out(files.settler.last_loss, files.settler.period, began)
-    @ledger.apply(files.settler.settled(began), @roster(), may_take_back)
+    settled = files.settler.settled(began)
+    prove every item, member in @ledger.holders {
+      if ledger.gives_up(settled.get(member), item) {
+        ledger.gives_up(files.settler.sightings.get(member)?.reading, item)
+      }
+    }
+
+    prove every member: Member {
+      if @ledger.can_use(@roster(), member, settled.get(member)) { shows_usable(scan, member) }
+    }
+
+    prove every _, member in @ledger.holders {
+      if @standing() is :unconfirmed
+          and @roster() is some(listed)
+          and not listed.listings.has(member) {
+        settled.get(member) is none | some(:unusable(_))
+      }
+    }
+
+    prove every _, reading in settled { reading is :unusable(_) or not scan.found.is_empty() }
+    @ledger.apply(settled, @roster(), may_take_back)
   }
 
   (scan, is_stale)

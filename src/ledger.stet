@@ -232,6 +232,22 @@ fn Ledger.use_roster(edit self, roster: Roster?, settled: Map<Member, Reading>) 
   var moved = Set<Member>()
   if @roster is some(earlier) and roster is some(later) {
     for member, edit wished in @wishes {
+      invariant every other: Member {
+        moved.has(other)
+          == ((old @wishes).has(other)
+            and not _rest.has(other)
+            and (old self).is_moved(roster, other)
+            and not settled.has(other))
+      }
+
+      invariant every other: Member, item: Item {
+        if settled.has(other) and not _rest.has(other) {
+          asks(@wishes, other, item) == (old self).stands(roster, other, item)
+        } else {
+          asks(@wishes, other, item) == asks(old @wishes, other, item)
+        }
+      }
+
       has_new_place = later.listings.has(member) and later.changes_place_of(member, earlier)
       if not has_new_place and not @moved.has(member) { continue }
       if settled.has(member) {

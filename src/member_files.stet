@@ -5,8 +5,9 @@ import io
 import system
 import tasks
 import unix
-import ./allocation { Wishes }
+import ./allocation { Wishes, asks }
 import ./items { Item, Member, Members }
+import ./ledger { gives_up }
 import ./roster { Roster, is_within }
 import ./saves { Saves }
 import ./settle { Settler }
@@ -74,9 +75,51 @@ pub spec fn shows_usable(scan: Scan, member: Member) -> Bool {
 // Scans the tree, and gives the settler what it says of each file that's found, and of the members
 // that are `known`. Returns the scan, and whether the tree has changed since it began.
 pub fn MemberFiles.scan(edit self, known: Set<Member>, wishes: Wishes) -> (Scan, Bool) {
+  claim @settler.period == old @settler.period and identical(@roster, old @roster)
+
+  claim if succeeds { last tree.scan returned scan and identical(scan, result.0) }
+
+  // All that can free an item comes from this scan, which shows it given up. It waits out any loss.
+  claim if succeeds {
+    every member: Member, item: Item {
+      if asks(wishes, member, item) and gives_up(@settler.sightings.get(member)?.reading, item) {
+        shows_given_up(result.0, old @saves, member, item)
+          and if @settler.last_loss is some(loss) { @settler.counts_from(member, loss) }
+      }
+    }
+  }
+
+  // So does all that lets the roster take one back.
+  claim if succeeds {
+    every member, sighting in @settler.sightings {
+      if sighting.reading is :complete(_) | :unconfirmed(_) { shows_usable(result.0, member) }
+    }
+  }
+
+  // A tree with no member's file in it says nothing that can be used.
+  claim if succeeds and result.0.found.is_empty() {
+    every _, sighting in @settler.sightings { sighting.reading is :unusable(_) }
+  }
+
+  // A member that the roster doesn't list has no file, and is only absent if it's known.
+  claim if succeeds and @roster is some(listed) {
+    every member, sighting in @settler.sightings {
+      listed.listings.has(member) or known.has(member) or sighting.reading is :unusable(_)
+    }
+  }
+
   scan = tree.scan(@top, @roster, @watch.unwatched)
   readings = scan.readings(known)
   judged = scan.hold_back(@saves.judge(readings), wishes)
+  prove every member: Member, item: Item {
+    if asks(wishes, member, item) and gives_up(judged.get(member), item) {
+      shows_given_up(scan, old @saves, member, item)
+    }
+  }
+
+  prove every member, reading in judged {
+    if reading is :complete(_) | :unconfirmed(_) { shows_usable(scan, member) }
+  }
 
   scanned = Clock.monotonic()
   @settler.observe(judged, scanned)
@@ -89,6 +132,10 @@ pub fn MemberFiles.scan(edit self, known: Set<Member>, wishes: Wishes) -> (Scan,
   // Unless one file has stayed since the scan before, the tree may have been empty in between.
   if @departed.has_all(there_before) { @settler.restart_absent(:everyone, scanned) }
   @settler.wait_out_loss(wishes)
+
+  // So each reading that's waiting is still this scan's.
+  prove every member, sighting in @settler.sightings { judged.get(member) == sighting.reading }
+
   if not tasks.is_canceled() { @saves.remember(readings) }
   (scan, is_stale)
 }
@@ -197,11 +244,11 @@ fn MemberFiles.note(edit self, change: unix.Change, now: MonotonicTime) -> Bool 
   }
 
   // A change to one member's file delays nobody else, and a loss starts no period again by itself.
-  // With a roster, a folder or a namesake only delays the absence of a member that it concerns.
+  // A folder or a namesake only delays the absence of a member that it concerns.
   claim every other: Member {
     is_absent = (old @settler).sightings.get(other)?.reading is some(:absent)
     if member_changed(@roster, change) != other
-        and not (may_hide(@roster, change, other) and (is_absent or @roster is none)) {
+        and not (may_hide(@roster, change, other) and is_absent) {
       identical(@settler.sightings.get(other), (old @settler).sightings.get(other))
     }
   }

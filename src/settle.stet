@@ -110,7 +110,11 @@ pub fn Settler.restart_absent(edit self, members: Members, now: MonotonicTime) {
 
   match members {
     :everyone => for _, edit sighting in @sightings { sighting.restart_if_absent(now) }
-    :only(named) => for member in named {
+    :only(named) => for at, member in named {
+      invariant every done in named[..at] {
+        if @sightings.get(done)?.reading is some(:absent) { @counts_from(done, now) }
+      }
+
       if edit @sightings.get(member) is some(sighting) { sighting.restart_if_absent(now) }
     }
   }
