@@ -1,21 +1,23 @@
 # port-intent
-Watches a folder tree in which each member of a building's network has a file that says which switch
-ports it wants, and which VLAN tags they carry. It keeps the switch's settings in line with those
-files, and never gives a port or a tag to two members. It runs on Linux, and the switch is simulated
-by a file.
+This program keeps a shared building's network switch in line with what its members ask for. Each
+member has a file in a folder tree, which says which switch ports it wants and which VLAN tags they
+carry. The program watches those files, and never gives a port or a tag to two members, even while
+one of them is halfway through saving. It runs on Linux, and the switch is simulated by a file.
 
 ## Running it
-Build it with `stet release -o out/port-intent`, and then:
+Build it with `stet release -o out/port-intent`. Then give a member a file, and start the program:
 
     mkdir -p intents/floor1
     printf 'port 1 vlan 100 101\nport 2\nend\n' > intents/floor1/acme.intent
     out/port-intent intents state
 
-It runs until it's stopped, and only reads `intents`. After five seconds:
+It runs until it's stopped, as with Ctrl-C, and only reads `intents`. A file counts once it has
+*settled*, which means that it has stayed the same, or stayed away, for a settle period. That's five
+seconds by default, and after it you'll find these:
 - `state/switch.conf` has the settings, such as `port 1 vlan 100 acme`. It's also the only record of
   who holds what between runs, so members mustn't be able to write in `state`.
 - `state/reports/acme.txt` tells Acme what it holds, and of any conflict or mistake in its file.
-- Standard error has each removal, addition, conflict and problem, for the technician.
+- Standard error is the technician's log. It has each removal, addition, conflict and problem.
 
 | Option | Default | What it sets |
 |-|-|-|
@@ -145,109 +147,76 @@ ask for as much as fits.
 | 20 | 1.9 GB | 4 to 6 s |
 
 ## What's proved
-The numbers are those of the rules in NOTES.md. The program works in rounds. Each one scans the
-tree, decides who holds what, and pushes that to the switch. Linux also reports changes to it
-through a watch.
+The compiler proves that each decision the program makes keeps the rules below, whatever the input.
+The proofs start from what the program has read from the files and heard from Linux. That it reads
+and hears those correctly, and that it does get around to deciding, are only tested.
 
-Three gaps run through these proofs:
-- **They start from what the scan, the watch and the parser return.** Which file name is whose, and
-  which folders are skipped, are only tested.
-- **Nothing proves that a round is quick, or that every folder is watched.** That renames and errors
-  in one folder hold up nobody else is only tested.
-- **What a member "asks for" is its last usable file to have settled in this run.** Until there is
-  one, it asks for just what it holds. So after a start, and with `--once`, a tie can go to the
-  member whose file is first to be usable and settled. A move starts that afresh, a period later.
+Here a member *asks for* what's in its last usable file to have settled since the program started.
+Until there is one, it asks for just what it holds.
 
-**One holder (1).**
-- Each port and tag is assigned to at most one member, which asked for it. A port only carries tags
-  of the member that holds it.
-- A free port or tag goes to a member exactly when no other asks for it. Refused requests don't
-  count, and a member that has just been moved waits until its new place has settled.
+**Who gets what**
+- No port or tag is given to two members, or to one that didn't ask for it. A port only carries the
+  tags of the member that holds it.
+- A free port or tag goes to a member if no other asks for it, and to nobody if two do. A request
+  that the roster refuses doesn't count. A member that has just been moved gains nothing until its
+  new place has settled.
+- Whenever the reports are written, two members that ask for the same port or tag each get a line
+  about it, unless one was refused or its report can't be saved.
 
-**When something is freed (2, 3, 8, 9).**
-- A member only loses a port or a tag if that round's scan shows it given up, or the roster takes it
-  back. Either way, its settle period had run before the scan began. What's pushed is what that
-  round decided, and nothing else changes the switch.
-- "Given up" means that the member's file either wasn't found, or parsed and leaves the item out.
-  Without a roster, every folder was read too, apart from the top's `lost+found`. A member whose
-  file is unsettled or unusable keeps everything.
-- Nobody loses a port or a tag until a full period after lost events were last read from the watch.
-- Nobody loses anything in a round whose scan found no member's file. That absence starts again
-  after the tree was empty between two scans is only tested.
-- A file only gives something up if Linux said that it isn't open for writing, or else the watch has
-  reported a close or a rename into place since it last reported a write. Any program's close
-  counts. That it was of this very file, and not of a namesake in another folder, is only tested.
-- Once a file has settled as absent, or as complete and without an item, that item is freed.
-- A period only runs on while the scans agree. A change that may affect a file starts its period
-  again, once it's read from the watch, and nothing ever shortens a period.
-- The watch is read between each scan and its decision. A read only stops when no more comes, at a
-  mark that it put at the end of Linux's queue, or at a loss of events. That this brings every
-  earlier change, each under its right path, is only tested.
+**When a member loses something**
+- A member only loses a port or a tag if its file is gone, or is whole and leaves that out, or if
+  the roster takes it back or strikes the member off. In each case, its settle period has run first.
+  Once a file has settled as gone, or as finished and without a port or a tag, that is freed.
+- A member whose file is unusable, or hasn't settled, keeps everything while it's still a member.
+- An edit only gives something up if Linux said that nobody is writing the file, or if the program
+  saw it closed or renamed into place after the last write that it saw. Any program's close counts.
+- Nobody loses a port or a tag while no member's file is found at all, or for a period after the
+  program learns that Linux dropped events. Without a roster, nobody loses one while a folder can't
+  be read, apart from a `lost+found` in the top folder.
+- A period starts again whenever a file reads differently, or the program hears of a change to it.
+  Nothing ever shortens one.
 
-**The roster (10, 11, 12, 15).**
-- Nobody is given a port or a tag that the roster in effect doesn't allow, and no holder changes
-  until a roster has settled. What a line of the roster allows is only tested.
-- An item is only taken back if that roster doesn't allow it, and the member's file parsed and has
-  settled. Nothing is taken back, and nobody is struck off, until some roster in this run has been
-  confirmed, which means known to be closed, with no events lost for a period.
-- The roster in effect only changes to one that's recorded as unchanged for a period, and never
-  while the file is recorded as missing or unusable. One that isn't confirmed can't narrow the one
-  in effect. Keeping that record from the file and its watch, and telling whether a roster narrows
-  another, are only tested.
-- A scan opens no file but those at listed places, and takes wishes from no other. That a listed
-  member isn't absent while its folder or file is out of place is only tested.
-- From a move until something has settled at the new place, a member gains nothing. In that round,
-  it only gains what the file there asks for. Telling that a roster moves a member, and that its old
-  file counts for nothing in later rounds, are only tested.
+**The roster**
+- Nobody is given a port or a tag that the roster in effect doesn't allow, and nothing changes hands
+  until a roster has settled.
+- The roster takes nothing back, and strikes nobody off, until the program has had one that it knew
+  to be closed. It only takes back what it doesn't allow, from a member whose file parses.
+- A roster that the program has noted as missing, broken or open doesn't replace the last good one.
+- In the members' tree, a scan opens no file but those that the roster lists.
 
-**Both are told (4).** If two members ask for the same port or tag, and neither is refused, each
-one's own report has that conflict. Whenever the reports are written, every member's is tried, and
-unless that fails, its file holds the report. The wording of a conflict, the `refused` and `overdue`
-lines, the file's name, and when reports are written or removed are only tested.
+**The switch**
+- Every removal comes before any addition, and nothing is added until the switch has confirmed the
+  removals. Nothing that a member holds is removed.
+- If an update of the switch succeeds, the switch has confirmed every change that it needed.
+- At the start, every setting that the switch has stays with its member.
 
-**Pushes and starts (5, 6).**
-- In a push, removals come before additions, and nothing is added until the switch has confirmed the
-  removal of every setting that it shouldn't have. Nothing that a member holds is removed.
-- If a push succeeds, the switch has confirmed every change that it needed.
-- At the start, every setting that the switch has stays with its member, down to which port carries
-  which tag.
-
-**Whose period starts again (part of 7).**
-- A change to one member's file starts nobody else's period again. The exception is a move that may
-  have left the tree empty, which delays others' deletions. That it's the only one is only tested.
-- Lost events don't start the period again for a file that gives nothing up. That such a file gets
-  its free tag during a flood of writes is only tested.
-- With a roster, a change to a folder or a namesake only starts the period again for a member whose
-  file is absent, and belongs in or under that folder or has that name.
-
-**A single run (13, 14).**
-- It only finds all to be well if its last push succeeded, and gave each file that its last scan
-  found all that it asks for. That's checked on every run. Every report was then updated to match,
-  and without a roster, every folder was read.
-- That this finding becomes exit code 0, and that the reports then say `ok`, are only tested. So is
-  that it exits with 3 if a listed member's folder is missing.
-- After its first round it has a cutoff, which never moves, and no round follows one that began at
-  the cutoff or later. It never pauses to try again. That the cutoff is three periods away, and that
-  each round ends, are only tested. A round has no time limit, so a mount that has hung holds the
-  run up for as long as that lasts.
+**A single run**
+- Before it finds that all is well, it checks that each file in its last scan got all that it asks
+  for, and that the reports were updated. Without a roster, it checks that every folder was read.
+- After its first scan it sets a cutoff, which never moves, and the first scan to begin at or after
+  that is its last. It never pauses to try again after a failure.
 
 ## What's only tested
-- Parsing, and so that a half-written file never parses.
-- That an absence or an edit has to last an unbroken period even if the program is far behind.
-- That a leased file or a named pipe keeps nobody waiting.
-- Without CAP_LEASE: that a file that was only moved, or written unseen, doesn't pass for a finished
-  save, and that a finished one is recognized.
-- That the loop wakes when it should, so that a change reaches the switch and the reports in the
-  end.
-- The roster's rules as a whole, against a model of them.
-- That a single run ends as soon as all has settled, and whether it exits with 1 or 3. Its switch,
-  reports and exit code are compared with that model too.
-- The switch's file, and what's logged.
-- Restarts, kills, power cuts and a failing disk, on a simulated machine.
+- The program reads a member's file and the roster correctly, so a half-written one never counts.
+  It knows whose file is whose, which folders to skip, and what a line of the roster allows.
+- It watches every folder, and hears of each change under its right path, even if it's far behind.
+  So a settle period is really unbroken, for the roster too, and starts again if the tree was empty
+  for a moment.
+- It wakes when it should, so a change does reach the switch and the reports.
+- One member's saves, floods, renames, leases, named pipes and disk errors hold up the others no
+  more than NOTES.md allows.
+- Without CAP_LEASE, it recognizes a finished save, and doesn't take a move, a namesake's save or an
+  unseen write for one.
+- It can tell that a roster narrows an allowance or moves a member. A moved member's old file counts
+  for nothing afterward, and a member whose folder or file is out of place keeps everything.
+- A single run ends as soon as all has settled, its cutoff is three periods away, and its exit code
+  is as in the table above. A scan has no time limit, so a mount that has hung holds the run up.
+- The reports, the log and `switch.conf` are worded as described, and reports are written and
+  removed when they should be.
+- Restarts, kills, power cuts and a failing disk give nothing away.
 
-The scripts in test/ run the built program against real saves of five kinds, against leases, a flood
-of writes and a changing roster, and with 4,094 members, a file of the largest size and a roster of
-that size. Others try `--once`, the preview's commands as they're written above, and a member that
-keeps renaming a large folder or exchanging one with a link. One injects errors into the calls on a
-member's folder, and is skipped without strace. One runs it with no capabilities on another user's
-files, which stands in for an ordinary user. That one is skipped unless the tests run as root.
+The tests in src/ run on a simulated machine. Those in src/end_to_end run the whole program, and
+some compare it with a model of the rules. The scripts in test/ run the built program on real files,
+with 4,094 members, with files of the largest size, and with the commands on this page. One script
+is skipped without strace, and one unless it's run as root. To run everything, use
+`stet prove --thorough` and then `stet test --thorough --scripts`.

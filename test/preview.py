@@ -2,14 +2,11 @@
 """README.md's commands for a preview show the difference, and leave the real folder alone."""
 import contextlib
 import os
-import re
 import subprocess
 from pathlib import Path
 
-from running import ROSTER, program, run_once, save, text_of
+from running import ROSTER, program, readme_commands, run_once, save, text_of
 
-README = (Path(__file__).parent.parent / "README.md").read_text()
-COMMANDS = re.search(r"### Previewing a roster\n.*?\n\n((?:    [^\n]*\n)+)", README, re.S)[1]
 FOLDERS = ("intents", "state")
 
 
@@ -20,8 +17,6 @@ def contents(folder):
 def set_up():
     save("intents/f1/acme.intent", "port 1 vlan 100\nend\n")
     save("intents/f2/bolt.intent", "port 5 vlan 200\nend\n")
-    os.mkdir("out")
-    os.symlink(os.environ["PROGRAM"], "out/port-intent")
     assert run_once(folders=FOLDERS) == 0
 
 
@@ -31,7 +26,7 @@ def preview(roster):
     before = contents("state")
     _, run, diff = [
         subprocess.run(line, shell=True, stdout=subprocess.PIPE, text=True)
-        for line in COMMANDS.splitlines()
+        for line in readme_commands("Previewing a roster")
     ]
     assert contents("state") == before, os.getcwd()
     return run.returncode, diff.stdout

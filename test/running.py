@@ -1,6 +1,7 @@
 """Runs the built program for a script, on the folders `in` and `out`."""
 import contextlib
 import os
+import re
 import shutil
 import subprocess
 import threading
@@ -38,6 +39,14 @@ def run_once(*options, folders=("in", "out"), under=(), **how):
         exit_code = subprocess.run(command, stderr=log, timeout=30, **how).returncode
     print(f"a single run exited with {exit_code} after {time.monotonic() - began:.1f} s")
     return exit_code
+
+
+def readme_commands(heading):
+    """Returns the first commands under this heading of README.md, and installs what they run."""
+    os.makedirs("out", exist_ok=True)
+    os.symlink(os.environ["PROGRAM"], "out/port-intent")
+    readme = (Path(__file__).parent.parent / "README.md").read_text()
+    return re.search(rf"# {heading}\n.*?\n\n((?:    [^\n]*\n)+)", readme, re.S)[1].splitlines()
 
 
 def save(name, text):
